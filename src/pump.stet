@@ -1,0 +1,78 @@
+// A pump, and what two readings of its meter say about rollover.
+pub module
+
+import ./amounts { Litres, Nanolitres, Percent, million }
+
+pub type Rollover = Litres where it > 0
+
+pub data Pump {
+  name: Text,
+  top_flow: Litres,    // The most that it can move in a minute.
+  rollover: Rollover,  // The meter shows 0 in place of this.
+  // How far the fuel moved may be from the count, as a share of the count.
+  drift: Percent = 0,
+}
+
+// A meter's running total. `error` bounds the reading alone, such as a last digit that's left off.
+pub data Reading { at: Moment, total: Litres, error: Litres = 0 }
+
+// How many times a meter may have rolled over. It's -1 if the error in two readings either side of
+// zero makes the meter seem to have slipped back across it.
+pub data Turns { fewest: i128, most: i128 }
+
+// Returns the most that the pump can move between two times.
+pub fn Pump.flat_out(self, from: Moment, to: Moment) -> Nanolitres {
+  claim (result - 1) * 60 < @sixty_times_flat_out(from, to) <= result * 60
+
+  -(-@top_flow.units * micros_between(from, to)).floor_div(60)
+}
+
+// Millilitres a minute, times microseconds, are sixtieths of a nanolitre.
+pub spec fn Pump.sixty_times_flat_out(self, from: Moment, to: Moment) -> Int {
+  @top_flow.units * (to.micros() - from.micros())
+}
+
+fn micros_between(from: Moment, to: Moment) -> i128 { i128(to.micros()) - from.micros() }
+
+// Returns the most millilitres that the meter can count between two times. That's more than the
+// pump can move, since the meter may run fast.
+pub fn Pump.most_counted(self, from: Moment, to: Moment) -> i128 {
+  spec unit = 60 * (million - @drift.units)
+  claim result * unit <= @sixty_times_flat_out(from, to) < (result + 1) * unit
+
+  (@top_flow.units * micros_between(from, to)).floor_div(60 * (million - @drift.units))
+}
+
+// Whether the meter could have rolled over `turns` times between two readings: it didn't run
+// backward, and the pump had time to move the least fuel that such a count could stand for.
+pub spec fn Pump.could_turn(self, from: Reading, to: Reading, turns: Int) -> Bool {
+  count = to.total.units - from.total.units + turns * @rollover.units
+  error = from.error.units + to.error.units
+  count + error >= 0
+    and 60 * (count - error) * (million - @drift.units) <= @sixty_times_flat_out(from.at, to.at)
+}
+
+// Returns none if no count of rollovers explains the readings.
+pub fn Pump.turns(self, from: Reading, to: Reading) -> Turns? {
+  claim every turns: i128 {
+    @could_turn(from, to, turns) == (result is some(found) and found.fewest <= turns <= found.most)
+  }
+
+  claim if result is some(found) { found.fewest <= found.most }
+
+  change = i128(to.total.units) - from.total.units
+  error = i128(from.error.units) + to.error.units
+  fewest = -(change + error).floor_div(@rollover.units)
+  reach = @most_counted(from.at, to.at)
+  most = (reach + error - change).floor_div(@rollover.units)
+  prove every turns: i128 { @could_turn(from, to, turns) == (fewest <= turns <= most) } by {
+    spec count = change + turns * @rollover.units
+    prove (count + error >= 0) == (fewest <= turns)
+    prove (count - error <= reach) == (turns <= most)
+    prove (count - error <= reach)
+      == (60 * (count - error) * (million - @drift.units) <= @sixty_times_flat_out(from.at, to.at))
+  }
+
+  if fewest > most { return none }
+  Turns { fewest, most }
+}
