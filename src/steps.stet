@@ -1,0 +1,83 @@
+// Judges the step from each reading of a meter to the next.
+pub module
+
+import ./pump { Pump, Reading, Turns }
+
+pub type Step =
+  | counted(turns: i128)  // Just one count of rollovers fits.
+  | ambiguous(Turns)
+  | impossible
+  // One end of an impossible step is wrong, and nothing says which. So the step on the other side
+  // of each end isn't trusted either, or a slip of the pen could pass for a loss.
+  | beside_impossible
+
+// Returns the step from each reading to the next. The readings are in order of time.
+pub fn judge(pump: Pump, readings: [Reading]) -> List<Step> {
+  claim result.size == max(readings.size - 1, 0)
+  claim every at, step in result { step.fits(pump, readings[at], readings[at + 1]) }
+
+  // A step that has an explanation is only set aside because its neighbour has none.
+  claim every at, step in result {
+    if step is :beside_impossible {
+      (at > 0 and result[at - 1] is :impossible)
+        or (at + 1 < result.size and result[at + 1] is :impossible)
+    }
+  }
+
+  turns =
+    List.filled_by(max(readings.size - 1, 0), at => pump.turns(readings[at], readings[at + 1]))
+  List.filled_by(turns.size, at => {
+    is_beside_impossible =
+      (at > 0 and turns[at - 1] is none) or (at + 1 < turns.size and turns[at + 1] is none)
+    verdict(turns[at], is_beside_impossible)
+  })
+}
+
+fn verdict(turns: Turns?, is_beside_impossible: Bool) -> Step {
+  found = turns else return :impossible
+  if is_beside_impossible { return :beside_impossible }
+  if found.fewest == found.most { :counted(found.fewest) } else { :ambiguous(found) }
+}
+
+// Whether a verdict says exactly which counts of rollovers the pump could have made.
+pub spec fn Step.fits(self, pump: Pump, from: Reading, to: Reading) -> Bool {
+  match self {
+    :counted(only) => every turns: i128 { pump.could_turn(from, to, turns) == (turns == only) }
+    :ambiguous(found) => found.fewest < found.most and every turns: i128 {
+      pump.could_turn(from, to, turns) == (found.fewest <= turns <= found.most)
+    }
+    :impossible => every turns: i128 { not pump.could_turn(from, to, turns) }
+    :beside_impossible => true
+  }
+}
+
+// The least and the most millilitres that a meter's readings can have advanced, with its rollovers
+// put back. It leaves out the error in the readings, which cancels from one step to the next.
+pub data Advance { least: i128, most: i128 }
+
+pub fn Step.advance(self, pump: Pump, from: Reading, to: Reading) -> Advance {
+  claim if @fits(pump, from, to) { result.covers(pump, from, to) }
+
+  change = i128(to.total.units) - from.total.units
+  error = i128(from.error.units) + to.error.units
+  rollover = pump.rollover.units
+  match self {
+    :counted(turns) => Advance { least: change + turns * rollover, most: change + turns * rollover }
+    :ambiguous(turns) => Advance {
+      least: change + turns.fewest * rollover,
+      most: change + turns.most * rollover,
+    }
+    :impossible | :beside_impossible => Advance {
+      least: -error,
+      most: pump.most_counted(from.at, to.at) + error,
+    }
+  }
+}
+
+pub spec fn Advance.covers(self, pump: Pump, from: Reading, to: Reading) -> Bool {
+  every turns: i128 {
+    if pump.could_turn(from, to, turns) {
+      @least <= to.total.units - from.total.units + turns * pump.rollover.units <= @most
+    }
+  }
+}
