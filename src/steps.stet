@@ -56,7 +56,7 @@ pub spec fn Step.fits(self, pump: Pump, from: Reading, to: Reading) -> Bool {
 pub data Advance { least: i128, most: i128 }
 
 pub fn Step.advance(self, pump: Pump, from: Reading, to: Reading) -> Advance {
-  claim if @fits(pump, from, to) { result.covers(pump, from, to) }
+  claim if @fits(pump, from, to) { covers(result.least, result.most, pump, from, to) }
 
   change = i128(to.total.units) - from.total.units
   error = i128(from.error.units) + to.error.units
@@ -74,10 +74,11 @@ pub fn Step.advance(self, pump: Pump, from: Reading, to: Reading) -> Advance {
   }
 }
 
-pub spec fn Advance.covers(self, pump: Pump, from: Reading, to: Reading) -> Bool {
+// Whether every advance that the pump could have made between two readings is within the bounds.
+pub spec fn covers(least: Int, most: Int, pump: Pump, from: Reading, to: Reading) -> Bool {
   every turns: i128 {
     if pump.could_turn(from, to, turns) {
-      @least <= to.total.units - from.total.units + turns * pump.rollover.units <= @most
+      least <= to.total.units - from.total.units + turns * pump.rollover.units <= most
     }
   }
 }

@@ -1,0 +1,155 @@
+// All of one pump's readings, and the fuel that it moved between any two times.
+pub module
+
+part proofs/meter
+
+import ./amounts { Range, million }
+import ./pump { Pump, Reading }
+import ./steps { Advance, Step, covers, judge }
+
+// A meter can't show its rollover value or more, so that value or the reading is wrong.
+pub data PastRollover { pump: Text, reading: Reading }
+
+pub type Meter {
+  pub readonly pump: Pump,
+  pub readonly readings: List<Reading>,  // In order of time.
+  pub readonly steps: List<Step>,        // From each reading to the next.
+  advances: List<Advance>,               // From the first reading to each.
+}
+  claim every j in 0..@readings.size {
+    every i in 0..j { @readings[i].at <= @readings[j].at }
+  }
+  claim @steps.size == max(@readings.size - 1, 0) and @advances.size == @steps.size + 1
+  claim every at, step in @steps { step.fits(@pump, @readings[at], @readings[at + 1]) }
+  claim every at in 0..@steps.size {
+    covers(
+      @advances[at + 1].least - @advances[at].least,
+      @advances[at + 1].most - @advances[at].most,
+      @pump,
+      @readings[at],
+      @readings[at + 1],
+    )
+  }
+
+// The readings may come in any order.
+pub fn Meter.new(take pump: Pump, unsorted: [Reading]) -> Meter fails PastRollover {
+  claim fails == unsorted.any(reading => reading.total >= pump.rollover)
+  claim if succeeds {
+    result.pump == old pump and is_permutation(result.readings, unsorted)
+  }
+
+  if unsorted.first_where(reading => reading.total >= pump.rollover) is some(reading) {
+    fail PastRollover { pump: pump.name, reading }
+  }
+
+  readings = unsorted.sorted_by(reading => reading.at)
+  steps = judge(pump, readings)
+  var advances: List<Advance> = [Advance { least: 0, most: 0 }]
+  for at, step in steps {
+    advance = step.advance(pump, readings[at], readings[at + 1])
+    so_far = advances[at]
+    advances.push(Advance { least: so_far.least + advance.least, most: so_far.most + advance.most })
+  }
+
+  Meter { pump, readings, steps, advances }
+}
+
+// What a pump really did: its running total of nanolitres at each moment, and how many times its
+// meter had rolled over at each reading.
+pub spec data Truth { totals: SpecMap<Moment, Int>, turns: List<Int> }
+
+pub spec fn Truth.moved(self, from: Moment, to: Moment) -> Int {
+  (@totals.get(to) else 0) - (@totals.get(from) else 0)
+}
+
+// Whether the pump kept to its top flow, and its readings to their error bounds.
+pub spec fn Meter.admits(self, truth: Truth) -> Bool {
+  truth.turns.size == @readings.size
+    and (every from: Moment {
+      every to: Moment { keeps_to_top_flow(@pump, truth, from, to) }
+    })
+    and every last in 0..@readings.size {
+      every first in 0..last { @readings_agree(truth, first, last) }
+    }
+}
+
+spec fn keeps_to_top_flow(pump: Pump, truth: Truth, from: Moment, to: Moment) -> Bool {
+  from > to or 0 <= 60 * truth.moved(from, to) <= pump.sixty_times_flat_out(from, to)
+}
+
+spec fn Meter.readings_agree(self, truth: Truth, first: Int, last: Int) -> Bool {
+  if not (0 <= first < last < @readings.size == truth.turns.size) { return true }
+  count = @readings[last].total.units
+    - @readings[first].total.units
+    + (truth.turns[last] - truth.turns[first]) * @pump.rollover.units
+  error = @readings[first].error.units + @readings[last].error.units
+  moved = truth.moved(@readings[first].at, @readings[last].at)
+  (count - error) * (million - @pump.drift.units) <= moved
+    and moved <= (count + error) * (million + @pump.drift.units)
+}
+
+// Returns the fuel that the pump moved. If it stood idle, the low end may be a little below zero.
+pub fn Meter.moved(self, from: Moment, to: Moment) -> Range {
+  require from <= to
+  claim every truth: Truth {
+    if @admits(truth) { result.holds(truth.moved(from, to)) }
+  }
+
+  first = @readings_before(from)
+  end = @readings_through(to)
+  if first == end { return @moved_unread(first, from, to) }
+
+  @moved_unread(first, from, @readings[first].at)
+    .plus(@moved_between(first, end - 1))
+    .plus(@moved_unread(end, @readings[end - 1].at, to))
+}
+
+fn Meter.readings_before(self, moment: Moment) -> Int {
+  claim 0 <= result <= @readings.size
+  claim every at, reading in @readings { (at < result) == (reading.at < moment) }
+
+  @readings.partition_point(reading => reading.at < moment)
+}
+
+fn Meter.readings_through(self, moment: Moment) -> Int {
+  claim 0 <= result <= @readings.size
+  claim every at, reading in @readings { (at < result) == (reading.at <= moment) }
+
+  @readings.partition_point(reading => reading.at <= moment)
+}
+
+// Only the error in the two readings counts, however many others lie between them.
+fn Meter.moved_between(self, first: Int, last: Int) -> Range {
+  proved require 0 <= first <= last < @readings.size
+  claim every truth: Truth {
+    if @admits(truth) {
+      result.holds(truth.moved(@readings[first].at, @readings[last].at))
+    }
+  } by {
+    advances_cover(self, truth, first, last)
+  }
+
+  error = i128(@readings[first].error.units) + @readings[last].error.units
+  Range {
+    low: (@advances[last].least - @advances[first].least - error) * (million - @pump.drift.units),
+    high: (@advances[last].most - @advances[first].most + error) * (million + @pump.drift.units),
+  }
+}
+
+// Returns the fuel moved in a stretch that lies between the reading `next` and the one before it.
+// Their difference says how much was moved, but only the top flow says when.
+fn Meter.moved_unread(self, next: Int, from: Moment, to: Moment) -> Range {
+  proved require 0 <= next <= @readings.size and from <= to
+  proved require next == 0 or @readings[next - 1].at <= from
+  proved require next == @readings.size or to <= @readings[next].at
+  claim every truth: Truth {
+    if @admits(truth) { result.holds(truth.moved(from, to)) }
+  }
+
+  flat_out = @pump.flat_out(from, to)
+  if next == 0 or next == @readings.size { return Range { low: 0, high: flat_out } }
+
+  whole = @moved_between(next - 1, next)
+  outside = @pump.flat_out(@readings[next - 1].at, from) + @pump.flat_out(to, @readings[next].at)
+  Range { low: max(whole.low - outside, 0), high: min(whole.high, flat_out) }
+}

@@ -1,0 +1,44 @@
+import ./amounts { Litres }
+
+const diesel = Pump { name: "diesel", top_flow: 50, rollover: 10_000 }
+
+fn minute(n: Int) -> Moment { Moment.epoch() + n * 1m }
+
+fn meter_of(pump: Pump, readings: [(Int, Litres)], error: Litres = 0) -> Meter {
+  Meter.new(pump, readings.map(((at, total)) => Reading { at: minute(at), total, error }))
+}
+
+fn Meter.shown(self, from: Int, to: Int) -> Text { "{@moved(minute(from), minute(to))}" }
+
+test "readings in any order add up across a rollover" {
+  meter = meter_of(diesel, [(120, 1500), (0, 9000), (60, 9900)])
+  expect meter.shown(0, 120) == "2500.0 to 2500.0 L"
+  expect meter.shown(60, 120) == "1600.0 to 1600.0 L"
+}
+
+test "the error in readings doesn't build up, but drift does" {
+  meter = meter_of(Pump { ..diesel, drift: 1 }, [(0, 0), (60, 1000), (120, 2000), (180, 3000)], 1)
+  expect meter.shown(0, 60) == "988.0 to 1012.1 L"
+  expect meter.shown(0, 180) == "2968.0 to 3032.1 L"
+}
+
+test "between readings, the top flow limits when the fuel was moved" {
+  meter = meter_of(diesel, [(0, 0), (60, 2000), (120, 2100)])
+  expect meter.shown(0, 10) == "0.0 to 500.0 L"
+  expect meter.shown(5, 55) == "1500.0 to 2000.0 L"
+  expect meter.shown(10, 90) == "1500.0 to 2100.0 L"
+}
+
+test "outside its readings, a pump may have run flat out" {
+  expect meter_of(diesel, [(0, 0), (60, 100)]).shown(-1, 62) == "100.0 to 250.0 L"
+  expect meter_of(diesel, []).shown(0, 2) == "0.0 to 100.0 L"
+}
+
+test "a meter that was replaced is still covered" {
+  meter = meter_of(diesel, [(0, 5000), (10, 20), (20, 120), (30, 220)])
+  expect meter.shown(0, 30) == "100.0 to 1100.0 L"
+}
+
+test "a reading that the meter can't show is refused" {
+  expect meter_of(diesel, [(0, 10_000)]) fails PastRollover { pump: "diesel", .. }
+}

@@ -1,0 +1,46 @@
+part of meter
+
+// The true advance between two readings is within the difference of their running advances.
+proof fn advances_cover(meter: Meter, truth: Truth, first: Int, last: Int) {
+  require meter.admits(truth), 0 <= first <= last < meter.readings.size
+
+  spec count = meter.readings[last].total.units
+    - meter.readings[first].total.units
+    + (truth.turns[last] - truth.turns[first]) * meter.pump.rollover.units
+  claim meter.advances[last].least - meter.advances[first].least <= count
+  claim count <= meter.advances[last].most - meter.advances[first].most
+
+  decreases last - first
+
+  if first < last {
+    advances_cover(meter, truth, first, last - 1)
+    step_covers(meter, truth, last - 1)
+  }
+}
+
+proof fn step_covers(meter: Meter, truth: Truth, at: Int) {
+  require meter.admits(truth), 0 <= at < meter.steps.size
+
+  spec from = meter.readings[at]
+  spec to = meter.readings[at + 1]
+  spec turns = truth.turns[at + 1] - truth.turns[at]
+  spec count = to.total.units - from.total.units + turns * meter.pump.rollover.units
+  claim meter.advances[at + 1].least - meter.advances[at].least <= count
+  claim count <= meter.advances[at + 1].most - meter.advances[at].most
+
+  prove meter.readings_agree(truth, at, at + 1)
+  prove keeps_to_top_flow(meter.pump, truth, from.at, to.at)
+  prove meter.pump.could_turn(from, to, turns)
+  turns_are_bounded(meter.pump, from, to, turns)
+}
+
+proof fn turns_are_bounded(pump: Pump, from: Reading, to: Reading, turns: Int) {
+  require pump.could_turn(from, to, turns)
+  claim i128.min_value() <= turns <= i128.max_value()
+
+  spec rolled = turns * pump.rollover.units
+  spec least = to.total.units - from.total.units + rolled - from.error.units - to.error.units
+  prove pump.sixty_times_flat_out(from.at, to.at) <= 1 << 120
+  prove least <= 1 << 120
+  prove if turns >= 0 { turns <= rolled } else { rolled <= turns }
+}
