@@ -1,0 +1,99 @@
+// All of a tank's deliveries, and the fuel that arrived between any two times.
+pub module
+
+import ./amounts { Litres, Range, Tolerance }
+
+pub data Delivery { at: Moment, volume: Litres, error: Tolerance = Tolerance {} }
+
+pub fn Delivery.range(self) -> Range { @error.around(@volume) }
+
+pub type Deliveries {
+  pub readonly items: List<Delivery>,  // In order of time.
+  totals: List<Range>,                 // Of the first 0, 1, 2 and so on.
+}
+  claim every j in 0..@items.size {
+    every i in 0..j { @items[i].at <= @items[j].at }
+  }
+  claim @totals.size == @items.size + 1
+  claim every at, item in @items {
+    @totals[at + 1].low == @totals[at].low + item.range().low
+      and @totals[at + 1].high == @totals[at].high + item.range().high
+  }
+
+// The deliveries may come in any order.
+pub fn Deliveries.new(unsorted: [Delivery]) -> Deliveries {
+  claim is_permutation(result.items, unsorted)
+
+  items = unsorted.sorted_by(item => item.at)
+  var totals: List<Range> = [Range { low: 0, high: 0 }]
+  for at, item in items { totals.push(totals[at].plus(item.range())) }
+  Deliveries { items, totals }
+}
+
+// What really arrived: the nanolitres in each delivery, and their running total at each moment.
+pub spec data Truth { volumes: List<Int>, totals: SpecMap<Moment, Int> }
+
+pub spec fn Truth.total(self, moment: Moment) -> Int { @totals.get(moment) else 0 }
+
+// Whether each delivery was within its bounds, and arrived when it was logged. At that very moment,
+// any part of it may be in the tank.
+pub spec fn Deliveries.admits(self, truth: Truth) -> Bool {
+  truth.volumes.size == @items.size
+    and (every at, item in @items { item.range().holds(truth.volumes[at]) })
+    and every moment: Moment {
+      truth.volumes[..@count_before(moment)].sum() <= truth.total(moment)
+        and truth.total(moment) <= truth.volumes[..@count_through(moment)].sum()
+    }
+}
+
+// Returns the fuel that arrived. A delivery at either end may or may not be part of it.
+pub fn Deliveries.between(self, from: Moment, to: Moment) -> Range {
+  require from <= to
+  claim every truth: Truth {
+    if @admits(truth) { result.holds(truth.total(to) - truth.total(from)) }
+  } by {
+    totals_cover(self, truth, @count_before(from), @count_through(to))
+    if from < to {
+      totals_cover(self, truth, @count_through(from), @count_before(to))
+    } else {
+      totals_cover(self, truth, @count_before(to), @count_through(from))
+    }
+  }
+
+  Range {
+    low: @totals[@count_before(to)].low - @totals[@count_through(from)].low,
+    high: @totals[@count_through(to)].high - @totals[@count_before(from)].high,
+  }
+}
+
+pub fn Deliveries.has_one_at(self, moment: Moment) -> Bool {
+  claim result == @items.any(item => item.at == moment)
+
+  @items.get(@count_before(moment)) is some(next) and next.at == moment
+}
+
+fn Deliveries.count_before(self, moment: Moment) -> Int {
+  claim 0 <= result <= @items.size
+  claim every at, item in @items { (at < result) == (item.at < moment) }
+
+  @items.partition_point(item => item.at < moment)
+}
+
+fn Deliveries.count_through(self, moment: Moment) -> Int {
+  claim 0 <= result <= @items.size
+  claim every at, item in @items { (at < result) == (item.at <= moment) }
+
+  @items.partition_point(item => item.at <= moment)
+}
+
+proof fn totals_cover(deliveries: Deliveries, truth: Truth, first: Int, end: Int) {
+  require deliveries.admits(truth), 0 <= first <= end <= deliveries.items.size
+
+  spec arrived = truth.volumes[..end].sum() - truth.volumes[..first].sum()
+  claim 0 <= deliveries.totals[end].low - deliveries.totals[first].low <= arrived
+  claim arrived <= deliveries.totals[end].high - deliveries.totals[first].high
+
+  decreases end - first
+
+  if first < end { totals_cover(deliveries, truth, first, end - 1) }
+}
