@@ -120,7 +120,7 @@ pub fn Ledger.dispensed(self, from: Moment, to: Moment) -> Range {
 }
 
 // Returns how much the records say that the stock rose.
-fn Ledger.booked_change(self, from: Moment, to: Moment) -> Range {
+pub fn Ledger.booked_change(self, from: Moment, to: Moment) -> Range {
   require from <= to
   claim every truth: Truth {
     if @admits(truth) {
@@ -145,6 +145,26 @@ pub fn Ledger.loss_between(self, opening: Level, closing: Level) -> Range {
 }
 
 pub spec fn Level.is_right(self, truth: Truth) -> Bool { @stock.holds(truth.stock(@at)) }
+
+pub fn Ledger.has_dip_at(self, moment: Moment) -> Bool {
+  claim result == @levels.any(level => level.at == moment)
+
+  @levels.get(@dips_before(moment)) is some(next) and next.at == moment
+}
+
+pub fn Ledger.dips_before(self, moment: Moment) -> Int {
+  claim 0 <= result <= @levels.size
+  claim every at, level in @levels { (at < result) == (level.at < moment) }
+
+  @levels.partition_point(level => level.at < moment)
+}
+
+pub fn Ledger.dips_through(self, moment: Moment) -> Int {
+  claim 0 <= result <= @levels.size
+  claim every at, level in @levels { (at < result) == (level.at <= moment) }
+
+  @levels.partition_point(level => level.at <= moment)
+}
 
 // The true stock is inside the range of every dip.
 pub proof fn levels_are_right(ledger: Ledger, truth: Truth) {

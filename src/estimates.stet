@@ -1,0 +1,128 @@
+// Stock and loss at any time, and not only at dips.
+//
+// Fuel can go missing at any rate, but we take it that it only enters by a delivery. So an earlier
+// dip limits how much there can be, and a later one how little. Where the records leave no room for
+// that, there's no estimate.
+pub module
+
+import ./amounts { Nanolitres, Range }
+import ./ledger { Ledger, Level, Truth, levels_are_right }
+
+// Whether fuel only ever entered the tank by a logged delivery.
+pub spec fn never_gains(truth: Truth) -> Bool {
+  every from: Moment {
+    every to: Moment { from > to or truth.loss(from, to) >= 0 }
+  }
+}
+
+// Returns the stock at a moment, or none if the records contradict each other. After the last dip
+// the low end is 0, since nothing shows that the fuel is still there.
+pub fn stock(ledger: Ledger, moment: Moment) -> Range? {
+  claim every truth: Truth {
+    if ledger.admits(truth) and (ledger.has_dip_at(moment) or never_gains(truth)) {
+      result is some(range) and range.holds(truth.stock(moment))
+    }
+  }
+
+  earlier = level_by(ledger, moment)
+  if ledger.has_dip_at(moment) { return earlier.stock }
+
+  later = level_from(ledger, moment)
+  high = earlier.stock.high + ledger.booked_change(earlier.at, moment).high
+  low = later.stock.low - ledger.booked_change(moment, later.at).high
+  if_possible(Range { low: max(low, 0), high: min(high, ledger.chart.capacity()) })
+}
+
+// Returns the unexplained loss over a period, which is negative for a gain, or none if the records
+// contradict each other. It's at least the loss between the dips inside the period, and at most the
+// loss between the dips around it.
+pub fn loss(ledger: Ledger, from: Moment, to: Moment) -> Range? {
+  require from <= to
+  claim every truth: Truth {
+    if ledger.admits(truth)
+        and ((ledger.has_dip_at(from) and ledger.has_dip_at(to)) or never_gains(truth)) {
+      result is some(range) and range.holds(truth.loss(from, to))
+    }
+  }
+
+  opening = level_by(ledger, from)
+  closing = level_from(ledger, to)
+  around = ledger.loss_between(opening, closing)
+  if ledger.has_dip_at(from) and ledger.has_dip_at(to) { return around }
+
+  prove every truth: Truth {
+    if never_gains(truth) { truth.loss(from, to) <= truth.loss(opening.at, closing.at) }
+  } by {
+    a_part_loses_no_more(truth, opening.at, from, to, closing.at)
+  }
+
+  if_possible(Range { low: least_loss_inside(ledger, from, to), high: around.high })
+}
+
+fn least_loss_inside(ledger: Ledger, from: Moment, to: Moment) -> Nanolitres {
+  require from <= to
+  claim every truth: Truth {
+    if ledger.admits(truth) and never_gains(truth) { result <= truth.loss(from, to) }
+  }
+
+  first = ledger.dips_before(from)
+  last = ledger.dips_through(to) - 1
+  if first >= last { return 0 }
+
+  prove every truth: Truth {
+    if ledger.admits(truth) and never_gains(truth) {
+      ledger.levels[first].is_right(truth)
+        and ledger.levels[last].is_right(truth)
+        and truth.loss(ledger.levels[first].at, ledger.levels[last].at) <= truth.loss(from, to)
+    }
+  } by {
+    levels_are_right(ledger, truth)
+    a_part_loses_no_more(truth, from, ledger.levels[first].at, ledger.levels[last].at, to)
+  }
+
+  ledger.loss_between(ledger.levels[first], ledger.levels[last]).low
+}
+
+fn if_possible(range: Range) -> Range? {
+  if range.low <= range.high { range } else { none }
+}
+
+// Returns the last dip's level at or before a moment. With no such dip, all that's known is that
+// the fuel fits in the tank.
+pub fn level_by(ledger: Ledger, moment: Moment) -> Level {
+  claim result.at <= moment
+  claim if ledger.has_dip_at(moment) { result.at == moment }
+  claim every truth: Truth {
+    if ledger.admits(truth) { result.is_right(truth) }
+  } by {
+    levels_are_right(ledger, truth)
+  }
+
+  ledger.levels.get(ledger.dips_through(moment) - 1) else undipped(ledger, moment)
+}
+
+// Returns the first dip's level at or after a moment, in the same way.
+pub fn level_from(ledger: Ledger, moment: Moment) -> Level {
+  claim result.at >= moment
+  claim if ledger.has_dip_at(moment) { result.at == moment }
+  claim every truth: Truth {
+    if ledger.admits(truth) { result.is_right(truth) }
+  } by {
+    levels_are_right(ledger, truth)
+  }
+
+  ledger.levels.get(ledger.dips_before(moment)) else undipped(ledger, moment)
+}
+
+fn undipped(ledger: Ledger, moment: Moment) -> Level {
+  Level { at: moment, stock: Range { low: 0, high: ledger.chart.capacity() } }
+}
+
+proof fn a_part_loses_no_more(truth: Truth, start: Moment, from: Moment, to: Moment, end: Moment) {
+  require never_gains(truth), start <= from <= to <= end
+  claim truth.loss(from, to) <= truth.loss(start, end)
+
+  prove truth.dispensed(start, end)
+    == truth.dispensed(start, from) + truth.dispensed(from, to) + truth.dispensed(to, end)
+  prove truth.loss(start, from) >= 0 and truth.loss(to, end) >= 0
+}

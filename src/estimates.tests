@@ -1,0 +1,49 @@
+import ./samples { hour, sample_ledger }
+
+fn shown(range: Range?) -> Text {
+  if range is some(known) { "{known}" } else { "unknown" }
+}
+
+// Each day it sells 1,000 L and loses 100 L.
+fn leaking() -> Ledger {
+  sample_ledger(
+    [(0, 1000), (24, 890), (48, 780), (72, 670)],
+    [(0, 0), (24, 1000), (48, 2000), (72, 3000), (96, 4000)],
+  )
+}
+
+test "the stock at a dip is what the dip shows" {
+  expect shown(stock(leaking(), hour(24))) == "8880.0 to 8920.0 L"
+}
+
+test "between dips, the day's sales and loss may have come before or after" {
+  expect shown(stock(leaking(), hour(12))) == "8880.0 to 10020.0 L"
+  expect shown(stock(leaking(), hour(23))) == "8880.0 to 9620.0 L"
+}
+
+test "a delivery between dips raises the stock from its own time" {
+  ledger = sample_ledger([(0, 100), (24, 600)], [(0, 0), (24, 0)], [(12, 5000)])
+  expect shown(stock(ledger, hour(11))) == "980.0 to 1020.0 L"
+  expect shown(stock(ledger, hour(12))) == "980.0 to 6020.0 L"
+  expect shown(stock(ledger, hour(13))) == "5980.0 to 6020.0 L"
+}
+
+test "outside the dips, one end of the stock is the tank's own limit" {
+  expect shown(stock(leaking(), hour(-1))) == "9980.0 to 20000.0 L"
+  expect shown(stock(leaking(), hour(96))) == "0.0 to 5720.0 L"
+  expect shown(stock(sample_ledger([], []), hour(0))) == "0.0 to 20000.0 L"
+}
+
+test "the loss over a period lies between that of the dips inside it and around it" {
+  expect shown(loss(leaking(), hour(0), hour(72))) == "260.0 to 340.0 L"
+  expect shown(loss(leaking(), hour(12), hour(60))) == "60.0 to 340.0 L"
+  expect shown(loss(leaking(), hour(1), hour(2))) == "0.0 to 140.0 L"
+  expect shown(loss(leaking(), hour(48), hour(96))) == "60.0 to 5820.0 L"
+}
+
+test "a delivery that wasn't logged is a gain between dips, and leaves no estimate inside" {
+  ledger = sample_ledger([(0, 100), (24, 600)], [(0, 0), (24, 0)])
+  expect shown(loss(ledger, hour(0), hour(24))) == "-5040.0 to -4960.0 L"
+  expect shown(loss(ledger, hour(0), hour(12))) == "unknown"
+  expect shown(stock(ledger, hour(12))) == "unknown"
+}
