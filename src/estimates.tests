@@ -1,3 +1,4 @@
+import ./depot { Health, simulate_depot, tick, ticks }
 import ./samples { hour, sample_ledger }
 
 fn shown(range: Range?) -> Text {
@@ -46,4 +47,24 @@ test "a delivery that wasn't logged is a gain between dips, and leaves no estima
   expect shown(loss(ledger, hour(0), hour(24))) == "-5040.0 to -4960.0 L"
   expect shown(loss(ledger, hour(0), hour(12))) == "unknown"
   expect shown(stock(ledger, hour(12))) == "unknown"
+}
+
+fn has_millilitres(range: Range?, millilitres: Int) -> Bool {
+  range is some(known) and known.low <= i128(millilitres) * 1_000_000 <= known.high
+}
+
+test "a simulated depot's true stock and loss are inside their ranges" (seed: u64, health: Health) {
+  simulated = simulate_depot(seed, health)
+  records = simulated.ledger
+  is_covered = List.filled_by(ticks, n => health != :seeping or records.has_dip_at(tick(n)))
+  for from in 0..ticks {
+    if not is_covered[from] { continue }
+    expect has_millilitres(stock(records, tick(from)), simulated.stocks[from])
+    for to in from..ticks by 17 {
+      lost = simulated.lost_so_far[to] - simulated.lost_so_far[from]
+      if is_covered[to] {
+        expect has_millilitres(loss(records, tick(from), tick(to)), lost)
+      }
+    }
+  }
 }

@@ -1,0 +1,105 @@
+// A simulated depot. It keeps the truth, and logs measurements that err by as much as their bounds
+// allow. It works out the truth without any of the library's code.
+import random
+import ./amounts { Litres, Millimetres, Tolerance }
+import ./chart { Chart, Row }
+import ./deliveries { Deliveries, Delivery }
+import ./ledger { Dip, Ledger }
+import ./meter { Meter }
+import ./pump { Pump, Reading }
+
+pub const ticks = 120
+
+pub fn tick(n: Int) -> Moment { Moment.epoch() + n * 10m }
+
+// Fuel that enters without a delivery is `seeping`.
+pub table Health | millilitres_lost_each_tick: Int {
+  sound          | 0
+  dripping       | 1500
+  leaking        | 20_000
+  seeping        | -3000
+}
+
+// The lists have the true millilitres at each tick.
+pub data Depot { ledger: Ledger, stocks: List<Int>, lost_so_far: List<Int> }
+
+data SimulatedPump {
+  pump: Pump,
+  millilitres_per_count: Int,
+  read_one_in: Int,
+  count: Int,
+  readings: List<Reading> = [],
+}
+
+fn pick(edit rng: random.Rng, choices: [Int]) -> Int { choices[rng.below(choices.size)] }
+
+fn new_pump(edit rng: random.Rng) -> SimulatedPump {
+  rollover = Litres(pick(edit rng, [300, 2000, 100_000]))
+  SimulatedPump {
+    pump: Pump { name: "diesel", top_flow: 10, rollover, drift: 0.5 },
+    millilitres_per_count: pick(edit rng, [995, 1000, 1005]),
+    read_one_in: pick(edit rng, [1, 4, 20]),
+    count: 99_000 + rng.below(1000),
+  }
+}
+
+// The tank widens toward the top, and holds 20,000 L at 2 m. It strays 12.5 L from straight lines.
+fn new_chart(edit rng: random.Rng) -> Chart {
+  var rows: List<Row> = [Row { depth: 0, volume: 0 }]
+  for i in 1..=20 {
+    volume = 50 * i * i + pick(edit rng, [-3, 0, 3])
+    rows.push(Row { depth: Millimetres(100 * i), volume: Litres(volume) })
+  }
+
+  Chart.new(rows, Tolerance { litres: 3 }, if rng.below(4) > 0 { 12.5 } else { none })
+}
+
+fn take_dip(edit rng: random.Rng, at: Moment, millilitres: Int) -> Dip {
+  micrometres = (millilitres * 200_000).isqrt() + pick(edit rng, [-999, 0, 1000])
+  Dip { at, depth: Millimetres.units(micrometres), error: 1 }
+}
+
+pub fn simulate_depot(seed: u64, health: Health) -> Depot {
+  var rng = random.new(seed)
+  var pumps = List<SimulatedPump>()
+  for _ in 0..rng.below(4) { pumps.push(new_pump(edit rng)) }
+  dip_one_in = pick(edit rng, [1, 3, 12])
+  most_counts = pick(edit rng, [0, 10, 99])
+
+  var stock = 10_000_000, lost = 0, stocks = List<Int>(), lost_so_far = List<Int>()
+  var dips = List<Dip>(), delivered = List<Delivery>()
+  for n in 0..ticks {
+    at = tick(n)
+    if rng.below(dip_one_in) == 0 { dips.push(take_dip(edit rng, at, stock)) }
+    if rng.below(20) == 0 { dips.push(take_dip(edit rng, at, stock)) }
+    stocks.push(stock)
+    lost_so_far.push(lost)
+
+    for edit each_pump in pumps {
+      if rng.below(each_pump.read_one_in) == 0 {
+        shown = (each_pump.count + pick(edit rng, [-1, 0, 1])) * 1000
+        total = Litres.units(shown % each_pump.pump.rollover.units)
+        each_pump.readings.push(Reading { at, total, error: 1 })
+      }
+
+      counts = pick(edit rng, [0, most_counts, most_counts, rng.below(most_counts + 1)])
+      each_pump.count += counts
+      stock -= counts * each_pump.millilitres_per_count
+    }
+
+    stock -= health.millilitres_lost_each_tick
+    lost += health.millilitres_lost_each_tick
+
+    // A delivery may be logged at the same moment as the dip before it or after it.
+    if stock < 2_000_000 or (stock < 14_000_000 and rng.below(40) == 0) {
+      stock += 4_000_000 + pick(edit rng, [-22_000, 0, 22_000])
+      error = Tolerance { litres: 2, percent: 0.5 }
+      delivered.push(Delivery { at: at + pick(edit rng, [0, 5, 10]) * 1m, volume: 4000, error })
+    }
+  }
+
+  rng.shuffle(edit dips)
+  meters = pumps.map(each_pump => Meter.new(each_pump.pump, each_pump.readings.reversed()))
+  ledger = Ledger.new(new_chart(edit rng), dips, Deliveries.new(delivered), meters)
+  Depot { ledger, stocks, lost_so_far }
+}
