@@ -1,0 +1,100 @@
+// The entries of a log that a bookkeeper should know about.
+pub module
+
+import ./ledger { Ledger }
+import ./meter { Meter }
+import ./pump { Turns }
+import ./steps { Step }
+
+pub type Reason =
+  | rollover(pump: Text)
+  | ambiguous(pump: Text, turns: Turns)
+  | impossible(pump: Text)
+  | beside_impossible(pump: Text)
+  | unread(pump: Text)  // The dips start before this pump's readings, or go on after them.
+  | dip_too_deep
+  | dip_at_delivery
+
+// Whether an entry needs checking. The others only explain how the ranges came about.
+pub fn Reason.is_doubt(self) -> Bool {
+  match self {
+    :rollover(_) | :unread(_) => false
+    :ambiguous(_, _) | :impossible(_) | :beside_impossible(_) => true
+    :dip_too_deep | :dip_at_delivery => true
+  }
+}
+
+pub data Flag { from: Moment, to: Moment, reason: Reason }
+
+// Returns a ledger's flags in order of time.
+pub fn find(ledger: Ledger) -> List<Flag> {
+  // A step of a meter is either counted, in the only way that fits, or flagged as a doubt.
+  claim every each_meter in ledger.meters {
+    every at, step in each_meter.steps {
+      step is :counted(_)
+        or has_doubt(result, each_meter.readings[at].at, each_meter.readings[at + 1].at)
+    }
+  }
+
+  var flags = List<Flag>()
+  for each_meter in ledger.meters {
+    flags.append(step_flags(each_meter))
+    flags.append(unread_flags(ledger, each_meter))
+  }
+
+  for dip in ledger.too_deep {
+    flags.push(Flag { from: dip.at, to: dip.at, reason: :dip_too_deep })
+  }
+
+  for dip in ledger.dips {
+    if ledger.deliveries.has_one_at(dip.at) {
+      flags.push(Flag { from: dip.at, to: dip.at, reason: :dip_at_delivery })
+    }
+  }
+
+  flags.sorted_by(flag => flag.from)
+}
+
+spec fn has_doubt(flags: [Flag], from: Moment, to: Moment) -> Bool {
+  any flag in flags {
+    flag.from == from and flag.to == to and flag.reason.is_doubt()
+  }
+}
+
+fn step_flags(meter: Meter) -> List<Flag> {
+  claim every at, step in meter.steps {
+    step is :counted(_) or has_doubt(result, meter.readings[at].at, meter.readings[at + 1].at)
+  }
+
+  var flags = List<Flag>()
+  for at, step in meter.steps {
+    reason = reason_for(step, meter.pump.name) else continue
+    flags.push(Flag { from: meter.readings[at].at, to: meter.readings[at + 1].at, reason })
+  }
+
+  flags
+}
+
+fn reason_for(step: Step, pump: Str) -> Reason? {
+  match step {
+    :counted(turns) => if turns > 0 { :rollover(pump) } else { none }
+    :ambiguous(turns) => :ambiguous(pump, turns)
+    :impossible => :impossible(pump)
+    :beside_impossible => :beside_impossible(pump)
+  }
+}
+
+fn unread_flags(ledger: Ledger, meter: Meter) -> List<Flag> {
+  (some(first_dip), some(last_dip)) = (ledger.dips.first(), ledger.dips.last()) else return []
+  reason = Reason.unread(meter.pump.name)
+  (some(first), some(last)) = (meter.readings.first(), meter.readings.last())
+    else return [Flag { from: first_dip.at, to: last_dip.at, reason }]
+
+  var flags = List<Flag>()
+  if first_dip.at < first.at {
+    flags.push(Flag { from: first_dip.at, to: first.at, reason })
+  }
+
+  if last.at < last_dip.at { flags.push(Flag { from: last.at, to: last_dip.at, reason }) }
+  flags
+}

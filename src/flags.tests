@@ -1,0 +1,37 @@
+import ./samples { hour, sample_ledger }
+
+fn flag(from: Int, to: Int, take reason: Reason) -> Flag {
+  Flag { from: hour(from), to: hour(to), reason }
+}
+
+test "a tidy log has no flags" {
+  expect find(sample_ledger([(0, 500), (24, 900)], [(0, 0), (24, 1000)], [(9, 5000)])).is_empty()
+}
+
+test "a rollover is noted, and a gap that leaves room for one is a doubt" {
+  flags = find(sample_ledger([], [(0, 99_900), (1, 100), (200, 500)]))
+  expect flags == [
+    flag(0, 1, :rollover("diesel")),
+    flag(1, 200, :ambiguous("diesel", Turns { fewest: 0, most: 1 })),
+  ]
+  expect flags.map(found => found.reason.is_doubt()) == [false, true]
+}
+
+test "a lower reading that the pump couldn't have reached is flagged with its neighbours" {
+  expect find(sample_ledger([], [(0, 500), (1, 600), (2, 70), (3, 500), (4, 600)])) == [
+    flag(0, 1, :beside_impossible("diesel")),
+    flag(1, 2, :impossible("diesel")),
+    flag(2, 3, :beside_impossible("diesel")),
+  ]
+}
+
+test "a dip is flagged if it's too deep, or may be on either side of a delivery" {
+  expect find(sample_ledger([(0, 500), (9, 2003)], [(0, 0)], [(0, 5000)]))
+    == [flag(0, 0, :dip_at_delivery), flag(9, 9, :dip_too_deep)]
+}
+
+test "a pump whose readings don't span the dips is noted" {
+  expect find(sample_ledger([(0, 500), (9, 500)], [])) == [flag(0, 9, :unread("diesel"))]
+  expect find(sample_ledger([(0, 500), (9, 500)], [(2, 0), (7, 0)]))
+    == [flag(0, 2, :unread("diesel")), flag(7, 9, :unread("diesel"))]
+}
