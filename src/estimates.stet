@@ -45,6 +45,8 @@ pub fn loss(ledger: Ledger, from: Moment, to: Moment) -> Range? {
     }
   }
 
+  if from == to { return Range { low: 0, high: 0 } }
+
   opening = level_by(ledger, from)
   closing = level_from(ledger, to)
   around = ledger.loss_between(opening, closing)

@@ -38,6 +38,7 @@ test "outside the dips, one end of the stock is the tank's own limit" {
 test "the loss over a period lies between that of the dips inside it and around it" {
   expect shown(loss(leaking(), hour(0), hour(72))) == "260.0 to 340.0 L"
   expect shown(loss(leaking(), hour(12), hour(60))) == "60.0 to 340.0 L"
+  expect shown(loss(leaking(), hour(24), hour(24))) == "0.0 to 0.0 L"
   expect shown(loss(leaking(), hour(1), hour(2))) == "0.0 to 140.0 L"
   expect shown(loss(leaking(), hour(48), hour(96))) == "60.0 to 5820.0 L"
 }
