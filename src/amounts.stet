@@ -1,10 +1,17 @@
 // The units that measurements come in, and the ranges that are worked out from them.
 pub module
 
+pub type Volume = Decimal(3)
+pub type Length = Decimal(3)
+
 // A trillion litres is beyond any tank or meter, and keeps every total far from overflow.
-pub type Litres = Decimal(3) where 0 <= it <= 1_000_000_000_000
-pub type Millimetres = Decimal(3) where 0 <= it <= 1_000_000
+pub type Litres = Volume where 0 <= it <= 1_000_000_000_000
+pub type Millimetres = Length where 0 <= it <= 1_000_000
 pub type Percent = Decimal(4) where 0 <= it <= 50
+
+pub fn read_litres(text: Str) -> Litres? { Litres.of(try Volume.read(text)) }
+
+pub fn read_millimetres(text: Str) -> Millimetres? { Millimetres.of(try Length.read(text)) }
 
 // A Litres counts millilitres and a Percent counts millionths, so their product counts nanolitres.
 // Working in those means that no rounding builds up over a long log.

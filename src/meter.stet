@@ -38,7 +38,7 @@ pub fn Meter.new(take pump: Pump, unsorted: [Reading]) -> Meter fails PastRollov
     result.pump == old pump and is_permutation(result.readings, unsorted)
   }
 
-  if unsorted.first_where(reading => reading.total >= pump.rollover) is some(reading) {
+  if unsorted.first_where(reading => not pump.can_show(reading.total)) is some(reading) {
     fail PastRollover { pump: pump.name, reading }
   }
 

@@ -20,6 +20,8 @@ pub data Reading { at: Moment, total: Litres, error: Litres = 0 }
 // zero makes the meter seem to have slipped back across it.
 pub data Turns { fewest: i128, most: i128 }
 
+pub fn Pump.can_show(self, total: Litres) -> Bool { total < @rollover }
+
 // Returns the most that the pump can move between two times.
 pub fn Pump.flat_out(self, from: Moment, to: Moment) -> Nanolitres {
   claim (result - 1) * 60 < @sixty_times_flat_out(from, to) <= result * 60

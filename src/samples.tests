@@ -24,3 +24,18 @@ pub fn sample_ledger(
     [Meter.new(diesel, totals.map(((at, total)) => Reading { at: hour(at), total }))],
   )
 }
+
+// The same depot as a tank file, with a little error in its deliveries and its meter.
+pub const sample_tank = `
+  {
+    "chart": [[0, 0], [2000, 20000]],
+    "chart_error": {"litres": 0},
+    "chart_curve": 0,
+    "dip_error": 2,
+    "delivery_error": {"percent": 0.1},
+    "pumps": [
+      {"name": "diesel", "top_flow": 10, "rollover": 100000,
+       "drift_percent": 0, "reading_error": 0.5}
+    ]
+  }
+  `

@@ -1,0 +1,139 @@
+// Reads CSV logs of dips, deliveries and meter readings.
+pub module
+
+import csv
+import time
+import ./amounts { Litres, Millimetres, Tolerance, read_litres, read_millimetres }
+import ./deliveries { Deliveries, Delivery }
+import ./ledger { Dip, Ledger }
+import ./meter { Meter }
+import ./pump { Reading }
+import ./tank_file { Tank }
+
+pub data BadLine { line: Int, message: Text }
+
+// The entries of one or more logs, in any order.
+pub type Entries {
+  tank: Tank,
+  dips: List<Dip> = [],
+  deliveries: List<Delivery> = [],
+  delivered: Set<(Moment, Int)> = Set(),  // The time and millilitres of each delivery.
+  readings: List<List<Reading>>,          // For each of the tank's pumps.
+}
+
+pub fn Entries.new(take tank: Tank) -> Entries {
+  readings = List.filled_by(tank.pumps.size, _ => List<Reading>())
+  Entries { tank, readings }
+}
+
+const needed_columns: List<Text> = ["time", "kind", "value"]
+const other_columns: List<Text> = ["pump", "error", "note"]
+
+// Adds a log's entries, as far as its first bad line.
+pub fn Entries.add_log(edit self, text: Str) fails BadLine {
+  var reader = csv.named_reader(text, ',') catch e { fail bad_csv(e) }
+  reader.rename_columns(name => name.trim().lower_ascii()) catch e { fail bad_csv(e) }
+  check_columns(reader.names) catch e { fail BadLine { line: 1, message: e.message } }
+
+  while (reader.next() catch e { fail bad_csv(e) }) {
+    if reader.row.all(each_cell => each_cell.is_blank()) { continue }  // A spreadsheet's empty row.
+    @add_row(reader) catch e { fail BadLine { line: reader.line, message: e.message } }
+  }
+}
+
+fn bad_csv(error: csv.ParseError) -> BadLine {
+  BadLine { line: error.line, message: "{error.kind.message()}" }
+}
+
+data Refusal { message: Text }
+
+fn refusal(take message: Text) -> Refusal { Refusal { message } }
+
+// An unknown column is refused, since it may be "error" misspelled.
+fn check_columns(names: [Text]) {
+  if not needed_columns.all(name => names.has(name)) {
+    fail refusal("the first line must name the columns time, kind and value")
+  }
+
+  for name in names {
+    if not needed_columns.has(name) and not other_columns.has(name) {
+      fail refusal("the column \"{name}\" isn't time, kind, pump, value, error or note")
+    }
+  }
+}
+
+fn cell(reader: csv.Reader, column: Str) -> Str { (reader.get(column) else "").trim() }
+
+type Kind = dip | delivery | meter
+
+fn Entries.add_row(edit self, reader: csv.Reader) {
+  at = time.parse(cell(reader, "time"))
+    else fail refusal("the time must be like 2027-01-05T06:00:00Z or 2027-01-05T06:00:00+01:00")
+  kind = Kind.from_name(cell(reader, "kind").lower_ascii())
+    else fail refusal("the kind must be dip, delivery or meter")
+  (pump, value, error) = (cell(reader, "pump"), cell(reader, "value"), cell(reader, "error"))
+  if kind != :meter and not pump.is_empty() { fail refusal("only a meter reading has a pump") }
+
+  match kind {
+    :dip => @add_dip(at, value, error)
+    :delivery => @add_delivery(at, value, error)
+    :meter => @add_reading(at, pump, value, error)
+  }
+}
+
+fn Entries.add_dip(edit self, at: Moment, value: Str, own_error: Str) {
+  depth = millimetres("value", value)
+  error = if own_error.is_empty() { @tank.dip_error } else { millimetres("error", own_error) }
+  @dips.push(Dip { at, depth, error })
+}
+
+fn Entries.add_delivery(edit self, at: Moment, value: Str, own_error: Str) {
+  volume = litres("value", value)
+  error = if own_error.is_empty() {
+    @tank.delivery_error
+  } else {
+    Tolerance { litres: litres("error", own_error) }
+  }
+
+  // Logs that overlap would count a delivery twice, and that would pass for a theft.
+  if @delivered.has((at, volume.units)) {
+    fail refusal("a delivery of this size at this time is already logged")
+  }
+
+  @delivered.add((at, volume.units))
+  @deliveries.push(Delivery { at, volume, error })
+}
+
+fn Entries.add_reading(edit self, at: Moment, name: Str, value: Str, own_error: Str) {
+  place = @tank.pumps.find_where(setup => setup.pump.name == name)
+    else fail refusal("the tank file has no pump called \"{name}\"")
+  setup = @tank.pumps[place]
+  total = litres("value", value)
+  if not setup.pump.can_show(total) { fail refusal("the value must be below the meter's rollover") }
+
+  error = if own_error.is_empty() { setup.reading_error } else { litres("error", own_error) }
+  @readings[place].push(Reading { at, total, error })
+}
+
+fn litres(column: Str, text: Str) -> Litres {
+  read_litres(text) else fail bad_number(column, "0 to a trillion litres")
+}
+
+fn millimetres(column: Str, text: Str) -> Millimetres {
+  read_millimetres(text) else fail bad_number(column, "0 to a million millimetres")
+}
+
+fn bad_number(column: Str, range: Str) -> Refusal {
+  refusal("the {column} must be {range}, with at most 3 digits after the point")
+}
+
+pub fn Entries.ledger(self) -> Ledger {
+  var meters = List<Meter>()
+  for place, setup in @tank.pumps {
+    meters.push(Meter.new(setup.pump, @readings[place]) catch _ {
+      panic("each reading was checked as it was added")
+    })
+  }
+
+  Ledger.new(@tank.chart, @dips, Deliveries.new(@deliveries), meters)
+}

@@ -1,0 +1,89 @@
+import ./samples { hour, sample_tank }
+import ./tank_file
+
+const header = "time,kind,pump,value,error\n"
+
+fn ledger_of(logs: [Text]) -> Ledger {
+  var entries = Entries.new(tank_file.parse(sample_tank))
+  for log in logs { entries.add_log(log) }
+  entries.ledger()
+}
+
+fn problem(log: Str) -> Text {
+  _ = ledger_of([log]) catch BadLine(e) { return "{e.line}: {e.message}" }
+  "accepted"
+}
+
+const whole_log = """
+  time,kind,pump,value,error
+  1970-01-01T02:00:00Z,dip,,900.5,10
+  1970-01-01T01:00:00+01:00,dip,,1000,
+  1970-01-01T01:00:00Z,delivery,,5000,
+  1970-01-01T03:00:00Z,delivery,,200,7
+  1970-01-01T00:00:00Z,meter,diesel,17.25,
+  1970-01-01T02:00:00Z,meter,diesel,90,3
+  """
+
+test "an entry has the tank's error bound unless it gives its own" {
+  found = ledger_of([whole_log])
+  expect found.dips
+    == [Dip { at: hour(0), depth: 1000, error: 2 }, Dip { at: hour(2), depth: 900.5, error: 10 }]
+  expect found.deliveries.items == [
+    Delivery { at: hour(1), volume: 5000, error: Tolerance { percent: 0.1 } },
+    Delivery { at: hour(3), volume: 200, error: Tolerance { litres: 7 } },
+  ]
+  expect found.meters[0].readings == [
+    Reading { at: hour(0), total: 17.25, error: 0.5 },
+    Reading { at: hour(2), total: 90, error: 3 },
+  ]
+}
+
+test "logs from a spreadsheet are merged, whatever the order of their columns" {
+  found = ledger_of([
+    "\u{feff}Value, Kind ,Time,Note\r\n 900 ,Dip,1970-01-01 05:00:00Z,\"wet, windy\"\r\n,,,\r\n",
+    header + "1970-01-01T01:00:00Z,dip,,950,\n",
+  ])
+  expect found.dips.map(dip => (dip.at, dip.depth)) == [(hour(1), 950), (hour(5), 900)]
+}
+
+fn row_problem(cells: Str) -> Text { problem("{header}\n1970-01-01T00:00:00Z,{cells}\n") }
+
+test "a bad line is refused with its number" {
+  expect row_problem("sale,,1,") == "3: the kind must be dip, delivery or meter"
+  expect row_problem("dip,diesel,1,") == "3: only a meter reading has a pump"
+  expect row_problem(each("dip,,,", "dip,,-1,", "dip,,1000001,", "dip,,0.0001,"))
+    == "3: the value must be 0 to a million millimetres, with at most 3 digits after the point"
+  expect row_problem("delivery,,5,-1")
+    == "3: the error must be 0 to a trillion litres, with at most 3 digits after the point"
+  expect row_problem("meter,petrol,1,") == `3: the tank file has no pump called "petrol"`
+  expect row_problem("meter,diesel,100000,") == "3: the value must be below the meter's rollover"
+  expect row_problem("delivery,,5,000,").starts_with("3: ")
+}
+
+test "a time without a zone is refused" {
+  expect problem(header + "1970-01-01T00:00:00,dip,,1,").starts_with("2: the time must be like ")
+}
+
+test "a log needs the right columns" {
+  expect problem(each("", "time,value\n"))
+    == "1: the first line must name the columns time, kind and value"
+  expect problem("time,kind,value,eror\n")
+    == `1: the column "eror" isn't time, kind, pump, value, error or note`
+  expect problem("time,kind,value,Value\n").starts_with("1: ")
+}
+
+test "logs that overlap can't count a delivery twice" {
+  expect ledger_of([whole_log, whole_log]) fails BadLine { line: 4, .. }
+}
+
+test "a damaged log is refused, or keeps an entry for each line" (position: u16, byte: u8) {
+  var damaged = copy whole_log.bytes
+  damaged[Int(position) % damaged.size] = byte % 128
+  text = damaged.utf8_lossy()
+  found = ledger_of([text]) catch BadLine(_) { return }
+  entries = found.dips.size
+    + found.too_deep.size
+    + found.deliveries.items.size
+    + found.meters[0].readings.size
+  expect entries == text.lines().count(line => not line.is_blank()) - 1
+}
