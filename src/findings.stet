@@ -1,8 +1,10 @@
 // Finds the losses and gains that measurement error can't explain, however slowly they built up.
 pub module
 
+part proofs/findings
+
 import ./amounts { Nanolitres, Range }
-import ./ledger { Ledger, Truth, levels_are_right }
+import ./ledger { Ledger, Truth, dispensed_is_settled, levels_are_right }
 
 pub type Direction = loss | gain
 
@@ -19,44 +21,67 @@ pub fn find(ledger: Ledger, direction: Direction) -> List<Finding> {
   // Whenever two dips show more than error could explain, there's a report by the second of them.
   claim every last in 0..ledger.levels.size {
     every first in 0..last {
-      if amount(ledger, direction, first, last).low > 0 {
+      if has_every_amount(ledger, direction) and amount(ledger, direction, first, last).low > 0 {
         any finding in result { first < finding.last <= last }
       }
     }
   }
 
-  var findings = List<Finding>(), start = 0
+  // Trying every pair of dips would be too slow for a long log. But once the meters have been read
+  // again, a dip that's the better start for one end is the better start for every later end. So of
+  // the dips before `unsettled`, only the `leader` has to be tried.
+  var findings = List<Finding>(), leader = 0, unsettled = 1
+  spec var start = 0
   for last in 1..ledger.levels.size {
-    invariant 0 <= start < last
+    invariant 0 <= start <= leader < unsettled <= last
     invariant if findings.last() is some(latest) { latest.last == start } else { start == 0 }
-    invariant every end in 0..last {
-      every first in 0..end {
-        if amount(ledger, direction, first, end).low > 0 {
-          any finding in findings { first < finding.last <= end }
+    invariant leads(ledger, direction, start, leader, unsettled, last - 1)
+    invariant every earlier_end in 0..last {
+      every first in 0..earlier_end {
+        if has_every_amount(ledger, direction)
+            and amount(ledger, direction, first, earlier_end).low > 0 {
+          any finding in findings { first < finding.last <= earlier_end }
         }
       }
     }
 
-    var best = start
-    for first in start + 1..last {
+    end = ledger.levels[last].at
+    while unsettled < last and ledger.is_settled(ledger.levels[unsettled].at, end) {
+      invariant start <= leader < unsettled <= last
+      invariant leads(ledger, direction, start, leader, unsettled, last)
+
+      proof rank_is_kept(ledger, direction, leader, unsettled, last)
+
+      leader = better_start(ledger, direction, leader, unsettled, last)
+      unsettled += 1
+    }
+
+    var best = leader
+    for first in unsettled..last {
       invariant start <= best < last
-      invariant every other in start..first {
+      invariant not has_every_amount(ledger, direction) or every other in start..first {
         amount(ledger, direction, other, last).low <= amount(ledger, direction, best, last).low
       }
 
-      if amount(ledger, direction, first, last).low >= amount(ledger, direction, best, last).low {
-        best = first
-      }
+      best = better_start(ledger, direction, best, first, last)
     }
 
     found = amount(ledger, direction, best, last)
     if found.low > 0 {
       findings.push(Finding { first: best, last, amount: found })
-      start = last
+      spec start = last
+      leader = last
+      unsettled = last + 1
     }
   }
 
   findings
+}
+
+// Of two dips, returns the one since which more is certain. The later one wins a tie.
+fn better_start(ledger: Ledger, direction: Direction, earlier: Int, later: Int, last: Int) -> Int {
+  since_earlier = amount(ledger, direction, earlier, last)
+  if amount(ledger, direction, later, last).low >= since_earlier.low { later } else { earlier }
 }
 
 fn amount(ledger: Ledger, direction: Direction, first: Int, last: Int) -> Range {
@@ -64,6 +89,14 @@ fn amount(ledger: Ledger, direction: Direction, first: Int, last: Int) -> Range 
   match direction {
     :loss => lost
     :gain => lost.negated()
+  }
+}
+
+// Whether the amount between every two dips fits in 128 bits. Within the limits on the inputs, it
+// would take millions of pumps to break that.
+spec fn has_every_amount(ledger: Ledger, direction: Direction) -> Bool {
+  every last in 0..ledger.levels.size {
+    every first in 0..=last { amount(ledger, direction, first, last) returns _ }
   }
 }
 

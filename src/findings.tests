@@ -46,3 +46,28 @@ test "a simulated depot's findings are all real" (seed: u64, health: Health) {
   if lost <= 0 { expect find(records, :loss).is_empty() }
   if lost >= 0 { expect find(records, :gain).is_empty() }
 }
+
+// The slow and obvious search, which tries every pair of dips since the last finding.
+fn find_in_every_pair(ledger: Ledger, direction: Direction) -> List<Finding> {
+  var findings = List<Finding>(), start = 0
+  for last, closing in ledger.levels {
+    var best: Finding? = none
+    for first in start..last {
+      lost = ledger.loss_between(ledger.levels[first], closing)
+      range = if direction == :loss { lost } else { Range { low: -lost.high, high: -lost.low } }
+      if range.low >= (best?.amount.low else 1) { best = Finding { first, last, amount: range } }
+    }
+
+    if best is some(finding) {
+      findings.push(finding)
+      start = last
+    }
+  }
+
+  findings
+}
+
+test "the search agrees with trying every pair" (seed: u64, health: Health, direction: Direction) {
+  records = simulate_depot(seed, health).ledger
+  expect find(records, direction) == find_in_every_pair(records, direction)
+}

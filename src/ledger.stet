@@ -105,6 +105,9 @@ pub fn Ledger.dispensed(self, from: Moment, to: Moment) -> Range {
     if @admits(truth) { result.holds(truth.dispensed(from, to)) }
   }
 
+  claim result.low == @meters.sum(each_meter => each_meter.moved(from, to).low)
+  claim result.high == @meters.sum(each_meter => each_meter.moved(from, to).high)
+
   var total = Range { low: 0, high: 0 }
   for at, each_meter in @meters {
     invariant every truth: Truth {
@@ -142,6 +145,11 @@ pub fn Ledger.loss_between(self, opening: Level, closing: Level) -> Range {
   }
 
   opening.stock.plus(@booked_change(opening.at, closing.at)).minus(closing.stock)
+}
+
+// Whether every dip up to `from` keeps its rank as the start of a loss, for any end from `to` on.
+pub fn Ledger.is_settled(self, from: Moment, to: Moment) -> Bool {
+  @meters.all(each_meter => each_meter.is_settled(from, to))
 }
 
 pub spec fn Level.is_right(self, truth: Truth) -> Bool { @stock.holds(truth.stock(@at)) }

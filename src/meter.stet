@@ -91,6 +91,8 @@ spec fn Meter.readings_agree(self, truth: Truth, first: Int, last: Int) -> Bool 
 // Returns the fuel that the pump moved. If it stood idle, the low end may be a little below zero.
 pub fn Meter.moved(self, from: Moment, to: Moment) -> Range {
   require from <= to
+  claim never panics
+  claim terminates
   claim every truth: Truth {
     if @admits(truth) { result.holds(truth.moved(from, to)) }
   }
@@ -102,6 +104,13 @@ pub fn Meter.moved(self, from: Moment, to: Moment) -> Range {
   @moved_unread(first, from, @readings[first].at)
     .plus(@moved_between(first, end - 1))
     .plus(@moved_unread(end, @readings[end - 1].at, to))
+}
+
+// Whether the fuel moved since `from` has a share of its own by `to`, which stays the same however
+// far the period is extended. It doesn't while the two times lie between the same pair of readings.
+pub fn Meter.is_settled(self, from: Moment, to: Moment) -> Bool {
+  next = @readings_before(from)
+  next == 0 or next == @readings.size or @readings[next].at <= to
 }
 
 fn Meter.readings_before(self, moment: Moment) -> Int {

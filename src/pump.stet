@@ -22,11 +22,16 @@ pub data Turns { fewest: i128, most: i128 }
 
 pub fn Pump.can_show(self, total: Litres) -> Bool { total < @rollover }
 
-// Returns the most that the pump can move between two times.
+// Returns the most that the pump can move between two times. Each end is rounded, and not their
+// difference, so that the answers for two stretches add up to the answer for both.
 pub fn Pump.flat_out(self, from: Moment, to: Moment) -> Nanolitres {
-  claim (result - 1) * 60 < @sixty_times_flat_out(from, to) <= result * 60
+  claim (result - 1) * 60 < @sixty_times_flat_out(from, to) < (result + 1) * 60
 
-  -(-@top_flow.units * micros_between(from, to)).floor_div(60)
+  @flat_out_since_epoch(to) - @flat_out_since_epoch(from)
+}
+
+fn Pump.flat_out_since_epoch(self, moment: Moment) -> Nanolitres {
+  (i128(@top_flow.units) * moment.micros()).floor_div(60)
 }
 
 // Millilitres a minute, times microseconds, are sixtieths of a nanolitre.
@@ -34,15 +39,14 @@ pub spec fn Pump.sixty_times_flat_out(self, from: Moment, to: Moment) -> Int {
   @top_flow.units * (to.micros() - from.micros())
 }
 
-fn micros_between(from: Moment, to: Moment) -> i128 { i128(to.micros()) - from.micros() }
-
 // Returns the most millilitres that the meter can count between two times. That's more than the
 // pump can move, since the meter may run fast.
 pub fn Pump.most_counted(self, from: Moment, to: Moment) -> i128 {
   spec unit = 60 * (million - @drift.units)
   claim result * unit <= @sixty_times_flat_out(from, to) < (result + 1) * unit
 
-  (@top_flow.units * micros_between(from, to)).floor_div(60 * (million - @drift.units))
+  micros = i128(to.micros()) - from.micros()
+  (@top_flow.units * micros).floor_div(60 * (million - @drift.units))
 }
 
 // Whether the meter could have rolled over `turns` times between two readings: it didn't run

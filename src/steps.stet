@@ -53,7 +53,10 @@ pub spec fn Step.fits(self, pump: Pump, from: Reading, to: Reading) -> Bool {
 
 // The least and the most millilitres that a meter's readings can have advanced, with its rollovers
 // put back. It leaves out the error in the readings, which cancels from one step to the next.
-pub data Advance { least: i128, most: i128 }
+pub data Advance { least: Count, most: Count }
+
+// The fastest pump that the units allow counts less than 1 << 86 in the whole range of a Moment.
+pub type Count = i128 where -(1 << 100) <= it <= 1 << 100
 
 pub fn Step.advance(self, pump: Pump, from: Reading, to: Reading) -> Advance {
   claim if @fits(pump, from, to) { covers(result.least, result.most, pump, from, to) }

@@ -44,3 +44,18 @@ proof fn turns_are_bounded(pump: Pump, from: Reading, to: Reading, turns: Int) {
   prove least <= 1 << 120
   prove if turns >= 0 { turns <= rolled } else { rolled <= turns }
 }
+
+// Extending a period adds the same to it from either of two settled starts.
+pub proof fn moved_is_settled(
+  meter: Meter,
+  earlier: Moment,
+  later: Moment,
+  to: Moment,
+  end: Moment,
+) {
+  require earlier <= later <= to <= end, meter.is_settled(later, to)
+  claim meter.moved(earlier, end).low - meter.moved(later, end).low
+    == meter.moved(earlier, to).low - meter.moved(later, to).low
+  claim meter.moved(earlier, end).high - meter.moved(later, end).high
+    == meter.moved(earlier, to).high - meter.moved(later, to).high
+}
