@@ -20,7 +20,11 @@ pub type Nanolitres = i128
 pub const million: i128 = 1_000_000
 pub const litre: Nanolitres = 1_000_000_000
 
-pub fn nanolitres(volume: Litres) -> Nanolitres { i128(volume.units) * million }
+pub fn nanolitres(volume: Litres) -> Nanolitres {
+  claim result * 1000 == volume.units * litre
+
+  i128(volume.units) * million
+}
 
 // The least and the most that an amount of fuel can be.
 pub data Range { low: Nanolitres, high: Nanolitres }

@@ -50,9 +50,19 @@ pub fn Chart.new(take rows: List<Row>, error: Tolerance, curve: Litres? = none) 
 }
 
 // The most that the tank can hold.
-pub fn Chart.capacity(self) -> Nanolitres { @row_range(@rows.size - 1).high }
+pub fn Chart.capacity(self) -> Nanolitres {
+  claim result == @error.around(@rows[@rows.size - 1].volume).high
 
-fn Chart.row_range(self, row: Int) -> Range { @error.around(@rows[row].volume) }
+  @row_range(@rows.size - 1).high
+}
+
+fn Chart.row_range(self, row: Int) -> Range {
+  require 0 <= row < @rows.size
+  claim never panics
+  claim result == @error.around(@rows[row].volume)
+
+  @error.around(@rows[row].volume)
+}
 
 // Whether a tank that the chart describes, within its bounds, could hold `volume` at `depth`. A
 // depth here is in thousandths of a millimetre.

@@ -5,7 +5,11 @@ import ./amounts { Litres, Range, Tolerance }
 
 pub data Delivery { at: Moment, volume: Litres, error: Tolerance = Tolerance {} }
 
-pub fn Delivery.range(self) -> Range { @error.around(@volume) }
+pub fn Delivery.range(self) -> Range {
+  claim result == @error.around(@volume)
+
+  @error.around(@volume)
+}
 
 pub type Deliveries {
   pub readonly items: List<Delivery>,  // In order of time.

@@ -3,7 +3,7 @@ pub module
 
 part proofs/findings
 
-import ./amounts { Nanolitres, Range }
+import ./amounts { Range }
 import ./ledger { Ledger, Truth, dispensed_is_settled, levels_are_right }
 
 pub type Direction = loss | gain
@@ -85,6 +85,9 @@ fn better_start(ledger: Ledger, direction: Direction, earlier: Int, later: Int, 
 }
 
 fn amount(ledger: Ledger, direction: Direction, first: Int, last: Int) -> Range {
+  spec between = ledger.loss_between(ledger.levels[first], ledger.levels[last])
+  claim result.low == if direction == :loss { between.low } else { -between.high }
+
   lost = ledger.loss_between(ledger.levels[first], ledger.levels[last])
   match direction {
     :loss => lost

@@ -71,3 +71,16 @@ test "the search agrees with trying every pair" (seed: u64, health: Health, dire
   records = simulate_depot(seed, health).ledger
   expect find(records, direction) == find_in_every_pair(records, direction)
 }
+
+type Drip = Int where 1 <= it <= 4
+type DipError = Int where -2 <= it <= 2
+
+// The dips can hide 40 L, and the search allows another 40 L for them.
+test "no run of rough dips can hide a leak of more than twice their error" (
+  drip: Drip,
+  errors: [DipError; 10],
+) {
+  ledger = with_losses(List.filled_by(10, day => day * drip + errors[day]))
+  [first, ..] = find(ledger, :loss) else panic("the leak was missed")
+  expect (first.last - 1) * drip * 10 <= 80
+}
