@@ -86,8 +86,10 @@ pub spec fn Truth.loss(self, from: Moment, to: Moment) -> Int {
 
 // Whether every input is within its bounds.
 pub spec fn Ledger.admits(self, truth: Truth) -> Bool {
-  (every moment: Moment { @chart.admits(truth.depth(moment), truth.stock(moment)) })
-    and (every dip in @dips { dip.allows(truth.depth(dip.at)) })
+  (every moment: Moment { 0 <= truth.stock(moment) <= @chart.capacity() })
+    and (every dip in @dips {
+      dip.allows(truth.depth(dip.at)) and @chart.admits(truth.depth(dip.at), truth.stock(dip.at))
+    })
     and @deliveries.admits(truth.deliveries)
     and truth.pumps.size == @meters.size
     and every at, each_meter in @meters { each_meter.admits(truth.pumps[at]) }

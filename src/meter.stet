@@ -74,7 +74,7 @@ pub spec fn Meter.admits(self, truth: Truth) -> Bool {
 }
 
 spec fn keeps_to_top_flow(pump: Pump, truth: Truth, from: Moment, to: Moment) -> Bool {
-  from > to or 0 <= 60 * truth.moved(from, to) <= pump.sixty_times_flat_out(from, to)
+  from > to or 0 <= truth.moved(from, to) <= pump.flat_out(from, to)
 }
 
 spec fn Meter.readings_agree(self, truth: Truth, first: Int, last: Int) -> Bool {
@@ -86,6 +86,7 @@ spec fn Meter.readings_agree(self, truth: Truth, first: Int, last: Int) -> Bool 
   moved = truth.moved(@readings[first].at, @readings[last].at)
   (count - error) * (million - @pump.drift.units) <= moved
     and moved <= (count + error) * (million + @pump.drift.units)
+    and 60 * moved <= @pump.sixty_times_flat_out(@readings[first].at, @readings[last].at)
 }
 
 // Returns the fuel that the pump moved. If it stood idle, the low end may be a little below zero.
