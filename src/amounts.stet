@@ -70,11 +70,12 @@ pub Range is Shown {
 // How far the truth may be from a recorded volume: a fixed amount plus a share of that volume.
 pub data Tolerance { litres: Litres = 0, percent: Percent = 0 }
 
+// The low end is below zero if the error is more than the volume.
 pub fn Tolerance.around(self, volume: Litres) -> Range {
   spec error = @litres.units * million + volume.units * @percent.units
-  claim result.low == max(volume.units * million - error, 0)
+  claim result.low == volume.units * million - error
   claim result.high == volume.units * million + error
 
   margin = nanolitres(@litres) + i128(volume.units) * @percent.units
-  Range { low: max(nanolitres(volume) - margin, 0), high: nanolitres(volume) + margin }
+  Range { low: nanolitres(volume) - margin, high: nanolitres(volume) + margin }
 }

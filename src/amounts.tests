@@ -1,6 +1,6 @@
 test "a tolerance adds its fixed part to its share" {
   expect "{Tolerance { litres: 10, percent: 0.5 }.around(8000)}" == "7950.0 to 8050.0 L"
-  expect "{Tolerance { litres: 10 }.around(4)}" == "0.0 to 14.0 L"
+  expect "{Tolerance { litres: 10 }.around(4)}" == "-6.0 to 14.0 L"
 }
 
 test "a difference is as uncertain as both of its parts" {

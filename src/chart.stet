@@ -104,7 +104,7 @@ pub fn Chart.volume(self, depth: Millimetres, error: Millimetres) -> Range? {
 
   shallowest = depth.units - error.units
   if shallowest > @rows[@rows.size - 1].depth.units { return none }
-  Range { low: @least_at(shallowest), high: @most_at(depth.units + error.units) }
+  Range { low: max(@least_at(shallowest), 0), high: @most_at(depth.units + error.units) }
 }
 
 fn Chart.least_at(self, depth: Int) -> Nanolitres {

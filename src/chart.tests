@@ -25,6 +25,12 @@ test "with a curve, a dip follows the line between rows" {
   expect shown(small_chart(Tolerance { percent: 1 }, 0), 150, 0) == "990.0 to 1010.0 L"
 }
 
+test "the chart's error applies in full next to an empty row" {
+  chart = Chart.new(rows_of([(0, 0), (100, 1000)]), Tolerance { litres: 10 }, 0)
+  expect shown(chart, 50, 0) == "490.0 to 510.0 L"
+  expect shown(chart, 0, 0) == "0.0 to 10.0 L"
+}
+
 test "the ends of the chart" {
   chart = small_chart(Tolerance { litres: 2 }, 0)
   expect shown(chart, 0, 5) == "0.0 to 502.0 L"

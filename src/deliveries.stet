@@ -6,9 +6,13 @@ import ./amounts { Litres, Range, Tolerance }
 pub data Delivery { at: Moment, volume: Litres, error: Tolerance = Tolerance {} }
 
 pub fn Delivery.range(self) -> Range {
-  claim result == @error.around(@volume)
+  claim every amount: i128 {
+    result.holds(amount) == (amount >= 0 and @error.around(@volume).holds(amount))
+  }
 
-  @error.around(@volume)
+  claim result.low >= 0
+
+  @error.around(@volume).at_least_zero()
 }
 
 pub type Deliveries {
