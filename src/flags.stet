@@ -11,14 +11,16 @@ pub type Reason =
   | ambiguous(pump: Text, turns: Turns)
   | impossible(pump: Text)
   | beside_impossible(pump: Text)
-  | unread(pump: Text)  // The dips start before this pump's readings, or go on after them.
+  | unread(pump: Text, dips: Int)  // This many dips are before a pump's readings, or after them.
   | dip_too_deep
   | dip_at_delivery
 
 // Whether an entry needs checking. The others only explain how the ranges came about.
 pub fn Reason.is_doubt(self) -> Bool {
   match self {
-    :rollover(_) | :unread(_) => false
+    :rollover(_) => false
+    // One is usual, as a meter is read a few minutes from the dip. Between two, a leak could hide.
+    :unread(_, dips) => dips >= 2
     :ambiguous(_, _) | :impossible(_) | :beside_impossible(_) => true
     :dip_too_deep | :dip_at_delivery => true
   }
@@ -85,16 +87,25 @@ fn reason_for(step: Step, pump: Str) -> Reason? {
 }
 
 fn unread_flags(ledger: Ledger, meter: Meter) -> List<Flag> {
-  (some(first_dip), some(last_dip)) = (ledger.dips.first(), ledger.dips.last()) else return []
-  reason = Reason.unread(meter.pump.name)
-  (some(first), some(last)) = (meter.readings.first(), meter.readings.last())
-    else return [Flag { from: first_dip.at, to: last_dip.at, reason }]
+  first_dip = ledger.dips.first() else return []
+  last_dip = ledger.dips[ledger.dips.size - 1]
+  name = meter.pump.name
+  first = meter.readings.first() else return [
+    Flag { from: first_dip.at, to: last_dip.at, reason: :unread(name, ledger.dips.size) },
+  ]
+
+  last = meter.readings[meter.readings.size - 1]
+  early = ledger.dips_before(first.at)
+  late = ledger.dips.size - ledger.dips_through(last.at)
 
   var flags = List<Flag>()
-  if first_dip.at < first.at {
-    flags.push(Flag { from: first_dip.at, to: first.at, reason })
+  if early > 0 {
+    flags.push(Flag { from: first_dip.at, to: first.at, reason: :unread(name, early) })
   }
 
-  if last.at < last_dip.at { flags.push(Flag { from: last.at, to: last_dip.at, reason }) }
+  if late > 0 {
+    flags.push(Flag { from: last.at, to: last_dip.at, reason: :unread(name, late) })
+  }
+
   flags
 }

@@ -30,8 +30,10 @@ test "a dip is flagged if it's too deep, or may be on either side of a delivery"
     == [flag(0, 0, :dip_at_delivery), flag(9, 9, :dip_too_deep)]
 }
 
-test "a pump whose readings don't span the dips is noted" {
-  expect find(sample_ledger([(0, 500), (9, 500)], [])) == [flag(0, 9, :unread("diesel"))]
-  expect find(sample_ledger([(0, 500), (9, 500)], [(2, 0), (7, 0)]))
-    == [flag(0, 2, :unread("diesel")), flag(7, 9, :unread("diesel"))]
+test "a pump whose readings don't span the dips is noted, and a doubt if it misses two" {
+  expect find(sample_ledger([(0, 500), (9, 500)], [])) == [flag(0, 9, :unread("diesel", 2))]
+
+  flags = find(sample_ledger([(0, 500), (8, 500), (9, 500)], [(2, 0), (7, 0)]))
+  expect flags == [flag(0, 2, :unread("diesel", 1)), flag(7, 9, :unread("diesel", 2))]
+  expect flags.map(found => found.reason.is_doubt()) == [false, true]
 }
