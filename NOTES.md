@@ -6,6 +6,9 @@
   delivery. Estimates at the times of dips don't need this. A gain that the dips show is reported.
 - **May the dips settle an ambiguous meter reading?** The spec says to flag it, so we never choose:
   the ranges cover every count of rollovers that the pump could have made.
+- **What is "what measurement error could explain"?** We take the worst case of every bound, and no
+  statistics. So a leak that's slower than the meters' drift and the deliveries' error is never
+  reported, since those could explain it for ever.
 
 ## Rules that must always hold
 1. If my measurements are within their bounds, the true stock is inside the range that I'm given.
@@ -15,3 +18,26 @@
 5. A loss is reported as soon as its total is more than measurement error could explain, however
    slowly it built up.
 6. A line of my log is never skipped or misread in silence.
+
+## Other rules
+- Times are taken as exact, and a delivery as arriving all at once. Temperature isn't corrected for,
+  so its effect has to be inside the error bounds.
+- A percentage is a share of the recorded figure, and is at most 50.
+- A higher reading is ambiguous too, if the meter had time to go all the way round as well.
+- A reading that's lower by no more than the two readings' error needs no rollover to explain it.
+- If no count of rollovers explains a step, the pump may have done anything up to its top flow in
+  that step and in the step on each side of it. The same goes before a meter's first reading and
+  after its last.
+- Dips outside a meter's readings are noted, and need checking if there are two or more at one end.
+- There's no entry for a meter that's reset or replaced. It's flagged as an impossible step, unless
+  the pump could have rolled it over, in which case it's counted and noted as a rollover.
+- A dip that's deeper than the chart by more than its error is flagged and not used.
+- A dip at the very time of a delivery is flagged, and the ranges allow for either order.
+- After the last dip the stock may be as low as 0, and before the first as high as a full tank.
+- An estimate away from a dip is "unknown" if only a gain could explain the records.
+- After a loss is reported the search starts again, so a leak that goes on is reported each time that
+  it outgrows the error.
+- A period lists each loss or gain in the whole log that overlaps it, and each flag between the dips
+  around it. If an end isn't given, it lists all the flags on that side.
+- A log is refused at its first bad line. That includes an unknown column, a reading at or above the
+  rollover, and a second delivery of the same size at the same time.
