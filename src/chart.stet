@@ -139,6 +139,14 @@ fn Chart.most_at(self, depth: Int) -> Nanolitres {
   base = @row_range(next - 1).high
   proof rows_rise(self, next)
   line = base + @share_of_rise(next, depth, ceiling - base)
+  prove every true_depth: Int {
+    every volume: i128 {
+      if true_depth <= depth and @admits(true_depth, volume) { volume <= line + nanolitres(curve) }
+    }
+  } by {
+    under_the_line(self, next, depth, line - base, true_depth, volume)
+  }
+
   min(ceiling, line + nanolitres(curve))
 }
 
@@ -158,4 +166,29 @@ proof fn rows_rise(chart: Chart, row: Int) {
   require 1 <= row < chart.rows.size
   claim chart.row_range(row - 1).low <= chart.row_range(row).low
   claim chart.row_range(row - 1).high <= chart.row_range(row).high
+}
+
+// A shallower depth holds no more than the upper line allows at `depth`, where it has risen by
+// `risen`.
+proof fn under_the_line(
+  chart: Chart,
+  row: Int,
+  depth: Int,
+  risen: Int,
+  true_depth: Int,
+  volume: Int,
+) {
+  require 1 <= row < chart.rows.size, true_depth <= depth <= chart.rows[row].depth.units
+  require chart.admits(true_depth, volume), risen >= 0
+
+  spec start = chart.rows[row - 1].depth.units
+  spec base = chart.row_range(row - 1).high
+  spec rise = chart.row_range(row).high - base
+
+  require rise >= 0, rise * (depth - start) < (risen + 1) * (chart.rows[row].depth.units - start)
+
+  claim if chart.curve is some(curve) { volume <= base + risen + nanolitres(curve) }
+
+  prove chart.is_near_line(row, true_depth, volume)
+  prove rise * (true_depth - start) <= rise * (depth - start)
 }
