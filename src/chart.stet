@@ -119,7 +119,6 @@ fn Chart.least_at(self, depth: Int) -> Nanolitres {
   floor = @row_range(next - 1).low
   if next == @rows.size { return floor }
   curve = @curve else return floor
-  proof rows_rise(self, next)
   line = floor + @share_of_rise(next, depth, @row_range(next).low - floor)
   max(floor, line - nanolitres(curve))
 }
@@ -143,8 +142,6 @@ fn Chart.most_at(self, depth: Int) -> Nanolitres {
     every volume: i128 {
       if true_depth <= depth and @admits(true_depth, volume) { volume <= line + nanolitres(curve) }
     }
-  } by {
-    under_the_line(self, next, depth, line - base, true_depth, volume)
   }
 
   min(ceiling, line + nanolitres(curve))
@@ -166,29 +163,4 @@ proof fn rows_rise(chart: Chart, row: Int) {
   require 1 <= row < chart.rows.size
   claim chart.row_range(row - 1).low <= chart.row_range(row).low
   claim chart.row_range(row - 1).high <= chart.row_range(row).high
-}
-
-// A shallower depth holds no more than the upper line allows at `depth`, where it has risen by
-// `risen`.
-proof fn under_the_line(
-  chart: Chart,
-  row: Int,
-  depth: Int,
-  risen: Int,
-  true_depth: Int,
-  volume: Int,
-) {
-  require 1 <= row < chart.rows.size, true_depth <= depth <= chart.rows[row].depth.units
-  require chart.admits(true_depth, volume), risen >= 0
-
-  spec start = chart.rows[row - 1].depth.units
-  spec base = chart.row_range(row - 1).high
-  spec rise = chart.row_range(row).high - base
-
-  require rise >= 0, rise * (depth - start) < (risen + 1) * (chart.rows[row].depth.units - start)
-
-  claim if chart.curve is some(curve) { volume <= base + risen + nanolitres(curve) }
-
-  prove chart.is_near_line(row, true_depth, volume)
-  prove rise * (true_depth - start) <= rise * (depth - start)
 }

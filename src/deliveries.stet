@@ -63,8 +63,6 @@ pub fn Deliveries.between(self, from: Moment, to: Moment) -> Range {
     totals_cover(self, truth, @count_before(from), @count_through(to))
     if from < to {
       totals_cover(self, truth, @count_through(from), @count_before(to))
-    } else {
-      totals_cover(self, truth, @count_before(to), @count_through(from))
     }
   }
 

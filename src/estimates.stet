@@ -6,7 +6,7 @@
 pub module
 
 import ./amounts { Nanolitres, Range }
-import ./ledger { Ledger, Level, Truth, levels_are_right }
+import ./ledger { Ledger, Level, Truth }
 
 // Whether fuel only ever entered the tank by a logged delivery.
 pub spec fn never_gains(truth: Truth) -> Bool {
@@ -78,7 +78,6 @@ fn least_loss_inside(ledger: Ledger, from: Moment, to: Moment) -> Nanolitres {
         and truth.loss(ledger.levels[first].at, ledger.levels[last].at) <= truth.loss(from, to)
     }
   } by {
-    levels_are_right(ledger, truth)
     a_part_loses_no_more(truth, from, ledger.levels[first].at, ledger.levels[last].at, to)
   }
 
@@ -96,8 +95,6 @@ pub fn level_by(ledger: Ledger, moment: Moment) -> Level {
   claim if ledger.has_dip_at(moment) { result.at == moment }
   claim every truth: Truth {
     if ledger.admits(truth) { result.is_right(truth) }
-  } by {
-    levels_are_right(ledger, truth)
   }
 
   ledger.levels.get(ledger.dips_through(moment) - 1) else undipped(ledger, moment)
@@ -109,8 +106,6 @@ pub fn level_from(ledger: Ledger, moment: Moment) -> Level {
   claim if ledger.has_dip_at(moment) { result.at == moment }
   claim every truth: Truth {
     if ledger.admits(truth) { result.is_right(truth) }
-  } by {
-    levels_are_right(ledger, truth)
   }
 
   ledger.levels.get(ledger.dips_before(moment)) else undipped(ledger, moment)
@@ -126,5 +121,4 @@ proof fn a_part_loses_no_more(truth: Truth, start: Moment, from: Moment, to: Mom
 
   prove truth.dispensed(start, end)
     == truth.dispensed(start, from) + truth.dispensed(from, to) + truth.dispensed(to, end)
-  prove truth.loss(start, from) >= 0 and truth.loss(to, end) >= 0
 }

@@ -4,7 +4,7 @@ pub module
 part proofs/findings
 
 import ./amounts { Range }
-import ./ledger { Ledger, Truth, dispensed_is_settled, levels_are_right }
+import ./ledger { Ledger, Truth, dispensed_is_settled }
 
 pub type Direction = loss | gain
 
@@ -36,6 +36,8 @@ pub fn find(ledger: Ledger, direction: Direction) -> List<Finding> {
     invariant 0 <= start <= leader < unsettled <= last
     invariant if findings.last() is some(latest) { latest.last == start } else { start == 0 }
     invariant leads(ledger, direction, start, leader, unsettled, last - 1)
+
+    // Nothing that the earlier dips show has been missed.
     invariant every earlier_end in 0..last {
       every first in 0..earlier_end {
         if has_every_amount(ledger, direction)
@@ -48,6 +50,8 @@ pub fn find(ledger: Ledger, direction: Direction) -> List<Finding> {
     end = ledger.levels[last].at
     while unsettled < last and ledger.is_settled(ledger.levels[unsettled].at, end) {
       invariant start <= leader < unsettled <= last
+
+      // Whichever dip loses here can be forgotten, as it would lose at every later end too.
       invariant leads(ledger, direction, start, leader, unsettled, last)
 
       proof rank_is_kept(ledger, direction, leader, unsettled, last)

@@ -47,10 +47,6 @@ pub fn Ledger.new(
       every i in 0..j { levels[i].at <= levels[j].at }
     }
 
-    invariant every level in levels {
-      every later in at..sorted.size { level.at <= sorted[later].at }
-    }
-
     if chart.volume(dip.depth, dip.error) is some(stock) {
       dips.push(dip)
       levels.push(Level { at: dip.at, stock })
@@ -180,10 +176,4 @@ pub fn Ledger.dips_through(self, moment: Moment) -> Int {
 pub proof fn levels_are_right(ledger: Ledger, truth: Truth) {
   require ledger.admits(truth)
   claim every level in ledger.levels { level.is_right(truth) }
-
-  prove every at, level in ledger.levels { level.is_right(truth) } by {
-    prove shows(ledger.chart, ledger.dips[at], level)
-    prove ledger.dips[at].allows(truth.depth(level.at))
-    prove ledger.chart.admits(truth.depth(level.at), truth.stock(level.at))
-  }
 }

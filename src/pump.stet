@@ -73,8 +73,6 @@ pub fn Pump.turns(self, from: Reading, to: Reading) -> Turns? {
   most = (reach + error - change).floor_div(@rollover.units)
   prove every turns: i128 { @could_turn(from, to, turns) == (fewest <= turns <= most) } by {
     spec count = change + turns * @rollover.units
-    prove (count + error >= 0) == (fewest <= turns)
-    prove (count - error <= reach) == (turns <= most)
     prove (count - error <= reach)
       == (60 * (count - error) * (million - @drift.units) <= @sixty_times_flat_out(from.at, to.at))
   }

@@ -25,6 +25,7 @@ proof fn rank_is_kept(ledger: Ledger, direction: Direction, earlier: Int, later:
         == amount(ledger, direction, earlier, last).low - amount(ledger, direction, later, last).low
     }
   } by {
+    // Apart from the fuel dispensed, each amount is one term for its start and one for its end.
     prove amount(ledger, direction, earlier, end) returns _
     prove amount(ledger, direction, later, end) returns _
     prove amount(ledger, direction, earlier, last) returns _

@@ -28,9 +28,6 @@ proof fn step_covers(meter: Meter, truth: Truth, at: Int) {
   claim meter.advances[at + 1].least - meter.advances[at].least <= count
   claim count <= meter.advances[at + 1].most - meter.advances[at].most
 
-  prove meter.readings_agree(truth, at, at + 1)
-  prove keeps_to_top_flow(meter.pump, truth, from.at, to.at)
-  prove meter.pump.could_turn(from, to, turns)
   turns_are_bounded(meter.pump, from, to, turns)
 }
 
@@ -40,9 +37,7 @@ proof fn turns_are_bounded(pump: Pump, from: Reading, to: Reading, turns: Int) {
 
   spec rolled = turns * pump.rollover.units
   spec least = to.total.units - from.total.units + rolled - from.error.units - to.error.units
-  prove pump.sixty_times_flat_out(from.at, to.at) <= 1 << 120
   prove least <= 1 << 120
-  prove if turns >= 0 { turns <= rolled } else { rolled <= turns }
 }
 
 // Extending a period adds the same to it from either of two settled starts.
