@@ -19,9 +19,7 @@ pub type Deliveries {
   pub readonly items: List<Delivery>,  // In order of time.
   totals: List<Range>,                 // Of the first 0, 1, 2 and so on.
 }
-  claim every j in 0..@items.size {
-    every i in 0..j { @items[i].at <= @items[j].at }
-  }
+  claim is_by_time(@items)
   claim @totals.size == @items.size + 1
   claim every at, item in @items {
     @totals[at + 1].low == @totals[at].low + item.range().low
@@ -32,10 +30,38 @@ pub type Deliveries {
 pub fn Deliveries.new(unsorted: [Delivery]) -> Deliveries {
   claim is_permutation(result.items, unsorted)
 
-  items = unsorted.sorted_by(item => item.at)
+  Deliveries.of_sorted(in_order(unsorted))
+}
+
+fn in_order(items: [Delivery]) -> List<Delivery> {
+  claim is_permutation(result, items) and is_by_time(result)
+
+  items.sorted_by(
+    item => (item.at, item.volume.units, item.error.litres.units, item.error.percent.units)
+  )
+}
+
+spec fn is_by_time(items: [Delivery]) -> Bool {
+  every j in 0..items.size {
+    every i in 0..j { items[i].at <= items[j].at }
+  }
+}
+
+fn Deliveries.of_sorted(take items: List<Delivery>) -> Deliveries {
+  proved require is_by_time(items)
+  claim result.items == old items
+
   var totals: List<Range> = [Range { low: 0, high: 0 }]
   for at, item in items { totals.push(totals[at].plus(item.range())) }
   Deliveries { items, totals }
+}
+
+// The order that the deliveries are given in makes no difference.
+pub proof fn order_is_ignored(one: [Delivery], other: [Delivery]) {
+  require is_permutation(one, other)
+  claim Deliveries.new(one) == Deliveries.new(other)
+
+  prove in_order(one) == in_order(other)
 }
 
 // What really arrived: the nanolitres in each delivery, and their running total at each moment.

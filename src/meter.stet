@@ -16,9 +16,7 @@ pub type Meter {
   pub readonly steps: List<Step>,        // From each reading to the next.
   advances: List<Advance>,               // From the first reading to each.
 }
-  claim every j in 0..@readings.size {
-    every i in 0..j { @readings[i].at <= @readings[j].at }
-  }
+  claim is_by_time(@readings)
   claim @steps.size == max(@readings.size - 1, 0) and @advances.size == @steps.size + 1
   claim every at, step in @steps { step.fits(@pump, @readings[at], @readings[at + 1]) }
   claim every at in 0..@steps.size {
@@ -42,7 +40,27 @@ pub fn Meter.new(take pump: Pump, unsorted: [Reading]) -> Meter fails PastRollov
     fail PastRollover { pump: pump.name, reading }
   }
 
-  readings = unsorted.sorted_by(reading => reading.at)
+  Meter.of_sorted(pump, in_order(unsorted))
+}
+
+// Of readings at one time the highest comes first. A period then starts from the highest and ends
+// at the lowest, which leaves the least room for a loss to hide in.
+fn in_order(readings: [Reading]) -> List<Reading> {
+  claim is_permutation(result, readings) and is_by_time(result)
+
+  readings.sorted_by(reading => (reading.at, -reading.total.units, reading.error.units))
+}
+
+spec fn is_by_time(readings: [Reading]) -> Bool {
+  every j in 0..readings.size {
+    every i in 0..j { readings[i].at <= readings[j].at }
+  }
+}
+
+fn Meter.of_sorted(take pump: Pump, take readings: List<Reading>) -> Meter {
+  proved require is_by_time(readings)
+  claim result.pump == old pump and result.readings == old readings
+
   steps = judge(pump, readings)
   var advances: List<Advance> = [Advance { least: 0, most: 0 }]
   for at, step in steps {
@@ -52,6 +70,14 @@ pub fn Meter.new(take pump: Pump, unsorted: [Reading]) -> Meter fails PastRollov
   }
 
   Meter { pump, readings, steps, advances }
+}
+
+// The order that the readings are given in makes no difference.
+pub proof fn order_is_ignored(pump: Pump, one: [Reading], other: [Reading]) {
+  require is_permutation(one, other)
+  claim if Meter.new(pump, one) returns meter { Meter.new(pump, other) == meter }
+
+  prove in_order(one) == in_order(other)
 }
 
 // What a pump really did: its running total of nanolitres at each moment, and how many times its

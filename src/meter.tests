@@ -16,6 +16,13 @@ test "readings in any order add up across a rollover" {
   expect meter.shown(60, 120) == "1600.0 to 1600.0 L"
 }
 
+test "of two readings at one time, a period starts from the higher and ends at the lower" {
+  (one, other) = each((56, 58), (58, 56))
+  meter = meter_of(diesel, [(0, 0), (60, Litres(one)), (60, Litres(other)), (120, 100)], 1)
+  expect meter.shown(0, 60) == "54.0 to 58.0 L"
+  expect meter.shown(60, 120) == "40.0 to 44.0 L"
+}
+
 test "the error in readings doesn't build up, but drift does" {
   meter = meter_of(Pump { ..diesel, drift: 1 }, [(0, 0), (60, 1000), (120, 2000), (180, 3000)], 1)
   expect meter.shown(0, 60) == "988.0 to 1012.1 L"
