@@ -64,84 +64,132 @@ fn Chart.row_range(self, row: Int) -> Range {
   @error.around(@rows[row].volume)
 }
 
-// Whether a tank that the chart describes, within its bounds, could hold `volume` at `depth`. A
-// depth here is in thousandths of a millimetre.
-pub spec fn Chart.admits(self, depth: Int, volume: Int) -> Bool {
-  0 <= volume <= @capacity()
-    and depth <= @rows[@rows.size - 1].depth.units
-    and (every i, row in @rows {
-      (depth < row.depth.units or volume >= @row_range(i).low)
-        and (depth > row.depth.units or volume <= @row_range(i).high)
-    })
-    and every i in 1..@rows.size { @is_near_line(i, depth, volume) }
+// The depth of a full tank. A depth that's an Int is in thousandths of a millimetre.
+pub fn Chart.full_depth(self) -> Int { @rows[@rows.size - 1].depth.units }
+
+// Whether a tank that the chart describes, within its bounds, could hold as little as `volume` when
+// the fuel is at least `depth` deep.
+pub spec fn Chart.admits_as_little(self, depth: Int, volume: Int) -> Bool {
+  volume >= 0
+    and (every i, row in @rows { depth < row.depth.units or volume >= @row_range(i).low })
+    and every i in 1..@rows.size { @clears_low_line(i, depth, volume) }
 }
 
-// Whether a depth between `row` and the one before it keeps within `curve` of their straight line.
-spec fn Chart.is_near_line(self, row: Int, depth: Int, volume: Int) -> Bool {
+// Whether it could hold as much as `volume` when the fuel is at most `depth` deep.
+pub spec fn Chart.admits_as_much(self, depth: Int, volume: Int) -> Bool {
+  volume <= @capacity()
+    and (every i, row in @rows { depth > row.depth.units or volume <= @row_range(i).high })
+    and every i in 1..@rows.size { @clears_high_line(i, depth, volume) }
+}
+
+// Whether a volume is at most `curve` below the line from the least that the row before `row` may
+// hold to the least that `row` may. It only applies to a depth between the two.
+spec fn Chart.clears_low_line(self, row: Int, depth: Int, volume: Int) -> Bool {
   curve = @curve else return true
   if not (1 <= row < @rows.size) { return true }
   above = depth - @rows[row - 1].depth.units
   height = @rows[row].depth.units - @rows[row - 1].depth.units
-  if not (0 <= above <= height) { return true }
+  (base, top) = (@row_range(row - 1).low, @row_range(row).low)
+  not (0 <= above <= height) or (volume + nanolitres(curve) - base) * height >= (top - base) * above
+}
 
-  lower = @row_range(row - 1)
-  upper = @row_range(row)
-  (volume + nanolitres(curve) - lower.low) * height >= (upper.low - lower.low) * above
-    and (volume - nanolitres(curve) - lower.high) * height <= (upper.high - lower.high) * above
+spec fn Chart.clears_high_line(self, row: Int, depth: Int, volume: Int) -> Bool {
+  curve = @curve else return true
+  if not (1 <= row < @rows.size) { return true }
+  above = depth - @rows[row - 1].depth.units
+  height = @rows[row].depth.units - @rows[row - 1].depth.units
+  (base, top) = (@row_range(row - 1).high, @row_range(row).high)
+  not (0 <= above <= height) or (volume - nanolitres(curve) - base) * height <= (top - base) * above
+}
+
+// Whether a range has every volume that the chart allows between two depths, and no other but for
+// the nanolitre at its low end, which is rounded down.
+pub spec fn Chart.gives(self, shallowest: Int, deepest: Int, range: Range) -> Bool {
+  every volume: i128 {
+    (not @admits_as_little(shallowest, volume) or volume >= range.low)
+      and (@admits_as_little(shallowest, volume) or volume <= range.low)
+      and @admits_as_much(deepest, volume) == (volume <= range.high)
+  }
 }
 
 // Returns the volumes that a dip allows, or none if it's deeper than the tank.
 pub fn Chart.volume(self, depth: Millimetres, error: Millimetres) -> Range? {
   claim (result is none) == (depth.units - error.units > @rows[@rows.size - 1].depth.units)
-  claim every true_depth: Int {
-    every volume: i128 {
-      if depth.units - error.units <= true_depth <= depth.units + error.units
-          and @admits(true_depth, volume) {
-        result is some(range) and range.holds(volume)
-      }
-    }
+  claim if result is some(range) {
+    @gives(depth.units - error.units, depth.units + error.units, range)
   }
 
   shallowest = depth.units - error.units
-  if shallowest > @rows[@rows.size - 1].depth.units { return none }
-  Range { low: max(@least_at(shallowest), 0), high: @most_at(depth.units + error.units) }
+  if shallowest > @full_depth() { return none }
+  @volume_between(shallowest, depth.units + error.units)
+}
+
+pub fn Chart.volume_between(self, shallowest: Int, deepest: Int) -> Range {
+  claim @gives(shallowest, deepest, result)
+
+  Range { low: max(@least_at(shallowest), 0), high: @most_at(deepest) }
 }
 
 fn Chart.least_at(self, depth: Int) -> Nanolitres {
-  claim every true_depth: Int {
-    every volume: i128 {
-      if true_depth >= depth and @admits(true_depth, volume) { result <= volume }
-    }
+  claim every volume: i128 {
+    if @admits_as_little(depth, volume) { result <= volume }
   }
 
+  claim every volume: i128 {
+    if volume > max(result, 0) { @admits_as_little(depth, volume) }
+  }
+
+  proof rows_rise(self)
   next = @rows.partition_point(row => row.depth.units <= depth)
   if next == 0 { return 0 }
   floor = @row_range(next - 1).low
   if next == @rows.size { return floor }
   curve = @curve else return floor
   line = floor + @share_of_rise(next, depth, @row_range(next).low - floor)
+  prove every volume: i128 {
+    every i in 1..@rows.size {
+      if volume >= floor and volume > line - nanolitres(curve) {
+        @clears_low_line(i, depth, volume)
+      }
+    }
+  } by {
+    cases i == next
+    prove i >= next or depth >= @rows[i].depth.units
+    prove i <= next or depth < @rows[i - 1].depth.units
+    spec height = @rows[i].depth.units - @rows[i - 1].depth.units
+    prove (volume + nanolitres(curve) - floor) * height >= (line - floor + 1) * height
+  }
+
   max(floor, line - nanolitres(curve))
 }
 
 fn Chart.most_at(self, depth: Int) -> Nanolitres {
-  claim every true_depth: Int {
-    every volume: i128 {
-      if true_depth <= depth and @admits(true_depth, volume) { volume <= result }
-    }
+  claim every volume: i128 {
+    if @admits_as_much(depth, volume) { volume <= result }
   }
 
+  claim every volume: i128 {
+    if volume <= result { @admits_as_much(depth, volume) }
+  }
+
+  proof rows_rise(self)
   next = @rows.partition_point(row => row.depth.units < depth)
   if next == @rows.size { return @capacity() }
   ceiling = @row_range(next).high
   if next == 0 { return ceiling }
   curve = @curve else return ceiling
   base = @row_range(next - 1).high
-  proof rows_rise(self, next)
   line = base + @share_of_rise(next, depth, ceiling - base)
-  prove every true_depth: Int {
-    every volume: i128 {
-      if true_depth <= depth and @admits(true_depth, volume) { volume <= line + nanolitres(curve) }
+  prove every volume: i128 {
+    every i in 1..@rows.size {
+      if volume <= ceiling and volume <= line + nanolitres(curve) {
+        @clears_high_line(i, depth, volume)
+      }
     }
+  } by {
+    cases i == next
+    prove i >= next or depth > @rows[i].depth.units
+    prove i <= next or depth <= @rows[i - 1].depth.units
   }
 
   min(ceiling, line + nanolitres(curve))
@@ -159,8 +207,11 @@ fn Chart.share_of_rise(self, row: Int, depth: Int, rise: Nanolitres) -> Nanolitr
   (rise * (depth - start)).floor_div(@rows[row].depth.units - start)
 }
 
-proof fn rows_rise(chart: Chart, row: Int) {
-  require 1 <= row < chart.rows.size
-  claim chart.row_range(row - 1).low <= chart.row_range(row).low
-  claim chart.row_range(row - 1).high <= chart.row_range(row).high
+proof fn rows_rise(chart: Chart) {
+  claim every j in 0..chart.rows.size {
+    every i in 0..=j {
+      chart.row_range(i).low <= chart.row_range(j).low
+        and chart.row_range(i).high <= chart.row_range(j).high
+    }
+  }
 }

@@ -65,7 +65,7 @@ pub proof fn order_is_ignored(one: [Delivery], other: [Delivery]) {
 }
 
 // What really arrived: the nanolitres in each delivery, and their running total at each moment.
-pub spec data Truth { volumes: List<Int>, totals: SpecMap<Moment, Int> }
+pub spec data Truth { volumes: List<Int>, totals: SpecMap<Moment, i128> }
 
 pub spec fn Truth.total(self, moment: Moment) -> Int { @totals.get(moment) else 0 }
 

@@ -58,16 +58,12 @@ pub fn Ledger.new(
   Ledger { chart, deliveries, meters, dips, levels, too_deep }
 }
 
-// What really happened to a tank: its depth and its nanolitres at each moment, and what came and
-// went.
+// What really happened to a tank: its nanolitres at each moment, and what came and went.
 pub spec data Truth {
-  depths: SpecMap<Moment, Int>,
-  stocks: SpecMap<Moment, Int>,
+  stocks: SpecMap<Moment, i128>,
   deliveries: deliveries.Truth,
   pumps: List<meter.Truth>,
 }
-
-pub spec fn Truth.depth(self, moment: Moment) -> Int { @depths.get(moment) else 0 }
 
 pub spec fn Truth.stock(self, moment: Moment) -> Int { @stocks.get(moment) else 0 }
 
@@ -83,16 +79,15 @@ pub spec fn Truth.loss(self, from: Moment, to: Moment) -> Int {
 // Whether every input is within its bounds.
 pub spec fn Ledger.admits(self, truth: Truth) -> Bool {
   (every moment: Moment { 0 <= truth.stock(moment) <= @chart.capacity() })
-    and (every dip in @dips {
-      dip.allows(truth.depth(dip.at)) and @chart.admits(truth.depth(dip.at), truth.stock(dip.at))
-    })
+    and (every dip in @dips { dip.allows(@chart, truth.stock(dip.at)) })
     and @deliveries.admits(truth.deliveries)
     and truth.pumps.size == @meters.size
     and every at, each_meter in @meters { each_meter.admits(truth.pumps[at]) }
 }
 
-spec fn Dip.allows(self, depth: Int) -> Bool {
-  @depth.units - @error.units <= depth <= @depth.units + @error.units
+spec fn Dip.allows(self, chart: Chart, volume: Int) -> Bool {
+  chart.admits_as_little(@depth.units - @error.units, volume)
+    and chart.admits_as_much(@depth.units + @error.units, volume)
 }
 
 // Returns the fuel that all the pumps moved. If they stood idle, the low end may be a little below

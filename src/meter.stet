@@ -82,7 +82,7 @@ pub proof fn order_is_ignored(pump: Pump, one: [Reading], other: [Reading]) {
 
 // What a pump really did: its running total of nanolitres at each moment, and how many times its
 // meter had rolled over at each reading.
-pub spec data Truth { totals: SpecMap<Moment, Int>, turns: List<Int> }
+pub spec data Truth { totals: SpecMap<Moment, i128>, turns: List<Int> }
 
 pub spec fn Truth.moved(self, from: Moment, to: Moment) -> Int {
   (@totals.get(to) else 0) - (@totals.get(from) else 0)

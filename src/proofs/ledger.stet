@@ -2,11 +2,12 @@ part of ledger
 
 // Whether a level covers every volume that the chart allows for a dip.
 spec fn shows(chart: Chart, dip: Dip, level: Level) -> Bool {
-  level.at == dip.at and every depth: Int {
-    every volume: i128 {
-      if dip.allows(depth) and chart.admits(depth, volume) { level.stock.holds(volume) }
-    }
-  }
+  level.at == dip.at
+    and chart.gives(
+      dip.depth.units - dip.error.units,
+      dip.depth.units + dip.error.units,
+      level.stock,
+    )
 }
 
 // Extending a period adds the same to it from either of two settled starts.
