@@ -18,6 +18,7 @@
 5. A loss is reported as soon as its total is more than measurement error could explain, however
    slowly it built up.
 6. A line of my log is never skipped or misread in silence.
+7. The order of my logs and of their lines makes no difference to the report.
 
 ## Other rules
 - Times are taken as exact, and a delivery as arriving all at once. Temperature isn't corrected for,
@@ -33,6 +34,8 @@
 - There's no entry for a meter that's reset or replaced. It's flagged as an impossible step, unless
   the pump could have rolled it over, in which case it's counted and noted as a rollover.
 - A dip that's deeper than the chart by more than its error is flagged and not used.
+- Dips at one time count together, so the stock is what they all allow. If two of them differ by more
+  than their errors they're flagged, and the stock is anything from the lowest to the highest.
 - A dip at the very time of a delivery is flagged, and the ranges allow for either order.
 - After the last dip the stock may be as low as 0, and before the first as high as a full tank.
 - An estimate away from a dip is "unknown" if only a gain could explain the records.

@@ -14,6 +14,7 @@ pub type Reason =
   | unread(pump: Text, dips: Int)  // This many dips are before a pump's readings, or after them.
   | dip_too_deep
   | dip_at_delivery
+  | dips_disagree
 
 // Whether an entry needs checking. The others only explain how the ranges came about.
 pub fn Reason.is_doubt(self) -> Bool {
@@ -22,7 +23,7 @@ pub fn Reason.is_doubt(self) -> Bool {
     // One is usual, as a meter is read a few minutes from the dip. Between two, a leak could hide.
     :unread(_, dips) => dips >= 2
     :ambiguous(_, _) | :impossible(_) | :beside_impossible(_) => true
-    :dip_too_deep | :dip_at_delivery => true
+    :dip_too_deep | :dip_at_delivery | :dips_disagree => true
   }
 }
 
@@ -51,6 +52,12 @@ pub fn find(ledger: Ledger) -> List<Flag> {
   for dip in ledger.dips {
     if ledger.deliveries.has_one_at(dip.at) {
       flags.push(Flag { from: dip.at, to: dip.at, reason: :dip_at_delivery })
+    }
+  }
+
+  for level in ledger.levels {
+    if level.is_disputed {
+      flags.push(Flag { from: level.at, to: level.at, reason: :dips_disagree })
     }
   }
 
@@ -95,8 +102,8 @@ fn unread_flags(ledger: Ledger, meter: Meter) -> List<Flag> {
   ]
 
   last = meter.readings[meter.readings.size - 1]
-  early = ledger.dips_before(first.at)
-  late = ledger.dips.size - ledger.dips_through(last.at)
+  early = ledger.dips.partition_point(dip => dip.at < first.at)
+  late = ledger.dips.size - ledger.dips.partition_point(dip => dip.at <= last.at)
 
   var flags = List<Flag>()
   if early > 0 {

@@ -37,3 +37,8 @@ test "a pump whose readings don't span the dips is noted, and a doubt if it miss
   expect flags == [flag(0, 2, :unread("diesel", 1)), flag(7, 9, :unread("diesel", 2))]
   expect flags.map(found => found.reason.is_doubt()) == [false, true]
 }
+
+test "dips at one time are a doubt if they disagree" {
+  flags = find(sample_ledger([(0, 500), (0, 504), (9, 500), (9, 505)], [(0, 0), (9, 0)]))
+  expect flags == [flag(9, 9, :dips_disagree)] and flags[0].reason.is_doubt()
+}

@@ -10,21 +10,61 @@ import ./meter { Meter }
 
 pub data Dip { at: Moment, depth: Millimetres, error: Millimetres = 0 }
 
-// What's known of the stock at one moment.
-pub data Level { at: Moment, stock: Range }
+fn Dip.shallowest(self) -> Int { @depth.units - @error.units }
+
+fn Dip.deepest(self) -> Int { @depth.units + @error.units }
+
+// What's known of the stock at one moment. It's disputed if no one depth fits all the dips then.
+pub data Level { at: Moment, stock: Range, is_disputed: Bool = false }
 
 pub type Ledger {
   pub readonly chart: Chart,
   pub readonly deliveries: Deliveries,
   pub readonly meters: List<Meter>,
   pub readonly dips: List<Dip>,      // In order of time, and without those that are too deep.
-  pub readonly levels: List<Level>,  // What each of those dips shows.
+  pub readonly levels: List<Level>,  // One for each time that has any of those dips.
   pub readonly too_deep: List<Dip>,  // Deeper than the tank, and so not used.
 }
+  claim is_by_time(@dips)
+  claim every dip in @dips { dip.depth.units - dip.error.units <= @chart.full_depth() }
+  claim every dip in @too_deep { dip.depth.units - dip.error.units > @chart.full_depth() }
   claim every j in 0..@levels.size {
-    every i in 0..j { @levels[i].at <= @levels[j].at }
+    every i in 0..j { @levels[i].at < @levels[j].at }
   }
-  claim @levels.size == @dips.size and every at, dip in @dips { shows(@chart, dip, @levels[at]) }
+  claim every dip in @dips {
+    any level in @levels { level.at == dip.at }
+  }
+  claim every level in @levels { level.is_shown_by(@chart, @dips) }
+
+// Whether a level is what the dips at its time show. If they agree, it has every volume that they
+// all allow and no other, but for the nanolitre at its low end. If they don't, it has every volume
+// that any of them allows, so that none is guessed to be the right one.
+spec fn Level.is_shown_by(self, chart: Chart, dips: [Dip]) -> Bool {
+  (any dip in dips { dip.at == @at })
+    and @is_disputed == are_disputed(dips, @at)
+    and every volume: i128 {
+      if @is_disputed {
+        every dip in dips {
+          dip.at != @at or not dip.allows(chart, volume) or @stock.holds(volume)
+        }
+      } else if every dip in dips { dip.at != @at or dip.allows(chart, volume) } {
+        @stock.holds(volume)
+      } else {
+        not (@stock.low < volume <= @stock.high)
+      }
+    }
+}
+
+// Whether two dips at a moment differ by more than their errors.
+pub spec fn are_disputed(dips: [Dip], moment: Moment) -> Bool {
+  any one in dips {
+    any other in dips {
+      one.at == moment
+        and other.at == moment
+        and one.depth.units - other.depth.units > one.error.units + other.error.units
+    }
+  }
+}
 
 // The dips may come in any order. `meters` has one for each pump that draws from the tank.
 pub fn Ledger.new(
@@ -37,25 +77,115 @@ pub fn Ledger.new(
   claim result.meters == old meters
   claim is_permutation(result.dips + result.too_deep, all_dips)
 
-  var dips = List<Dip>(), levels = List<Level>(), too_deep = List<Dip>()
-  sorted = all_dips.sorted_by(dip => dip.at)
-  for at, dip in sorted {
-    invariant is_permutation(dips + too_deep, sorted[..at])
-    invariant levels.size == dips.size
-      and every i, each_dip in dips { shows(chart, each_dip, levels[i]) }
-    invariant every j in 0..levels.size {
-      every i in 0..j { levels[i].at <= levels[j].at }
-    }
+  sorted = in_order(all_dips)
+  dips = sorted.filter(dip => dip.shallowest() <= chart.full_depth())
+  too_deep = sorted.filter(dip => dip.shallowest() > chart.full_depth())
+  levels = levels_of(chart, dips)
+  Ledger { chart, deliveries, meters, dips, levels, too_deep }
+}
 
-    if chart.volume(dip.depth, dip.error) is some(stock) {
-      dips.push(dip)
-      levels.push(Level { at: dip.at, stock })
-    } else {
-      too_deep.push(dip)
-    }
+fn in_order(dips: [Dip]) -> List<Dip> {
+  claim is_permutation(result, dips) and is_by_time(result)
+
+  dips.sorted_by(dip => (dip.at, dip.depth.units, dip.error.units))
+}
+
+spec fn is_by_time(dips: [Dip]) -> Bool {
+  every j in 0..dips.size {
+    every i in 0..j { dips[i].at <= dips[j].at }
+  }
+}
+
+fn levels_of(chart: Chart, dips: [Dip]) -> List<Level> {
+  proved require is_by_time(dips)
+  claim every j in 0..result.size {
+    every i in 0..j { result[i].at < result[j].at }
   }
 
-  Ledger { chart, deliveries, meters, dips, levels, too_deep }
+  claim every dip in dips {
+    any level in result { level.at == dip.at }
+  }
+
+  claim every level in result { level.is_shown_by(chart, dips) }
+
+  var levels = List<Level>()
+  for at, dip in dips {
+    invariant every level in levels { at > 0 and level.at <= dips[at - 1].at }
+    invariant at == 0 or (levels.last() is some(latest) and latest.at == dips[at - 1].at)
+    invariant every j in 0..levels.size {
+      every i in 0..j { levels[i].at < levels[j].at }
+    }
+
+    invariant every i in 0..at {
+      any level in levels { level.at == dips[i].at }
+    }
+
+    invariant every level in levels { level.is_shown_by(chart, dips) }
+
+    if at == 0 or dips[at - 1].at < dip.at { levels.push(level_of(chart, dips, at)) }
+  }
+
+  levels
+}
+
+// Returns the level that's shown by the dip at `first` and by the others at its time.
+fn level_of(chart: Chart, dips: [Dip], first: Int) -> Level {
+  proved require is_by_time(dips) and 0 <= first < dips.size
+  proved require first == 0 or dips[first - 1].at < dips[first].at
+  claim result.at == dips[first].at and result.is_shown_by(chart, dips)
+
+  dip = dips[first]
+  var shallowest = dip.shallowest(), deepest = dip.deepest()
+  var in_all = chart.volume_between(shallowest, deepest)
+  var in_any = in_all, end = first + 1
+  while end < dips.size and dips[end].at == dip.at {
+    invariant first < end <= dips.size and dips[end - 1].at == dip.at
+    invariant every i in first..end {
+      dips[i].shallowest() <= shallowest and deepest <= dips[i].deepest()
+    }
+
+    invariant any i in first..end { dips[i].shallowest() == shallowest }
+    invariant any i in first..end { dips[i].deepest() == deepest }
+    invariant every volume: i128 {
+      every i in first..end { not dips[i].allows(chart, volume) or in_any.holds(volume) }
+    }
+
+    invariant every volume: i128 {
+      in_all.holds(volume) or any i in first..end { not dips[i].allows(chart, volume) }
+    }
+
+    invariant every volume: i128 {
+      every i in first..end {
+        not (in_all.low < volume <= in_all.high) or dips[i].allows(chart, volume)
+      }
+    }
+
+    other = dips[end]
+    stock = chart.volume_between(other.shallowest(), other.deepest())
+    in_all = Range { low: max(in_all.low, stock.low), high: min(in_all.high, stock.high) }
+    in_any = Range { low: min(in_any.low, stock.low), high: max(in_any.high, stock.high) }
+    shallowest = max(shallowest, other.shallowest())
+    deepest = min(deepest, other.deepest())
+    end += 1
+  }
+
+  prove every i in 0..dips.size { (dips[i].at == dip.at) == (first <= i < end) }
+  is_disputed = shallowest > deepest
+  Level { at: dip.at, stock: if is_disputed { in_any } else { in_all }, is_disputed }
+}
+
+// The order that the dips are given in makes no difference.
+pub proof fn order_is_ignored(
+  chart: Chart,
+  one: [Dip],
+  other: [Dip],
+  deliveries: Deliveries,
+  meters: List<Meter>,
+) {
+  require is_permutation(one, other)
+  claim Ledger.new(chart, one, deliveries, meters) == Ledger.new(chart, other, deliveries, meters)
+
+  prove in_order(one) == in_order(other)
 }
 
 // What really happened to a tank: its nanolitres at each moment, and what came and went.

@@ -11,3 +11,20 @@ test "a dip that's deeper than the tank is set aside" {
   expect ledger.levels.map(level => level.at) == [hour(0), hour(48)]
   expect ledger.too_deep.map(dip => dip.at) == [hour(24)]
 }
+
+fn stocks(ledger: Ledger) -> List<Text> { ledger.levels.map(level => "{level.stock}") }
+
+test "dips at one time narrow each other, in either order" {
+  ledger = sample_ledger(
+    each([(0, 1002), (24, 1000), (24, 997)], [(0, 1002), (24, 997), (24, 1000)]),
+    [(0, 0), (24, 0)],
+  )
+  expect stocks(ledger) == ["10000.0 to 10040.0 L", "9980.0 to 9990.0 L"]
+  expect "{ledger.loss_between(ledger.levels[0], ledger.levels[1])}" == "10.0 to 60.0 L"
+}
+
+test "dips at one time that differ by more than their error are all allowed for" {
+  ledger = sample_ledger([(0, 1000), (0, 996), (24, 1000), (24, 998), (24, 995.999)], [])
+  expect stocks(ledger) == ["9980.0 to 9980.0 L", "9939.9 to 10020.0 L"]
+  expect ledger.levels.map(level => level.is_disputed) == [false, true]
+}

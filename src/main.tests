@@ -100,6 +100,28 @@ test "doubts with no loss exit with 4" with scenarios {
   })
 }
 
+const disputed_report = """
+  Period            2027-01-01T06:00:00Z to 2027-01-02T06:00:00Z
+  Opening stock     9980.0 to 10020.0 L
+  Delivered         0.0 to 0.0 L
+  Dispensed         999.0 to 1001.0 L
+  Closing stock     8850.0 to 8990.0 L
+  Unexplained loss  -11.0 to 171.0 L
+
+  No loss beyond what measurement error could explain.
+  note   2027-01-01T06:00:00Z to 2027-01-02T06:00:00Z  diesel: the meter rolled over
+  CHECK  2027-01-02T06:00:00Z                          dips at one time differ by more than their error, so any may be the right one
+  """
+
+test "dips that disagree exit with 4, whichever log comes first" with scenarios {
+  with_tool(() => {
+    write_file("day", two_days.lines()[..5].join("\n"))
+    write_file("again", "time,kind,value\n2027-01-02T06:00:00Z,dip,887")
+    expect run_command("tank day again") == printed(4, disputed_report)
+    expect run_command("tank again day") == printed(4, disputed_report)
+  })
+}
+
 test "a period beyond the dips says why its ranges are wide" with scenarios {
   with_tool(() => {
     lines = run_command("tank log --from 2027-01-01T00:00:00Z --to 2027-01-04T00:00:00Z").stdout

@@ -65,6 +65,8 @@ fn explanation(reason: Reason) -> Text {
     :unread(pump, _) => "{pump}: outside the meter's readings, so the pump may have run flat out"
     :dip_too_deep => "dip not used, as it's deeper than the chart"
     :dip_at_delivery => "dip at the time of a delivery, so it may have been before or after"
+    :dips_disagree =>
+      "dips at one time differ by more than their error, so any may be the right one"
   }
 }
 

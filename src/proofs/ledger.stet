@@ -1,15 +1,5 @@
 part of ledger
 
-// Whether a level covers every volume that the chart allows for a dip.
-spec fn shows(chart: Chart, dip: Dip, level: Level) -> Bool {
-  level.at == dip.at
-    and chart.gives(
-      dip.depth.units - dip.error.units,
-      dip.depth.units + dip.error.units,
-      level.stock,
-    )
-}
-
 // Extending a period adds the same to it from either of two settled starts.
 pub proof fn dispensed_is_settled(
   ledger: Ledger,
