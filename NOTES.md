@@ -44,4 +44,5 @@
 - A period lists each loss or gain in the whole log that overlaps it, and each flag between the dips
   around it. If an end isn't given, it lists all the flags on that side.
 - A log is refused at its first bad line. That includes an unknown column, a reading at or above the
-  rollover, and a second delivery of the same size at the same time.
+  rollover, a second delivery of the same size at the same time, and a quoted note of several lines,
+  one of which has the time and the kind of an entry.

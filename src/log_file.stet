@@ -71,6 +71,10 @@ fn Entries.add_row(edit self, reader: csv.Reader) {
     else fail refusal("the time must be like 2027-01-05T06:00:00Z or 2027-01-05T06:00:00+01:00")
   kind = Kind.from_name(cell(reader, "kind").lower_ascii())
     else fail refusal("the kind must be dip, delivery or meter")
+  if has_lost_line(reader.get("note") else "") {
+    fail refusal("the note's quotes run over more than one line, and take in an entry")
+  }
+
   (pump, value, error) = (cell(reader, "pump"), cell(reader, "value"), cell(reader, "error"))
   if kind != :meter and not pump.is_empty() { fail refusal("only a meter reading has a pump") }
 
@@ -79,6 +83,15 @@ fn Entries.add_row(edit self, reader: csv.Reader) {
     :delivery => @add_delivery(at, value, error)
     :meter => @add_reading(at, pump, value, error)
   }
+}
+
+// A note may have several lines. But two stray quotes, such as ditto marks, also make one note of
+// all that's between them, and the entries there would never be read.
+fn has_lost_line(note: Str) -> Bool {
+  note.has('\n') and note.lines().any(line => {
+    line.split(',').any(part => time.parse(part.trim()) is not none)
+      and line.split(',').any(part => Kind.from_name(part.trim().lower_ascii()) is not none)
+  })
 }
 
 fn Entries.add_dip(edit self, at: Moment, value: Str, own_error: Str) {

@@ -1,3 +1,4 @@
+import random
 import ./samples { hour, sample_tank }
 import ./tank_file
 
@@ -74,6 +75,94 @@ test "a log needs the right columns" {
 
 test "logs that overlap can't count a delivery twice" {
   expect ledger_of([whole_log, whole_log]) fails BadLine { line: 4, .. }
+}
+
+test "ditto marks can't turn an entry into part of a note" {
+  (one, other) = ("1970-01-01T00:00:00Z,dip,1000", "1970-01-02T00:00:00Z,dip,900")
+  log = each(
+    "time,kind,value,note\n{one},\"\n{other},\"\n",
+    "time,kind,value,note\r\n{one},\"wet\r\n{other},ice 2\"\r\n",
+    "note,time,kind,value\n\",{one}\n\",{other}\n",
+  )
+  expect problem(log) == "2: the note's quotes run over more than one line, and take in an entry"
+}
+
+test "a note may have several lines, or quote an entry on one" {
+  note = each("wet,\ndip,again\n1970-01-02T00:00:00Z", "was 1, 1970-01-02T00:00:00Z,dip,900")
+  expect problem("time,kind,value,note\n1970-01-01T00:00:00Z,dip,1000,\"{note}\"\n") == "accepted"
+}
+
+// An entry has few times and values to choose from, so that many share a time, and some agree.
+type Hour = Int where 0 <= it <= 3
+type Few = Int where 0 <= it <= 5
+data Line { kind: Kind, hour: Hour, value: Few, error: Few?, zone: Few }
+
+fn Line.cell(self, column: Str) -> Text {
+  match column {
+    "time" => "1970-01-01T0{@hour + @zone}:00:00+0{@zone}:00"
+    "kind" => @kind.name
+    "pump" => if @kind == :meter { "diesel" } else { "" }
+    "value" => "{1000 + @value}.25"
+    "error" => if @error is some(error) { "{error}" } else { "" }
+    else => "7"
+  }
+}
+
+// Writes the lines to one or two logs, with the lines and each log's columns in a random order.
+fn scrambled_logs(lines: [Line], seed: u64) -> List<Text> {
+  var rng = random.new(seed), shuffled = copy lines, logs = List<Text>()
+  rng.shuffle(edit shuffled)
+  cut = rng.below(lines.size + 1)
+  for part in [shuffled[..cut], shuffled[cut..]] {
+    var columns: List<Text> = ["time", "kind", "pump", "value", "error", "note"]
+    rng.shuffle(edit columns)
+    rows = part.map(line => columns.map(column => line.cell(column)).join(","))
+    logs.push(([columns.join(",")] + rows).join("\n"))
+  }
+
+  logs
+}
+
+// Returns the ledger that the lines stand for, without reading any text.
+fn ledger_meant(lines: [Line]) -> Ledger {
+  var dips = List<Dip>(), delivered = List<Delivery>(), readings = List<Reading>()
+  for line in lines {
+    (at, units) = (hour(line.hour), 1_000_250 + 1000 * line.value)
+    match line.kind {
+      :dip => dips.push(Dip {
+        at,
+        depth: Millimetres.units(units),
+        error: Millimetres(line.error else 2),
+      })
+      :delivery => {
+        error = line.error.map(own => Tolerance { litres: Litres(own) })
+          else Tolerance { percent: 0.1 }
+        delivered.push(Delivery { at, volume: Litres.units(units), error })
+      }
+      :meter => {
+        error = Litres.units(line.error.map(own => 1000 * own) else 500)
+        readings.push(Reading { at, total: Litres.units(units), error })
+      }
+    }
+  }
+
+  tank = tank_file.parse(sample_tank)
+  Ledger.new(tank.chart, dips, Deliveries.new(delivered), [Meter.new(tank.pumps[0].pump, readings)])
+}
+
+test "each line is read as it was meant, in any order of lines, columns and logs" (
+  lines: List<Line>,
+  seed: u64,
+) {
+  delivered = lines.filter(line => line.kind == :delivery).map(line => (line.hour, line.value))
+  if Set.of(delivered).size < delivered.size {
+    expect ledger_of(scrambled_logs(lines, seed)) fails BadLine {
+      message: "a delivery of this size at this time is already logged",
+      ..,
+    }
+  } else {
+    expect ledger_of(scrambled_logs(lines, seed)) == ledger_meant(lines)
+  }
 }
 
 test "a damaged log is refused, or keeps an entry for each line" (position: u16, byte: u8) {
