@@ -84,7 +84,7 @@ pub spec fn Chart.admits_as_much(self, depth: Int, volume: Int) -> Bool {
 
 // Whether a volume is at most `curve` below the line from the least that the row before `row` may
 // hold to the least that `row` may. It only applies to a depth between the two.
-spec fn Chart.clears_low_line(self, row: Int, depth: Int, volume: Int) -> Bool {
+internal spec fn Chart.clears_low_line(self, row: Int, depth: Int, volume: Int) -> Bool {
   curve = @curve else return true
   if not (1 <= row < @rows.size) { return true }
   above = depth - @rows[row - 1].depth.units
@@ -93,7 +93,7 @@ spec fn Chart.clears_low_line(self, row: Int, depth: Int, volume: Int) -> Bool {
   not (0 <= above <= height) or (volume + nanolitres(curve) - base) * height >= (top - base) * above
 }
 
-spec fn Chart.clears_high_line(self, row: Int, depth: Int, volume: Int) -> Bool {
+internal spec fn Chart.clears_high_line(self, row: Int, depth: Int, volume: Int) -> Bool {
   curve = @curve else return true
   if not (1 <= row < @rows.size) { return true }
   above = depth - @rows[row - 1].depth.units

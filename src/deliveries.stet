@@ -104,14 +104,14 @@ pub fn Deliveries.has_one_at(self, moment: Moment) -> Bool {
   @items.get(@count_before(moment)) is some(next) and next.at == moment
 }
 
-fn Deliveries.count_before(self, moment: Moment) -> Int {
+internal fn Deliveries.count_before(self, moment: Moment) -> Int {
   claim 0 <= result <= @items.size
   claim every at, item in @items { (at < result) == (item.at < moment) }
 
   @items.partition_point(item => item.at < moment)
 }
 
-fn Deliveries.count_through(self, moment: Moment) -> Int {
+internal fn Deliveries.count_through(self, moment: Moment) -> Int {
   claim 0 <= result <= @items.size
   claim every at, item in @items { (at < result) == (item.at <= moment) }
 

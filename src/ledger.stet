@@ -215,7 +215,7 @@ pub spec fn Ledger.admits(self, truth: Truth) -> Bool {
     and every at, each_meter in @meters { each_meter.admits(truth.pumps[at]) }
 }
 
-spec fn Dip.allows(self, chart: Chart, volume: Int) -> Bool {
+internal spec fn Dip.allows(self, chart: Chart, volume: Int) -> Bool {
   chart.admits_as_little(@depth.units - @error.units, volume)
     and chart.admits_as_much(@depth.units + @error.units, volume)
 }

@@ -103,7 +103,7 @@ spec fn keeps_to_top_flow(pump: Pump, truth: Truth, from: Moment, to: Moment) ->
   from > to or 0 <= truth.moved(from, to) <= pump.flat_out(from, to)
 }
 
-spec fn Meter.readings_agree(self, truth: Truth, first: Int, last: Int) -> Bool {
+internal spec fn Meter.readings_agree(self, truth: Truth, first: Int, last: Int) -> Bool {
   if not (0 <= first < last < @readings.size == truth.turns.size) { return true }
   count = @readings[last].total.units
     - @readings[first].total.units
