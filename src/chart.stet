@@ -65,7 +65,12 @@ fn Chart.row_range(self, row: Int) -> Range {
 }
 
 // The depth of a full tank. A depth that's an Int is in thousandths of a millimetre.
-pub fn Chart.full_depth(self) -> Int { @rows[@rows.size - 1].depth.units }
+pub fn Chart.full_depth(self) -> Int {
+  claim every row in @rows { row.depth.units <= result }
+  claim any row in @rows { row.depth.units == result }
+
+  @rows[@rows.size - 1].depth.units
+}
 
 // Whether a tank that the chart describes, within its bounds, could hold as little as `volume` when
 // the fuel is at least `depth` deep.

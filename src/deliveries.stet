@@ -1,7 +1,7 @@
 // All of a tank's deliveries, and the fuel that arrived between any two times.
 pub module
 
-import ./amounts { Litres, Range, Tolerance }
+import ./amounts { Litres, Range, Tolerance, million }
 
 pub data Delivery { at: Moment, volume: Litres, error: Tolerance = Tolerance {} }
 
@@ -10,10 +10,22 @@ pub fn Delivery.range(self) -> Range {
     result.holds(amount) == (amount >= 0 and @error.around(@volume).holds(amount))
   }
 
-  claim result.low >= 0
+  claim result.low == @least() and result.high == @most()
 
   @error.around(@volume).at_least_zero()
 }
+
+spec fn Delivery.margin(self) -> Int {
+  @error.litres.units * million + @volume.units * @error.percent.units
+}
+
+spec fn Delivery.least(self) -> Int {
+  claim result >= 0
+
+  max(@volume.units * million - @margin(), 0)
+}
+
+spec fn Delivery.most(self) -> Int { @volume.units * million + @margin() }
 
 pub type Deliveries {
   pub readonly items: List<Delivery>,  // In order of time.
@@ -80,6 +92,16 @@ pub spec fn Deliveries.admits(self, truth: Truth) -> Bool {
     }
 }
 
+// The least that the deliveries strictly inside a period could add up to.
+pub spec fn Deliveries.least_between(self, from: Moment, to: Moment) -> Int {
+  @items.sum(item => if from < item.at < to { item.least() } else { 0 })
+}
+
+// The most that the deliveries inside a period, or at its ends, could add up to.
+pub spec fn Deliveries.most_between(self, from: Moment, to: Moment) -> Int {
+  @items.sum(item => if from <= item.at <= to { item.most() } else { 0 })
+}
+
 // Returns the fuel that arrived. A delivery at either end may or may not be part of it.
 pub fn Deliveries.between(self, from: Moment, to: Moment) -> Range {
   require from <= to
@@ -90,6 +112,14 @@ pub fn Deliveries.between(self, from: Moment, to: Moment) -> Range {
     if from < to {
       totals_cover(self, truth, @count_through(from), @count_before(to))
     }
+  }
+
+  claim if from < to { result.low == @least_between(from, to) } by {
+    lows_add_up(self, from, to, @count_through(from), @count_before(to), @items.size)
+  }
+
+  claim result.high == @most_between(from, to) by {
+    highs_add_up(self, from, to, @count_before(from), @count_through(to), @items.size)
   }
 
   Range {
@@ -128,4 +158,26 @@ proof fn totals_cover(deliveries: Deliveries, truth: Truth, first: Int, end: Int
   decreases end - first
 
   if first < end { totals_cover(deliveries, truth, first, end - 1) }
+}
+
+proof fn lows_add_up(log: Deliveries, from: Moment, to: Moment, first: Int, end: Int, count: Int) {
+  require 0 <= first <= end <= log.items.size, 0 <= count <= log.items.size
+  require every at, item in log.items { (first <= at < end) == (from < item.at < to) }
+  claim log.items[..count].sum(item => if from < item.at < to { item.least() } else { 0 })
+    == log.totals[min(end, count)].low - log.totals[min(first, count)].low
+
+  decreases count
+
+  if count > 0 { lows_add_up(log, from, to, first, end, count - 1) }
+}
+
+proof fn highs_add_up(log: Deliveries, from: Moment, to: Moment, first: Int, end: Int, count: Int) {
+  require 0 <= first <= end <= log.items.size, 0 <= count <= log.items.size
+  require every at, item in log.items { (first <= at < end) == (from <= item.at <= to) }
+  claim log.items[..count].sum(item => if from <= item.at <= to { item.most() } else { 0 })
+    == log.totals[min(end, count)].high - log.totals[min(first, count)].high
+
+  decreases count
+
+  if count > 0 { highs_add_up(log, from, to, first, end, count - 1) }
 }

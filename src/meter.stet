@@ -5,7 +5,7 @@ part proofs/meter
 
 import ./amounts { Range, million }
 import ./pump { Pump, Reading }
-import ./steps { Advance, Step, covers, judge }
+import ./steps { Advance, Step, covers, judge, sets_aside_neighbours }
 
 // A meter can't show its rollover value or more, so that value or the reading is wrong.
 pub data PastRollover { pump: Text, reading: Reading }
@@ -19,6 +19,15 @@ pub type Meter {
   claim is_by_time(@readings)
   claim @steps.size == max(@readings.size - 1, 0) and @advances.size == @steps.size + 1
   claim every at, step in @steps { step.fits(@pump, @readings[at], @readings[at + 1]) }
+  claim sets_aside_neighbours(@steps)
+  claim every at, step in @steps {
+    if step is :counted(turns) {
+      count =
+        @readings[at + 1].total.units - @readings[at].total.units + turns * @pump.rollover.units
+      @advances[at + 1].least - @advances[at].least == count
+        and @advances[at + 1].most - @advances[at].most == count
+    }
+  }
   claim every at in 0..@steps.size {
     covers(
       @advances[at + 1].least - @advances[at].least,
@@ -115,6 +124,44 @@ internal spec fn Meter.readings_agree(self, truth: Truth, first: Int, last: Int)
     and 60 * moved <= @pump.sixty_times_flat_out(@readings[first].at, @readings[last].at)
 }
 
+// Whether each step that lies within a period has just one explanation.
+pub spec fn Meter.is_counted(self, from: Moment, to: Moment) -> Bool {
+  every at, step in @steps {
+    @readings[at].at < from or @readings[at + 1].at > to or step is :counted(_)
+  }
+}
+
+// The least fuel that error could explain, if a period's steps are counted. That's the count from
+// its first reading to its last, less the error in those two alone, and less the drift.
+pub spec fn Meter.least_moved(self, from: Moment, to: Moment) -> Int {
+  (first, last) = (@readings_before(from), @readings_through(to) - 1)
+  if first > last { return 0 }
+  (@count(first, last) - @error_at_ends(first, last)) * (million - @pump.drift.units)
+}
+
+// The most, in the same way. Outside those two readings the pump may have run flat out.
+pub spec fn Meter.most_moved(self, from: Moment, to: Moment) -> Int {
+  (first, last) = (@readings_before(from), @readings_through(to) - 1)
+  if first > last { return @pump.flat_out(from, to) }
+  (@count(first, last) + @error_at_ends(first, last)) * (million + @pump.drift.units)
+    + @pump.flat_out(from, @readings[first].at)
+    + @pump.flat_out(@readings[last].at, to)
+}
+
+// The millilitres from one reading to a later one, with the counted rollovers put back.
+spec fn Meter.count(self, first: Int, last: Int) -> Int {
+  require 0 <= first <= last < @readings.size
+
+  turns = @steps[first..last].sum(step => if step is :counted(only) { only } else { 0 })
+  @readings[last].total.units - @readings[first].total.units + turns * @pump.rollover.units
+}
+
+spec fn Meter.error_at_ends(self, first: Int, last: Int) -> Int {
+  require 0 <= first <= last < @readings.size
+
+  @readings[first].error.units + @readings[last].error.units
+}
+
 // Returns the fuel that the pump moved. If it stood idle, the low end may be a little below zero.
 pub fn Meter.moved(self, from: Moment, to: Moment) -> Range {
   require from <= to
@@ -124,9 +171,15 @@ pub fn Meter.moved(self, from: Moment, to: Moment) -> Range {
     if @admits(truth) { result.holds(truth.moved(from, to)) }
   }
 
+  claim if @is_counted(from, to) {
+    result.low >= @least_moved(from, to) and result.high <= @most_moved(from, to)
+  }
+
   first = @readings_before(from)
   end = @readings_through(to)
   if first == end { return @moved_unread(first, from, to) }
+
+  proof if @is_counted(from, to) { counted_steps_add_up(self, first, end - 1) }
 
   @moved_unread(first, from, @readings[first].at)
     .plus(@moved_between(first, end - 1))

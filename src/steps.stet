@@ -15,14 +15,7 @@ pub type Step =
 pub fn judge(pump: Pump, readings: [Reading]) -> List<Step> {
   claim result.size == max(readings.size - 1, 0)
   claim every at, step in result { step.fits(pump, readings[at], readings[at + 1]) }
-
-  // A step that has an explanation is only set aside because its neighbour has none.
-  claim every at, step in result {
-    if step is :beside_impossible {
-      (at > 0 and result[at - 1] is :impossible)
-        or (at + 1 < result.size and result[at + 1] is :impossible)
-    }
-  }
+  claim sets_aside_neighbours(result)
 
   turns =
     List.filled_by(max(readings.size - 1, 0), at => pump.turns(readings[at], readings[at + 1]))
@@ -37,6 +30,15 @@ fn verdict(turns: Turns?, is_beside_impossible: Bool) -> Step {
   found = turns else return :impossible
   if is_beside_impossible { return :beside_impossible }
   if found.fewest == found.most { :counted(found.fewest) } else { :ambiguous(found) }
+}
+
+// Whether a step that has an explanation is set aside just when its neighbour has none.
+pub spec fn sets_aside_neighbours(steps: [Step]) -> Bool {
+  every at, step in steps {
+    is_beside = (at > 0 and steps[at - 1] is :impossible)
+      or (at + 1 < steps.size and steps[at + 1] is :impossible)
+    step is :impossible or (step is :beside_impossible) == is_beside
+  }
 }
 
 // Whether a verdict says exactly which counts of rollovers the pump could have made.

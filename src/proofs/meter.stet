@@ -31,6 +31,17 @@ proof fn step_covers(meter: Meter, truth: Truth, at: Int) {
   turns_are_bounded(meter.pump, from, to, turns)
 }
 
+proof fn counted_steps_add_up(meter: Meter, first: Int, last: Int) {
+  require 0 <= first <= last < meter.readings.size
+  require every at in first..last { meter.steps[at] is :counted(_) }
+  claim meter.advances[last].least - meter.advances[first].least == meter.count(first, last)
+  claim meter.advances[last].most - meter.advances[first].most == meter.count(first, last)
+
+  decreases last - first
+
+  if first < last { counted_steps_add_up(meter, first, last - 1) }
+}
+
 proof fn turns_are_bounded(pump: Pump, from: Reading, to: Reading, turns: Int) {
   require pump.could_turn(from, to, turns)
   claim i128.min_value() <= turns <= i128.max_value()
