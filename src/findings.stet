@@ -4,7 +4,7 @@ pub module
 part proofs/findings
 
 import ./amounts { Range }
-import ./ledger { Ledger, Truth, dispensed_is_settled }
+import ./ledger { Ledger, Truth, extends_alike }
 
 pub type Direction = loss | gain
 
@@ -21,7 +21,7 @@ pub fn find(ledger: Ledger, direction: Direction) -> List<Finding> {
   // Whenever two dips show more than error could explain, there's a report by the second of them.
   claim every last in 0..ledger.levels.size {
     every first in 0..last {
-      if has_every_amount(ledger, direction) and amount(ledger, direction, first, last).low > 0 {
+      if certain(ledger, direction, first, last) > 0 {
         any finding in result { first < finding.last <= last }
       }
     }
@@ -40,8 +40,7 @@ pub fn find(ledger: Ledger, direction: Direction) -> List<Finding> {
     // Nothing that the earlier dips show has been missed.
     invariant every earlier_end in 0..last {
       every first in 0..earlier_end {
-        if has_every_amount(ledger, direction)
-            and amount(ledger, direction, first, earlier_end).low > 0 {
+        if certain(ledger, direction, first, earlier_end) > 0 {
           any finding in findings { first < finding.last <= earlier_end }
         }
       }
@@ -63,8 +62,8 @@ pub fn find(ledger: Ledger, direction: Direction) -> List<Finding> {
     var best = leader
     for first in unsettled..last {
       invariant start <= best < last
-      invariant not has_every_amount(ledger, direction) or every other in start..first {
-        amount(ledger, direction, other, last).low <= amount(ledger, direction, best, last).low
+      invariant every other in start..first {
+        certain(ledger, direction, other, last) <= certain(ledger, direction, best, last)
       }
 
       best = better_start(ledger, direction, best, first, last)
@@ -89,8 +88,7 @@ fn better_start(ledger: Ledger, direction: Direction, earlier: Int, later: Int, 
 }
 
 fn amount(ledger: Ledger, direction: Direction, first: Int, last: Int) -> Range {
-  spec between = ledger.loss_between(ledger.levels[first], ledger.levels[last])
-  claim result.low == if direction == :loss { between.low } else { -between.high }
+  claim first >= last or result.low == certain(ledger, direction, first, last)
 
   lost = ledger.loss_between(ledger.levels[first], ledger.levels[last])
   match direction {
@@ -99,11 +97,12 @@ fn amount(ledger: Ledger, direction: Direction, first: Int, last: Int) -> Range 
   }
 }
 
-// Whether the amount between every two dips fits in 128 bits. Within the limits on the inputs, it
-// would take millions of pumps to break that.
-spec fn has_every_amount(ledger: Ledger, direction: Direction) -> Bool {
-  every last in 0..ledger.levels.size {
-    every first in 0..=last { amount(ledger, direction, first, last) returns _ }
+// The least that was lost or gained between two dips.
+pub spec fn certain(ledger: Ledger, direction: Direction, first: Int, last: Int) -> Int {
+  if not (0 <= first < last < ledger.levels.size) { return 0 }
+  match direction {
+    :loss => ledger.surely_lost(ledger.levels[first], ledger.levels[last])
+    :gain => ledger.surely_gained(ledger.levels[first], ledger.levels[last])
   }
 }
 

@@ -267,7 +267,28 @@ pub fn Ledger.loss_between(self, opening: Level, closing: Level) -> Range {
     }
   }
 
+  claim if opening.at < closing.at {
+    result.low == @surely_lost(opening, closing)
+      and result.high == -@surely_gained(opening, closing)
+  }
+
   opening.stock.plus(@booked_change(opening.at, closing.at)).minus(closing.stock)
+}
+
+// The ends of that range in exact numbers, so that a claim about every two dips needn't assume that
+// none of them overflows.
+pub spec fn Ledger.surely_lost(self, opening: Level, closing: Level) -> Int {
+  (from, to) = (opening.at, closing.at)
+  if from >= to { return 0 }
+  dispensed = @meters.sum(item => item.moved(from, to).high)
+  opening.stock.low + @deliveries.least_between(from, to) - dispensed - closing.stock.high
+}
+
+pub spec fn Ledger.surely_gained(self, opening: Level, closing: Level) -> Int {
+  (from, to) = (opening.at, closing.at)
+  if from >= to { return 0 }
+  dispensed = @meters.sum(item => item.moved(from, to).low)
+  closing.stock.low + dispensed - @deliveries.most_between(from, to) - opening.stock.high
 }
 
 // Whether every dip up to `from` keeps its rank as the start of a loss, for any end from `to` on.

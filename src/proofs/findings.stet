@@ -9,33 +9,26 @@ spec fn leads(
   unsettled: Int,
   last: Int,
 ) -> Bool {
-  not has_every_amount(ledger, direction) or every end in last..ledger.levels.size {
+  every end in last..ledger.levels.size {
     every first in start..unsettled {
-      amount(ledger, direction, first, end).low <= amount(ledger, direction, leader, end).low
+      certain(ledger, direction, first, end) <= certain(ledger, direction, leader, end)
     }
   }
 }
 
 proof fn rank_is_kept(ledger: Ledger, direction: Direction, earlier: Int, later: Int, last: Int) {
-  require 0 <= earlier <= later <= last < ledger.levels.size
+  require 0 <= earlier <= later < last < ledger.levels.size
   require ledger.is_settled(ledger.levels[later].at, ledger.levels[last].at)
   claim every end in last..ledger.levels.size {
-    if has_every_amount(ledger, direction) {
-      amount(ledger, direction, earlier, end).low - amount(ledger, direction, later, end).low
-        == amount(ledger, direction, earlier, last).low - amount(ledger, direction, later, last).low
-    }
+    certain(ledger, direction, earlier, end) - certain(ledger, direction, later, end)
+      == certain(ledger, direction, earlier, last) - certain(ledger, direction, later, last)
   } by {
-    // Apart from the fuel dispensed, each amount is one term for its start and one for its end.
-    prove amount(ledger, direction, earlier, end) returns _
-    prove amount(ledger, direction, later, end) returns _
-    prove amount(ledger, direction, earlier, last) returns _
-    prove amount(ledger, direction, later, last) returns _
-    dispensed_is_settled(
+    extends_alike(
       ledger,
-      ledger.levels[earlier].at,
-      ledger.levels[later].at,
-      ledger.levels[last].at,
-      ledger.levels[end].at,
+      ledger.levels[earlier],
+      ledger.levels[later],
+      ledger.levels[last],
+      ledger.levels[end],
     )
   }
 }

@@ -1,36 +1,24 @@
 part of ledger
 
 // Extending a period adds the same to it from either of two settled starts.
-pub proof fn dispensed_is_settled(
-  ledger: Ledger,
-  earlier: Moment,
-  later: Moment,
-  to: Moment,
-  end: Moment,
-) {
-  require earlier <= later <= to <= end, ledger.is_settled(later, to)
-  claim ledger.dispensed(earlier, end).low - ledger.dispensed(later, end).low
-    == ledger.dispensed(earlier, to).low - ledger.dispensed(later, to).low
-  claim ledger.dispensed(earlier, end).high - ledger.dispensed(later, end).high
-    == ledger.dispensed(earlier, to).high - ledger.dispensed(later, to).high
+pub proof fn extends_alike(ledger: Ledger, earlier: Level, later: Level, to: Level, end: Level) {
+  require earlier.at <= later.at < to.at <= end.at, ledger.is_settled(later.at, to.at)
+  claim ledger.surely_lost(earlier, end) - ledger.surely_lost(later, end)
+    == ledger.surely_lost(earlier, to) - ledger.surely_lost(later, to)
+  claim ledger.surely_gained(earlier, end) - ledger.surely_gained(later, end)
+    == ledger.surely_gained(earlier, to) - ledger.surely_gained(later, to)
 
-  prove every item in ledger.meters { item.moved(earlier, to) returns _ } by {
-    moved_returns(item, earlier, to)
-  }
+  meters_return(ledger.meters, earlier.at, to.at)
+  meters_return(ledger.meters, later.at, to.at)
+  meters_return(ledger.meters, earlier.at, end.at)
+  meters_return(ledger.meters, later.at, end.at)
+  meters_are_settled(ledger.meters, earlier.at, later.at, to.at, end.at)
+  deliveries.extend_alike(ledger.deliveries, earlier.at, later.at, to.at, end.at)
+}
 
-  prove every item in ledger.meters { item.moved(later, to) returns _ } by {
-    moved_returns(item, later, to)
-  }
-
-  prove every item in ledger.meters { item.moved(earlier, end) returns _ } by {
-    moved_returns(item, earlier, end)
-  }
-
-  prove every item in ledger.meters { item.moved(later, end) returns _ } by {
-    moved_returns(item, later, end)
-  }
-
-  meters_are_settled(ledger.meters, earlier, later, to, end)
+proof fn meters_return(meters: [Meter], from: Moment, to: Moment) {
+  require from <= to
+  claim every item in meters { item.moved(from, to) returns _ } by { moved_returns(item, from, to) }
 }
 
 proof fn meters_are_settled(
