@@ -16,7 +16,7 @@ pub proof fn extends_alike(ledger: Ledger, earlier: Level, later: Level, to: Lev
   deliveries.extend_alike(ledger.deliveries, earlier.at, later.at, to.at, end.at)
 }
 
-proof fn meters_return(meters: [Meter], from: Moment, to: Moment) {
+internal proof fn meters_return(meters: [Meter], from: Moment, to: Moment) {
   require from <= to
   claim every item in meters { item.moved(from, to) returns _ } by { moved_returns(item, from, to) }
 }
