@@ -39,12 +39,69 @@ pub fn find(ledger: Ledger) -> List<Flag> {
     }
   }
 
+  claim flags_doubtful_dips(result, ledger)
+  claim every flag in result { flag.is_true_of(ledger) }
+
   var flags = List<Flag>()
   for each_meter in ledger.meters {
     flags.append(step_flags(each_meter))
     flags.append(unread_flags(ledger, each_meter))
   }
 
+  flags.append(dip_flags(ledger))
+  flags.sorted_by(flag => flag.from)
+}
+
+pub spec fn has_doubt(flags: [Flag], from: Moment, to: Moment) -> Bool {
+  any flag in flags {
+    flag.from == from and flag.to == to and flag.reason.is_doubt()
+  }
+}
+
+spec fn flags_doubtful_dips(flags: [Flag], ledger: Ledger) -> Bool {
+  (every dip in ledger.too_deep { has_doubt(flags, dip.at, dip.at) })
+    and (every level in ledger.levels {
+      not level.is_disputed or has_doubt(flags, level.at, level.at)
+    })
+    and every dip in ledger.dips {
+      not ledger.deliveries.has_one_at(dip.at) or has_doubt(flags, dip.at, dip.at)
+    }
+}
+
+// Whether the ledger has what a flag says that it has. It doesn't judge a flag on unread dips.
+pub spec fn Flag.is_true_of(self, ledger: Ledger) -> Bool {
+  match @reason {
+    :rollover(_)
+      | :ambiguous(_, _)
+      | :impossible(_)
+      | :beside_impossible(_) => any each_meter in ledger.meters { @is_about_a_step_of(each_meter) }
+    :unread(_, _) => true
+    :dip_too_deep => @from == @to and any dip in ledger.too_deep { dip.at == @from }
+    :dip_at_delivery =>
+      @from == @to and ledger.has_dip_at(@from) and ledger.deliveries.has_one_at(@from)
+    :dips_disagree => @from == @to
+      and any level in ledger.levels { level.at == @from and level.is_disputed }
+  }
+}
+
+spec fn Flag.is_about_a_step_of(self, meter: Meter) -> Bool {
+  any at, step in meter.steps {
+    @from == meter.readings[at].at and @to == meter.readings[at + 1].at and match @reason {
+      :rollover(pump) => pump == meter.pump.name and step is :counted(turns) and turns > 0
+      :ambiguous(pump, turns) =>
+        pump == meter.pump.name and step is :ambiguous(found) and found == turns
+      :impossible(pump) => pump == meter.pump.name and step is :impossible
+      :beside_impossible(pump) => pump == meter.pump.name and step is :beside_impossible
+      :unread(_, _) | :dip_too_deep | :dip_at_delivery | :dips_disagree => false
+    }
+  }
+}
+
+fn dip_flags(ledger: Ledger) -> List<Flag> {
+  claim flags_doubtful_dips(result, ledger)
+  claim every flag in result { flag.is_true_of(ledger) }
+
+  var flags = List<Flag>()
   for dip in ledger.too_deep {
     flags.push(Flag { from: dip.at, to: dip.at, reason: :dip_too_deep })
   }
@@ -61,19 +118,15 @@ pub fn find(ledger: Ledger) -> List<Flag> {
     }
   }
 
-  flags.sorted_by(flag => flag.from)
-}
-
-spec fn has_doubt(flags: [Flag], from: Moment, to: Moment) -> Bool {
-  any flag in flags {
-    flag.from == from and flag.to == to and flag.reason.is_doubt()
-  }
+  flags
 }
 
 fn step_flags(meter: Meter) -> List<Flag> {
   claim every at, step in meter.steps {
     step is :counted(_) or has_doubt(result, meter.readings[at].at, meter.readings[at + 1].at)
   }
+
+  claim every flag in result { flag.is_about_a_step_of(meter) }
 
   var flags = List<Flag>()
   for at, step in meter.steps {
@@ -94,6 +147,8 @@ fn reason_for(step: Step, pump: Str) -> Reason? {
 }
 
 fn unread_flags(ledger: Ledger, meter: Meter) -> List<Flag> {
+  claim every flag in result { flag.reason is :unread(_, _) }
+
   first_dip = ledger.dips.first() else return []
   last_dip = ledger.dips[ledger.dips.size - 1]
   name = meter.pump.name

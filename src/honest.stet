@@ -56,6 +56,25 @@ pub proof fn is_admitted(ledger: Ledger, depot: Depot) {
   }
 }
 
+// An honest depot is never told that an entry can't be right. So each step of its meters is
+// counted, unless there was time for the meter to go round unseen.
+pub proof fn is_never_accused(ledger: Ledger, depot: Depot) {
+  require depot.is_honest(ledger)
+  claim ledger.too_deep.is_empty()
+  claim every level in ledger.levels { not level.is_disputed }
+  claim every item in ledger.meters {
+    every step in item.steps { step is :counted(_) | :ambiguous(_) }
+  }
+
+  is_admitted(ledger, depot)
+  if ledger.too_deep.first() is some(dip) { dip_is_admitted(depot, ledger.chart, dip) }
+  prove every at, item in ledger.meters {
+    every step in item.steps { step is :counted(_) | :ambiguous(_) }
+  } by {
+    meter.steps_are_possible(item, depot.truth.pumps[at])
+  }
+}
+
 // Both the nanolitres in a millilitre, and the units of a Percent in the whole.
 const million = 1_000_000
 

@@ -31,6 +31,18 @@ proof fn step_covers(meter: Meter, truth: Truth, at: Int) {
   turns_are_bounded(meter.pump, from, to, turns)
 }
 
+// A pump that kept to its bounds has no step set aside.
+pub proof fn steps_are_possible(meter: Meter, truth: Truth) {
+  require meter.admits(truth)
+  claim every step in meter.steps { step is :counted(_) | :ambiguous(_) }
+
+  prove every at, step in meter.steps { step is not :impossible } by {
+    spec turns = truth.turns[at + 1] - truth.turns[at]
+    prove meter.pump.could_turn(meter.readings[at], meter.readings[at + 1], turns)
+    turns_are_bounded(meter.pump, meter.readings[at], meter.readings[at + 1], turns)
+  }
+}
+
 proof fn counted_steps_add_up(meter: Meter, first: Int, last: Int) {
   require 0 <= first <= last < meter.readings.size
   require every at in first..last { meter.steps[at] is :counted(_) }
