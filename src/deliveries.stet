@@ -196,3 +196,12 @@ pub proof fn extend_alike(
   claim log.most_between(earlier, end) + log.most_between(later, to)
     == log.most_between(earlier, to) + log.most_between(later, end)
 }
+
+pub proof fn totals_rise(log: Deliveries, truth: Truth, from: Moment, to: Moment) {
+  require log.admits(truth), from <= to
+  claim truth.total(from) <= truth.total(to)
+
+  if from < to {
+    totals_cover(log, truth, log.count_through(from), log.count_before(to))
+  }
+}

@@ -24,6 +24,8 @@ pub fn stock(ledger: Ledger, moment: Moment) -> Range? {
     }
   }
 
+  claim every level in ledger.levels { level.at != moment or result == level.stock }
+
   earlier = level_by(ledger, moment)
   if ledger.has_dip_at(moment) { return earlier.stock }
 
@@ -42,6 +44,17 @@ pub fn loss(ledger: Ledger, from: Moment, to: Moment) -> Range? {
     if ledger.admits(truth)
         and ((ledger.has_dip_at(from) and ledger.has_dip_at(to)) or never_gains(truth)) {
       result is some(range) and range.holds(truth.loss(from, to))
+    }
+  }
+
+  // From one dip to another it's the range that findings are judged by.
+  claim every opening in ledger.levels {
+    every closing in ledger.levels {
+      if opening.at == from < to == closing.at {
+        result is some(range)
+          and range.low == ledger.surely_lost(opening, closing)
+          and range.high == -ledger.surely_gained(opening, closing)
+      }
     }
   }
 
@@ -93,6 +106,13 @@ fn if_possible(range: Range) -> Range? {
 pub fn level_by(ledger: Ledger, moment: Moment) -> Level {
   claim result.at <= moment
   claim if ledger.has_dip_at(moment) { result.at == moment }
+  claim every level in ledger.levels { level.at > moment or level.at <= result.at }
+  claim if any level in ledger.levels { level.at <= moment } {
+    ledger.levels.has(result)
+  } else {
+    result.at == moment
+  }
+
   claim every truth: Truth {
     if ledger.admits(truth) { result.is_right(truth) }
   }
@@ -104,6 +124,13 @@ pub fn level_by(ledger: Ledger, moment: Moment) -> Level {
 pub fn level_from(ledger: Ledger, moment: Moment) -> Level {
   claim result.at >= moment
   claim if ledger.has_dip_at(moment) { result.at == moment }
+  claim every level in ledger.levels { level.at < moment or level.at >= result.at }
+  claim if any level in ledger.levels { level.at >= moment } {
+    ledger.levels.has(result)
+  } else {
+    result.at == moment
+  }
+
   claim every truth: Truth {
     if ledger.admits(truth) { result.is_right(truth) }
   }

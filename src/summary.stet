@@ -5,7 +5,7 @@ import ./amounts { Range }
 import ./estimates { never_gains }
 import ./findings { Finding }
 import ./flags { Flag }
-import ./ledger { Ledger, Truth }
+import ./ledger { Ledger, Truth, nothing_flows_back }
 
 // An estimate is none if the records around it contradict each other.
 pub data Summary {
@@ -32,23 +32,25 @@ pub table PeriodError | message: Str {
 // leak that takes six weeks to show would be in none of the monthly summaries.
 pub fn summarize(ledger: Ledger, start: Moment? = none, end: Moment? = none) -> Summary
     fails PeriodError {
-  claim if succeeds {
-    (start is none or start == result.from) and (end is none or end == result.to)
-  }
-
-  claim if start is some(from) and end is some(to) { fails == (from > to) }
-  claim if succeeds {
-    every truth: Truth {
-      if ledger.admits(truth) and never_gains(truth) {
-        result.opening is some(opening)
-          and opening.holds(truth.stock(result.from))
-          and result.closing is some(closing)
-          and closing.holds(truth.stock(result.to))
-          and result.loss is some(loss)
-          and loss.holds(truth.loss(result.from, result.to))
-      }
+  claim if (start is none or end is none) and ledger.levels.is_empty() {
+    fails :no_dips
+  } else {
+    first = start else ledger.levels[0].at
+    last = end else ledger.levels[ledger.levels.size - 1].at
+    if first > last {
+      fails :backward
+    } else {
+      succeeds and result.from == first and result.to == last
     }
   }
+
+  claim if succeeds {
+    every truth: Truth {
+      if ledger.admits(truth) { result.holds(ledger, truth) }
+    }
+  }
+
+  claim if succeeds { result.is_no_wider(ledger) }
 
   from = start else ledger.levels.first()?.at else fail PeriodError.no_dips
   to = end else ledger.levels.last()?.at else fail PeriodError.no_dips
@@ -57,6 +59,14 @@ pub fn summarize(ledger: Ledger, start: Moment? = none, end: Moment? = none) -> 
   // The estimates rest on everything between the dips around the period.
   used_from = start.map(moment => estimates.level_by(ledger, moment).at)
   used_to = end.map(moment => estimates.level_from(ledger, moment).at)
+
+  prove every truth: Truth {
+    if ledger.admits(truth) {
+      truth.dispensed(from, to) >= 0 and truth.deliveries.total(to) >= truth.deliveries.total(from)
+    }
+  } by {
+    nothing_flows_back(ledger, truth, from, to)
+  }
 
   Summary {
     from,
@@ -70,6 +80,34 @@ pub fn summarize(ledger: Ledger, start: Moment? = none, end: Moment? = none) -> 
     gains: findings_in(ledger, :gain, from, to),
     flags: flags.find(ledger).filter(flag => overlaps(flag.from, flag.to, used_from, used_to)),
   }
+}
+
+// Whether each figure holds the truth. Only a stock or a loss away from the dips has to assume that
+// no fuel enters without a delivery.
+pub spec fn Summary.holds(self, ledger: Ledger, truth: Truth) -> Bool {
+  knows_start = ledger.has_dip_at(@from) or never_gains(truth)
+  knows_end = ledger.has_dip_at(@to) or never_gains(truth)
+  @delivered.holds(truth.deliveries.total(@to) - truth.deliveries.total(@from))
+    and @dispensed.holds(truth.dispensed(@from, @to))
+    and (not knows_start or (@opening is some(opening) and opening.holds(truth.stock(@from))))
+    and (not knows_end or (@closing is some(closing) and closing.holds(truth.stock(@to))))
+    and (not (knows_start and knows_end)
+      or (@loss is some(loss) and loss.holds(truth.loss(@from, @to))))
+}
+
+// Whether the figures at dips are the ledger's own, whose width allowance.stet bounds.
+pub spec fn Summary.is_no_wider(self, ledger: Ledger) -> Bool {
+  (every level in ledger.levels {
+    (level.at != @from or @opening == level.stock) and (level.at != @to or @closing == level.stock)
+  })
+    and every opening in ledger.levels {
+      every closing in ledger.levels {
+        not (opening.at == @from < @to == closing.at)
+          or (@loss is some(loss)
+            and loss.low == ledger.surely_lost(opening, closing)
+            and loss.high == -ledger.surely_gained(opening, closing))
+      }
+    }
 }
 
 fn findings_in(

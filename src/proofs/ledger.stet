@@ -53,3 +53,16 @@ proof fn moved_returns(item: Meter, from: Moment, to: Moment) {
   require from <= to
   claim item.moved(from, to) returns _
 }
+
+// Neither the pumps nor the deliveries ever run backward.
+pub proof fn nothing_flows_back(ledger: Ledger, truth: Truth, from: Moment, to: Moment) {
+  require ledger.admits(truth), from <= to
+  claim truth.dispensed(from, to) >= 0
+  claim truth.deliveries.total(to) >= truth.deliveries.total(from)
+
+  prove every at, item in truth.pumps {
+    ledger.meters[at].admits(item) and item.moved(from, to) >= 0
+  }
+
+  deliveries.totals_rise(ledger.deliveries, truth.deliveries, from, to)
+}
