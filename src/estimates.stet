@@ -58,6 +58,8 @@ pub fn loss(ledger: Ledger, from: Moment, to: Moment) -> Range? {
     }
   }
 
+  claim if result is some(range) and range.low > 0 { has_loss_inside(ledger, from, to) }
+
   if from == to { return Range { low: 0, high: 0 } }
 
   opening = level_by(ledger, from)
@@ -74,11 +76,22 @@ pub fn loss(ledger: Ledger, from: Moment, to: Moment) -> Range? {
   if_possible(Range { low: least_loss_inside(ledger, from, to), high: around.high })
 }
 
+// Whether two dips within a period show a loss.
+pub spec fn has_loss_inside(ledger: Ledger, from: Moment, to: Moment) -> Bool {
+  any opening in ledger.levels {
+    any closing in ledger.levels {
+      from <= opening.at and closing.at <= to and ledger.surely_lost(opening, closing) > 0
+    }
+  }
+}
+
 fn least_loss_inside(ledger: Ledger, from: Moment, to: Moment) -> Nanolitres {
   require from <= to
   claim every truth: Truth {
     if ledger.admits(truth) and never_gains(truth) { result <= truth.loss(from, to) }
   }
+
+  claim result <= 0 or has_loss_inside(ledger, from, to)
 
   first = ledger.dips_before(from)
   last = ledger.dips_through(to) - 1

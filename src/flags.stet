@@ -58,14 +58,17 @@ pub spec fn has_doubt(flags: [Flag], from: Moment, to: Moment) -> Bool {
   }
 }
 
+// Whether a dip at a moment is too deep, differs from another, or may be either side of a delivery.
+pub spec fn has_doubtful_dip(ledger: Ledger, moment: Moment) -> Bool {
+  (any dip in ledger.too_deep { dip.at == moment })
+    or (any level in ledger.levels { level.at == moment and level.is_disputed })
+    or ((any dip in ledger.dips { dip.at == moment }) and ledger.deliveries.has_one_at(moment))
+}
+
 spec fn flags_doubtful_dips(flags: [Flag], ledger: Ledger) -> Bool {
-  (every dip in ledger.too_deep { has_doubt(flags, dip.at, dip.at) })
-    and (every level in ledger.levels {
-      not level.is_disputed or has_doubt(flags, level.at, level.at)
-    })
-    and every dip in ledger.dips {
-      not ledger.deliveries.has_one_at(dip.at) or has_doubt(flags, dip.at, dip.at)
-    }
+  every moment: Moment {
+    not has_doubtful_dip(ledger, moment) or has_doubt(flags, moment, moment)
+  }
 }
 
 // Whether the ledger has what a flag says that it has. It doesn't judge a flag on unread dips.

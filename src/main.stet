@@ -47,6 +47,17 @@ fn read_ledger(options: Options) -> Ledger {
 }
 
 fn exit_code(period: Summary) -> u8 {
+  claim result is 0 | 1 | 4
+  claim (result == 1) == (period.losses.size > 0)
+
+  // All is only well if there's nothing at all to look into.
+  claim (result == 0)
+    == (period.losses.size + period.gains.size == 0
+      and (every flag in period.flags { not flag.reason.is_doubt() })
+      and period.opening is not none
+      and period.closing is not none
+      and period.loss is not none)
+
   if not period.losses.is_empty() { 1 } else if period.has_doubts() { 4 } else { 0 }
 }
 
@@ -55,6 +66,29 @@ fn complain(code: u8, message: Str) -> u8 {
 }
 
 fn main() -> u8 {
+  // The report and the exit code come from a summary of the files and the period that were given.
+  claim before summary.summarize(records, start, end) {
+    any cli.read<Options>(_, _, _, _, _) returned options {
+      start == options.from?.moment()
+        and end == options.to?.moment()
+        and any read_ledger(given) returned read {
+          identical(given, options) and identical(read, records)
+        }
+    }
+  }
+
+  claim before report.text(records, period) {
+    any summary.summarize(given, _, _) returned found {
+      identical(given, records) and identical(found, period)
+    }
+  }
+
+  claim every summary.summarize(_, _, _) returned period {
+    result == exit_code(period) or result == 3
+  }
+
+  claim if read_ledger called and not summary.summarize returned _ { result == 2 }
+
   options = cli.read<Options>("tankstock") catch e { return cli.report(e) }
   records = read_ledger(options) catch e { return complain(2, e.message) }
   period = summary.summarize(records, options.from?.moment(), options.to?.moment()) catch e {

@@ -100,6 +100,39 @@ test "doubts with no loss exit with 4" with scenarios {
   })
 }
 
+const pumpless_tank = `
+  {"chart": [[0, 0], [2000, 20000]], "chart_error": {}, "chart_curve": 0, "dip_error": 2,
+   "delivery_error": {}, "pumps": []}
+  `
+
+const two_dips_report = """
+  Period            2027-01-01T06:00:00Z to 2027-01-02T06:00:00Z
+  Opening stock     10000.0 to 10040.0 L
+  Delivered         0.0 to 0.0 L
+  Dispensed         0.0 to 0.0 L
+  Closing stock     9980.0 to 9990.0 L
+  Unexplained loss  10.0 to 60.0 L
+
+  LOSS  2027-01-01T06:00:00Z to 2027-01-02T06:00:00Z  10.0 to 60.0 L went missing
+  """
+
+test "two dips at one time give one report, whichever line comes first" with scenarios {
+  (one, other) = each((1000, 997), (997, 1000))
+  with_tool(() => {
+    write_file("tank", pumpless_tank)
+    write_file(
+      "log",
+      """
+        time,kind,value
+        2027-01-01T06:00:00Z,dip,1002
+        2027-01-02T06:00:00Z,dip,{one}
+        2027-01-02T06:00:00Z,dip,{other}
+        """,
+    )
+    expect run_command("tank log") == printed(1, two_dips_report)
+  })
+}
+
 const disputed_report = """
   Period            2027-01-01T06:00:00Z to 2027-01-02T06:00:00Z
   Opening stock     9980.0 to 10020.0 L

@@ -3,8 +3,8 @@ pub module
 
 import ./amounts { Range }
 import ./estimates { never_gains }
-import ./findings { Finding }
-import ./flags { Flag }
+import ./findings { Direction, Finding, certain }
+import ./flags { Flag, has_doubt, has_doubtful_dip }
 import ./ledger { Ledger, Truth, nothing_flows_back }
 
 // An estimate is none if the records around it contradict each other.
@@ -51,6 +51,33 @@ pub fn summarize(ledger: Ledger, start: Moment? = none, end: Moment? = none) -> 
   }
 
   claim if succeeds { result.is_no_wider(ledger) }
+  claim if succeeds {
+    are_listed(result.losses, ledger, :loss, result.from, result.to)
+      and are_listed(result.gains, ledger, :gain, result.from, result.to)
+  }
+
+  // A finding that only overlaps the period is listed too.
+  claim if succeeds {
+    every direction: Direction {
+      every finding in findings.find(ledger, direction) {
+        if ledger.levels[finding.first].at < result.to
+            and ledger.levels[finding.last].at > result.from {
+          if direction == :loss { result.losses.has(finding) } else { result.gains.has(finding) }
+        }
+      }
+    }
+  }
+
+  // A period that surely lost fuel never has an empty list of losses.
+  claim if succeeds and result.loss is some(loss) and loss.low > 0 { not result.losses.is_empty() }
+
+  // It lists each doubt between the dips that its figures rest on, and makes none up.
+  claim if succeeds {
+    first = estimates.level_by(ledger, result.from).at
+    last = estimates.level_from(ledger, result.to).at
+    lists_doubts(result.flags, ledger, first, last)
+      and every flag in result.flags { flag.is_true_of(ledger) }
+  }
 
   from = start else ledger.levels.first()?.at else fail PeriodError.no_dips
   to = end else ledger.levels.last()?.at else fail PeriodError.no_dips
@@ -78,7 +105,7 @@ pub fn summarize(ledger: Ledger, start: Moment? = none, end: Moment? = none) -> 
     loss: estimates.loss(ledger, from, to),
     losses: findings_in(ledger, :loss, from, to),
     gains: findings_in(ledger, :gain, from, to),
-    flags: flags.find(ledger).filter(flag => overlaps(flag.from, flag.to, used_from, used_to)),
+    flags: flags_in(ledger, used_from, used_to),
   }
 }
 
@@ -110,15 +137,73 @@ pub spec fn Summary.is_no_wider(self, ledger: Ledger) -> Bool {
     }
 }
 
-fn findings_in(
+// Whether each listed finding is real and overlaps a period, and whenever two dips within the
+// period show more than error could explain, one is listed that ends by the second.
+pub spec fn are_listed(
+  listed: [Finding],
   ledger: Ledger,
-  direction: findings.Direction,
+  direction: Direction,
   from: Moment,
   to: Moment,
-) -> List<Finding> {
+) -> Bool {
+  (every finding in listed {
+    finding.is_shown_by(ledger, direction)
+      and ledger.levels[finding.first].at < to
+      and ledger.levels[finding.last].at > from
+  })
+    and every last in 0..ledger.levels.size {
+      every first in 0..last {
+        if from <= ledger.levels[first].at
+            and ledger.levels[last].at <= to
+            and certain(ledger, direction, first, last) > 0 {
+          any finding in listed { first < finding.last <= last }
+        }
+      }
+    }
+}
+
+fn findings_in(ledger: Ledger, direction: Direction, from: Moment, to: Moment) -> List<Finding> {
+  claim are_listed(result, ledger, direction, from, to)
+  claim every finding in findings.find(ledger, direction) {
+    result.has(finding)
+      or ledger.levels[finding.first].at >= to
+      or ledger.levels[finding.last].at <= from
+  }
+
   findings.find(ledger, direction).filter(
     found => overlaps(ledger.levels[found.first].at, ledger.levels[found.last].at, from, to)
   )
+}
+
+// Whether there's a doubt for each meter step that isn't counted and each doubtful dip, from the
+// time `first` to the time `last`.
+pub spec fn lists_doubts(listed: [Flag], ledger: Ledger, first: Moment, last: Moment) -> Bool {
+  (every item in ledger.meters {
+    every at, step in item.steps {
+      (from, to) = (item.readings[at].at, item.readings[at + 1].at)
+      is_between = (first < to and from < last) or (from == to and first <= from <= last)
+      step is :counted(_) or not is_between or has_doubt(listed, from, to)
+    }
+  })
+    and every moment: Moment {
+      if first <= moment <= last and has_doubtful_dip(ledger, moment) {
+        has_doubt(listed, moment, moment)
+      }
+    }
+}
+
+fn flags_in(ledger: Ledger, start: Moment?, end: Moment?) -> List<Flag> {
+  claim every first: Moment {
+    every last: Moment {
+      if (start else first) == first and (end else last) == last {
+        lists_doubts(result, ledger, first, last)
+      }
+    }
+  }
+
+  claim every flag in result { flag.is_true_of(ledger) }
+
+  flags.find(ledger).filter(flag => overlaps(flag.from, flag.to, start, end))
 }
 
 // Whether something bears on a period, whose ends may be open. A stretch that only touches the

@@ -7,3 +7,11 @@ code=0
 "$PROGRAM" "$examples/tank.json" "$examples/log.csv" > out || code=$?
 [ "$code" = 1 ]
 diff "$examples/report.txt" out
+
+# A report that can't be written exits with 3, and not with its verdict.
+if [ -c /dev/full ]; then
+  code=0
+  "$PROGRAM" "$examples/tank.json" "$examples/log.csv" > /dev/full 2> err || code=$?
+  [ "$code" = 3 ]
+  grep -q "the report is incomplete" err
+fi
