@@ -2,8 +2,8 @@
 // beyond that is found. No other dip counts toward it, and of each meter only two readings' errors.
 pub module
 
-import ./findings { Direction, certain, find }
-import ./ledger { Ledger, Level, Truth, levels_are_right, meters_return }
+import ./findings { find }
+import ./ledger { Ledger, Level, Truth, levels_are_right }
 import ./meter { Meter }
 
 // The loss if every measurement erred as far as it could toward showing one.
@@ -37,9 +37,6 @@ pub proof fn range_is_no_wider(ledger: Ledger, first: Int, last: Int) {
   spec (opening, closing) = (ledger.levels[first], ledger.levels[last])
   claim ledger.surely_lost(opening, closing) >= least_loss(ledger, opening, closing)
   claim -ledger.surely_gained(opening, closing) <= most_loss(ledger, opening, closing)
-
-  meters_return(ledger.meters, opening.at, closing.at)
-  meters_are_no_wider(ledger.meters, opening.at, closing.at)
 }
 
 // If no error could explain the records of two dips, that's found by the second of them.
@@ -55,9 +52,8 @@ pub proof fn excess_is_found(ledger: Ledger, first: Int, last: Int) {
     any finding in gains { first < finding.last <= last }
   }
 
+  // `find` misses nothing that the ledger's own range shows, and that range is no wider than this.
   range_is_no_wider(ledger, first, last)
-  prove certain(ledger, :loss, first, last) >= least_loss(ledger, opening, closing)
-  prove certain(ledger, :gain, first, last) >= -most_loss(ledger, opening, closing)
 }
 
 // However the measurements fall, they can't hide a true loss of more than the gap between the two.
@@ -75,16 +71,4 @@ pub proof fn no_leak_can_hide(ledger: Ledger, truth: Truth, first: Int, last: In
 
   levels_are_right(ledger, truth)
   range_is_no_wider(ledger, first, last)
-  excess_is_found(ledger, first, last)
-}
-
-proof fn meters_are_no_wider(meters: [Meter], from: Moment, to: Moment) {
-  require from <= to, every item in meters { item.is_counted(from, to) }
-  require every item in meters { item.moved(from, to) returns _ }
-  claim meters.sum(item => item.moved(from, to).low)
-    >= meters.sum(item => item.least_moved(from, to))
-  claim meters.sum(item => item.moved(from, to).high)
-    <= meters.sum(item => item.most_moved(from, to))
-
-  if not meters.is_empty() { meters_are_no_wider(meters[..meters.size - 1], from, to) }
 }

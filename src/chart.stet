@@ -144,7 +144,6 @@ fn Chart.least_at(self, depth: Int) -> Nanolitres {
     if volume > max(result, 0) { @admits_as_little(depth, volume) }
   }
 
-  proof rows_rise(self)
   next = @rows.partition_point(row => row.depth.units <= depth)
   if next == 0 { return 0 }
   floor = @row_range(next - 1).low
@@ -158,9 +157,6 @@ fn Chart.least_at(self, depth: Int) -> Nanolitres {
       }
     }
   } by {
-    cases i == next
-    prove i >= next or depth >= @rows[i].depth.units
-    prove i <= next or depth < @rows[i - 1].depth.units
     spec height = @rows[i].depth.units - @rows[i - 1].depth.units
     prove (volume + nanolitres(curve) - floor) * height >= (line - floor + 1) * height
   }
@@ -191,10 +187,6 @@ fn Chart.most_at(self, depth: Int) -> Nanolitres {
         @clears_high_line(i, depth, volume)
       }
     }
-  } by {
-    cases i == next
-    prove i >= next or depth > @rows[i].depth.units
-    prove i <= next or depth <= @rows[i - 1].depth.units
   }
 
   min(ceiling, line + nanolitres(curve))

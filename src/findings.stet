@@ -35,6 +35,8 @@ pub fn find(ledger: Ledger, direction: Direction) -> List<Finding> {
   for last in 1..ledger.levels.size {
     invariant 0 <= start <= leader < unsettled <= last
     invariant if findings.last() is some(latest) { latest.last == start } else { start == 0 }
+
+    // None of the dips that have been forgotten could ever be a better start than the leader.
     invariant leads(ledger, direction, start, leader, unsettled, last - 1)
 
     // Nothing that the earlier dips show has been missed.
@@ -48,8 +50,6 @@ pub fn find(ledger: Ledger, direction: Direction) -> List<Finding> {
 
     end = ledger.levels[last].at
     while unsettled < last and ledger.is_settled(ledger.levels[unsettled].at, end) {
-      invariant start <= leader < unsettled <= last
-
       // Whichever dip loses here can be forgotten, as it would lose at every later end too.
       invariant leads(ledger, direction, start, leader, unsettled, last)
 

@@ -67,7 +67,6 @@ pub proof fn is_never_accused(ledger: Ledger, depot: Depot) {
   }
 
   is_admitted(ledger, depot)
-  if ledger.too_deep.first() is some(dip) { dip_is_admitted(depot, ledger.chart, dip) }
   prove every at, item in ledger.meters {
     every step in item.steps { step is :counted(_) | :ambiguous(_) }
   } by {

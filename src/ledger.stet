@@ -111,16 +111,6 @@ fn levels_of(chart: Chart, dips: [Dip]) -> List<Level> {
   var levels = List<Level>()
   for at, dip in dips {
     invariant every level in levels { at > 0 and level.at <= dips[at - 1].at }
-    invariant at == 0 or (levels.last() is some(latest) and latest.at == dips[at - 1].at)
-    invariant every j in 0..levels.size {
-      every i in 0..j { levels[i].at < levels[j].at }
-    }
-
-    invariant every i in 0..at {
-      any level in levels { level.at == dips[i].at }
-    }
-
-    invariant every level in levels { level.is_shown_by(chart, dips) }
 
     if at == 0 or dips[at - 1].at < dip.at { levels.push(level_of(chart, dips, at)) }
   }
@@ -139,7 +129,6 @@ fn level_of(chart: Chart, dips: [Dip], first: Int) -> Level {
   var in_all = chart.volume_between(shallowest, deepest)
   var in_any = in_all, end = first + 1
   while end < dips.size and dips[end].at == dip.at {
-    invariant first < end <= dips.size and dips[end - 1].at == dip.at
     invariant every i in first..end {
       dips[i].shallowest() <= shallowest and deepest <= dips[i].deepest()
     }

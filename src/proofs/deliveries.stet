@@ -34,21 +34,6 @@ proof fn highs_add_up(log: Deliveries, from: Moment, to: Moment, first: Int, end
   if count > 0 { highs_add_up(log, from, to, first, end, count - 1) }
 }
 
-// Extending a period adds the same to it from either of two starts.
-pub proof fn extend_alike(
-  log: Deliveries,
-  earlier: Moment,
-  later: Moment,
-  to: Moment,
-  end: Moment,
-) {
-  require earlier <= later < to <= end
-  claim log.least_between(earlier, end) + log.least_between(later, to)
-    == log.least_between(earlier, to) + log.least_between(later, end)
-  claim log.most_between(earlier, end) + log.most_between(later, to)
-    == log.most_between(earlier, to) + log.most_between(later, end)
-}
-
 pub proof fn totals_rise(log: Deliveries, truth: Truth, from: Moment, to: Moment) {
   require log.admits(truth), from <= to
   claim truth.total(from) <= truth.total(to)

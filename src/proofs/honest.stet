@@ -10,10 +10,6 @@ proof fn dip_is_admitted(depot: Depot, chart: Chart, dip: Dip) {
     spec stock = depot.truth.stock(dip.at)
     spec (shallowest, deepest) =
       (dip.depth.units - dip.error.units, dip.depth.units + dip.error.units)
-    prove every row in chart.rows {
-      (shallowest < row.depth.units or depth.beyond(row.depth.units) >= 0)
-        and (deepest > row.depth.units or depth.beyond(row.depth.units) <= 0)
-    }
 
     prove every row in 1..chart.rows.size { chart.clears_low_line(row, shallowest, stock) } by {
       low_line_is_cleared(depot, chart, row, depth, stock, shallowest)
@@ -43,6 +39,9 @@ proof fn low_line_is_cleared(
   if chart.curve is some(curve) and 0 <= above <= height {
     spec (base, top) = (depot.row_volumes[row - 1], depot.row_volumes[row])
     spec volume = stock + curve.units * million
+
+    // The stock clears the tank's true line at the mark, and so the line between the rows' low
+    // ends.
     line_is_below(base, top, above, height, depth.beyond(lower.depth.units), depth.parts, volume)
     lower_ends_lower_a_line(
       chart.error.around(lower.volume).low,
@@ -106,9 +105,6 @@ proof fn line_is_below(
   }
 
   claim (top - base) * along <= (volume - base) * length
-
-  mul_monotonic(along * parts, further, top - base)
-  mul_monotonic(along, length, top - base)
 }
 
 proof fn lower_ends_lower_a_line(
@@ -123,9 +119,6 @@ proof fn lower_ends_lower_a_line(
   require low_base <= base, low_top <= top, 0 <= along <= length
   require (top - base) * along <= (volume - base) * length
   claim (low_top - low_base) * along <= (volume - low_base) * length
-
-  mul_monotonic(low_base, base, length - along)
-  mul_monotonic(low_top, top, along)
 }
 
 proof fn deliveries_are_admitted(log: deliveries.Deliveries, truth: deliveries.Truth) {
@@ -161,15 +154,6 @@ proof fn meter_is_admitted(item: meter.Meter, truth: meter.Truth, counts: [Int])
     every first in 0..last { item.readings_agree(truth, first, last) }
   } by {
     steps_add_up(item.pump, item.readings, truth, counts, first, last)
-    spec (from, to) = (item.readings[first], item.readings[last])
-    spec shown = to.total.units
-      - from.total.units
-      + (truth.turns[last] - truth.turns[first]) * item.pump.rollover.units
-    spec error = from.error.units + to.error.units
-    spec count = counts[last] - counts[first]
-    prove (shown - error) * million <= count <= (shown + error) * million
-    mul_monotonic((shown - error) * million, count, million - item.pump.drift.units)
-    mul_monotonic(count, (shown + error) * million, million + item.pump.drift.units)
   }
 }
 

@@ -8,17 +8,7 @@ pub proof fn extends_alike(ledger: Ledger, earlier: Level, later: Level, to: Lev
   claim ledger.surely_gained(earlier, end) - ledger.surely_gained(later, end)
     == ledger.surely_gained(earlier, to) - ledger.surely_gained(later, to)
 
-  meters_return(ledger.meters, earlier.at, to.at)
-  meters_return(ledger.meters, later.at, to.at)
-  meters_return(ledger.meters, earlier.at, end.at)
-  meters_return(ledger.meters, later.at, end.at)
   meters_are_settled(ledger.meters, earlier.at, later.at, to.at, end.at)
-  deliveries.extend_alike(ledger.deliveries, earlier.at, later.at, to.at, end.at)
-}
-
-internal proof fn meters_return(meters: [Meter], from: Moment, to: Moment) {
-  require from <= to
-  claim every item in meters { item.moved(from, to) returns _ } by { moved_returns(item, from, to) }
 }
 
 proof fn meters_are_settled(
@@ -49,20 +39,11 @@ proof fn meters_are_settled(
   }
 }
 
-proof fn moved_returns(item: Meter, from: Moment, to: Moment) {
-  require from <= to
-  claim item.moved(from, to) returns _
-}
-
 // Neither the pumps nor the deliveries ever run backward.
 pub proof fn nothing_flows_back(ledger: Ledger, truth: Truth, from: Moment, to: Moment) {
   require ledger.admits(truth), from <= to
   claim truth.dispensed(from, to) >= 0
   claim truth.deliveries.total(to) >= truth.deliveries.total(from)
-
-  prove every at, item in truth.pumps {
-    ledger.meters[at].admits(item) and item.moved(from, to) >= 0
-  }
 
   deliveries.totals_rise(ledger.deliveries, truth.deliveries, from, to)
 }

@@ -38,7 +38,6 @@ pub proof fn steps_are_possible(meter: Meter, truth: Truth) {
 
   prove every at, step in meter.steps { step is not :impossible } by {
     spec turns = truth.turns[at + 1] - truth.turns[at]
-    prove meter.pump.could_turn(meter.readings[at], meter.readings[at + 1], turns)
     turns_are_bounded(meter.pump, meter.readings[at], meter.readings[at + 1], turns)
   }
 }
