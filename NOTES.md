@@ -9,6 +9,8 @@
 - **What is "what measurement error could explain"?** We take the worst case of every bound, and no
   statistics. So a leak that's slower than the meters' drift and the deliveries' error is never
   reported, since those could explain it for ever.
+- **Which of two dips at one time is right, if they can't both be?** We never choose. They're flagged,
+  and the stock covers both, so a loss that only the lower one shows is a doubt and not a loss.
 
 ## Rules that must always hold
 1. If my measurements are within their bounds, the true stock is inside the range that I'm given.
@@ -25,7 +27,8 @@
   so its effect has to be inside the error bounds.
 - A percentage is a share of the recorded figure, and is at most 50.
 - A higher reading is ambiguous too, if the meter had time to go all the way round as well.
-- Of several readings of a meter at one time, a period starts from the highest and ends at the lowest.
+- Of several readings of a meter at one time, a period starts from the highest and ends at the
+  lowest, with that reading's own error.
 - A reading that's lower by no more than the two readings' error needs no rollover to explain it.
 - If no count of rollovers explains a step, the pump may have done anything up to its top flow in
   that step and in the step on each side of it. The same goes before a meter's first reading and
@@ -34,8 +37,7 @@
 - There's no entry for a meter that's reset or replaced. It's flagged as an impossible step, unless
   the pump could have rolled it over, in which case it's counted and noted as a rollover.
 - A dip that's deeper than the chart by more than its error is flagged and not used.
-- Dips at one time count together, so the stock is what they all allow. If two of them differ by more
-  than their errors they're flagged, and the stock is anything from the lowest to the highest.
+- Dips at one time disagree if two of their depths differ by more than their errors together.
 - A dip at the very time of a delivery is flagged, and the ranges allow for either order.
 - After the last dip the stock may be as low as 0, and before the first as high as a full tank.
 - An estimate away from a dip is "unknown" if only a gain could explain the records.

@@ -6,7 +6,7 @@ import ./findings { find }
 import ./ledger { Ledger, Level, Truth, levels_are_right }
 import ./meter { Meter }
 
-// The loss if every measurement erred as far as it could toward showing one.
+// The true loss if every measurement erred as far as it could toward showing one.
 pub spec fn least_loss(ledger: Ledger, opening: Level, closing: Level) -> Int {
   opening.stock.low
     + ledger.deliveries.least_between(opening.at, closing.at)
@@ -14,7 +14,7 @@ pub spec fn least_loss(ledger: Ledger, opening: Level, closing: Level) -> Int {
     - closing.stock.high
 }
 
-// The loss if every measurement erred as far as it could toward hiding one.
+// The true loss if every measurement erred as far as it could toward hiding one.
 pub spec fn most_loss(ledger: Ledger, opening: Level, closing: Level) -> Int {
   opening.stock.high
     + ledger.deliveries.most_between(opening.at, closing.at)
