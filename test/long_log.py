@@ -1,10 +1,13 @@
 #!/usr/bin/env python3
 # Runs the built program, $PROGRAM, on twenty years of hourly dips and daily meter readings.
-import json, os, subprocess
+import json, os, subprocess, tempfile
 from datetime import datetime, timedelta
 
 HOURS = 20 * 365 * 24
 LEAK_STARTS = HOURS - 1200
+
+scratch = tempfile.TemporaryDirectory()
+os.chdir(scratch.name)
 
 with open("tank.json", "w") as tank:
     json.dump({

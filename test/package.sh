@@ -18,5 +18,5 @@ for file in $(cd "$library" && grep -lx 'pub module' *.stet); do
 done
 
 sed -n '/^```stet$/,/^```$/p' "$library/README.md" | grep -v '^```' > src/example.tests
-stet test > out || { cat out; exit 1; }
+stet test > out 2>&1 || { cat out; exit 1; }
 grep -q "1 test passed" out

@@ -1,7 +1,10 @@
 #!/bin/sh
-# Runs the built program, $PROGRAM, on the example in README.md. It starts in an empty folder.
+# Runs the built program, $PROGRAM, on the example in README.md.
 set -e
-examples="$(dirname "$0")/../examples"
+examples="$(cd "$(dirname "$0")/../examples" && pwd)"
+scratch="$(mktemp -d)"
+trap 'rm -rf "$scratch"' EXIT
+cd "$scratch"
 
 code=0
 "$PROGRAM" "$examples/tank.json" "$examples/log.csv" > out || code=$?

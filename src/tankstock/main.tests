@@ -1,6 +1,6 @@
 // These tests run the real main on a simulated machine.
 import server/scenarios { CommandResult, run_command, start_command, write_file }
-import ./samples { sample_tank }
+import /samples { sample_tank }
 
 // It sells 1,000 L and loses 30 L on each of two days. A day's figures can be out by 41 L.
 const two_days = """

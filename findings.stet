@@ -1,7 +1,7 @@
 // Finds the losses and gains that measurement error can't explain, however slowly they built up.
 pub module
 
-part proofs/findings
+part lemmas/findings
 
 import ./amounts { Range }
 import ./ledger { Ledger, Truth, extends_alike }

@@ -3,7 +3,7 @@
 // isn't too much to ask. So the definitions call none of the library's own arithmetic.
 pub module
 
-part proofs/honest
+part lemmas/honest
 
 import ./amounts { Litres, Tolerance }
 import ./chart { Chart }

@@ -1,7 +1,7 @@
 // All of one pump's readings, and the fuel that it moved between any two times.
 pub module
 
-part proofs/meter
+part lemmas/meter
 
 import ./amounts { Range, million }
 import ./pump { Pump, Reading }

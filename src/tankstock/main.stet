@@ -3,11 +3,11 @@ import cli
 import io
 import system
 import time
-import ./ledger { Ledger }
-import ./log_file { Entries }
+import tankstock/ledger { Ledger }
+import tankstock/log_file { Entries }
+import tankstock/summary { Summary }
+import tankstock/tank_file
 import ./report
-import ./summary { Summary }
-import ./tank_file
 
 // Estimates a fuel tank's stock and unexplained loss. TANK is a JSON file, and each LOG is CSV.
 // Exits with 0 if all is well, 1 for a loss, 2 for bad input, 3 if the report couldn't be written,

@@ -1,7 +1,7 @@
 // All of a tank's deliveries, and the fuel that arrived between any two times.
 pub module
 
-part proofs/deliveries
+part lemmas/deliveries
 
 import ./amounts { Litres, Range, Tolerance, million }
 

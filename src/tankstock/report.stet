@@ -1,11 +1,11 @@
 // Writes a period's summary for a bookkeeper to read.
 import time
 import unicode
-import ./amounts { Range }
-import ./findings { Finding }
-import ./flags { Reason }
-import ./ledger { Ledger }
-import ./summary { Summary }
+import tankstock/amounts { Range }
+import tankstock/findings { Finding }
+import tankstock/flags { Reason }
+import tankstock/ledger { Ledger }
+import tankstock/summary { Summary }
 
 pub fn text(ledger: Ledger, period: Summary) -> Text {
   var out = unicode.format_table(

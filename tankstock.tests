@@ -1,10 +1,4 @@
 // The library's example, which README.md repeats.
-import ./amounts { Tolerance }
-import ./chart { Chart, Row }
-import ./deliveries { Deliveries, Delivery }
-import ./ledger { Dip, Ledger }
-import ./meter { Meter }
-import ./pump { Pump, Reading }
 import ./summary
 
 test "a day's records are reconciled" {

@@ -1,7 +1,7 @@
 // Reconciles a tank's dips with its deliveries and meters, into ranges of stock and of loss.
 pub module
 
-part proofs/ledger
+part lemmas/ledger
 
 import ./amounts { Millimetres, Range }
 import ./chart { Chart }
