@@ -87,6 +87,14 @@ test "ditto marks can't turn an entry into part of a note" {
   expect problem(log) == "2: the note's quotes run over more than one line, and take in an entry"
 }
 
+test "ditto marks can't join the start of one entry to the end of the next" {
+  log = each(
+    "time,note,kind,value\n1970-01-01T00:00:00Z,\",delivery,5000\n1970-01-02T00:00:00Z,\",dip,900\n",
+    "time,kind,value,note\n1970-01-01T00:00:00Z,dip,1000,\"\n1970-01-02 00:00,dip,900,\"\n",
+  )
+  expect problem(log) == "2: the note's quotes run over more than one line, and take in an entry"
+}
+
 test "a note may have several lines, or quote an entry on one" {
   note = each("wet,\ndip,again\n1970-01-02T00:00:00Z", "was 1, 1970-01-02T00:00:00Z,dip,900")
   expect problem("time,kind,value,note\n1970-01-01T00:00:00Z,dip,1000,\"{note}\"\n") == "accepted"
