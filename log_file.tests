@@ -173,6 +173,33 @@ test "each line is read as it was meant, in any order of lines, columns and logs
   }
 }
 
+// A line of a log that may have a slip in its time or its kind.
+data Typed { line: Line, has_bad_time: Bool, has_bad_kind: Bool }
+
+fn Typed.cell(self, column: Str) -> Text {
+  is_bad = (column == "time" and @has_bad_time) or (column == "kind" and @has_bad_kind)
+  if is_bad { "?" } else { @line.cell(column) }
+}
+
+test "no two stray quotes in a column make one entry out of several lines" (
+  first: Typed,
+  between: List<Typed>,
+  last: Typed,
+  seed: u64,
+) {
+  var rng = random.new(seed)
+  var columns: List<Text> = ["time", "kind", "pump", "value", "error", "note"]
+  rng.shuffle(edit columns)
+  quoted = each(0..columns.size)
+
+  var rows = ([first] + between + [last]).map(typed => columns.map(column => typed.cell(column)))
+  (top, bottom) = (0, rows.size - 1)
+  rows[top][quoted] = "\"" + rows[top][quoted]
+  rows[bottom][quoted] += "\""
+  log = ([columns] + rows).map(row => row.join(",")).join(each("\n", "\r\n"))
+  expect ledger_of([log]) fails BadLine { line: 2, .. }
+}
+
 test "a damaged log is refused, or keeps an entry for each line" (position: u16, byte: u8) {
   var damaged = copy whole_log.bytes
   damaged[Int(position) % damaged.size] = byte % 128
