@@ -46,5 +46,6 @@
 - A period lists each loss or gain in the whole log that overlaps it, and each flag between the dips
   around it. If an end isn't given, it lists all the flags on that side.
 - A log is refused at its first bad line. That includes an unknown column, a reading at or above the
-  rollover, a second delivery of the same size at the same time, and a quoted note of several lines,
-  one of which has the time and the kind of an entry.
+  rollover, a second delivery of the same size at the same time, and a quoted note of several lines
+  that may be stray quotes. That's one with the time and the kind of an entry on one line, or with so
+  many commas that its first and last lines could each be a whole line of the log.

@@ -71,7 +71,7 @@ fn Entries.add_row(edit self, reader: csv.Reader) {
     else fail refusal("the time must be like 2027-01-05T06:00:00Z or 2027-01-05T06:00:00+01:00")
   kind = Kind.from_name(cell(reader, "kind").lower_ascii())
     else fail refusal("the kind must be dip, delivery or meter")
-  if has_lost_line(reader.get("note") else "") {
+  if has_lost_line(reader) {
     fail refusal("the note's quotes run over more than one line, and take in an entry")
   }
 
@@ -87,11 +87,22 @@ fn Entries.add_row(edit self, reader: csv.Reader) {
 
 // A note may have several lines. But two stray quotes, such as ditto marks, also make one note of
 // all that's between them, and the entries there would never be read.
-fn has_lost_line(note: Str) -> Bool {
-  note.has('\n') and note.lines().any(line => {
-    line.split(',').any(part => time.parse(part.trim()) is not none)
-      and line.split(',').any(part => Kind.from_name(part.trim().lower_ascii()) is not none)
-  })
+fn has_lost_line(reader: csv.Reader) -> Bool {
+  column = reader.names.find("note") else return false
+  note = reader.row[column][..]
+  if not note.has('\n') { return false }
+  lines = note.split('\n').list()
+  (first, last) = (lines[0], lines[lines.size - 1])
+
+  // Read without the quotes, its first and last lines would each have a cell for every column.
+  joins_whole_lines =
+    first.count(",") >= reader.names.size - 1 - column and last.count(",") >= column
+  joins_whole_lines or lines.any(has_time_and_kind)
+}
+
+fn has_time_and_kind(line: Str) -> Bool {
+  line.split(',').any(part => time.parse(part.trim()) is not none)
+    and line.split(',').any(part => Kind.from_name(part.trim().lower_ascii()) is not none)
 }
 
 fn Entries.add_dip(edit self, at: Moment, value: Str, own_error: Str) {
