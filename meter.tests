@@ -23,6 +23,15 @@ test "of two readings at one time, a period starts from the higher and ends at t
   expect meter.shown(60, 120) == "40.0 to 44.0 L"
 }
 
+test "a rough reading doesn't reconcile two others that contradict each other" {
+  meter = Meter.new(diesel, [
+    Reading { at: minute(0), total: 1000, error: 1 },
+    Reading { at: minute(0), total: 900, error: 200 },
+    Reading { at: minute(0), total: 800, error: 1 },
+  ])
+  expect meter.steps.has(:impossible)
+}
+
 test "the error in readings doesn't build up, but drift does" {
   meter = meter_of(Pump { ..diesel, drift: 1 }, [(0, 0), (60, 1000), (120, 2000), (180, 3000)], 1)
   expect meter.shown(0, 60) == "988.0 to 1012.1 L"

@@ -155,6 +155,34 @@ test "dips that disagree exit with 4, whichever log comes first" with scenarios 
   })
 }
 
+test "a rough reading doesn't hide a loss that a good one at the same time shows" with scenarios {
+  with_tool(() => {
+    write_file("rough", "time,kind,pump,value,error\n2027-01-03T06:00:00Z,meter,diesel,1400,500")
+    expect run_command("tank log rough") == printed(1, loss_report)
+  })
+}
+
+test "a slip that's in two logs doesn't pass for a loss" with scenarios {
+  slip = "2027-01-02T06:00:00Z,meter,diesel,18000"  // It should be 8000.
+  with_tool(() => {
+    write_file(
+      "log",
+      """
+        time,kind,pump,value
+        2027-01-01T06:00:00Z,dip,,1900
+        2027-01-01T06:00:00Z,meter,diesel,1000
+        2027-01-02T06:00:00Z,dip,,1200
+        {slip}
+        2027-01-03T06:00:00Z,dip,,100
+        2027-01-03T06:00:00Z,meter,diesel,19000
+        """,
+    )
+    write_file("again", "time,kind,pump,value\n{slip}")
+    once = run_command("tank log")
+    expect once.exit_code == 4 and run_command("tank log again") == once
+  })
+}
+
 test "a period beyond the dips says why its ranges are wide" with scenarios {
   with_tool(() => {
     lines = run_command("tank log --from 2027-01-01T00:00:00Z --to 2027-01-04T00:00:00Z").stdout
