@@ -1,4 +1,4 @@
-import ./amounts { Litres }
+import ./amounts { Litres, litre }
 
 const diesel = Pump { name: "diesel", top_flow: 50, rollover: 10_000 }
 
@@ -57,4 +57,56 @@ test "a meter that was replaced is still covered" {
 
 test "a reading that the meter can't show is refused" {
   expect meter_of(diesel, [(0, 10_000)]) fails PastRollover { pump: "diesel", .. }
+}
+
+// A reading that's `off` litres from the count, with an error of that much and `spare` more.
+type Off = Int where -200 <= it <= 200
+type Spare = Int where 0 <= it <= 300
+data Glance { off: Off, spare: Spare }
+type Glances = List<Glance> where it.size > 0
+
+fn reading_of(at: Int, count: Int, error: Int) -> Reading {
+  Reading { at: minute(at), total: Litres(count.floor_mod(10_000)), error: Litres(error) }
+}
+
+fn Glance.reading(self, at: Int, count: Int) -> Reading {
+  reading_of(at, count + @off, @off.abs() + @spare)
+}
+
+test "honest readings at two times show as much as any two of them, and hold the truth" (
+  early: Glances,
+  late: Glances,
+) {
+  start = each(5000, 9000, 10_000)  // Either end may be at the rollover.
+  opening = early.map(glance => glance.reading(0, start))
+  closing = late.map(glance => glance.reading(60, start + 1000))
+  moved = Meter.new(diesel, opening + closing).moved(minute(0), minute(60))
+  expect moved.low <= 1000 * litre <= moved.high
+  for first in opening {
+    for last in closing {
+      alone = Meter.new(diesel, [first, last]).moved(minute(0), minute(60))
+      expect alone.low <= moved.low and moved.high <= alone.high
+    }
+  }
+}
+
+test "no step to or from a time is counted if its readings can't all be right" (
+  guesses: List<(Off, Spare)>,
+) {
+  count = each(5000, 10_000)
+  readings = [reading_of(0, count - 1000, 1), reading_of(120, count + 1000, 1)]
+    + guesses.map(((off, error)) => reading_of(60, count + off, error))
+  agree = guesses.all(one => guesses.all(other => one.0 - other.0 <= one.1 + other.1))
+  steps = Meter.new(diesel, readings).steps
+  expect steps.all(step => (step is :counted(_)) == agree)
+}
+
+type Hour = Int where 0 <= it <= 5
+
+test "giving a reading again changes nothing, even if it's a slip" (
+  entries: List<(Hour, u16, Spare)>,
+) {
+  readings = entries.map(((hour, total, error)) => reading_of(60 * hour, Int(total), error))
+  once = Meter.new(diesel, readings)
+  for reading in readings { expect Meter.new(diesel, readings + [reading]) == once }
 }
