@@ -27,8 +27,8 @@
   so its effect has to be inside the error bounds.
 - A percentage is a share of the recorded figure, and is at most 50.
 - A higher reading is ambiguous too, if the meter had time to go all the way round as well.
-- Of several readings of a meter at one time, a period starts from the highest and ends at the
-  lowest, with that reading's own error.
+- Several readings of a meter at one time count as one, which has the totals that they all allow, to
+  a millilitre for each. If they allow none, that's an impossible step.
 - A reading that's lower by no more than the two readings' error needs no rollover to explain it.
 - If no count of rollovers explains a step, the pump may have done anything up to its top flow in
   that step and in the step on each side of it. The same goes before a meter's first reading and

@@ -4,7 +4,7 @@ pub module
 part lemmas/meter
 
 import ./amounts { Range, million }
-import ./pump { Pump, Reading }
+import ./pump { Pump, Reading, turns_are_bounded }
 import ./steps { Advance, Step, covers, judge, sets_aside_neighbours }
 
 // A meter can't show its rollover value or more, so that value or the reading is wrong.
@@ -12,7 +12,7 @@ pub data PastRollover { pump: Text, reading: Reading }
 
 pub type Meter {
   pub readonly pump: Pump,
-  pub readonly readings: List<Reading>,  // In order of time.
+  pub readonly readings: List<Reading>,  // In order of time, and combined where they share one.
   pub readonly steps: List<Step>,        // From each reading to the next.
   advances: List<Advance>,               // From the first reading to each.
 }
@@ -38,22 +38,56 @@ pub type Meter {
     )
   }
 
-// The readings may come in any order.
+// The readings may come in any order. Those at one time narrow each other into a single reading. If
+// they can't, they're kept apart, and the step between them is flagged.
 pub fn Meter.new(take pump: Pump, unsorted: [Reading]) -> Meter fails PastRollover {
   claim fails == unsorted.any(reading => reading.total >= pump.rollover)
   claim if succeeds {
-    result.pump == old pump and is_permutation(result.readings, unsorted)
+    result.pump == old pump and stand_for(result.readings, unsorted, result.pump)
   }
 
   if unsorted.first_where(reading => not pump.can_show(reading.total)) is some(reading) {
     fail PastRollover { pump: pump.name, reading }
   }
 
-  Meter.of_sorted(pump, in_order(unsorted))
+  readings = combined(pump, in_order(unsorted))
+  Meter.of_sorted(pump, readings)
 }
 
-// Of readings at one time the highest comes first. A period then starts from the highest and ends
-// at the lowest, which leaves the least room for a loss to hide in.
+// Whether the readings that are kept lose nothing of those given, and add nothing to them.
+pub spec fn stand_for(kept: [Reading], given: [Reading], pump: Pump) -> Bool {
+  (every reading in given {
+    any other in kept { other.at == reading.at and other.error <= reading.error }
+  }) and every reading in kept { follows_from(reading, given, pump) }
+}
+
+// Whether a reading allows every count that all the given ones at its time do.
+spec fn follows_from(reading: Reading, given: [Reading], pump: Pump) -> Bool {
+  (any other in given { other.at == reading.at }) and every count: i128 {
+    pump.could_show(reading, count)
+      or any other in given { other.at == reading.at and not pump.could_show(other, count) }
+  }
+}
+
+fn combined(pump: Pump, sorted: [Reading]) -> List<Reading> {
+  proved require is_by_time(sorted)
+  claim is_by_time(result) and stand_for(result, sorted, pump)
+
+  var kept = List<Reading>()
+  for reading in sorted {
+    if kept.last() is some(last)
+        and last.at == reading.at
+        and pump.combine(last, reading) is some(both) {
+      kept[kept.size - 1] = both
+    } else {
+      kept.push(reading)
+    }
+  }
+
+  kept
+}
+
+// Readings at one time are put in a fixed order too, so that the order given can't matter.
 fn in_order(readings: [Reading]) -> List<Reading> {
   claim is_permutation(result, readings) and is_by_time(result)
 

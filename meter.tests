@@ -16,11 +16,11 @@ test "readings in any order add up across a rollover" {
   expect meter.shown(60, 120) == "1600.0 to 1600.0 L"
 }
 
-test "of two readings at one time, a period starts from the higher and ends at the lower" {
+test "two readings at one time narrow each other, in either order" {
   (one, other) = each((56, 58), (58, 56))
   meter = meter_of(diesel, [(0, 0), (60, Litres(one)), (60, Litres(other)), (120, 100)], 1)
-  expect meter.shown(0, 60) == "54.0 to 58.0 L"
-  expect meter.shown(60, 120) == "40.0 to 44.0 L"
+  expect meter.shown(0, 60) == "56.0 to 58.0 L"
+  expect meter.shown(60, 120) == "42.0 to 44.0 L"
 }
 
 test "a rough reading doesn't reconcile two others that contradict each other" {

@@ -1,6 +1,8 @@
 // A pump, and what two readings of its meter say about rollover.
 pub module
 
+part lemmas/pump
+
 import ./amounts { Litres, Nanolitres, Percent, million }
 
 pub type Rollover = Litres where it > 0
@@ -79,4 +81,60 @@ pub fn Pump.turns(self, from: Reading, to: Reading) -> Turns? {
 
   if fewest > most { return none }
   Turns { fewest, most }
+}
+
+// Whether a reading is within its error of a count of nanolitres, after any number of rollovers.
+pub spec fn Pump.could_show(self, reading: Reading, count: Int) -> Bool {
+  @shows(reading, @turns_until(reading, count), count)
+}
+
+spec fn Pump.shows(self, reading: Reading, turns: Int, count: Int) -> Bool {
+  shown = reading.total.units + turns * @rollover.units
+  (shown - reading.error.units) * million <= count <= (shown + reading.error.units) * million
+}
+
+// The most rollovers that leave the low end of a reading no higher than a count.
+spec fn Pump.turns_until(self, reading: Reading, count: Int) -> Int {
+  past = count - (reading.total.units - reading.error.units) * 1_000_000
+  past.floor_div(@rollover.units * 1_000_000)
+}
+
+// Returns one reading that says what two at the same time say together, even if they lie either
+// side of the rollover. It's none if they contradict each other, or agree in more than one way.
+pub fn Pump.combine(self, one: Reading, other: Reading) -> Reading? {
+  require one.at == other.at
+  claim if result is some(both) {
+    both.at == one.at and both.error <= one.error and both.error <= other.error
+  }
+
+  claim if result is some(both) {
+    every count: i128 {
+      if @could_show(one, count) and @could_show(other, count) { @could_show(both, count) }
+    }
+  }
+
+  turns = try @turns(one, other)
+  if turns.fewest < turns.most { return none }
+
+  unrolled = other.total.units + turns.fewest * @rollover.units
+  low = max(i128(one.total.units) - one.error.units, unrolled - other.error.units)
+  high = min(i128(one.total.units) + one.error.units, unrolled + other.error.units)
+  middle = (low + high).floor_div(2)  // Rounding it down may add a millilitre to the low end.
+  both = Reading {
+    at: one.at,
+    total: Litres.units(Int(middle.floor_mod(@rollover.units))),
+    error: Litres.units(Int(high - middle)),
+  }
+
+  prove every count: i128 {
+    if @could_show(one, count) and @could_show(other, count) { @could_show(both, count) }
+  } by {
+    spec (first, second) = (@turns_until(one, count), @turns_until(other, count))
+    prove @could_turn(one, other, second - first)
+    turns_are_bounded(self, one, other, second - first)
+    prove second - first == turns.fewest
+    is_shown(self, both, first + middle.floor_div(@rollover.units), count)
+  }
+
+  both
 }

@@ -38,3 +38,11 @@ test "two readings at one time have to agree" {
   expect diesel.turns(reading(5, 70), reading(5, 70)) == exactly(0)
   expect diesel.turns(reading(5, 70), reading(5, 71)) is none
 }
+
+test "two readings at one time combine into the totals that both allow" {
+  expect diesel.combine(reading(0, 100, 1), reading(0, 90, 50)) == reading(0, 100, 1)
+  expect diesel.combine(reading(0, 9999, 2), reading(0, 1, 2)) == reading(0, 0, 1)
+  expect diesel.combine(reading(0, 100, 1), reading(0, 101.999, 1)) == reading(0, 100.999, 0.001)
+  expect diesel.combine(reading(0, 100, 1), reading(0, 102.001, 1)) is none
+  expect diesel.combine(reading(0, 0, 3000), reading(0, 5000, 3000)) is none
+}

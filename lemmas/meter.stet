@@ -53,15 +53,6 @@ proof fn counted_steps_add_up(meter: Meter, first: Int, last: Int) {
   if first < last { counted_steps_add_up(meter, first, last - 1) }
 }
 
-proof fn turns_are_bounded(pump: Pump, from: Reading, to: Reading, turns: Int) {
-  require pump.could_turn(from, to, turns)
-  claim i128.min_value() <= turns <= i128.max_value()
-
-  spec rolled = turns * pump.rollover.units
-  spec least = to.total.units - from.total.units + rolled - from.error.units - to.error.units
-  prove least <= 1 << 120
-}
-
 // Extending a period adds the same to it from either of two settled starts.
 pub proof fn moved_is_settled(
   meter: Meter,
