@@ -42,3 +42,8 @@ test "dips at one time are a doubt if they disagree" {
   flags = find(sample_ledger([(0, 500), (0, 504), (9, 500), (9, 505)], [(0, 0), (9, 0)]))
   expect flags == [flag(9, 9, :dips_disagree)] and flags[0].reason.is_doubt()
 }
+
+test "dipping twice just before the meter is read is no more of a doubt than dipping once" {
+  flags = find(sample_ledger([(0, 500), (0, 501), (9, 500)], [(1, 0), (9, 0)]))
+  expect flags == [flag(0, 1, :unread("diesel", 1))]
+}
