@@ -1,3 +1,4 @@
+import ./amounts { Litres, Millimetres }
 import ./samples { hour, sample_ledger }
 
 fn flag(from: Int, to: Int, take reason: Reason) -> Flag {
@@ -46,4 +47,21 @@ test "dips at one time are a doubt if they disagree" {
 test "dipping twice just before the meter is read is no more of a doubt than dipping once" {
   flags = find(sample_ledger([(0, 500), (0, 501), (9, 500)], [(1, 0), (9, 0)]))
   expect flags == [flag(0, 1, :unread("diesel", 1))]
+}
+
+type Hour = Int where 0 <= it <= 5
+type Depth = Int where 1995 <= it <= 2005  // Some disagree, and some are too deep.
+
+test "giving a dip again changes no flag" (
+  depths: List<(Hour, Depth)>,
+  read_at: List<Hour>,
+  delivered_at: List<Hour>,
+) {
+  dips = depths.map(((at, depth)) => (Int(at), Millimetres(depth)))
+  totals = read_at.map(at => (Int(at), Litres(0)))
+  delivered = delivered_at.map(at => (Int(at), Litres(100)))
+  once = find(sample_ledger(dips, totals, delivered))
+  for dip in dips {
+    expect find(sample_ledger(dips + [dip], totals, delivered)) == once
+  }
 }
