@@ -33,7 +33,8 @@
 - If no count of rollovers explains a step, the pump may have done anything up to its top flow in
   that step and in the step on each side of it. The same goes before a meter's first reading and
   after its last.
-- Dips outside a meter's readings are noted, and need checking if there are two or more at one end.
+- Dips outside a meter's readings are noted, and need checking if one end has dips at two or more
+  times.
 - There's no entry for a meter that's reset or replaced. It's flagged as an impossible step, unless
   the pump could have rolled it over, in which case it's counted and noted as a rollover.
 - A dip that's deeper than the chart by more than its error is flagged and not used.

@@ -11,7 +11,7 @@ pub type Reason =
   | ambiguous(pump: Text, turns: Turns)
   | impossible(pump: Text)
   | beside_impossible(pump: Text)
-  | unread(pump: Text, dips: Int)  // This many dips are before a pump's readings, or after them.
+  | unread(pump: Text, dips: Int)  // Dips at this many times are before its readings, or after.
   | dip_too_deep
   | dip_at_delivery
   | dips_disagree
@@ -109,10 +109,17 @@ fn dip_flags(ledger: Ledger) -> List<Flag> {
     flags.push(Flag { from: dip.at, to: dip.at, reason: :dip_too_deep })
   }
 
-  for dip in ledger.dips {
-    if ledger.deliveries.has_one_at(dip.at) {
-      flags.push(Flag { from: dip.at, to: dip.at, reason: :dip_at_delivery })
+  flags.dedup()  // Several at one time get one flag.
+  prove every dip in ledger.too_deep { has_doubt(flags, dip.at, dip.at) }
+
+  for level in ledger.levels {
+    if ledger.deliveries.has_one_at(level.at) {
+      flags.push(Flag { from: level.at, to: level.at, reason: :dip_at_delivery })
     }
+  }
+
+  prove every level in ledger.levels {
+    not ledger.deliveries.has_one_at(level.at) or has_doubt(flags, level.at, level.at)
   }
 
   for level in ledger.levels {
@@ -152,16 +159,16 @@ fn reason_for(step: Step, pump: Str) -> Reason? {
 fn unread_flags(ledger: Ledger, meter: Meter) -> List<Flag> {
   claim every flag in result { flag.reason is :unread(_, _) }
 
-  first_dip = ledger.dips.first() else return []
-  last_dip = ledger.dips[ledger.dips.size - 1]
+  first_dip = ledger.levels.first() else return []
+  last_dip = ledger.levels[ledger.levels.size - 1]
   name = meter.pump.name
   first = meter.readings.first() else return [
-    Flag { from: first_dip.at, to: last_dip.at, reason: :unread(name, ledger.dips.size) },
+    Flag { from: first_dip.at, to: last_dip.at, reason: :unread(name, ledger.levels.size) },
   ]
 
   last = meter.readings[meter.readings.size - 1]
-  early = ledger.dips.partition_point(dip => dip.at < first.at)
-  late = ledger.dips.size - ledger.dips.partition_point(dip => dip.at <= last.at)
+  early = ledger.dips_before(first.at)
+  late = ledger.levels.size - ledger.dips_through(last.at)
 
   var flags = List<Flag>()
   if early > 0 {
