@@ -50,6 +50,18 @@ test "a delivery that wasn't logged is a gain between dips, and leaves no estima
   expect shown(stock(ledger, hour(12))) == "unknown"
 }
 
+test "a delivery that wasn't logged leaves no estimate inside, even if as much was sold" {
+  // 3,000 L came and 3,000 L went, so at noon there may have been 7,000 L or 13,000 L.
+  ledger = sample_ledger([(0, 1000), (24, 1000)], [(0, 0), (24, 3000)])
+  expect shown(stock(ledger, hour(12))) == "unknown"
+}
+
+test "a gain that may have come before a period isn't set against the loss in it" {
+  // 5,000 L came on the first day, perhaps before noon, and on the second 6,000 L went missing.
+  ledger = sample_ledger([(0, 500), (24, 1000), (48, 400)], [(0, 0), (24, 0)])
+  expect shown(loss(ledger, hour(12), hour(48))) == "unknown"
+}
+
 fn has_millilitres(range: Range?, millilitres: Int) -> Bool {
   range is some(known) and known.low <= i128(millilitres) * 1_000_000 <= known.high
 }
