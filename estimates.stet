@@ -15,6 +15,14 @@ pub spec fn never_gains(truth: Truth) -> Bool {
   }
 }
 
+// Whether a moment is between one dip and the next, and only a gain could explain those two.
+pub spec fn is_during_gain(ledger: Ledger, moment: Moment) -> Bool {
+  any at in 1..ledger.levels.size {
+    (earlier, later) = (ledger.levels[at - 1], ledger.levels[at])
+    earlier.at < moment < later.at and ledger.surely_gained(earlier, later) > 0
+  }
+}
+
 // Returns the stock at a moment, or none if the records contradict each other. After the last dip
 // the low end is 0, since nothing shows that the fuel is still there.
 pub fn stock(ledger: Ledger, moment: Moment) -> Range? {
@@ -25,6 +33,9 @@ pub fn stock(ledger: Ledger, moment: Moment) -> Range? {
   }
 
   claim every level in ledger.levels { level.at != moment or result == level.stock }
+
+  // It never rests on there being no gain where the dips show one.
+  claim if is_during_gain(ledger, moment) { result is none }
 
   earlier = level_by(ledger, moment)
   if ledger.has_dip_at(moment) { return earlier.stock }
@@ -59,6 +70,11 @@ pub fn loss(ledger: Ledger, from: Moment, to: Moment) -> Range? {
   }
 
   claim if result is some(range) and range.low > 0 { has_loss_inside(ledger, from, to) }
+
+  // Nothing says how much of a gain came before an end that's in the middle of it.
+  claim if from < to and (is_during_gain(ledger, from) or is_during_gain(ledger, to)) {
+    result is none
+  }
 
   if from == to { return Range { low: 0, high: 0 } }
 
