@@ -41,7 +41,9 @@
 - Dips at one time disagree if two of their depths differ by more than their errors together.
 - A dip at the very time of a delivery is flagged, and the ranges allow for either order.
 - After the last dip the stock may be as low as 0, and before the first as high as a full tank.
-- An estimate away from a dip is "unknown" if only a gain could explain the records.
+- The stock away from a dip is "unknown" if only a gain could explain the dips on each side, or a
+  stock at that time that fits them. So is the loss over a period that starts or ends there. A gain
+  that takes several dips to show is listed, but the estimates between them don't allow for it.
 - After a loss is reported the search starts again, so a leak that goes on is reported each time that
   it outgrows the error.
 - A period lists each loss or gain in the whole log that overlaps it, and each flag between the dips

@@ -41,6 +41,8 @@ pub fn stock(ledger: Ledger, moment: Moment) -> Range? {
   if ledger.has_dip_at(moment) { return earlier.stock }
 
   later = level_from(ledger, moment)
+  if ledger.loss_between(earlier, later).high < 0 { return none }
+
   high = earlier.stock.high + ledger.booked_change(earlier.at, moment).high
   low = later.stock.low - ledger.booked_change(moment, later.at).high
   if_possible(Range { low: max(low, 0), high: min(high, ledger.chart.capacity()) })
@@ -82,6 +84,7 @@ pub fn loss(ledger: Ledger, from: Moment, to: Moment) -> Range? {
   closing = level_from(ledger, to)
   around = ledger.loss_between(opening, closing)
   if ledger.has_dip_at(from) and ledger.has_dip_at(to) { return around }
+  if stock(ledger, from) is none or stock(ledger, to) is none { return none }
 
   prove every truth: Truth {
     if never_gains(truth) { truth.loss(from, to) <= truth.loss(opening.at, closing.at) }

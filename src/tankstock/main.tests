@@ -79,7 +79,7 @@ const doubtful_report = """
   Delivered         0.0 to 1001.0 L
   Dispensed         96.0 to 158705.0 L
   Closing stock     11980.0 to 12020.0 L
-  Unexplained loss  -157744.0 to -4115.0 L
+  Unexplained loss  unknown, as fuel appeared without a delivery
 
   No loss beyond what measurement error could explain.
   GAIN   2027-01-03T06:00:00Z to 2027-01-04T06:00:00Z  5019.0 to 5101.0 L appeared without a delivery
