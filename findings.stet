@@ -33,6 +33,7 @@ pub fn find(ledger: Ledger, direction: Direction) -> List<Finding> {
   var findings = List<Finding>(), leader = 0, unsettled = 1
   spec var start = 0
   for last in 1..ledger.levels.size {
+    // The search began again at `start`, and the leader is one of the settled dips since then.
     invariant 0 <= start <= leader < unsettled <= last
     invariant if findings.last() is some(latest) { latest.last == start } else { start == 0 }
 

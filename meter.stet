@@ -119,8 +119,6 @@ fn Meter.of_sorted(take pump: Pump, take readings: List<Reading>) -> Meter {
 pub proof fn order_is_ignored(pump: Pump, one: [Reading], other: [Reading]) {
   require is_permutation(one, other)
   claim if Meter.new(pump, one) returns meter { Meter.new(pump, other) == meter }
-
-  prove in_order(one) == in_order(other)
 }
 
 // What a pump really did: its running total of nanolitres at each moment, and how many times its

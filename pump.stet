@@ -130,6 +130,8 @@ pub fn Pump.combine(self, one: Reading, other: Reading) -> Reading? {
     if @could_show(one, count) and @could_show(other, count) { @could_show(both, count) }
   } by {
     spec (first, second) = (@turns_until(one, count), @turns_until(other, count))
+
+    // A count that both show explains the step between them, which has only one explanation.
     prove @could_turn(one, other, second - first)
     turns_are_bounded(self, one, other, second - first)
     prove second - first == turns.fewest

@@ -12,6 +12,4 @@ pub proof fn turns_are_bounded(pump: Pump, from: Reading, to: Reading, turns: In
 proof fn is_shown(pump: Pump, reading: Reading, turns: Int, count: Int) {
   require pump.shows(reading, turns, count)
   claim pump.could_show(reading, count)
-
-  prove turns <= pump.turns_until(reading, count)
 }
