@@ -11,6 +11,23 @@
   reported, since those could explain it for ever.
 - **Which of two dips at one time is right, if they can't both be?** We never choose. They're flagged,
   and the stock covers both, so a loss that only the lower one shows is a doubt and not a loss.
+- **May the chart's error count twice?** We let each dip be out by all of it, though a row that's wrong
+  is wrong in the same way for both. With a 1% chart, an idle tank that falls from 10,000 to 9,800 L
+  isn't reported. Letting it cancel would report that, but needs a new allowance and new proofs.
+- **How far outside a meter's readings may one dip be?** Any distance, with only a note. So dips a
+  month apart with one reading between them exit with 0, whatever went missing. The alternative is a
+  CHECK beyond some time that the owner chooses.
+- **Should a reading be held against more than its neighbours?** It isn't. 1000, a rough 900 ± 200 and
+  800 on three days get no CHECK, and show as a loss of 200 L. A rough reading beside a dip also
+  counts in full, even if good ones just before and after it would narrow it.
+- **Should a delivery that can't fit in the tank be a loss before the next dip?** It isn't: only two
+  dips show a loss.
+- **Does the log need an entry for a new meter?** Without one, a meter that's replaced near its
+  rollover invents sales, which can hide a loss of that size behind a mere note.
+- **May two equal deliveries have one time,** as two compartments of a tanker might? They're refused,
+  since logs that overlap look the same. Log them as one.
+- **Will dips come from an automatic gauge?** Thousands between two meter readings are slow, as
+  README.md says. Mending that means a new search, and a new proof that it misses nothing.
 
 ## Rules that must always hold
 1. If my measurements are within their bounds, the true stock is inside the range that I'm given.

@@ -1,4 +1,5 @@
 import ./amounts { Litres, Millimetres }
+import ./pump { Pump }
 import ./samples { hour, sample_ledger }
 
 fn flag(from: Int, to: Int, take reason: Reason) -> Flag {
@@ -24,6 +25,13 @@ test "a lower reading that the pump couldn't have reached is flagged with its ne
     flag(1, 2, :impossible("diesel")),
     flag(2, 3, :beside_impossible("diesel")),
   ]
+}
+
+test "two pumps that are in doubt over the same stretch each get a flag" {
+  one = sample_ledger([], [(0, 500), (1, 70)])
+  twin = Meter.new(Pump { ..one.meters[0].pump, name: "petrol" }, one.meters[0].readings)
+  expect find(Ledger.new(one.chart, [], one.deliveries, one.meters + [twin]))
+    == [flag(0, 1, :impossible("diesel")), flag(0, 1, :impossible("petrol"))]
 }
 
 test "a dip is flagged if it's too deep, or may be on either side of a delivery" {
