@@ -213,3 +213,70 @@ test "a reader that goes away ends the tool with 141" with scenarios {
     expect process.wait_for_exit(1m) == 141
   })
 }
+
+const yard_tank = `
+  {"chart": [[0, 0], [2000, 20000]], "chart_error": {}, "chart_curve": 0, "dip_error": 2,
+   "delivery_error": {},
+   "pumps": [{"name": "yard", "top_flow": 40, "rollover": 100000,
+              "drift_percent": 0, "reading_error": 0}]}
+  `
+
+fn january(day: Int, clock: Str = "06:00:00") -> Text { "2027-01-{day.zero_pad(2)}T{clock}Z" }
+
+fn days(from: Int, to: Int) -> Text { "{january(from)} to {january(to)}" }
+
+fn dip(at: Str, depth: Int) -> Text { "{at},dip,,{depth},\n" }
+
+fn reading(at: Str, total: Int, error: Int = 0) -> Text { "{at},meter,yard,{total},{error}\n" }
+
+fn daily_dips(depths: [Int]) -> Text {
+  List.filled_by(depths.size, at => dip(january(at + 1), depths[at])).join("")
+}
+
+// A report's figures and its LOSS, GAIN, CHECK and note lines, with single spaces.
+data Report { exit_code: Int, opening: Text, closing: Text, loss: Text, remarks: List<Text> }
+
+fn yard_report(entries: Str, options: Str = "") -> Report {
+  write_file("tank", yard_tank)
+  write_file("log", "time,kind,pump,value,error\n{entries}")
+  ran = run_command("tank log {options}")
+  lines = ran.stdout.lines().map(line => line.words().list().join(" "))
+  Report {
+    exit_code: ran.exit_code,
+    opening: lines[1].trim_prefix("Opening stock "),
+    closing: lines[4].trim_prefix("Closing stock "),
+    loss: lines[5].trim_prefix("Unexplained loss "),
+    remarks: lines[7..].filter(line => not line.starts_with("No loss")),
+  }
+}
+
+const unread = "yard: outside the meter's readings, so the pump may have run flat out"
+
+test "a forgotten meter reading needs checking" with scenarios {
+  with_tool(() => {
+    totals = reading(january(1), 5000) + reading(january(2), 5500)
+    found = yard_report(daily_dips([1900, 1850, 1300]) + totals)
+    expect found.remarks == ["CHECK {days(2, 3)} {unread}"]
+    expect found.loss == "-52140.0 to 5540.0 L" and found.exit_code == 4
+  })
+}
+
+test "a dip may be 30 minutes before a meter's first reading, and no more" with scenarios {
+  (clock, label, code) = each(("06:30:00", "note", 0), ("06:30:01", "CHECK", 4))
+  with_tool(() => {
+    totals = reading(january(1, clock), 0) + reading(january(2), 0)
+    found = yard_report(daily_dips([1000, 1000]) + totals)
+    expect found.remarks == ["{label} {january(1)} to {january(1, clock)} {unread}"]
+    expect found.exit_code == code
+  })
+}
+
+test "a dip may be 30 minutes after a meter's last reading, and no more" with scenarios {
+  (clock, label, code) = each(("05:30:00", "note", 0), ("05:29:59", "CHECK", 4))
+  with_tool(() => {
+    totals = reading(january(1), 0) + reading(january(2, clock), 0)
+    found = yard_report(daily_dips([1000, 1000]) + totals)
+    expect found.remarks == ["{label} {january(2, clock)} to {january(2)} {unread}"]
+    expect found.exit_code == code
+  })
+}
