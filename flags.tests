@@ -1,5 +1,6 @@
 import ./amounts { Litres, Millimetres }
-import ./pump { Pump }
+import ./ledger { Dip }
+import ./pump { Pump, Reading }
 import ./samples { hour, sample_ledger }
 
 fn flag(from: Int, to: Int, take reason: Reason) -> Flag {
@@ -72,4 +73,30 @@ test "giving a dip again changes no flag" (
   for dip in dips {
     expect find(sample_ledger(dips + [dip], totals, delivered)) == once
   }
+}
+
+type Quarter = Int where 0 <= it <= 8
+
+test "dips outside the readings are a doubt just if one is far, or they're at two times" (
+  dipped: List<Quarter>,
+  one: Quarter,
+  other: Quarter,
+) {
+  empty = sample_ledger([], [])
+  dips = dipped.map(at => Dip { at: hour(0) + at * 15m, depth: 500 })
+  readings = [one, other].map(at => Reading { at: hour(0) + at * 15m, total: 0 })
+  meter = Meter.new(empty.meters[0].pump, readings)
+
+  early = dipped.map(at => 15 * (min(one, other) - at))
+  late = dipped.map(at => 15 * (at - max(one, other)))
+  var doubts = List<Bool>()
+  for end in [early, late] {
+    outside = Set.of(end.filter(minutes => minutes > 0))
+    if outside.size > 0 {
+      doubts.push(outside.size > 1 or outside.any(minutes => minutes > 30))
+    }
+  }
+
+  flags = find(Ledger.new(empty.chart, dips, empty.deliveries, [meter]))
+  expect flags.map(found => found.reason.is_doubt()) == doubts
 }

@@ -79,6 +79,11 @@ pub fn summarize(ledger: Ledger, start: Moment? = none, end: Moment? = none) -> 
       and every flag in result.flags { flag.is_true_of(ledger) }
   }
 
+  // All is never well in a period that rests on a forgotten meter reading.
+  claim if succeeds and lacks_a_reading(ledger, result.from, result.to) {
+    any flag in result.flags { flag.reason.is_doubt() }
+  }
+
   from = start else ledger.levels.first()?.at else fail PeriodError.no_dips
   to = end else ledger.levels.last()?.at else fail PeriodError.no_dips
   if from > to { fail PeriodError.backward }
@@ -190,6 +195,19 @@ pub spec fn lists_doubts(listed: [Flag], ledger: Ledger, first: Moment, last: Mo
         has_doubt(listed, moment, moment)
       }
     }
+}
+
+// Whether a period takes in some of the time between a meter's readings and a dip that's more than
+// 30 minutes outside them.
+pub spec fn lacks_a_reading(ledger: Ledger, from: Moment, to: Moment) -> Bool {
+  any item in ledger.meters {
+    item.readings.first() is some(first)
+      and item.readings.last() is some(last)
+      and any dip in ledger.dips {
+        (first.at - dip.at > 30m and dip.at < to and from < first.at)
+          or (dip.at - last.at > 30m and last.at < to and from < dip.at)
+      }
+  }
 }
 
 fn flags_in(ledger: Ledger, start: Moment?, end: Moment?) -> List<Flag> {
