@@ -14,9 +14,6 @@
 - **May the chart's error count twice?** We let each dip be out by all of it, though a row that's wrong
   is wrong in the same way for both. With a 1% chart, an idle tank that falls from 10,000 to 9,800 L
   isn't reported. Letting it cancel would report that, but needs a new allowance and new proofs.
-- **How far outside a meter's readings may one dip be?** Any distance, with only a note. So dips a
-  month apart with one reading between them exit with 0, whatever went missing. The alternative is a
-  CHECK beyond some time that the owner chooses.
 - **Should a reading be held against more than its neighbours?** It isn't. 1000, a rough 900 ± 200 and
   800 on three days get no CHECK, and show as a loss of 200 L. A rough reading beside a dip also
   counts in full, even if good ones just before and after it would narrow it.
@@ -38,6 +35,8 @@
    slowly it built up.
 6. A line of my log is never skipped or misread in silence.
 7. The order of my logs and of their lines makes no difference to the report.
+8. I'm never told that all is well when my period rests on a dip more than 30 minutes outside a
+   meter's readings, and takes in some of that stretch.
 
 ## Other rules
 - Times are taken as exact, and a delivery as arriving all at once. Temperature isn't corrected for,
@@ -50,8 +49,8 @@
 - If no count of rollovers explains a step, the pump may have done anything up to its top flow in
   that step and in the step on each side of it. The same goes before a meter's first reading and
   after its last.
-- Dips outside a meter's readings are noted, and need checking if one end has dips at two or more
-  times.
+- Usable dips outside a meter's readings are noted. They need checking if one is more than 30 minutes
+  outside, or if one end has dips at two or more times.
 - There's no entry for a meter that's reset or replaced. It's flagged as an impossible step, unless
   the pump could have rolled it over, in which case it's counted and noted as a rollover.
 - A dip that's deeper than the chart by more than its error is flagged and not used.

@@ -11,17 +11,21 @@ pub type Reason =
   | ambiguous(pump: Text, turns: Turns)
   | impossible(pump: Text)
   | beside_impossible(pump: Text)
-  | unread(pump: Text, dips: Int)  // Dips at this many times are before its readings, or after.
+  // Dips at this many times are before its readings, or after, and the furthest is `gap` from them.
+  | unread(pump: Text, dips: Int, gap: Duration)
   | dip_too_deep
   | dip_at_delivery
   | dips_disagree
+
+// A meter is usually read a few minutes from the dip. Beyond this, a reading has been forgotten.
+const longest_usual_gap = 30m
 
 // Whether an entry needs checking. The others only explain how the ranges came about.
 pub fn Reason.is_doubt(self) -> Bool {
   match self {
     :rollover(_) => false
-    // One is usual, as a meter is read a few minutes from the dip. Between two, a leak could hide.
-    :unread(_, dips) => dips >= 2
+    // Between two dips a leak could hide, however near they are.
+    :unread(_, dips, gap) => dips >= 2 or gap > longest_usual_gap
     :ambiguous(_, _) | :impossible(_) | :beside_impossible(_) => true
     :dip_too_deep | :dip_at_delivery | :dips_disagree => true
   }
@@ -39,11 +43,14 @@ pub fn find(ledger: Ledger) -> List<Flag> {
     }
   }
 
+  claim every each_meter in ledger.meters { flags_far_dips(result, ledger, each_meter) }
   claim flags_doubtful_dips(result, ledger)
   claim every flag in result { flag.is_true_of(ledger) }
 
   var flags = List<Flag>()
-  for each_meter in ledger.meters {
+  for at, each_meter in ledger.meters {
+    invariant every done in 0..at { flags_far_dips(flags, ledger, ledger.meters[done]) }
+
     flags.append(step_flags(each_meter))
     flags.append(unread_flags(ledger, each_meter))
   }
@@ -71,6 +78,15 @@ spec fn flags_doubtful_dips(flags: [Flag], ledger: Ledger) -> Bool {
   }
 }
 
+// Whether there's a doubt at each end of a meter's readings that the dips pass by over 30 minutes.
+spec fn flags_far_dips(flags: [Flag], ledger: Ledger, meter: Meter) -> Bool {
+  if ledger.levels.is_empty() or meter.readings.is_empty() { return true }
+  (first_dip, last_dip) = (ledger.levels[0].at, ledger.levels[ledger.levels.size - 1].at)
+  (first, last) = (meter.readings[0].at, meter.readings[meter.readings.size - 1].at)
+  (first - first_dip <= 30m or has_doubt(flags, first_dip, first))
+    and (last_dip - last <= 30m or has_doubt(flags, last, last_dip))
+}
+
 // Whether the ledger has what a flag says that it has. It doesn't judge a flag on unread dips.
 pub spec fn Flag.is_true_of(self, ledger: Ledger) -> Bool {
   match @reason {
@@ -78,7 +94,7 @@ pub spec fn Flag.is_true_of(self, ledger: Ledger) -> Bool {
       | :ambiguous(_, _)
       | :impossible(_)
       | :beside_impossible(_) => any each_meter in ledger.meters { @is_about_a_step_of(each_meter) }
-    :unread(_, _) => true
+    :unread(_, _, _) => true
     :dip_too_deep => @from == @to and any dip in ledger.too_deep { dip.at == @from }
     :dip_at_delivery =>
       @from == @to and ledger.has_dip_at(@from) and ledger.deliveries.has_one_at(@from)
@@ -95,7 +111,7 @@ spec fn Flag.is_about_a_step_of(self, meter: Meter) -> Bool {
         pump == meter.pump.name and step is :ambiguous(found) and found == turns
       :impossible(pump) => pump == meter.pump.name and step is :impossible
       :beside_impossible(pump) => pump == meter.pump.name and step is :beside_impossible
-      :unread(_, _) | :dip_too_deep | :dip_at_delivery | :dips_disagree => false
+      :unread(_, _, _) | :dip_too_deep | :dip_at_delivery | :dips_disagree => false
     }
   }
 }
@@ -157,27 +173,25 @@ fn reason_for(step: Step, pump: Str) -> Reason? {
 }
 
 fn unread_flags(ledger: Ledger, meter: Meter) -> List<Flag> {
-  claim every flag in result { flag.reason is :unread(_, _) }
+  claim every flag in result { flag.reason is :unread(_, _, _) }
+  claim flags_far_dips(result, ledger, meter)
 
   first_dip = ledger.levels.first() else return []
   last_dip = ledger.levels[ledger.levels.size - 1]
   name = meter.pump.name
-  first = meter.readings.first() else return [
-    Flag { from: first_dip.at, to: last_dip.at, reason: :unread(name, ledger.levels.size) },
-  ]
+  first = meter.readings.first()
+    else return [unread_flag(name, ledger.levels.size, first_dip.at, last_dip.at)]
 
   last = meter.readings[meter.readings.size - 1]
   early = ledger.dips_before(first.at)
   late = ledger.levels.size - ledger.dips_through(last.at)
 
   var flags = List<Flag>()
-  if early > 0 {
-    flags.push(Flag { from: first_dip.at, to: first.at, reason: :unread(name, early) })
-  }
-
-  if late > 0 {
-    flags.push(Flag { from: last.at, to: last_dip.at, reason: :unread(name, late) })
-  }
-
+  if early > 0 { flags.push(unread_flag(name, early, first_dip.at, first.at)) }
+  if late > 0 { flags.push(unread_flag(name, late, last.at, last_dip.at)) }
   flags
+}
+
+fn unread_flag(pump: Str, dips: Int, from: Moment, to: Moment) -> Flag {
+  Flag { from, to, reason: :unread(pump, dips, to - from) }
 }

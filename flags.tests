@@ -40,12 +40,12 @@ test "a dip is flagged if it's too deep, or may be on either side of a delivery"
     == [flag(0, 0, :dip_at_delivery), flag(9, 9, :dip_too_deep)]
 }
 
-test "a pump whose readings don't span the dips is noted, and a doubt if it misses two" {
-  expect find(sample_ledger([(0, 500), (9, 500)], [])) == [flag(0, 9, :unread("diesel", 2))]
+test "a pump whose readings fall hours short of the dips is a doubt" {
+  expect find(sample_ledger([(0, 500), (9, 500)], [])) == [flag(0, 9, :unread("diesel", 2, 9h))]
 
   flags = find(sample_ledger([(0, 500), (8, 500), (9, 500)], [(2, 0), (7, 0)]))
-  expect flags == [flag(0, 2, :unread("diesel", 1)), flag(7, 9, :unread("diesel", 2))]
-  expect flags.map(found => found.reason.is_doubt()) == [false, true]
+  expect flags == [flag(0, 2, :unread("diesel", 1, 2h)), flag(7, 9, :unread("diesel", 2, 2h))]
+  expect flags.map(found => found.reason.is_doubt()) == [true, true]
 }
 
 test "dips at one time are a doubt if they disagree" {
@@ -55,7 +55,7 @@ test "dips at one time are a doubt if they disagree" {
 
 test "dipping twice just before the meter is read is no more of a doubt than dipping once" {
   flags = find(sample_ledger([(0, 500), (0, 501), (9, 500)], [(1, 0), (9, 0)]))
-  expect flags == [flag(0, 1, :unread("diesel", 1))]
+  expect flags == [flag(0, 1, :unread("diesel", 1, 1h))]
 }
 
 type Hour = Int where 0 <= it <= 5

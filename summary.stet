@@ -219,6 +219,14 @@ fn flags_in(ledger: Ledger, start: Moment?, end: Moment?) -> List<Flag> {
     }
   }
 
+  claim every from: Moment {
+    every to: Moment {
+      if (start else from) <= from and to <= (end else to) and lacks_a_reading(ledger, from, to) {
+        any flag in result { flag.reason.is_doubt() }
+      }
+    }
+  }
+
   claim every flag in result { flag.is_true_of(ledger) }
 
   flags.find(ledger).filter(flag => overlaps(flag.from, flag.to, start, end))

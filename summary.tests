@@ -35,7 +35,7 @@ test "a flag is listed if it lies between the dips around the period" {
 test "a pump that's never read is a doubt in any period among the dips" {
   ledger = sample_ledger([(0, 1000), (24, 900), (48, 800)], [])
   found = summarize(ledger, hour(each(0, 30)), hour(each(36, 48)))
-  expect found.flags.map(flag => flag.reason) == [:unread("diesel", 3)] and found.has_doubts()
+  expect found.flags.map(flag => flag.reason) == [:unread("diesel", 3, 48h)] and found.has_doubts()
 }
 
 test "selling more than the tank held is a doubt, even before the next dip" {

@@ -88,7 +88,7 @@ const doubtful_report = """
   CHECK  2027-01-06T06:00:00Z to 2027-01-07T06:00:00Z  diesel: not used, as it shares a reading with an impossible step
   CHECK  2027-01-07T06:00:00Z to 2027-01-15T06:00:00Z  diesel: ambiguous, as the meter may have rolled over 0 to 1 times
   CHECK  2027-01-07T06:00:00Z                          dip not used, as it's deeper than the chart
-  note   2027-01-15T06:00:00Z to 2027-01-16T06:00:00Z  diesel: outside the meter's readings, so the pump may have run flat out
+  CHECK  2027-01-15T06:00:00Z to 2027-01-16T06:00:00Z  diesel: outside the meter's readings, so the pump may have run flat out
   CHECK  2027-01-16T06:00:00Z                          dip at the time of a delivery, so it may have been before or after
   """
 

@@ -62,7 +62,7 @@ fn explanation(reason: Reason) -> Text {
     :impossible(pump) =>
       "{pump}: not used, as the pump can't have gone from one reading to the other"
     :beside_impossible(pump) => "{pump}: not used, as it shares a reading with an impossible step"
-    :unread(pump, _) => "{pump}: outside the meter's readings, so the pump may have run flat out"
+    :unread(pump, _, _) => "{pump}: outside the meter's readings, so the pump may have run flat out"
     :dip_too_deep => "dip not used, as it's deeper than the chart"
     :dip_at_delivery => "dip at the time of a delivery, so it may have been before or after"
     :dips_disagree =>
