@@ -280,3 +280,60 @@ test "a dip may be 30 minutes after a meter's last reading, and no more" with sc
     expect found.exit_code == code
   })
 }
+
+// Each reading has its total and its error, and the tank stands at one level.
+fn idle_days(totals: [(Int, Int)]) -> Text {
+  daily_dips(List.filled(totals.size, 1000))
+    + List
+      .filled_by(totals.size, at => reading(january(at + 1), totals[at].0, totals[at].1))
+      .join("")
+}
+
+const contradicted = "yard: not used, as it lies between two readings that contradict each other"
+const beside = "yard: not used, as it shares a reading with an impossible step"
+
+test "a meter that runs backward past a rough reading isn't a loss" with scenarios {
+  totals = each([(1000, 0), (900, 200), (800, 0)], [(50, 0), (99_950, 200), (99_850, 0)])
+  with_tool(() => {
+    found = yard_report(idle_days(totals))
+    expect found.remarks
+      == ["CHECK {days(1, 2)} {contradicted}", "CHECK {days(2, 3)} {contradicted}"]
+    expect found.loss == "-115640.0 to 440.0 L" and found.exit_code == 4
+  })
+}
+
+test "the step on each side of a contradiction is set aside, and no other" with scenarios {
+  totals = [(1000, 0), (1000, 0), (1000, 0), (900, 200), (800, 0), (800, 0), (800, 0)]
+  with_tool(() => {
+    found = yard_report(idle_days(totals))
+    expect found.remarks == [
+      "CHECK {days(2, 3)} {beside}",
+      "CHECK {days(3, 4)} {contradicted}",
+      "CHECK {days(4, 5)} {contradicted}",
+      "CHECK {days(5, 6)} {beside}",
+    ]
+    expect found.exit_code == 4
+  })
+}
+
+test "a rough reading between two that agree isn't flagged" with scenarios {
+  with_tool(() => {
+    found = yard_report(idle_days([(1000, 0), (900, 200), (1000, 0)]))
+    expect found.remarks.is_empty() and found.loss == "-40.0 to 40.0 L" and found.exit_code == 0
+  })
+}
+
+test "a rough reading gives the pump no more time" with scenarios {
+  (start, middle, end) = (january(1), january(1, "06:01:00"), january(1, "06:02:00"))
+  entries = dip(start, 1000) + dip(end, 992) + reading(start, 99_960) + reading(middle, 10, 20)
+  with_tool(() => {
+    flat_out = yard_report(entries + reading(end, 40))
+    expect flat_out.remarks == ["note {start} to {middle} yard: the meter rolled over"]
+    expect flat_out.loss == "-40.0 to 40.0 L" and flat_out.exit_code == 0
+
+    too_fast = yard_report(entries + reading(end, 41))
+    expect too_fast.remarks
+      == ["CHECK {start} to {middle} {contradicted}", "CHECK {middle} to {end} {contradicted}"]
+    expect too_fast.exit_code == 4
+  })
+}
