@@ -121,6 +121,14 @@ pub proof fn order_is_ignored(pump: Pump, one: [Reading], other: [Reading]) {
   claim if Meter.new(pump, one) returns meter { Meter.new(pump, other) == meter }
 }
 
+// Any two readings with only counted steps between them could both be right, however far apart. So
+// between two that can't, some step isn't counted.
+pub proof fn counted_readings_agree(meter: Meter, first: Int, last: Int) {
+  require 0 <= first < last < meter.readings.size
+  require every at in first..last { meter.steps[at] is :counted(_) }
+  claim meter.pump.could_turn(meter.readings[first], meter.readings[last], meter.turns(first, last))
+}
+
 // What a pump really did: its running total of nanolitres at each moment, and how many times its
 // meter had rolled over at each reading.
 pub spec data Truth { totals: SpecMap<Moment, i128>, turns: List<Int> }
@@ -184,8 +192,14 @@ pub spec fn Meter.most_moved(self, from: Moment, to: Moment) -> Int {
 spec fn Meter.count(self, first: Int, last: Int) -> Int {
   require 0 <= first <= last < @readings.size
 
-  turns = @steps[first..last].sum(step => if step is :counted(only) { only } else { 0 })
-  @readings[last].total.units - @readings[first].total.units + turns * @pump.rollover.units
+  rolled = @turns(first, last) * @pump.rollover.units
+  @readings[last].total.units - @readings[first].total.units + rolled
+}
+
+spec fn Meter.turns(self, first: Int, last: Int) -> Int {
+  require 0 <= first <= last < @readings.size
+
+  @steps[first..last].sum(step => if step is :counted(only) { only } else { 0 })
 }
 
 spec fn Meter.error_at_ends(self, first: Int, last: Int) -> Int {

@@ -1,4 +1,5 @@
 import ./amounts { Litres, litre }
+import ./samples { straying_meter }
 
 const diesel = Pump { name: "diesel", top_flow: 50, rollover: 10_000 }
 
@@ -109,4 +110,16 @@ test "giving a reading again changes nothing, even if it's a slip" (
   readings = entries.map(((hour, total, error)) => reading_of(60 * hour, Int(total), error))
   once = Meter.new(diesel, readings)
   for reading in readings { expect Meter.new(diesel, readings + [reading]) == once }
+}
+
+test "between two readings that can't both be right, some step isn't counted" (seed: u64) {
+  (pump, readings) = straying_meter(seed)
+  meter = Meter.new(pump, readings)
+  for last, to in meter.readings {
+    for first, from in meter.readings[..last] {
+      if pump.turns(from, to) is none {
+        expect meter.steps[first..last].any(step => step is not :counted(_))
+      }
+    }
+  }
 }

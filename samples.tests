@@ -1,6 +1,7 @@
 // A small depot for the tests of several modules. Its tank holds 10 L for each millimetre, and a
 // dip is good to 2 mm, so each one is 20 L either way.
-import ./amounts { Litres, Millimetres, Tolerance }
+import random
+import ./amounts { Litres, Millimetres, Percent, Tolerance }
 import ./chart { Chart, Row }
 import ./deliveries { Deliveries, Delivery }
 import ./ledger { Dip, Ledger }
@@ -39,3 +40,21 @@ pub const sample_tank = `
     ]
   }
   `
+
+// A small pump, and a dozen readings that stray too little for most steps to show it. Some run
+// backward or too fast, some share a time, and some leave time for the meter to go round.
+pub fn straying_meter(seed: u64) -> (Pump, List<Reading>) {
+  var rng = random.new(seed)
+  drift: Percent = if rng.below(2) == 0 { 0 } else { 20 }
+  pump = Pump { name: "diesel", top_flow: 2, rollover: 30, drift }
+  pace = rng.below(5) - 1
+  var readings = List<Reading>(), at = hour(rng.below(3) - 1), count = rng.below(30)
+  for _ in 0..12 {
+    readings.push(Reading { at, total: Litres(count.floor_mod(30)), error: Litres(rng.below(5)) })
+    minutes = if rng.below(12) == 0 { 15 } else { rng.below(3) }
+    at += minutes * 1m
+    count += minutes * pace + rng.below(3) - 1
+  }
+
+  (pump, readings)
+}
