@@ -14,9 +14,6 @@
 - **May the chart's error count twice?** We let each dip be out by all of it, though a row that's wrong
   is wrong in the same way for both. With a 1% chart, an idle tank that falls from 10,000 to 9,800 L
   isn't reported. Letting it cancel would report that, but needs a new allowance and new proofs.
-- **Should a reading be held against more than its neighbours?** It isn't. 1000, a rough 900 ± 200 and
-  800 on three days get no CHECK, and show as a loss of 200 L. A rough reading beside a dip also
-  counts in full, even if good ones just before and after it would narrow it.
 - **Should a delivery that can't fit in the tank be a loss before the next dip?** It isn't: only two
   dips show a loss.
 - **Does the log need an entry for a new meter?** Without one, a meter that's replaced near its
@@ -37,6 +34,8 @@
 7. The order of my logs and of their lines makes no difference to the report.
 8. I'm never told that all is well when my period rests on a dip more than 30 minutes outside a
    meter's readings, and takes in some of that stretch.
+9. If two readings of a meter can't both be right, however far apart, there's a `CHECK` between them.
+   Readings within their bounds are never said to contradict each other.
 
 ## Other rules
 - Times are taken as exact, and a delivery as arriving all at once. Temperature isn't corrected for,
@@ -49,6 +48,14 @@
 - If no count of rollovers explains a step, the pump may have done anything up to its top flow in
   that step and in the step on each side of it. The same goes before a meter's first reading and
   after its last.
+- Two readings contradict each other if each step between them, judged alone, has just one explanation,
+  and with those rollovers put back the meter ran backward or counted more than the pump had time to
+  move. Drift and those two readings' error are allowed for.
+- Where no closer pair within them contradicts too, every step between them is treated as an
+  impossible step, with a `CHECK` line in words of its own. A step that's impossible alone keeps its
+  words.
+- A rough reading beside a dip counts in full, even if good ones just before and after it would
+  narrow it.
 - Usable dips outside a meter's readings are noted. They need checking if one is more than 30 minutes
   outside, or if one end has dips at two or more times.
 - There's no entry for a meter that's reset or replaced. It's flagged as an impossible step, unless

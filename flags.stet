@@ -10,6 +10,7 @@ pub type Reason =
   | rollover(pump: Text)
   | ambiguous(pump: Text, turns: Turns)
   | impossible(pump: Text)
+  | contradicted(pump: Text)
   | beside_impossible(pump: Text)
   // Dips at this many times are before its readings, or after, and the furthest is `gap` from them.
   | unread(pump: Text, dips: Int, gap: Duration)
@@ -26,7 +27,7 @@ pub fn Reason.is_doubt(self) -> Bool {
     :rollover(_) => false
     // Between two dips a leak could hide, however near they are.
     :unread(_, dips, gap) => dips >= 2 or gap > longest_usual_gap
-    :ambiguous(_, _) | :impossible(_) | :beside_impossible(_) => true
+    :ambiguous(_, _) | :impossible(_) | :contradicted(_) | :beside_impossible(_) => true
     :dip_too_deep | :dip_at_delivery | :dips_disagree => true
   }
 }
@@ -93,6 +94,7 @@ pub spec fn Flag.is_true_of(self, ledger: Ledger) -> Bool {
     :rollover(_)
       | :ambiguous(_, _)
       | :impossible(_)
+      | :contradicted(_)
       | :beside_impossible(_) => any each_meter in ledger.meters { @is_about_a_step_of(each_meter) }
     :unread(_, _, _) => true
     :dip_too_deep => @from == @to and any dip in ledger.too_deep { dip.at == @from }
@@ -110,6 +112,7 @@ spec fn Flag.is_about_a_step_of(self, meter: Meter) -> Bool {
       :ambiguous(pump, turns) =>
         pump == meter.pump.name and step is :ambiguous(found) and found == turns
       :impossible(pump) => pump == meter.pump.name and step is :impossible
+      :contradicted(pump) => pump == meter.pump.name and step is :contradicted
       :beside_impossible(pump) => pump == meter.pump.name and step is :beside_impossible
       :unread(_, _, _) | :dip_too_deep | :dip_at_delivery | :dips_disagree => false
     }
@@ -168,6 +171,7 @@ fn reason_for(step: Step, pump: Str) -> Reason? {
     :counted(turns) => if turns > 0 { :rollover(pump) } else { none }
     :ambiguous(turns) => :ambiguous(pump, turns)
     :impossible => :impossible(pump)
+    :contradicted => :contradicted(pump)
     :beside_impossible => :beside_impossible(pump)
   }
 }

@@ -4,6 +4,7 @@ pub module
 part lemmas/meter
 
 import ./amounts { Range, million }
+import ./contradictions { contradict, is_contradicted, only_turns, turns_by }
 import ./pump { Pump, Reading, turns_are_bounded }
 import ./steps { Advance, Step, covers, judge, sets_aside_neighbours }
 
@@ -19,6 +20,9 @@ pub type Meter {
   claim is_by_time(@readings)
   claim @steps.size == max(@readings.size - 1, 0) and @advances.size == @steps.size + 1
   claim every at, step in @steps { step.fits(@pump, @readings[at], @readings[at + 1]) }
+  claim every at, step in @steps {
+    (step is :contradicted) == is_contradicted(@pump, @readings, at)
+  }
   claim sets_aside_neighbours(@steps)
   claim every at, step in @steps {
     if step is :counted(turns) {
@@ -127,6 +131,11 @@ pub proof fn counted_readings_agree(meter: Meter, first: Int, last: Int) {
   require 0 <= first < last < meter.readings.size
   require every at in first..last { meter.steps[at] is :counted(_) }
   claim meter.pump.could_turn(meter.readings[first], meter.readings[last], meter.turns(first, last))
+
+  counted_turns_add_up(meter, first, last)
+  if contradict(meter.pump, meter.readings, first, last) {
+    contradictions.has_contradicted_step(meter.pump, meter.readings, first, last)
+  }
 }
 
 // What a pump really did: its running total of nanolitres at each moment, and how many times its

@@ -1,28 +1,36 @@
 // Judges the step from each reading of a meter to the next.
 pub module
 
+import ./contradictions { is_contradicted }
 import ./pump { Pump, Reading, Turns }
 
 pub type Step =
   | counted(turns: i128)  // Just one count of rollovers fits.
   | ambiguous(Turns)
   | impossible
-  // One end of an impossible step is wrong, and nothing says which. So the step on the other side
-  // of each end isn't trusted either, or a slip of the pen could pass for a loss.
+  | contradicted  // It's possible alone, but lies between two readings that contradict each other.
+  // One end of an impossible or contradicted step may be wrong, and nothing says which. So the step
+  // on the other side of each end isn't trusted either, or a slip of the pen could pass for a loss.
   | beside_impossible
 
 // Returns the step from each reading to the next. The readings are in order of time.
 pub fn judge(pump: Pump, readings: [Reading]) -> List<Step> {
   claim result.size == max(readings.size - 1, 0)
   claim every at, step in result { step.fits(pump, readings[at], readings[at + 1]) }
+  claim every at, step in result {
+    (step is :contradicted) == is_contradicted(pump, readings, at)
+  }
+
   claim sets_aside_neighbours(result)
 
   turns =
     List.filled_by(max(readings.size - 1, 0), at => pump.turns(readings[at], readings[at + 1]))
+  contradicted = contradictions.find(pump, readings, turns)
+  ruled_out = List.filled_by(turns.size, at => turns[at] is none or contradicted[at])
   List.filled_by(turns.size, at => {
     is_beside_impossible =
-      (at > 0 and turns[at - 1] is none) or (at + 1 < turns.size and turns[at + 1] is none)
-    verdict(turns[at], is_beside_impossible)
+      (at > 0 and ruled_out[at - 1]) or (at + 1 < turns.size and ruled_out[at + 1])
+    if contradicted[at] { :contradicted } else { verdict(turns[at], is_beside_impossible) }
   })
 }
 
@@ -32,12 +40,14 @@ fn verdict(turns: Turns?, is_beside_impossible: Bool) -> Step {
   if found.fewest == found.most { :counted(found.fewest) } else { :ambiguous(found) }
 }
 
-// Whether a step that has an explanation is set aside just when its neighbour has none.
+spec fn Step.is_ruled_out(self) -> Bool { self is :impossible | :contradicted }
+
+// Whether a step that isn't ruled out is set aside just when its neighbour is.
 pub spec fn sets_aside_neighbours(steps: [Step]) -> Bool {
   every at, step in steps {
-    is_beside = (at > 0 and steps[at - 1] is :impossible)
-      or (at + 1 < steps.size and steps[at + 1] is :impossible)
-    step is :impossible or (step is :beside_impossible) == is_beside
+    is_beside = (at > 0 and steps[at - 1].is_ruled_out())
+      or (at + 1 < steps.size and steps[at + 1].is_ruled_out())
+    step.is_ruled_out() or (step is :beside_impossible) == is_beside
   }
 }
 
@@ -49,7 +59,7 @@ pub spec fn Step.fits(self, pump: Pump, from: Reading, to: Reading) -> Bool {
       pump.could_turn(from, to, turns) == (found.fewest <= turns <= found.most)
     }
     :impossible => every turns: i128 { not pump.could_turn(from, to, turns) }
-    :beside_impossible => true
+    :contradicted | :beside_impossible => true
   }
 }
 
@@ -72,7 +82,7 @@ pub fn Step.advance(self, pump: Pump, from: Reading, to: Reading) -> Advance {
       least: change + turns.fewest * rollover,
       most: change + turns.most * rollover,
     }
-    :impossible | :beside_impossible => Advance {
+    :impossible | :contradicted | :beside_impossible => Advance {
       least: -error,
       most: pump.most_counted(from.at, to.at) + error,
     }

@@ -1,4 +1,5 @@
 import ./amounts { Litres }
+import ./samples { straying_meter }
 
 const diesel = Pump { name: "diesel", top_flow: 50, rollover: 10_000 }
 
@@ -39,4 +40,76 @@ test "neither end of an impossible step is trusted" {
   at = each(1..=3)
   expect steps[at].advance(diesel, readings[at], readings[at + 1])
     == Advance { least: 0, most: 3_000_000 }
+}
+
+// Each of these readings has its total and its error.
+fn judge_hourly(totals: [(Litres, Litres)], pump: Pump = diesel) -> List<Step> {
+  judge(pump, List.filled_by(totals.size, hour => Reading {
+    at: Moment.epoch() + hour * 1h,
+    total: totals[hour].0,
+    error: totals[hour].1,
+  }))
+}
+
+test "only the closest pair that contradict each other is set aside" {
+  expect judge_hourly([(1000, 0), (1000, 0), (1000, 0), (900, 200), (900, 200), (800, 0)])
+    == [:counted(0), :beside_impossible, :contradicted, :contradicted, :contradicted]
+}
+
+test "closest pairs may overlap" {
+  steps = judge_hourly([(1000, 60), (900, 60), (800, 60), (700, 60), (900, 60), (900, 60)])
+  expect steps == [:contradicted, :contradicted, :contradicted, :beside_impossible, :counted(0)]
+}
+
+test "an impossible step beside a contradiction stays impossible, and doesn't hide it" {
+  expect judge_hourly([(2000, 0), (1000, 0), (900, 200), (800, 0), (700, 0)])
+    == [:impossible, :contradicted, :contradicted, :impossible]
+}
+
+test "two readings are allowed their own error and the drift, to the millilitre" {
+  agreed: List<Step> = [:counted(0), :counted(0)]
+  contradicted: List<Step> = [:contradicted, :contradicted]
+  expect judge_hourly([(1000, 1), (900, 200), (997, 2)]) == agreed
+  expect judge_hourly([(1000, 1), (900, 200), (996.999, 2)]) == contradicted
+
+  drifting = Pump { ..diesel, drift: 20 }
+  expect judge_hourly([(0, 1), (3750, 200), (7503, 2)], drifting) == agreed
+  expect judge_hourly([(0, 1), (3750, 200), (7503.001, 2)], drifting) == contradicted
+}
+
+fn plainly_contradict(pump: Pump, readings: [Reading], first: Int, last: Int) -> Bool {
+  (from, to) = (readings[first], readings[last])
+  var count = i128(to.total.units) - from.total.units
+  for at in first..last {
+    turns = pump.turns(readings[at], readings[at + 1]) else return false
+    if turns.fewest != turns.most { return false }
+    count += turns.most * pump.rollover.units
+  }
+
+  error = from.error.units + to.error.units
+  count + error < 0 or count - error > pump.most_counted(from.at, to.at)
+}
+
+// The slow and obvious search, which tries every pair of readings.
+fn contradicted_in_every_pair(pump: Pump, readings: [Reading]) -> Set<Int> {
+  var pairs = List<(Int, Int)>(), steps = Set<Int>()
+  for last in 0..readings.size {
+    for first in 0..last {
+      if plainly_contradict(pump, readings, first, last) { pairs.push((first, last)) }
+    }
+  }
+
+  for (first, last) in pairs {
+    if pairs.count(((from, to)) => first <= from and to <= last) == 1 {
+      for at in first..last { _ = steps.add(at) }
+    }
+  }
+
+  steps
+}
+
+test "the contradicted steps are those found by trying every pair" (seed: u64) {
+  (pump, readings) = straying_meter(seed)
+  expected = contradicted_in_every_pair(pump, readings)
+  for at, step in judge(pump, readings) { expect (step is :contradicted) == expected.has(at) }
 }

@@ -40,6 +40,54 @@ pub proof fn steps_are_possible(meter: Meter, truth: Truth) {
     spec turns = truth.turns[at + 1] - truth.turns[at]
     turns_are_bounded(meter.pump, meter.readings[at], meter.readings[at + 1], turns)
   }
+
+  prove every last in 0..meter.readings.size {
+    every first in 0..last { not contradict(meter.pump, meter.readings, first, last) }
+  } by {
+    true_readings_agree(meter, truth, first, last)
+  }
+}
+
+proof fn true_readings_agree(meter: Meter, truth: Truth, first: Int, last: Int) {
+  require meter.admits(truth), 0 <= first < last < meter.readings.size
+  claim not contradict(meter.pump, meter.readings, first, last)
+
+  if contradict(meter.pump, meter.readings, first, last) {
+    only_turns_are_true(meter, truth, first, last)
+    prove meter.readings_agree(truth, first, last)
+  }
+}
+
+// Where each step has just one explanation, those are the rollovers that really happened.
+proof fn only_turns_are_true(meter: Meter, truth: Truth, first: Int, last: Int) {
+  require meter.admits(truth), 0 <= first <= last < meter.readings.size
+  require every at in first..last { only_turns(meter.pump, meter.readings, at) is not none }
+  claim turns_by(meter.pump, meter.readings, last) - turns_by(meter.pump, meter.readings, first)
+    == truth.turns[last] - truth.turns[first]
+
+  decreases last - first
+
+  if first < last {
+    only_turns_are_true(meter, truth, first, last - 1)
+    spec turns = truth.turns[last] - truth.turns[last - 1]
+    turns_are_bounded(meter.pump, meter.readings[last - 1], meter.readings[last], turns)
+    prove only_turns(meter.pump, meter.readings, last - 1) is some(only) and only == turns
+  }
+}
+
+proof fn counted_turns_add_up(meter: Meter, first: Int, last: Int) {
+  require 0 <= first <= last < meter.readings.size
+  require every at in first..last { meter.steps[at] is :counted(_) }
+  claim every at in first..last { only_turns(meter.pump, meter.readings, at) is not none }
+  claim turns_by(meter.pump, meter.readings, last) - turns_by(meter.pump, meter.readings, first)
+    == meter.turns(first, last)
+
+  decreases last - first
+
+  if first < last and meter.steps[last - 1] is :counted(turns) {
+    counted_turns_add_up(meter, first, last - 1)
+    contradictions.are_only_turns(meter.pump, meter.readings, last - 1, turns)
+  }
 }
 
 proof fn counted_steps_add_up(meter: Meter, first: Int, last: Int) {

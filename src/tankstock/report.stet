@@ -61,6 +61,8 @@ fn explanation(reason: Reason) -> Text {
       "{pump}: ambiguous, as the meter may have rolled over {turns.fewest} to {turns.most} times"
     :impossible(pump) =>
       "{pump}: not used, as the pump can't have gone from one reading to the other"
+    :contradicted(pump) =>
+      "{pump}: not used, as it lies between two readings that contradict each other"
     :beside_impossible(pump) => "{pump}: not used, as it shares a reading with an impossible step"
     :unread(pump, _, _) => "{pump}: outside the meter's readings, so the pump may have run flat out"
     :dip_too_deep => "dip not used, as it's deeper than the chart"
