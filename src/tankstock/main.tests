@@ -337,3 +337,35 @@ test "a rough reading gives the pump no more time" with scenarios {
     expect too_fast.exit_code == 4
   })
 }
+
+// The level creeps up by 30 L on each of two days, which no one day shows.
+fn slow_gain() -> Text {
+  daily_dips([1000, 1003, 1006, 1006]) + [1, 2, 3, 4].map(day => reading(january(day), 0)).join("")
+}
+
+test "there's no stock away from a dip during a gain that took several dips to show"
+    with scenarios {
+  with_tool(() => {
+    found = yard_report(slow_gain(), "--from {january(1, "12:00:00")} --to {january(2)}")
+    expect found == Report {
+      exit_code: 4,
+      opening: "unknown, as fuel appeared without a delivery",
+      closing: "10010.0 to 10050.0 L",
+      loss: "unknown, as fuel appeared without a delivery",
+      remarks: ["GAIN {days(1, 3)} 20.0 to 100.0 L appeared without a delivery"],
+    }
+  })
+}
+
+test "the stock is given again after a gain" with scenarios {
+  with_tool(() => {
+    found = yard_report(slow_gain(), "--from {january(3)} --to {january(3, "12:00:00")}")
+    expect found == Report {
+      exit_code: 0,
+      opening: "10040.0 to 10080.0 L",
+      closing: "10040.0 to 10080.0 L",
+      loss: "0.0 to 40.0 L",
+      remarks: [],
+    }
+  })
+}
