@@ -6,6 +6,7 @@
 pub module
 
 import ./amounts { Nanolitres, Range }
+import ./findings { Finding }
 import ./ledger { Ledger, Level, Truth }
 
 // Whether fuel only ever entered the tank by a logged delivery.
@@ -23,6 +24,14 @@ pub spec fn is_during_gain(ledger: Ledger, moment: Moment) -> Bool {
   }
 }
 
+// Whether a moment has no dip, and is inside the stretch of one of the gains.
+pub spec fn is_undipped_in(gains: [Finding], ledger: Ledger, moment: Moment) -> Bool {
+  not ledger.has_dip_at(moment) and any gain in gains {
+    0 <= gain.first < gain.last < ledger.levels.size
+      and ledger.levels[gain.first].at < moment < ledger.levels[gain.last].at
+  }
+}
+
 // Returns the stock at a moment, or none if the records contradict each other. After the last dip
 // the low end is 0, since nothing shows that the fuel is still there.
 pub fn stock(ledger: Ledger, moment: Moment) -> Range? {
@@ -34,8 +43,9 @@ pub fn stock(ledger: Ledger, moment: Moment) -> Range? {
 
   claim every level in ledger.levels { level.at != moment or result == level.stock }
 
-  // It never rests on there being no gain where the dips show one.
+  // It never rests on there being no gain where the dips show one, however many it took.
   claim if is_during_gain(ledger, moment) { result is none }
+  claim if is_undipped_in(findings.find(ledger, :gain), ledger, moment) { result is none }
 
   earlier = level_by(ledger, moment)
   if ledger.has_dip_at(moment) { return earlier.stock }
@@ -76,6 +86,10 @@ pub fn loss(ledger: Ledger, from: Moment, to: Moment) -> Range? {
   // Nothing says how much of a gain came before an end that's in the middle of it.
   claim if from < to and (is_during_gain(ledger, from) or is_during_gain(ledger, to)) {
     result is none
+  }
+
+  claim every end in [from, to] {
+    if from < to and is_undipped_in(findings.find(ledger, :gain), ledger, end) { result is none }
   }
 
   if from == to { return Range { low: 0, high: 0 } }

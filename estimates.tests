@@ -81,3 +81,19 @@ test "a simulated depot's true stock and loss are inside their ranges" (seed: u6
     }
   }
 }
+
+test "during a seeping depot's gains, there's a stock just at its dips" (seed: u64) {
+  records = simulate_depot(seed, :seeping).ledger
+  for gain in findings.find(records, :gain) {
+    (start, end) = (records.levels[gain.first].at, records.levels[gain.last].at)
+    for n in 0..ticks {
+      now = tick(n)
+      if not (start <= now <= end) { continue }
+      is_dipped = records.dips.any(dip => dip.at == now)
+      expect (stock(records, now) is not none) == is_dipped
+      expect (loss(records, start, now) is not none) == is_dipped
+      expect (loss(records, now, end) is not none) == is_dipped
+      expect shown(loss(records, now, now)) == "0.0 to 0.0 L"
+    }
+  }
+}

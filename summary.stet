@@ -2,7 +2,7 @@
 pub module
 
 import ./amounts { Range }
-import ./estimates { never_gains }
+import ./estimates { is_undipped_in, never_gains }
 import ./findings { Direction, Finding, certain }
 import ./flags { Flag, has_doubt, has_doubtful_dip }
 import ./ledger { Ledger, Truth, nothing_flows_back }
@@ -66,6 +66,15 @@ pub fn summarize(ledger: Ledger, start: Moment? = none, end: Moment? = none) -> 
         }
       }
     }
+  }
+
+  // No figure rests on an end that's away from a dip during a gain.
+  claim if succeeds and is_undipped_in(findings.find(ledger, :gain), ledger, result.from) {
+    result.opening is none and (result.loss is none or result.from == result.to)
+  }
+
+  claim if succeeds and is_undipped_in(findings.find(ledger, :gain), ledger, result.to) {
+    result.closing is none and (result.loss is none or result.from == result.to)
   }
 
   // A period that surely lost fuel never has an empty list of losses.
