@@ -36,6 +36,7 @@
    meter's readings, and takes in some of that stretch.
 9. If two readings of a meter can't both be right, however far apart, there's a `CHECK` between them.
    Readings within their bounds are never said to contradict each other.
+10. I'm never given a stock away from a dip during a gain that the log shows.
 
 ## Other rules
 - Times are taken as exact, and a delivery as arriving all at once. Temperature isn't corrected for,
@@ -64,9 +65,9 @@
 - Dips at one time disagree if two of their depths differ by more than their errors together.
 - A dip at the very time of a delivery is flagged, and the ranges allow for either order.
 - After the last dip the stock may be as low as 0, and before the first as high as a full tank.
-- The stock away from a dip is "unknown" if only a gain could explain the dips on each side, or a
-  stock at that time that fits them. So is the loss over a period that starts or ends there. A gain
-  that takes several dips to show is listed, but the estimates between them don't allow for it.
+- The stock at a time with no usable dip is "unknown" inside the stretch of any gain found in the
+  whole log, or if only a gain could explain a stock then that fits the dips on each side. So is the
+  loss over a period that starts or ends there, unless it has no length.
 - After a loss is reported the search starts again, so a leak that goes on is reported each time that
   it outgrows the error.
 - A period lists each loss or gain in the whole log that overlaps it, and each flag between the dips

@@ -3,6 +3,9 @@
 // Fuel can go missing at any rate, but we take it that it only enters by a delivery. So an earlier
 // dip limits how much there can be, and a later one how little. Where the records leave no room for
 // that, there's no estimate.
+//
+// An estimate away from a dip searches the whole log for gains. To ask for many, search once by
+// `findings.find(ledger, :gain)`, and pass the result as `gains`.
 pub module
 
 import ./amounts { Nanolitres, Range }
@@ -32,9 +35,16 @@ pub spec fn is_undipped_in(gains: [Finding], ledger: Ledger, moment: Moment) -> 
   }
 }
 
+// Whether the gains, if they're given, are all those of the ledger.
+pub spec fn are_gains_of(gains: [Finding]?, ledger: Ledger) -> Bool {
+  given = gains else return true
+  findings.find(ledger, :gain) returns _ and given == findings.find(ledger, :gain)
+}
+
 // Returns the stock at a moment, or none if the records contradict each other. After the last dip
 // the low end is 0, since nothing shows that the fuel is still there.
-pub fn stock(ledger: Ledger, moment: Moment) -> Range? {
+pub fn stock(ledger: Ledger, moment: Moment, gains: [Finding]? = none) -> Range? {
+  proved require are_gains_of(gains, ledger)
   claim every truth: Truth {
     if ledger.admits(truth) and (ledger.has_dip_at(moment) or never_gains(truth)) {
       result is some(range) and range.holds(truth.stock(moment))
@@ -49,6 +59,7 @@ pub fn stock(ledger: Ledger, moment: Moment) -> Range? {
 
   earlier = level_by(ledger, moment)
   if ledger.has_dip_at(moment) { return earlier.stock }
+  if is_inside(gains else findings.find(ledger, :gain), ledger, moment) { return none }
 
   later = level_from(ledger, moment)
   if ledger.loss_between(earlier, later).high < 0 { return none }
@@ -58,11 +69,16 @@ pub fn stock(ledger: Ledger, moment: Moment) -> Range? {
   if_possible(Range { low: max(low, 0), high: min(high, ledger.chart.capacity()) })
 }
 
+fn is_inside(gains: [Finding], ledger: Ledger, moment: Moment) -> Bool {
+  gains.any(gain => ledger.levels[gain.first].at < moment < ledger.levels[gain.last].at)
+}
+
 // Returns the unexplained loss over a period, which is negative for a gain, or none if the records
 // contradict each other. It's at least the loss between the dips inside the period, and at most the
 // loss between the dips around it.
-pub fn loss(ledger: Ledger, from: Moment, to: Moment) -> Range? {
+pub fn loss(ledger: Ledger, from: Moment, to: Moment, gains: [Finding]? = none) -> Range? {
   require from <= to
+  proved require are_gains_of(gains, ledger)
   claim every truth: Truth {
     if ledger.admits(truth)
         and ((ledger.has_dip_at(from) and ledger.has_dip_at(to)) or never_gains(truth)) {
@@ -98,7 +114,7 @@ pub fn loss(ledger: Ledger, from: Moment, to: Moment) -> Range? {
   closing = level_from(ledger, to)
   around = ledger.loss_between(opening, closing)
   if ledger.has_dip_at(from) and ledger.has_dip_at(to) { return around }
-  if stock(ledger, from) is none or stock(ledger, to) is none { return none }
+  if stock(ledger, from, gains) is none or stock(ledger, to, gains) is none { return none }
 
   prove every truth: Truth {
     if never_gains(truth) { truth.loss(from, to) <= truth.loss(opening.at, closing.at) }

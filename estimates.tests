@@ -97,3 +97,11 @@ test "during a seeping depot's gains, there's a stock just at its dips" (seed: u
     }
   }
 }
+
+test "passing in the gains changes no estimate" (seed: u64, health: Health, start: u8) {
+  records = simulate_depot(seed, health).ledger
+  gains = findings.find(records, :gain)
+  from = tick(Int(start) % ticks)
+  expect stock(records, from, gains) == stock(records, from)
+  expect loss(records, from, from + 3h, gains) == loss(records, from, from + 3h)
+}

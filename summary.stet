@@ -109,16 +109,17 @@ pub fn summarize(ledger: Ledger, start: Moment? = none, end: Moment? = none) -> 
     nothing_flows_back(ledger, truth, from, to)
   }
 
+  gains = findings.find(ledger, :gain)
   Summary {
     from,
     to,
-    opening: estimates.stock(ledger, from),
+    opening: estimates.stock(ledger, from, gains),
     delivered: ledger.deliveries.between(from, to).at_least_zero(),
     dispensed: ledger.dispensed(from, to).at_least_zero(),
-    closing: estimates.stock(ledger, to),
-    loss: estimates.loss(ledger, from, to),
-    losses: findings_in(ledger, :loss, from, to),
-    gains: findings_in(ledger, :gain, from, to),
+    closing: estimates.stock(ledger, to, gains),
+    loss: estimates.loss(ledger, from, to, gains),
+    losses: findings_in(findings.find(ledger, :loss), ledger, from, to),
+    gains: findings_in(gains, ledger, from, to),
     flags: flags_in(ledger, used_from, used_to),
   }
 }
@@ -176,15 +177,21 @@ pub spec fn are_listed(
     }
 }
 
-fn findings_in(ledger: Ledger, direction: Direction, from: Moment, to: Moment) -> List<Finding> {
-  claim are_listed(result, ledger, direction, from, to)
-  claim every finding in findings.find(ledger, direction) {
+fn findings_in(all: [Finding], ledger: Ledger, from: Moment, to: Moment) -> List<Finding> {
+  proved require every finding in all { 0 <= finding.first < finding.last < ledger.levels.size }
+  claim every direction: Direction {
+    if findings.find(ledger, direction) returns _ and all == findings.find(ledger, direction) {
+      are_listed(result, ledger, direction, from, to)
+    }
+  }
+
+  claim every finding in all {
     result.has(finding)
       or ledger.levels[finding.first].at >= to
       or ledger.levels[finding.last].at <= from
   }
 
-  findings.find(ledger, direction).filter(
+  all.filter(
     found => overlaps(ledger.levels[found.first].at, ledger.levels[found.last].at, from, to)
   )
 }
