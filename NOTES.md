@@ -1,27 +1,8 @@
 # Notes
 
 ## Open questions
-- **Can fuel enter a tank without a delivery?** A dip says nothing about the time between dips unless
-  something is assumed. We assume that fuel can go missing at any rate, but only enters by a logged
-  delivery. Estimates at the times of dips don't need this. A gain that the dips show is reported.
-- **May the dips settle an ambiguous meter reading?** The spec says to flag it, so we never choose:
-  the ranges cover every count of rollovers that the pump could have made.
-- **What is "what measurement error could explain"?** We take the worst case of every bound, and no
-  statistics. So a leak that's slower than the meters' drift and the deliveries' error is never
-  reported, since those could explain it for ever.
-- **Which of two dips at one time is right, if they can't both be?** We never choose. They're flagged,
-  and the stock covers both, so a loss that only the lower one shows is a doubt and not a loss.
-- **May the chart's error count twice?** We let each dip be out by all of it, though a row that's wrong
-  is wrong in the same way for both. With a 1% chart, an idle tank that falls from 10,000 to 9,800 L
-  isn't reported. Letting it cancel would report that, but needs a new allowance and new proofs.
-- **Should a delivery that can't fit in the tank be a loss before the next dip?** It isn't: only two
-  dips show a loss.
-- **Does the log need an entry for a new meter?** Without one, a meter that's replaced near its
-  rollover invents sales, which can hide a loss of that size behind a mere note.
-- **May two equal deliveries have one time,** as two compartments of a tanker might? They're refused,
-  since logs that overlap look the same. Log them as one.
-- **Will dips come from an automatic gauge?** Thousands between two meter readings are slow, as
-  README.md says. Mending that means a new search, and a new proof that it misses nothing.
+- **Should dips at a single time need checking if a meter is never read?** There's no first or last
+  reading to count 30 minutes from, so they only get a note. Dips at a second time make it a `CHECK`.
 
 ## Rules that must always hold
 1. If my measurements are within their bounds, the true stock is inside the range that I'm given.
@@ -39,6 +20,16 @@
 10. I'm never given a stock away from a dip during a gain that the log shows.
 
 ## Other rules
+- Fuel can go missing at any rate, but is taken to enter only by a logged delivery. Estimates at the
+  times of dips don't need this, and a gain that the dips show is reported.
+- "What measurement error could explain" is the worst case of every bound, with no statistics. So a
+  leak that's slower than the meters' drift and the deliveries' error is never reported.
+- The chart's error counts in full in both dips. With a 1% chart, an idle tank that falls from 10,000
+  to 9,800 L isn't reported.
+- Only two dips show a loss, so a delivery that can't fit in the tank isn't one until the next dip.
+- Automatic gauges aren't a goal: thousands of dips between two meter readings may be slow.
+- The dips never settle an ambiguous meter reading. The ranges cover every count of rollovers that
+  the pump could have made.
 - Times are taken as exact, and a delivery as arriving all at once. Temperature isn't corrected for,
   so its effect has to be inside the error bounds.
 - A percentage is a share of the recorded figure, and is at most 50.
@@ -62,7 +53,8 @@
 - There's no entry for a meter that's reset or replaced. It's flagged as an impossible step, unless
   the pump could have rolled it over, in which case it's counted and noted as a rollover.
 - A dip that's deeper than the chart by more than its error is flagged and not used.
-- Dips at one time disagree if two of their depths differ by more than their errors together.
+- Dips at one time disagree if two of their depths differ by more than their errors together. They're
+  flagged and all covered, never chosen between, so a loss that only the lower one shows is a doubt.
 - A dip at the very time of a delivery is flagged, and the ranges allow for either order.
 - After the last dip the stock may be as low as 0, and before the first as high as a full tank.
 - The stock at a time with no usable dip is "unknown" inside the stretch of any gain found in the
