@@ -64,16 +64,8 @@ pub fn find(pump: Pump, readings: [Reading], turns: [Turns?]) -> List<Bool> {
       every from in start..to { not contradict(pump, readings, from, to) }
     }
 
-    invariant start == 0 or every at in start - 1..found.size { found[at] }
-    invariant every at, is_found in found { not is_found or is_contradicted(pump, readings, at) }
-    invariant every to in 0..last {
-      every from in 0..to {
-        if are_closest(pump, readings, from, to) {
-          to <= found.size and every at in from..to { found[at] }
-        }
-      }
-    }
-
+    // Of the pairs that end here only the shortest can be closest, and it is unless it holds
+    // another.
     prove every from in 0..last {
       are_closest(pump, readings, from, last) == (from == first and first >= start)
     }
@@ -115,8 +107,6 @@ fn latest_contradicted(pump: Pump, readings: [Reading], turns: [Turns?]) -> List
   } by {
     prove pump.could_turn(readings[first], readings[last], runs[last].turns - runs[first].turns)
       == (counts[first].low <= counts[last].high and slacks[first].low <= slacks[last].high)
-    prove (first >= runs[last].start)
-      == every at in first..last { only_turns(pump, readings, at) is not none }
   }
 
   (backward, too_fast) = (latest_above(counts), latest_above(slacks))

@@ -71,7 +71,6 @@ proof fn only_turns_are_true(meter: Meter, truth: Truth, first: Int, last: Int) 
     only_turns_are_true(meter, truth, first, last - 1)
     spec turns = truth.turns[last] - truth.turns[last - 1]
     turns_are_bounded(meter.pump, meter.readings[last - 1], meter.readings[last], turns)
-    prove only_turns(meter.pump, meter.readings, last - 1) is some(only) and only == turns
   }
 }
 
