@@ -1,23 +1,27 @@
 # Notes
 
 ## Open questions
-- **Should dips at a single time need checking if a meter is never read?** There's no first or last
-  reading to count 30 minutes from, so they only get a note. Dips at a second time make it a `CHECK`.
+- **Should a replacement's reading errors widen a period that uses none of that meter's count?** I
+  took it that they shouldn't, by rule 5. So a period that ends at a replacement leaves out the new
+  meter's error, and one that starts at the old meter's last reading leaves out that one's.
 
 ## Rules that must always hold
-1. If my measurements are within their bounds, the true stock is inside the range that I'm given.
+1. If my locks and replacements are true and my measurements within their bounds, the true stock is
+   inside the range that I'm given, and no step is called impossible.
 2. So is the true loss, over any period. I'm never told of a loss that didn't happen.
-3. A rollover is only counted if the pump could have moved that much fuel in the time.
+3. A rollover is only counted if the pump could have moved that much fuel in the unlocked time,
+   and never from one meter to its replacement.
 4. A meter reading that has several explanations, or none, is flagged and never guessed at.
 5. A loss is reported as soon as its total is more than measurement error could explain, however
    slowly it built up.
 6. A line of my log is never skipped or misread in silence.
 7. The order of my logs and of their lines makes no difference to the report.
-8. I'm never told that all is well when my period rests on a dip more than 30 minutes outside a
-   meter's readings, and takes in some of that stretch.
+8. I'm never told that all is well when my period rests on a dip more than 30 unlocked minutes
+   outside a meter's readings, and takes in some of that stretch.
 9. If two readings of a meter can't both be right, however far apart, there's a `CHECK` between them.
    Readings within their bounds are never said to contradict each other.
 10. I'm never given a stock away from a dip during a gain that the log shows.
+11. If a meter surely counted more than its locks leave time for, there's a `CHECK`.
 
 ## Other rules
 - Fuel can go missing at any rate, but is taken to enter only by a logged delivery. Estimates at the
@@ -33,6 +37,11 @@
 - Times are taken as exact, and a delivery as arriving all at once. Temperature isn't corrected for,
   so its effect has to be inside the error bounds.
 - A percentage is a share of the recorded figure, and is at most 50.
+- Wherever top flow limits what a pump moved, only unlocked time counts. Locks that overlap, touch or
+  repeat count as one.
+- A step that only the locks make impossible is an impossible step, with words of its own.
+- In a step that's not used the lock may be what's wrong, so the ranges there ignore locks. An
+  ambiguous step keeps them.
 - A higher reading is ambiguous too, if the meter had time to go all the way round as well.
 - Several readings of a meter at one time count as one, which has the totals that they all allow, to
   a millilitre for each. If they allow none, that's an impossible step.
@@ -48,10 +57,20 @@
   words.
 - A rough reading beside a dip counts in full, even if good ones just before and after it would
   narrow it.
-- Usable dips outside a meter's readings are noted. They need checking if one is more than 30 minutes
-  outside, or if one end has dips at two or more times.
-- There's no entry for a meter that's reset or replaced. It's flagged as an impossible step, unless
-  the pump could have rolled it over, in which case it's counted and noted as a rollover.
+- Usable dips outside a meter's readings are noted, leaving out any with no unlocked time between it
+  and the nearest reading. They need checking if one is more than 30 unlocked minutes outside, or if
+  one end has such dips at two or more times.
+- A meter that's never read gets no line if it's locked from the first dip to the last. For dips at a
+  single time, a lock has to take in that time, which it does at either of its ends too. Otherwise
+  dips at one time get a note, and dips at more get a `CHECK`.
+- Readings of different meters are never compared or combined. The error in the old one's last
+  reading and in the new one's first both count, each as part of its own meter's count.
+- Between those two readings the pump may have done anything up to its top flow while unlocked. That
+  stretch gets a note, or a `CHECK` if it has more than 30 unlocked minutes. It keeps its line and its
+  locks beside an impossible step, and sets no other step aside.
+- A replacement with no reading at or before it is just the pump's first reading.
+- A meter that's reset or replaced with no entry is flagged as an impossible step, unless the pump
+  could have rolled it over, in which case it's counted and noted as a rollover.
 - A dip that's deeper than the chart by more than its error is flagged and not used.
 - Dips at one time disagree if two of their depths differ by more than their errors together. They're
   flagged and all covered, never chosen between, so a loss that only the lower one shows is a doubt.
@@ -68,3 +87,6 @@
   rollover, a second delivery of the same size at the same time, and a quoted note of several lines
   that may be stray quotes. That's one with the time and the kind of an entry on one line, or with so
   many commas that its first and last lines could each be a whole line of the log.
+- So is a lock with a value, an error, an unknown pump, or an `until` that's missing, malformed or not
+  after its time, and an `until` on any other line. A replacement is refused if a reading would be, or
+  if it's the second for that pump at that time.
