@@ -4,12 +4,12 @@ pub module
 import ./ledger { Ledger }
 import ./meter { Meter }
 import ./pump { Turns }
-import ./steps { Step }
 
 pub type Reason =
   | rollover(pump: Text)
   | ambiguous(pump: Text, turns: Turns)
   | impossible(pump: Text)
+  | beyond_locks(pump: Text)  // An impossible step that would be possible without the locks.
   | contradicted(pump: Text)
   | beside_impossible(pump: Text)
   // Dips at this many times are before its readings, or after, and the furthest is `gap` from them.
@@ -27,7 +27,8 @@ pub fn Reason.is_doubt(self) -> Bool {
     :rollover(_) => false
     // Between two dips a leak could hide, however near they are.
     :unread(_, dips, gap) => dips >= 2 or gap > longest_usual_gap
-    :ambiguous(_, _) | :impossible(_) | :contradicted(_) | :beside_impossible(_) => true
+    :ambiguous(_, _) | :impossible(_) | :beyond_locks(_) => true
+    :contradicted(_) | :beside_impossible(_) => true
     :dip_too_deep | :dip_at_delivery | :dips_disagree => true
   }
 }
@@ -94,6 +95,7 @@ pub spec fn Flag.is_true_of(self, ledger: Ledger) -> Bool {
     :rollover(_)
       | :ambiguous(_, _)
       | :impossible(_)
+      | :beyond_locks(_)
       | :contradicted(_)
       | :beside_impossible(_) => any each_meter in ledger.meters { @is_about_a_step_of(each_meter) }
     :unread(_, _, _) => true
@@ -111,7 +113,10 @@ spec fn Flag.is_about_a_step_of(self, meter: Meter) -> Bool {
       :rollover(pump) => pump == meter.pump.name and step is :counted(turns) and turns > 0
       :ambiguous(pump, turns) =>
         pump == meter.pump.name and step is :ambiguous(found) and found == turns
-      :impossible(pump) => pump == meter.pump.name and step is :impossible
+      :impossible(pump) =>
+        pump == meter.pump.name and step is :impossible and not fits_without_locks(meter, at)
+      :beyond_locks(pump) =>
+        pump == meter.pump.name and step is :impossible and fits_without_locks(meter, at)
       :contradicted(pump) => pump == meter.pump.name and step is :contradicted
       :beside_impossible(pump) => pump == meter.pump.name and step is :beside_impossible
       :unread(_, _, _) | :dip_too_deep | :dip_at_delivery | :dips_disagree => false
@@ -158,22 +163,31 @@ fn step_flags(meter: Meter) -> List<Flag> {
   claim every flag in result { flag.is_about_a_step_of(meter) }
 
   var flags = List<Flag>()
-  for at, step in meter.steps {
-    reason = reason_for(step, meter.pump.name) else continue
+  for at in 0..meter.steps.size {
+    reason = reason_for(meter, at) else continue
     flags.push(Flag { from: meter.readings[at].at, to: meter.readings[at + 1].at, reason })
   }
 
   flags
 }
 
-fn reason_for(step: Step, pump: Str) -> Reason? {
-  match step {
+fn reason_for(meter: Meter, at: Int) -> Reason? {
+  pump = meter.pump.name
+  match meter.steps[at] {
     :counted(turns) => if turns > 0 { :rollover(pump) } else { none }
     :ambiguous(turns) => :ambiguous(pump, turns)
-    :impossible => :impossible(pump)
+    :impossible => if fits_without_locks(meter, at) {
+      :beyond_locks(pump)
+    } else {
+      :impossible(pump)
+    }
     :contradicted => :contradicted(pump)
     :beside_impossible => :beside_impossible(pump)
   }
+}
+
+fn fits_without_locks(meter: Meter, at: Int) -> Bool {
+  meter.pump.turns(meter.readings[at], meter.readings[at + 1]) is not none
 }
 
 fn unread_flags(ledger: Ledger, meter: Meter) -> List<Flag> {

@@ -100,3 +100,10 @@ test "dips outside the readings are a doubt just if one is far, or they're at tw
   flags = find(Ledger.new(empty.chart, dips, empty.deliveries, [meter]))
   expect flags.map(found => found.reason.is_doubt()) == doubts
 }
+
+test "a step gets words of its own if only the locks make it impossible" {
+  expect find(sample_ledger([], [(0, 0), (1, 600)], locked: [(0, 1)]))
+    == [flag(0, 1, :beyond_locks("diesel"))]
+  expect find(sample_ledger([], [(0, 0), (1, 601)], locked: [(0, 1)]))
+    == [flag(0, 1, :impossible("diesel"))]
+}

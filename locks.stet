@@ -1,6 +1,8 @@
 // The times when a pump was locked, and the time that they leave for it to run.
 pub module
 
+import ./pump { Reading }
+
 // The pump moved no fuel from one time until the other.
 pub data Lock { from: Moment, until: Moment } where from < until
 
@@ -91,6 +93,11 @@ pub fn Locks.clock(self, moment: Moment) -> Moment {
   begun = @begun_by(moment)
   if begun == 0 { return moment }
   @stops[begun - 1] + max(moment - @items[begun - 1].until, 0s)
+}
+
+// Returns a reading with its time on that clock.
+pub fn Locks.retime(self, reading: Reading) -> Reading {
+  Reading { ..reading, at: @clock(reading.at) }
 }
 
 // The clock runs during just those microseconds that no lock takes in.

@@ -3,8 +3,9 @@ pub module
 
 part lemmas/meter
 
-import ./amounts { Range, million }
+import ./amounts { Nanolitres, Range, million }
 import ./contradictions { contradict, is_contradicted, only_turns, turns_by }
+import ./locks { Lock, Locks }
 import ./pump { Pump, Reading, turns_are_bounded }
 import ./steps { Advance, Step, covers, judge, sets_aside_neighbours }
 
@@ -13,15 +14,19 @@ pub data PastRollover { pump: Text, reading: Reading }
 
 pub type Meter {
   pub readonly pump: Pump,
+  pub readonly locks: Locks,
   pub readonly readings: List<Reading>,  // In order of time, and combined where they share one.
+  pub readonly retimed: List<Reading>,   // The same, with the locked time taken out.
   pub readonly steps: List<Step>,        // From each reading to the next.
   advances: List<Advance>,               // From the first reading to each.
 }
   claim is_by_time(@readings)
+  claim @retimed.size == @readings.size
+  claim every at, reading in @readings { @retimed[at] == @locks.retime(reading) }
   claim @steps.size == max(@readings.size - 1, 0) and @advances.size == @steps.size + 1
-  claim every at, step in @steps { step.fits(@pump, @readings[at], @readings[at + 1]) }
+  claim every at, step in @steps { step.fits(@pump, @retimed[at], @retimed[at + 1]) }
   claim every at, step in @steps {
-    (step is :contradicted) == is_contradicted(@pump, @readings, at)
+    (step is :contradicted) == is_contradicted(@pump, @retimed, at)
   }
   claim sets_aside_neighbours(@steps)
   claim every at, step in @steps {
@@ -32,30 +37,34 @@ pub type Meter {
         and @advances[at + 1].most - @advances[at].most == count
     }
   }
-  claim every at in 0..@steps.size {
+  claim every at, step in @steps {
+    timed = if step.is_set_aside() { @readings } else { @retimed }
     covers(
       @advances[at + 1].least - @advances[at].least,
       @advances[at + 1].most - @advances[at].most,
       @pump,
-      @readings[at],
-      @readings[at + 1],
+      timed[at],
+      timed[at + 1],
     )
   }
 
-// The readings may come in any order. Those at one time narrow each other into a single reading. If
+// The readings and locks may come in any order. Readings at one time narrow each other into one. If
 // they can't, they're kept apart, and the step between them is flagged.
-pub fn Meter.new(take pump: Pump, unsorted: [Reading]) -> Meter fails PastRollover {
+pub fn Meter.new(take pump: Pump, unsorted: [Reading], locked: [Lock] = []) -> Meter
+    fails PastRollover {
   claim fails == unsorted.any(reading => reading.total >= pump.rollover)
   claim if succeeds {
     result.pump == old pump and stand_for(result.readings, unsorted, result.pump)
   }
+
+  claim if succeeds { result.locks == Locks.new(locked) }
 
   if unsorted.first_where(reading => not pump.can_show(reading.total)) is some(reading) {
     fail PastRollover { pump: pump.name, reading }
   }
 
   readings = combined(pump, in_order(unsorted))
-  Meter.of_sorted(pump, readings)
+  Meter.of_sorted(pump, Locks.new(locked), readings)
 }
 
 // Whether the readings that are kept lose nothing of those given, and add nothing to them.
@@ -104,37 +113,47 @@ spec fn is_by_time(readings: [Reading]) -> Bool {
   }
 }
 
-fn Meter.of_sorted(take pump: Pump, take readings: List<Reading>) -> Meter {
+fn Meter.of_sorted(take pump: Pump, take locks: Locks, take readings: List<Reading>) -> Meter {
   proved require is_by_time(readings)
-  claim result.pump == old pump and result.readings == old readings
+  claim result.pump == old pump and result.locks == old locks and result.readings == old readings
 
-  steps = judge(pump, readings)
+  retimed = readings.map(reading => locks.retime(reading))
+  steps = judge(pump, retimed)
   var advances: List<Advance> = [Advance { least: 0, most: 0 }]
   for at, step in steps {
-    advance = step.advance(pump, readings[at], readings[at + 1])
+    timed = if step.is_set_aside() { readings[..] } else { retimed[..] }
+    advance = step.advance(pump, timed[at], timed[at + 1])
     so_far = advances[at]
     advances.push(Advance { least: so_far.least + advance.least, most: so_far.most + advance.most })
   }
 
-  Meter { pump, readings, steps, advances }
+  Meter { pump, locks, readings, retimed, steps, advances }
 }
 
-// The order that the readings are given in makes no difference.
-pub proof fn order_is_ignored(pump: Pump, one: [Reading], other: [Reading]) {
-  require is_permutation(one, other)
-  claim if Meter.new(pump, one) returns meter { Meter.new(pump, other) == meter }
+// The order that the readings and the locks are given in makes no difference.
+pub proof fn order_is_ignored(
+  pump: Pump,
+  one: [Reading],
+  other: [Reading],
+  locked: [Lock],
+  relocked: [Lock],
+) {
+  require is_permutation(one, other), is_permutation(locked, relocked)
+  claim if Meter.new(pump, one, locked) returns meter { Meter.new(pump, other, relocked) == meter }
+
+  locks.order_is_ignored(locked, relocked)
 }
 
-// Any two readings with only counted steps between them could both be right, however far apart. So
-// between two that can't, some step isn't counted.
+// Any two readings with only counted steps between them could both be right, however far apart, in
+// the time that the locks leave. So between two that can't, some step isn't counted.
 pub proof fn counted_readings_agree(meter: Meter, first: Int, last: Int) {
   require 0 <= first < last < meter.readings.size
   require every at in first..last { meter.steps[at] is :counted(_) }
-  claim meter.pump.could_turn(meter.readings[first], meter.readings[last], meter.turns(first, last))
+  claim meter.pump.could_turn(meter.retimed[first], meter.retimed[last], meter.turns(first, last))
 
   counted_turns_add_up(meter, first, last)
-  if contradict(meter.pump, meter.readings, first, last) {
-    contradictions.has_contradicted_step(meter.pump, meter.readings, first, last)
+  if contradict(meter.pump, meter.retimed, first, last) {
+    contradictions.has_contradicted_step(meter.pump, meter.retimed, first, last)
   }
 }
 
@@ -146,19 +165,19 @@ pub spec fn Truth.moved(self, from: Moment, to: Moment) -> Int {
   (@totals.get(to) else 0) - (@totals.get(from) else 0)
 }
 
-// Whether the pump kept to its top flow, and its readings to their error bounds.
+// Whether the pump kept to its top flow and its locks, and its readings to their error bounds.
 pub spec fn Meter.admits(self, truth: Truth) -> Bool {
   truth.turns.size == @readings.size
     and (every from: Moment {
-      every to: Moment { keeps_to_top_flow(@pump, truth, from, to) }
+      every to: Moment { @keeps_to_top_flow(truth, from, to) }
     })
     and every last in 0..@readings.size {
       every first in 0..last { @readings_agree(truth, first, last) }
     }
 }
 
-spec fn keeps_to_top_flow(pump: Pump, truth: Truth, from: Moment, to: Moment) -> Bool {
-  from > to or 0 <= truth.moved(from, to) <= pump.flat_out(from, to)
+spec fn Meter.keeps_to_top_flow(self, truth: Truth, from: Moment, to: Moment) -> Bool {
+  from > to or 0 <= truth.moved(from, to) <= @pump.flat_out(@locks.clock(from), @locks.clock(to))
 }
 
 internal spec fn Meter.readings_agree(self, truth: Truth, first: Int, last: Int) -> Bool {
@@ -170,7 +189,7 @@ internal spec fn Meter.readings_agree(self, truth: Truth, first: Int, last: Int)
   moved = truth.moved(@readings[first].at, @readings[last].at)
   (count - error) * (million - @pump.drift.units) <= moved
     and moved <= (count + error) * (million + @pump.drift.units)
-    and 60 * moved <= @pump.sixty_times_flat_out(@readings[first].at, @readings[last].at)
+    and 60 * moved <= @pump.sixty_times_flat_out(@retimed[first].at, @retimed[last].at)
 }
 
 // Whether each step that lies within a period has just one explanation.
@@ -191,10 +210,10 @@ pub spec fn Meter.least_moved(self, from: Moment, to: Moment) -> Int {
 // The most, in the same way. Outside those two readings the pump may have run flat out.
 pub spec fn Meter.most_moved(self, from: Moment, to: Moment) -> Int {
   (first, last) = (@readings_before(from), @readings_through(to) - 1)
-  if first > last { return @pump.flat_out(from, to) }
+  if first > last { return @flat_out(first, from, to) }
   (@count(first, last) + @error_at_ends(first, last)) * (million + @pump.drift.units)
-    + @pump.flat_out(from, @readings[first].at)
-    + @pump.flat_out(@readings[last].at, to)
+    + @flat_out(first, from, @readings[first].at)
+    + @flat_out(last + 1, @readings[last].at, to)
 }
 
 // The millilitres from one reading to a later one, with the counted rollovers put back.
@@ -290,10 +309,16 @@ fn Meter.moved_unread(self, next: Int, from: Moment, to: Moment) -> Range {
     if @admits(truth) { result.holds(truth.moved(from, to)) }
   }
 
-  flat_out = @pump.flat_out(from, to)
+  flat_out = @flat_out(next, from, to)
   if next == 0 or next == @readings.size { return Range { low: 0, high: flat_out } }
 
   whole = @moved_between(next - 1, next)
-  outside = @pump.flat_out(@readings[next - 1].at, from) + @pump.flat_out(to, @readings[next].at)
+  outside = @flat_out(next, @readings[next - 1].at, @readings[next].at) - flat_out
   Range { low: max(whole.low - outside, 0), high: min(whole.high, flat_out) }
+}
+
+// Returns the most that the pump can have moved in such a stretch.
+fn Meter.flat_out(self, next: Int, from: Moment, to: Moment) -> Nanolitres {
+  if @steps.get(next - 1) is some(step) and step.is_set_aside() { return @pump.flat_out(from, to) }
+  @pump.flat_out(@locks.clock(from), @locks.clock(to))
 }

@@ -5,8 +5,17 @@ const diesel = Pump { name: "diesel", top_flow: 50, rollover: 10_000 }
 
 fn minute(n: Int) -> Moment { Moment.epoch() + n * 1m }
 
-fn meter_of(pump: Pump, readings: [(Int, Litres)], error: Litres = 0) -> Meter {
-  Meter.new(pump, readings.map(((at, total)) => Reading { at: minute(at), total, error }))
+fn meter_of(
+  pump: Pump,
+  readings: [(Int, Litres)],
+  error: Litres = 0,
+  locked: [(Int, Int)] = [],
+) -> Meter {
+  Meter.new(
+    pump,
+    readings.map(((at, total)) => Reading { at: minute(at), total, error }),
+    locked.map(((from, until)) => Lock { from: minute(from), until: minute(until) }),
+  )
 }
 
 fn Meter.shown(self, from: Int, to: Int) -> Text { "{@moved(minute(from), minute(to))}" }
@@ -118,6 +127,65 @@ test "between two readings that can't both be right, some step isn't counted" (s
   for last, to in meter.readings {
     for first, from in meter.readings[..last] {
       if pump.turns(from, to) is none {
+        expect meter.steps[first..last].any(step => step is not :counted(_))
+      }
+    }
+  }
+}
+
+test "only unlocked time leaves room for a rollover" {
+  readings: List<(Int, Litres)> = [(0, 100), (1000, 100)]
+  expect meter_of(diesel, readings, locked: [(0, 801)]).steps == [:counted(0)]
+  expect meter_of(diesel, readings, locked: [(0, 800)]).shown(0, 1000) == "0.0 to 10000.0 L"
+}
+
+test "between readings and outside them, no fuel is moved during a lock" {
+  meter = meter_of(diesel, [(0, 0), (60, 900)], locked: [(-9, -1), (10, 50), (62, 99)])
+  expect meter.shown(10, 50) == "0.0 to 0.0 L"
+  expect meter.shown(0, 30) == "400.0 to 500.0 L"
+  expect meter.shown(-9, 99) == "900.0 to 1050.0 L"
+}
+
+test "a step that's not used ignores its locks, and the next one that's used keeps them" {
+  meter = meter_of(diesel, [(0, 0), (10, 100), (20, 100), (30, 100)], locked: [(0, 30)])
+  expect meter.steps == [:impossible, :beside_impossible, :counted(0)]
+  expect meter.shown(0, 30) == "0.0 to 1000.0 L"
+  expect meter.shown(2, 4) == "0.0 to 100.0 L" and meter.shown(18, 25) == "0.0 to 100.0 L"
+}
+
+test "a rough reading doesn't hide fuel that was counted during a lock" {
+  readings: List<Reading> = [
+    Reading { at: minute(0), total: 0 },
+    Reading { at: minute(10), total: 50, error: 50 },
+    Reading { at: minute(20), total: 100 },
+  ]
+  meter = Meter.new(diesel, readings, [Lock { from: minute(0), until: minute(19) }])
+  expect meter.steps == [:contradicted, :contradicted]
+
+  // As in any step that's not used, each is widened by the rough reading's error.
+  expect meter.shown(0, 20) == "-100.0 to 1100.0 L"
+}
+
+type Minute = Int where -60 <= it <= 90
+type Minutes = Int where 1 <= it <= 9
+
+test "a meter that surely counted more than its locks leave time for has a step that isn't counted" (
+  seed: u64,
+  locked: List<(Minute, Minutes)>,
+) {
+  (pump, readings) = straying_meter(seed)
+  start = readings[0].at
+  locks =
+    locked.map(((at, length)) => Lock { from: start + at * 1m, until: start + (at + length) * 1m })
+  meter = Meter.new(pump, readings, locks)
+  for last, to in meter.readings {
+    for first, from in meter.readings[..last] {
+      var open = 0m
+      for passed in 0..(to.at - from.at) / 1m {
+        if not locks.any(lock => lock.from <= from.at + passed * 1m < lock.until) { open += 1m }
+      }
+
+      if pump.turns(from, Reading { ..to, at: from.at + open }) is none {
         expect meter.steps[first..last].any(step => step is not :counted(_))
       }
     }

@@ -5,24 +5,27 @@ import ./amounts { Litres, Millimetres, Percent, Tolerance }
 import ./chart { Chart, Row }
 import ./deliveries { Deliveries, Delivery }
 import ./ledger { Dip, Ledger }
+import ./locks { Lock }
 import ./meter { Meter }
 import ./pump { Pump, Reading }
 
 pub fn hour(n: Int) -> Moment { Moment.epoch() + n * 1h }
 
-// Each list has an hour and a measurement. The pump can move 600 L an hour.
+// Each list has an hour and a measurement, or a lock's two hours. The pump can move 600 L an hour.
 pub fn sample_ledger(
   dips: [(Int, Millimetres)],
   totals: [(Int, Litres)],
   delivered: [(Int, Litres)] = [],
+  locked: [(Int, Int)] = [],
 ) -> Ledger {
   rows: List<Row> = [Row { depth: 0, volume: 0 }, Row { depth: 2000, volume: 20_000 }]
   diesel = Pump { name: "diesel", top_flow: 10, rollover: 100_000 }
+  locks = locked.map(((from, until)) => Lock { from: hour(from), until: hour(until) })
   Ledger.new(
     Chart.new(rows, Tolerance {}, 0),
     dips.map(((at, depth)) => Dip { at: hour(at), depth, error: 2 }),
     Deliveries.new(delivered.map(((at, volume)) => Delivery { at: hour(at), volume })),
-    [Meter.new(diesel, totals.map(((at, total)) => Reading { at: hour(at), total }))],
+    [Meter.new(diesel, totals.map(((at, total)) => Reading { at: hour(at), total }), locks)],
   )
 }
 

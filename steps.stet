@@ -13,7 +13,8 @@ pub type Step =
   // on the other side of each end isn't trusted either, or a slip of the pen could pass for a loss.
   | beside_impossible
 
-// Returns the step from each reading to the next. The readings are in order of time.
+// Returns the step from each reading to the next. The readings are in order, and if the pump has
+// locks, their times are those of `Locks.retime`.
 pub fn judge(pump: Pump, readings: [Reading]) -> List<Step> {
   claim result.size == max(readings.size - 1, 0)
   claim every at, step in result { step.fits(pump, readings[at], readings[at + 1]) }
@@ -38,6 +39,12 @@ fn verdict(turns: Turns?, is_beside_impossible: Bool) -> Step {
   found = turns else return :impossible
   if is_beside_impossible { return :beside_impossible }
   if found.fewest == found.most { :counted(found.fewest) } else { :ambiguous(found) }
+}
+
+// Whether a step isn't used. A lock may be what's wrong with it, so its locks aren't used either.
+pub table Step.is_set_aside(self) -> Bool {
+  :counted(_) or :ambiguous(_)                       => false
+  :impossible or :contradicted or :beside_impossible => true
 }
 
 spec fn Step.is_ruled_out(self) -> Bool { self is :impossible | :contradicted }

@@ -7,6 +7,7 @@ import ./amounts
 import ./chart
 import ./deliveries
 import ./ledger
+import ./locks
 import ./meter
 import ./pump
 
@@ -19,4 +20,5 @@ pub type Delivery = deliveries.Delivery
 pub type Meter = meter.Meter
 pub type Pump = pump.Pump
 pub type Reading = pump.Reading
+pub type Lock = locks.Lock
 pub type Tolerance = amounts.Tolerance

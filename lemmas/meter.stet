@@ -21,13 +21,14 @@ proof fn advances_cover(meter: Meter, truth: Truth, first: Int, last: Int) {
 proof fn step_covers(meter: Meter, truth: Truth, at: Int) {
   require meter.admits(truth), 0 <= at < meter.steps.size
 
-  spec from = meter.readings[at]
-  spec to = meter.readings[at + 1]
+  spec from = meter.retimed[at]
+  spec to = meter.retimed[at + 1]
   spec turns = truth.turns[at + 1] - truth.turns[at]
   spec count = to.total.units - from.total.units + turns * meter.pump.rollover.units
   claim meter.advances[at + 1].least - meter.advances[at].least <= count
   claim count <= meter.advances[at + 1].most - meter.advances[at].most
 
+  steps_are_possible(meter, truth)
   turns_are_bounded(meter.pump, from, to, turns)
 }
 
@@ -38,11 +39,11 @@ pub proof fn steps_are_possible(meter: Meter, truth: Truth) {
 
   prove every at, step in meter.steps { step is not :impossible } by {
     spec turns = truth.turns[at + 1] - truth.turns[at]
-    turns_are_bounded(meter.pump, meter.readings[at], meter.readings[at + 1], turns)
+    turns_are_bounded(meter.pump, meter.retimed[at], meter.retimed[at + 1], turns)
   }
 
   prove every last in 0..meter.readings.size {
-    every first in 0..last { not contradict(meter.pump, meter.readings, first, last) }
+    every first in 0..last { not contradict(meter.pump, meter.retimed, first, last) }
   } by {
     true_readings_agree(meter, truth, first, last)
   }
@@ -50,9 +51,9 @@ pub proof fn steps_are_possible(meter: Meter, truth: Truth) {
 
 proof fn true_readings_agree(meter: Meter, truth: Truth, first: Int, last: Int) {
   require meter.admits(truth), 0 <= first < last < meter.readings.size
-  claim not contradict(meter.pump, meter.readings, first, last)
+  claim not contradict(meter.pump, meter.retimed, first, last)
 
-  if contradict(meter.pump, meter.readings, first, last) {
+  if contradict(meter.pump, meter.retimed, first, last) {
     only_turns_are_true(meter, truth, first, last)
     prove meter.readings_agree(truth, first, last)
   }
@@ -61,8 +62,8 @@ proof fn true_readings_agree(meter: Meter, truth: Truth, first: Int, last: Int) 
 // Where each step has just one explanation, those are the rollovers that really happened.
 proof fn only_turns_are_true(meter: Meter, truth: Truth, first: Int, last: Int) {
   require meter.admits(truth), 0 <= first <= last < meter.readings.size
-  require every at in first..last { only_turns(meter.pump, meter.readings, at) is not none }
-  claim turns_by(meter.pump, meter.readings, last) - turns_by(meter.pump, meter.readings, first)
+  require every at in first..last { only_turns(meter.pump, meter.retimed, at) is not none }
+  claim turns_by(meter.pump, meter.retimed, last) - turns_by(meter.pump, meter.retimed, first)
     == truth.turns[last] - truth.turns[first]
 
   decreases last - first
@@ -70,22 +71,22 @@ proof fn only_turns_are_true(meter: Meter, truth: Truth, first: Int, last: Int) 
   if first < last {
     only_turns_are_true(meter, truth, first, last - 1)
     spec turns = truth.turns[last] - truth.turns[last - 1]
-    turns_are_bounded(meter.pump, meter.readings[last - 1], meter.readings[last], turns)
+    turns_are_bounded(meter.pump, meter.retimed[last - 1], meter.retimed[last], turns)
   }
 }
 
 proof fn counted_turns_add_up(meter: Meter, first: Int, last: Int) {
   require 0 <= first <= last < meter.readings.size
   require every at in first..last { meter.steps[at] is :counted(_) }
-  claim every at in first..last { only_turns(meter.pump, meter.readings, at) is not none }
-  claim turns_by(meter.pump, meter.readings, last) - turns_by(meter.pump, meter.readings, first)
+  claim every at in first..last { only_turns(meter.pump, meter.retimed, at) is not none }
+  claim turns_by(meter.pump, meter.retimed, last) - turns_by(meter.pump, meter.retimed, first)
     == meter.turns(first, last)
 
   decreases last - first
 
   if first < last and meter.steps[last - 1] is :counted(turns) {
     counted_turns_add_up(meter, first, last - 1)
-    contradictions.are_only_turns(meter.pump, meter.readings, last - 1, turns)
+    contradictions.are_only_turns(meter.pump, meter.retimed, last - 1, turns)
   }
 }
 

@@ -61,6 +61,8 @@ fn explanation(reason: Reason) -> Text {
       "{pump}: ambiguous, as the meter may have rolled over {turns.fewest} to {turns.most} times"
     :impossible(pump) =>
       "{pump}: not used, as the pump can't have gone from one reading to the other"
+    :beyond_locks(pump) =>
+      "{pump}: not used, as the meter counted more than the locks leave time for"
     :contradicted(pump) =>
       "{pump}: not used, as it lies between two readings that contradict each other"
     :beside_impossible(pump) => "{pump}: not used, as it shares a reading with an impossible step"
