@@ -12,7 +12,8 @@ pub type Reason =
   | beyond_locks(pump: Text)  // An impossible step that would be possible without the locks.
   | contradicted(pump: Text)
   | beside_impossible(pump: Text)
-  // Dips at this many times are before its readings, or after, and the furthest is `gap` from them.
+  // Dips at this many times have unlocked time between them and its first reading, or its last. The
+  // furthest has `gap` of it.
   | unread(pump: Text, dips: Int, gap: Duration)
   | dip_too_deep
   | dip_at_delivery
@@ -80,13 +81,14 @@ spec fn flags_doubtful_dips(flags: [Flag], ledger: Ledger) -> Bool {
   }
 }
 
-// Whether there's a doubt at each end of a meter's readings that the dips pass by over 30 minutes.
+// Whether there's a doubt at each end of a meter's readings that the dips pass by over 30 unlocked
+// minutes.
 spec fn flags_far_dips(flags: [Flag], ledger: Ledger, meter: Meter) -> Bool {
   if ledger.levels.is_empty() or meter.readings.is_empty() { return true }
   (first_dip, last_dip) = (ledger.levels[0].at, ledger.levels[ledger.levels.size - 1].at)
   (first, last) = (meter.readings[0].at, meter.readings[meter.readings.size - 1].at)
-  (first - first_dip <= 30m or has_doubt(flags, first_dip, first))
-    and (last_dip - last <= 30m or has_doubt(flags, last, last_dip))
+  (meter.locks.unlocked(first_dip, first) <= 30m or has_doubt(flags, first_dip, first))
+    and (meter.locks.unlocked(last, last_dip) <= 30m or has_doubt(flags, last, last_dip))
 }
 
 // Whether the ledger has what a flag says that it has. It doesn't judge a flag on unread dips.
@@ -196,20 +198,28 @@ fn unread_flags(ledger: Ledger, meter: Meter) -> List<Flag> {
 
   first_dip = ledger.levels.first() else return []
   last_dip = ledger.levels[ledger.levels.size - 1]
-  name = meter.pump.name
-  first = meter.readings.first()
-    else return [unread_flag(name, ledger.levels.size, first_dip.at, last_dip.at)]
+  first = meter.readings.first() else {
+    if meter.locks.take_in(first_dip.at, last_dip.at) { return [] }
+    return [unread_flag(meter, ledger.levels.size, first_dip.at, last_dip.at)]
+  }
 
   last = meter.readings[meter.readings.size - 1]
-  early = ledger.dips_before(first.at)
-  late = ledger.levels.size - ledger.dips_through(last.at)
+  early = ledger.levels[..ledger.dips_before(first.at)].count(
+    level => meter.locks.unlocked(level.at, first.at) > 0s
+  )
+  late = ledger.levels[ledger.dips_through(last.at)..].count(
+    level => meter.locks.unlocked(last.at, level.at) > 0s
+  )
 
   var flags = List<Flag>()
-  if early > 0 { flags.push(unread_flag(name, early, first_dip.at, first.at)) }
-  if late > 0 { flags.push(unread_flag(name, late, last.at, last_dip.at)) }
+  if early > 0 {
+    flags.push(unread_flag(meter, early, first_dip.at, first.at))
+  }
+
+  if late > 0 { flags.push(unread_flag(meter, late, last.at, last_dip.at)) }
   flags
 }
 
-fn unread_flag(pump: Str, dips: Int, from: Moment, to: Moment) -> Flag {
-  Flag { from, to, reason: :unread(pump, dips, to - from) }
+fn unread_flag(meter: Meter, dips: Int, from: Moment, to: Moment) -> Flag {
+  Flag { from, to, reason: :unread(meter.pump.name, dips, meter.locks.unlocked(from, to)) }
 }

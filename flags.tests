@@ -1,5 +1,6 @@
 import ./amounts { Litres, Millimetres }
 import ./ledger { Dip }
+import ./locks { Lock }
 import ./pump { Pump, Reading }
 import ./samples { hour, sample_ledger }
 
@@ -77,21 +78,33 @@ test "giving a dip again changes no flag" (
 
 type Quarter = Int where 0 <= it <= 8
 
+fn open_minutes(closed: [Quarter], from: Int, to: Int) -> Int {
+  var minutes = 0
+  for at in from..to {
+    if not closed.any(quarter => quarter == at) { minutes += 15 }
+  }
+
+  minutes
+}
+
 test "dips outside the readings are a doubt just if one is far, or they're at two times" (
   dipped: List<Quarter>,
   one: Quarter,
   other: Quarter,
+  locked: List<Quarter>,
 ) {
+  closed = each(List<Quarter>(), locked)
+  locks = closed.map(at => Lock { from: hour(0) + at * 15m, until: hour(0) + (at + 1) * 15m })
   empty = sample_ledger([], [])
   dips = dipped.map(at => Dip { at: hour(0) + at * 15m, depth: 500 })
   readings = [one, other].map(at => Reading { at: hour(0) + at * 15m, total: 0 })
-  meter = Meter.new(empty.meters[0].pump, readings)
+  meter = Meter.new(empty.meters[0].pump, readings, locks)
 
-  early = dipped.map(at => 15 * (min(one, other) - at))
-  late = dipped.map(at => 15 * (at - max(one, other)))
+  early = Set.of(dipped).map(at => open_minutes(closed, at, min(one, other)))
+  late = Set.of(dipped).map(at => open_minutes(closed, max(one, other), at))
   var doubts = List<Bool>()
   for end in [early, late] {
-    outside = Set.of(end.filter(minutes => minutes > 0))
+    outside = end.filter(minutes => minutes > 0)
     if outside.size > 0 {
       doubts.push(outside.size > 1 or outside.any(minutes => minutes > 30))
     }
@@ -106,4 +119,18 @@ test "a step gets words of its own if only the locks make it impossible" {
     == [flag(0, 1, :beyond_locks("diesel"))]
   expect find(sample_ledger([], [(0, 0), (1, 601)], locked: [(0, 1)]))
     == [flag(0, 1, :impossible("diesel"))]
+}
+
+test "a meter that's never read gets no line if it's locked from the first dip to the last" {
+  dips: List<(Int, Millimetres)> = [(0, 500), (9, 500)]
+  expect find(sample_ledger(dips, [], locked: [(0, 4), (4, 9)])).is_empty()
+  expect find(sample_ledger(dips, [], locked: [(0, 4), (5, 9)]))
+    == [flag(0, 9, :unread("diesel", 2, 1h))]
+}
+
+test "with one dip, a meter that's never read is noted unless it's locked just then" {
+  noted: List<Flag> = [flag(5, 5, :unread("diesel", 1, 0s))]
+  expect find(sample_ledger([(5, 500)], [])) == noted and not noted[0].reason.is_doubt()
+  expect find(sample_ledger([(5, 500)], [], locked: [(0, 4), (6, 9)])) == noted
+  expect find(sample_ledger([(5, 500)], [], locked: [each((0, 5), (0, 9), (5, 9))])).is_empty()
 }

@@ -117,6 +117,11 @@ pub proof fn order_is_ignored(one: [Lock], other: [Lock]) {
 
 pub fn Locks.unlocked(self, from: Moment, to: Moment) -> Duration { @clock(to) - @clock(from) }
 
+// Whether the pump was locked all the way from one time to another, which may be the same.
+pub fn Locks.take_in(self, from: Moment, to: Moment) -> Bool {
+  @items.any(lock => lock.from <= from and to <= lock.until)
+}
+
 fn Locks.begun_by(self, moment: Moment) -> Int {
   claim 0 <= result <= @items.size
   claim every at, lock in @items { (at < result) == (lock.from <= moment) }

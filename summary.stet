@@ -214,14 +214,14 @@ pub spec fn lists_doubts(listed: [Flag], ledger: Ledger, first: Moment, last: Mo
 }
 
 // Whether a period takes in some of the time between a meter's readings and a dip that's more than
-// 30 minutes outside them.
+// 30 unlocked minutes outside them.
 pub spec fn lacks_a_reading(ledger: Ledger, from: Moment, to: Moment) -> Bool {
   any item in ledger.meters {
     item.readings.first() is some(first)
       and item.readings.last() is some(last)
       and any dip in ledger.dips {
-        (first.at - dip.at > 30m and dip.at < to and from < first.at)
-          or (dip.at - last.at > 30m and last.at < to and from < dip.at)
+        (item.locks.unlocked(dip.at, first.at) > 30m and dip.at < to and from < first.at)
+          or (item.locks.unlocked(last.at, dip.at) > 30m and last.at < to and from < dip.at)
       }
   }
 }
