@@ -1,4 +1,4 @@
-// Reads CSV logs of dips, deliveries and meter readings.
+// Reads CSV logs of dips, deliveries, meter readings and locks.
 pub module
 
 import csv
@@ -6,6 +6,7 @@ import time
 import ./amounts { Litres, Millimetres, Tolerance, read_litres, read_millimetres }
 import ./deliveries { Deliveries, Delivery }
 import ./ledger { Dip, Ledger }
+import ./locks { Lock, Locks }
 import ./meter { Meter }
 import ./pump { Reading }
 import ./tank_file { Tank }
@@ -19,15 +20,18 @@ pub type Entries {
   deliveries: List<Delivery> = [],
   delivered: Set<(Moment, Int)> = Set(),  // The time and millilitres of each delivery.
   readings: List<List<Reading>>,          // For each of the tank's pumps.
+  locks: List<List<Lock>>,                // Likewise.
+  shared_locks: List<Lock> = [],          // Those of every pump.
 }
 
 pub fn Entries.new(take tank: Tank) -> Entries {
   readings = List.filled_by(tank.pumps.size, _ => List<Reading>())
-  Entries { tank, readings }
+  locks = List.filled_by(tank.pumps.size, _ => List<Lock>())
+  Entries { tank, readings, locks }
 }
 
 const needed_columns: List<Text> = ["time", "kind", "value"]
-const other_columns: List<Text> = ["pump", "error", "note"]
+const other_columns: List<Text> = ["pump", "error", "until", "note"]
 
 // Adds a log's entries, as far as its first bad line.
 pub fn Entries.add_log(edit self, text: Str) fails BadLine {
@@ -57,31 +61,36 @@ fn check_columns(names: [Text]) {
 
   for name in names {
     if not needed_columns.has(name) and not other_columns.has(name) {
-      fail refusal("the column \"{name}\" isn't time, kind, pump, value, error or note")
+      fail refusal("the column \"{name}\" isn't time, kind, pump, value, error, until or note")
     }
   }
 }
 
 fn cell(reader: csv.Reader, column: Str) -> Str { (reader.get(column) else "").trim() }
 
-type Kind = dip | delivery | meter
+type Kind = dip | delivery | meter | locked
 
 fn Entries.add_row(edit self, reader: csv.Reader) {
-  at = time.parse(cell(reader, "time"))
-    else fail refusal("the time must be like 2027-01-05T06:00:00Z or 2027-01-05T06:00:00+01:00")
+  at = moment("time", cell(reader, "time"))
   kind = Kind.from_name(cell(reader, "kind").lower_ascii())
-    else fail refusal("the kind must be dip, delivery or meter")
+    else fail refusal("the kind must be dip, delivery, meter or locked")
   if has_lost_line(reader) {
     fail refusal("the note's quotes run over more than one line, and take in an entry")
   }
 
   (pump, value, error) = (cell(reader, "pump"), cell(reader, "value"), cell(reader, "error"))
-  if kind != :meter and not pump.is_empty() { fail refusal("only a meter reading has a pump") }
+  until = cell(reader, "until")
+  if kind is :dip | :delivery and not pump.is_empty() { fail refusal("a {kind.name} has no pump") }
+  if kind != :locked and not until.is_empty() { fail refusal("only a lock has an until") }
+  if kind == :locked and not (value.is_empty() and error.is_empty()) {
+    fail refusal("a lock has no value or error")
+  }
 
   match kind {
     :dip => @add_dip(at, value, error)
     :delivery => @add_delivery(at, value, error)
     :meter => @add_reading(at, pump, value, error)
+    :locked => @add_lock(at, pump, until)
   }
 }
 
@@ -129,14 +138,31 @@ fn Entries.add_delivery(edit self, at: Moment, value: Str, own_error: Str) {
 }
 
 fn Entries.add_reading(edit self, at: Moment, name: Str, value: Str, own_error: Str) {
-  place = @tank.pumps.find_where(setup => setup.pump.name == name)
-    else fail refusal("the tank file has no pump called \"{name}\"")
+  place = @place_of(name)
   setup = @tank.pumps[place]
   total = litres("value", value)
   if not setup.pump.can_show(total) { fail refusal("the value must be below the meter's rollover") }
 
   error = if own_error.is_empty() { setup.reading_error } else { litres("error", own_error) }
   @readings[place].push(Reading { at, total, error })
+}
+
+fn Entries.add_lock(edit self, from: Moment, name: Str, end: Str) {
+  until = moment("until", end)
+  if until <= from { fail refusal("the until must be after the time") }
+
+  lock = Lock { from, until }
+  if name.is_empty() { @shared_locks.push(lock) } else { @locks[@place_of(name)].push(lock) }
+}
+
+fn Entries.place_of(self, name: Str) -> Int {
+  @tank.pumps.find_where(setup => setup.pump.name == name)
+    else fail refusal("the tank file has no pump called \"{name}\"")
+}
+
+fn moment(column: Str, text: Str) -> Moment {
+  time.parse(text)
+    else fail refusal("the {column} must be like 2027-01-05T06:00:00Z or 2027-01-05T06:00:00+01:00")
 }
 
 fn litres(column: Str, text: Str) -> Litres {
@@ -152,9 +178,10 @@ fn bad_number(column: Str, range: Str) -> Refusal {
 }
 
 pub fn Entries.ledger(self) -> Ledger {
+  shared = Locks.new(@shared_locks).items  // They're put in order once, and not for each pump.
   var meters = List<Meter>()
   for place, setup in @tank.pumps {
-    meters.push(Meter.new(setup.pump, @readings[place]) catch _ {
+    meters.push(Meter.new(setup.pump, @readings[place], shared + @locks[place]) catch _ {
       panic("each reading was checked as it was added")
     })
   }

@@ -50,8 +50,8 @@ test "logs from a spreadsheet are merged, whatever the order of their columns" {
 fn row_problem(cells: Str) -> Text { problem("{header}\n1970-01-01T00:00:00Z,{cells}\n") }
 
 test "a bad line is refused with its number" {
-  expect row_problem("sale,,1,") == "3: the kind must be dip, delivery or meter"
-  expect row_problem("dip,diesel,1,") == "3: only a meter reading has a pump"
+  expect row_problem("sale,,1,") == "3: the kind must be dip, delivery, meter or locked"
+  expect row_problem("dip,diesel,1,") == "3: a dip has no pump"
   expect row_problem(each("dip,,,", "dip,,-1,", "dip,,1000001,", "dip,,0.0001,"))
     == "3: the value must be 0 to a million millimetres, with at most 3 digits after the point"
   expect row_problem("delivery,,5,-1")
@@ -59,6 +59,37 @@ test "a bad line is refused with its number" {
   expect row_problem("meter,petrol,1,") == `3: the tank file has no pump called "petrol"`
   expect row_problem("meter,diesel,100000,") == "3: the value must be below the meter's rollover"
   expect row_problem("delivery,,5,000,").starts_with("3: ")
+}
+
+fn until_problem(cells: Str) -> Text {
+  problem("time,kind,pump,value,error,until\n1970-01-02T00:00:00Z,{cells}\n")
+}
+
+test "a bad lock is refused, and so is an until on any other line" {
+  later = "1970-01-03T00:00:00Z"
+  expect until_problem("locked,{each("", "diesel")},,,{later}") == "accepted"
+  expect until_problem("locked,,{each("0,", ",0")},{later}") == "2: a lock has no value or error"
+  expect until_problem("locked,petrol,,,{later}") == `2: the tank file has no pump called "petrol"`
+  expect until_problem("locked,,,,{each("", "1970-01-03")}")
+    .starts_with("2: the until must be like ")
+  expect row_problem("locked,,,").starts_with("3: the until must be like ")
+  expect until_problem("locked,,,,{each("1970-01-02T01:00:00+01:00", "1970-01-01T00:00:00Z")}")
+    == "2: the until must be after the time"
+  expect until_problem("{each("dip,", "delivery,", "meter,diesel")},1,,{later}")
+    == "2: only a lock has an until"
+}
+
+test "a lock is of the pump that it names, or else of every pump" {
+  var tank = tank_file.parse(sample_tank)
+  tank.pumps.push(tank.pumps[0])
+  tank.pumps[1].pump.name = "petrol"
+  var entries = Entries.new(tank)
+  entries.add_log("""
+    time,kind,pump,value,until
+    1970-01-01T01:00:00Z,locked,,,1970-01-01T02:00:00Z
+    1970-01-01T02:00:00Z,locked,petrol,,1970-01-01T05:00:00Z
+    """)
+  expect entries.ledger().meters.map(item => item.locks.unlocked(hour(0), hour(9))) == [8h, 5h]
 }
 
 test "a time without a zone is refused" {
@@ -69,7 +100,7 @@ test "a log needs the right columns" {
   expect problem(each("", "time,value\n"))
     == "1: the first line must name the columns time, kind and value"
   expect problem("time,kind,value,eror\n")
-    == `1: the column "eror" isn't time, kind, pump, value, error or note`
+    == `1: the column "eror" isn't time, kind, pump, value, error, until or note`
   expect problem("time,kind,value,Value\n").starts_with("1: ")
 }
 
@@ -109,9 +140,10 @@ fn Line.cell(self, column: Str) -> Text {
   match column {
     "time" => "1970-01-01T0{@hour + @zone}:00:00+0{@zone}:00"
     "kind" => @kind.name
-    "pump" => if @kind == :meter { "diesel" } else { "" }
-    "value" => "{1000 + @value}.25"
-    "error" => if @error is some(error) { "{error}" } else { "" }
+    "pump" => if @kind == :meter or (@kind == :locked and @error is none) { "diesel" } else { "" }
+    "value" => if @kind == :locked { "" } else { "{1000 + @value}.25" }
+    "error" => if @kind != :locked and @error is some(error) { "{error}" } else { "" }
+    "until" => if @kind == :locked { "1970-01-01T0{@hour + 1 + @value}:00:00Z" } else { "" }
     else => "7"
   }
 }
@@ -122,7 +154,7 @@ fn scrambled_logs(lines: [Line], seed: u64) -> List<Text> {
   rng.shuffle(edit shuffled)
   cut = rng.below(lines.size + 1)
   for part in [shuffled[..cut], shuffled[cut..]] {
-    var columns: List<Text> = ["time", "kind", "pump", "value", "error", "note"]
+    var columns: List<Text> = ["time", "kind", "pump", "value", "error", "until", "note"]
     rng.shuffle(edit columns)
     rows = part.map(line => columns.map(column => line.cell(column)).join(","))
     logs.push(([columns.join(",")] + rows).join("\n"))
@@ -134,6 +166,7 @@ fn scrambled_logs(lines: [Line], seed: u64) -> List<Text> {
 // Returns the ledger that the lines stand for, without reading any text.
 fn ledger_meant(lines: [Line]) -> Ledger {
   var dips = List<Dip>(), delivered = List<Delivery>(), readings = List<Reading>()
+  var locks = List<Lock>()
   for line in lines {
     (at, units) = (hour(line.hour), 1_000_250 + 1000 * line.value)
     match line.kind {
@@ -151,11 +184,13 @@ fn ledger_meant(lines: [Line]) -> Ledger {
         error = Litres.units(line.error.map(own => 1000 * own) else 500)
         readings.push(Reading { at, total: Litres.units(units), error })
       }
+      :locked => locks.push(Lock { from: at, until: at + (1 + line.value) * 1h })
     }
   }
 
   tank = tank_file.parse(sample_tank)
-  Ledger.new(tank.chart, dips, Deliveries.new(delivered), [Meter.new(tank.pumps[0].pump, readings)])
+  meter = Meter.new(tank.pumps[0].pump, readings, locks)
+  Ledger.new(tank.chart, dips, Deliveries.new(delivered), [meter])
 }
 
 test "each line is read as it was meant, in any order of lines, columns and logs" (
@@ -188,7 +223,7 @@ test "no two stray quotes in a column make one entry out of several lines" (
   seed: u64,
 ) {
   var rng = random.new(seed)
-  var columns: List<Text> = ["time", "kind", "pump", "value", "error", "note"]
+  var columns: List<Text> = ["time", "kind", "pump", "value", "error", "until", "note"]
   rng.shuffle(edit columns)
   quoted = each(0..columns.size)
 

@@ -225,25 +225,37 @@ fn january(day: Int, clock: Str = "06:00:00") -> Text { "2027-01-{day.zero_pad(2
 
 fn days(from: Int, to: Int) -> Text { "{january(from)} to {january(to)}" }
 
-fn dip(at: Str, depth: Int) -> Text { "{at},dip,,{depth},\n" }
+fn dip(at: Str, depth: Int) -> Text { "{at},dip,,{depth},,\n" }
 
-fn reading(at: Str, total: Int, error: Int = 0) -> Text { "{at},meter,yard,{total},{error}\n" }
+fn reading(at: Str, total: Int, error: Int = 0) -> Text { "{at},meter,yard,{total},{error},\n" }
 
 fn daily_dips(depths: [Int]) -> Text {
   List.filled_by(depths.size, at => dip(january(at + 1), depths[at])).join("")
 }
 
 // A report's figures and its LOSS, GAIN, CHECK and note lines, with single spaces.
-data Report { exit_code: Int, opening: Text, closing: Text, loss: Text, remarks: List<Text> }
+data Report {
+  exit_code: Int,
+  opening: Text,
+  dispensed: Text,
+  closing: Text,
+  loss: Text,
+  remarks: List<Text>,
+}
+
+fn yard_run(entries: Str, options: Str = "") -> CommandResult {
+  write_file("tank", yard_tank)
+  write_file("log", "time,kind,pump,value,error,until\n{entries}")
+  run_command("tank log {options}")
+}
 
 fn yard_report(entries: Str, options: Str = "") -> Report {
-  write_file("tank", yard_tank)
-  write_file("log", "time,kind,pump,value,error\n{entries}")
-  ran = run_command("tank log {options}")
+  ran = yard_run(entries, options)
   lines = ran.stdout.lines().map(line => line.words().list().join(" "))
   Report {
     exit_code: ran.exit_code,
     opening: lines[1].trim_prefix("Opening stock "),
+    dispensed: lines[3].trim_prefix("Dispensed "),
     closing: lines[4].trim_prefix("Closing stock "),
     loss: lines[5].trim_prefix("Unexplained loss "),
     remarks: lines[7..].filter(line => not line.starts_with("No loss")),
@@ -350,6 +362,7 @@ test "there's no stock away from a dip during a gain that took several dips to s
     expect found == Report {
       exit_code: 4,
       opening: "unknown, as fuel appeared without a delivery",
+      dispensed: "0.0 to 0.0 L",
       closing: "10010.0 to 10050.0 L",
       loss: "unknown, as fuel appeared without a delivery",
       remarks: ["GAIN {days(1, 3)} 20.0 to 100.0 L appeared without a delivery"],
@@ -363,9 +376,108 @@ test "the stock is given again after a gain" with scenarios {
     expect found == Report {
       exit_code: 0,
       opening: "10040.0 to 10080.0 L",
+      dispensed: "0.0 to 0.0 L",
       closing: "10040.0 to 10080.0 L",
       loss: "0.0 to 40.0 L",
       remarks: [],
     }
+  })
+}
+
+fn lock(from: Str, until: Str, pump: Str = "") -> Text { "{from},locked,{pump},,,{until}\n" }
+
+fn lost(stretch: Str, range: Str) -> Text { "LOSS {stretch} {range} went missing" }
+
+fn weekend(locks: Str) -> Report {
+  totals = reading(january(1), 99_800) + reading(january(4), 300)
+  yard_report(dip(january(1), 1000) + dip(january(4), 940) + totals + locks)
+}
+
+test "a weekend's lock leaves time for just one rollover" with scenarios {
+  evening = january(1, "18:00:00")
+  locks = each(
+    lock(evening, january(4)),
+    lock(evening, january(3)) + lock(january(2), january(4), "yard").repeat(2),
+    lock(january(2, "23:52:29"), january(4)),
+  )
+  with_tool(() => {
+    expect weekend(locks) == Report {
+      exit_code: 1,
+      opening: "9980.0 to 10020.0 L",
+      dispensed: "500.0 to 500.0 L",
+      closing: "9380.0 to 9420.0 L",
+      loss: "60.0 to 140.0 L",
+      remarks: [
+        lost(days(1, 4), "60.0 to 140.0 L"),
+        "note {days(1, 4)} yard: the meter rolled over",
+      ],
+    }
+  })
+}
+
+test "a weekend is ambiguous if the pump had time for a second rollover" with scenarios {
+  locks = each("", lock(january(2, "23:52:30"), january(4)))
+  with_tool(() => {
+    found = weekend(locks)
+    expect found.remarks
+      == ["CHECK {days(1, 4)} yard: ambiguous, as the meter may have rolled over 1 to 2 times"]
+    expect found.loss == "-99940.0 to 140.0 L" and found.exit_code == 4
+  })
+}
+
+test "a meter that's read after the dip but before opening hides no loss" with scenarios {
+  totals = reading(january(1, "06:05:00"), 0) + reading(january(2, "06:05:00"), 500)
+  locks = [1, 2].map(day => lock(january(day, "05:00:00"), january(day, "07:00:00"))).join("")
+  with_tool(() => {
+    locked = yard_report(daily_dips([1000, 940]) + totals + locks)
+    expect locked.remarks == [lost(days(1, 2), "60.0 to 140.0 L")] and locked.exit_code == 1
+
+    open = yard_report(daily_dips([1000, 940]) + totals)
+    expect open.remarks == ["note {january(1)} to {january(1, "06:05:00")} {unread}"]
+    expect open.loss == "-140.0 to 340.0 L" and open.exit_code == 0
+  })
+}
+
+test "a dip may be 30 unlocked minutes after a meter's last reading, and no more" with scenarios {
+  evening = january(1, "18:00:00")
+  (clock, loss, label, code) = each(
+    ("18:00:00", "-40.0 to 40.0 L", "", 0),
+    ("18:30:00", "-1240.0 to 40.0 L", "note", 0),
+    ("18:30:01", "-1240.7 to 40.0 L", "CHECK", 4),
+  )
+  with_tool(() => {
+    totals = reading(january(1), 0) + reading(evening, 500)
+    found = yard_report(daily_dips([1000, 950]) + totals + lock(january(1, clock), january(2)))
+    expect found.remarks
+      == if label.is_empty() { [] } else { ["{label} {evening} to {january(2)} {unread}"] }
+    expect found.loss == loss and found.exit_code == code
+  })
+}
+
+const beyond_locks = "yard: not used, as the meter counted more than the locks leave time for"
+
+test "fuel that's counted during a lock needs checking, and isn't a loss" with scenarios {
+  evening = january(1, "18:00:00")
+  totals = reading(january(1), 0) + reading(evening, 500) + reading(january(2), 800)
+  with_tool(() => {
+    found = yard_report(daily_dips([1000, 920]) + totals + lock(evening, january(2)))
+    expect found.remarks == [
+      "CHECK {january(1)} to {evening} {beside}",
+      "CHECK {evening} to {january(2)} {beyond_locks}",
+    ]
+    expect found.dispensed == "0.0 to 57600.0 L"
+    expect found.loss == "-56840.0 to 840.0 L" and found.exit_code == 4
+  })
+}
+
+test "a bad lock exits with 2, and says where it is" with scenarios {
+  (line, message) = each(
+    (lock(january(2), january(2)), "the until must be after the time"),
+    (lock(january(2), ""), "the until must be like {january(5)} or 2027-01-05T06:00:00+01:00"),
+    ("{january(2)},locked,,0,,{january(3)}", "a lock has no value or error"),
+    ("{january(2)},dip,,1000,,{january(3)}", "only a lock has an until"),
+  )
+  with_tool(() => {
+    expect yard_run(dip(january(1), 1000) + line) == refused("log:3: {message}")
   })
 }
