@@ -12,6 +12,7 @@ pub type Reason =
   | beyond_locks(pump: Text)  // An impossible step that would be possible without the locks.
   | contradicted(pump: Text)
   | beside_impossible(pump: Text)
+  | replaced(pump: Text, gap: Duration)  // The unlocked time between the two meters' readings.
   // Dips at this many times have unlocked time between them and its first reading, or its last. The
   // furthest has `gap` of it.
   | unread(pump: Text, dips: Int, gap: Duration)
@@ -19,13 +20,15 @@ pub type Reason =
   | dip_at_delivery
   | dips_disagree
 
-// A meter is usually read a few minutes from the dip. Beyond this, a reading has been forgotten.
+// A meter is usually read a few minutes from the dip, or from its replacement. Beyond this, a
+// reading has been forgotten.
 const longest_usual_gap = 30m
 
 // Whether an entry needs checking. The others only explain how the ranges came about.
 pub fn Reason.is_doubt(self) -> Bool {
   match self {
     :rollover(_) => false
+    :replaced(_, gap) => gap > longest_usual_gap
     // Between two dips a leak could hide, however near they are.
     :unread(_, dips, gap) => dips >= 2 or gap > longest_usual_gap
     :ambiguous(_, _) | :impossible(_) | :beyond_locks(_) => true
@@ -38,10 +41,11 @@ pub data Flag { from: Moment, to: Moment, reason: Reason }
 
 // Returns a ledger's flags in order of time.
 pub fn find(ledger: Ledger) -> List<Flag> {
-  // A step of a meter is either counted, in the only way that fits, or flagged as a doubt.
+  // A step of a meter is counted in the only way that fits, is a prompt replacement, or is flagged
+  // as a doubt.
   claim every each_meter in ledger.meters {
-    every at, step in each_meter.steps {
-      step is :counted(_)
+    every at in 0..each_meter.steps.size {
+      is_beyond_doubt(each_meter, at)
         or has_doubt(result, each_meter.readings[at].at, each_meter.readings[at + 1].at)
     }
   }
@@ -60,6 +64,14 @@ pub fn find(ledger: Ledger) -> List<Flag> {
 
   flags.append(dip_flags(ledger))
   flags.sorted_by(flag => flag.from)
+}
+
+// Whether a step is counted, or is a replacement with at most 30 unlocked minutes.
+pub spec fn is_beyond_doubt(meter: Meter, at: Int) -> Bool {
+  0 <= at < meter.steps.size
+    and (meter.steps[at] is :counted(_)
+      or (meter.steps[at] is :replaced
+        and meter.locks.unlocked(meter.readings[at].at, meter.readings[at + 1].at) <= 30m))
 }
 
 pub spec fn has_doubt(flags: [Flag], from: Moment, to: Moment) -> Bool {
@@ -99,6 +111,7 @@ pub spec fn Flag.is_true_of(self, ledger: Ledger) -> Bool {
       | :impossible(_)
       | :beyond_locks(_)
       | :contradicted(_)
+      | :replaced(_, _)
       | :beside_impossible(_) => any each_meter in ledger.meters { @is_about_a_step_of(each_meter) }
     :unread(_, _, _) => true
     :dip_too_deep => @from == @to and any dip in ledger.too_deep { dip.at == @from }
@@ -121,6 +134,8 @@ spec fn Flag.is_about_a_step_of(self, meter: Meter) -> Bool {
         pump == meter.pump.name and step is :impossible and fits_without_locks(meter, at)
       :contradicted(pump) => pump == meter.pump.name and step is :contradicted
       :beside_impossible(pump) => pump == meter.pump.name and step is :beside_impossible
+      :replaced(pump, gap) =>
+        pump == meter.pump.name and step is :replaced and gap == meter.locks.unlocked(@from, @to)
       :unread(_, _, _) | :dip_too_deep | :dip_at_delivery | :dips_disagree => false
     }
   }
@@ -158,8 +173,9 @@ fn dip_flags(ledger: Ledger) -> List<Flag> {
 }
 
 fn step_flags(meter: Meter) -> List<Flag> {
-  claim every at, step in meter.steps {
-    step is :counted(_) or has_doubt(result, meter.readings[at].at, meter.readings[at + 1].at)
+  claim every at in 0..meter.steps.size {
+    is_beyond_doubt(meter, at)
+      or has_doubt(result, meter.readings[at].at, meter.readings[at + 1].at)
   }
 
   claim every flag in result { flag.is_about_a_step_of(meter) }
@@ -185,6 +201,7 @@ fn reason_for(meter: Meter, at: Int) -> Reason? {
     }
     :contradicted => :contradicted(pump)
     :beside_impossible => :beside_impossible(pump)
+    :replaced => :replaced(pump, meter.retimed[at + 1].at - meter.retimed[at].at)
   }
 }
 

@@ -57,18 +57,18 @@ pub proof fn is_admitted(ledger: Ledger, depot: Depot) {
 }
 
 // An honest depot is never told that an entry can't be right. So each step of its meters is
-// counted, unless there was time for the meter to go round unseen.
+// counted, unless there was time for the meter to go round unseen, or it was replaced.
 pub proof fn is_never_accused(ledger: Ledger, depot: Depot) {
   require depot.is_honest(ledger)
   claim ledger.too_deep.is_empty()
   claim every level in ledger.levels { not level.is_disputed }
   claim every item in ledger.meters {
-    every step in item.steps { step is :counted(_) | :ambiguous(_) }
+    every step in item.steps { step is :counted(_) | :ambiguous(_) | :replaced }
   }
 
   is_admitted(ledger, depot)
   prove every at, item in ledger.meters {
-    every step in item.steps { step is :counted(_) | :ambiguous(_) }
+    every step in item.steps { step is :counted(_) | :ambiguous(_) | :replaced }
   } by {
     meter.steps_are_possible(item, depot.truth.pumps[at])
   }

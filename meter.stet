@@ -5,12 +5,16 @@ part lemmas/meter
 
 import ./amounts { Nanolitres, Range, million }
 import ./contradictions { contradict, is_contradicted, only_turns, turns_by }
+import ./handovers { Handover, end_error }
 import ./locks { Lock, Locks }
 import ./pump { Pump, Reading, turns_are_bounded }
 import ./steps { Advance, Step, covers, judge, sets_aside_neighbours }
 
 // A meter can't show its rollover value or more, so that value or the reading is wrong.
 pub data PastRollover { pump: Text, reading: Reading }
+
+// Nothing says which of two new meters at one time is the one that was read next.
+pub data ReplacedTwice { pump: Text, at: Moment }
 
 pub type Meter {
   pub readonly pump: Pump,
@@ -19,6 +23,7 @@ pub type Meter {
   pub readonly retimed: List<Reading>,   // The same, with the locked time taken out.
   pub readonly steps: List<Step>,        // From each reading to the next.
   advances: List<Advance>,               // From the first reading to each.
+  handovers: List<Handover>,             // Likewise.
 }
   claim is_by_time(@readings)
   claim @retimed.size == @readings.size
@@ -29,6 +34,7 @@ pub type Meter {
     (step is :contradicted) == is_contradicted(@pump, @retimed, at)
   }
   claim sets_aside_neighbours(@steps)
+  claim handovers.are_totals(@handovers, @pump, @retimed)
   claim every at, step in @steps {
     if step is :counted(turns) {
       count =
@@ -51,8 +57,9 @@ pub type Meter {
 // The readings and locks may come in any order. Readings at one time narrow each other into one. If
 // they can't, they're kept apart, and the step between them is flagged.
 pub fn Meter.new(take pump: Pump, unsorted: [Reading], locked: [Lock] = []) -> Meter
-    fails PastRollover {
-  claim fails == unsorted.any(reading => reading.total >= pump.rollover)
+    fails PastRollover | ReplacedTwice {
+  claim fails
+    == (unsorted.any(reading => reading.total >= pump.rollover) or is_replaced_twice(unsorted))
   claim if succeeds {
     result.pump == old pump and stand_for(result.readings, unsorted, result.pump)
   }
@@ -63,22 +70,49 @@ pub fn Meter.new(take pump: Pump, unsorted: [Reading], locked: [Lock] = []) -> M
     fail PastRollover { pump: pump.name, reading }
   }
 
+  if replaced_twice_at(unsorted) is some(at) { fail ReplacedTwice { pump: pump.name, at } }
+
   readings = combined(pump, in_order(unsorted))
   Meter.of_sorted(pump, Locks.new(locked), readings)
+}
+
+spec fn replacements_at(readings: [Reading], moment: Moment) -> Int {
+  readings.count(reading => reading.is_replacement and reading.at == moment)
+}
+
+pub spec fn is_replaced_twice(readings: [Reading]) -> Bool {
+  any moment: Moment { replacements_at(readings, moment) > 1 }
+}
+
+fn replaced_twice_at(readings: [Reading]) -> Moment? {
+  claim (result is not none) == is_replaced_twice(readings)
+
+  var seen = Set<Moment>()
+  for reading in readings {
+    if reading.is_replacement and not seen.add(reading.at) { return reading.at }
+  }
+
+  none
+}
+
+// Whether two readings are of one meter at one time.
+spec fn coincide(one: Reading, other: Reading) -> Bool {
+  one.at == other.at and one.is_replacement == other.is_replacement
 }
 
 // Whether the readings that are kept lose nothing of those given, and add nothing to them.
 pub spec fn stand_for(kept: [Reading], given: [Reading], pump: Pump) -> Bool {
   (every reading in given {
-    any other in kept { other.at == reading.at and other.error <= reading.error }
+    any other in kept { coincide(other, reading) and other.error <= reading.error }
   }) and every reading in kept { follows_from(reading, given, pump) }
 }
 
-// Whether a reading allows every count that all the given ones at its time do.
+// Whether a reading allows every count that all the given ones that coincide with it do.
 spec fn follows_from(reading: Reading, given: [Reading], pump: Pump) -> Bool {
-  (any other in given { other.at == reading.at }) and every count: i128 {
-    pump.could_show(reading, count)
-      or any other in given { other.at == reading.at and not pump.could_show(other, count) }
+  (any other in given { coincide(other, reading) }) and every count: i128 {
+    pump.could_show(reading, count) or any other in given {
+      coincide(other, reading) and not pump.could_show(other, count)
+    }
   }
 }
 
@@ -104,12 +138,20 @@ fn combined(pump: Pump, sorted: [Reading]) -> List<Reading> {
 fn in_order(readings: [Reading]) -> List<Reading> {
   claim is_permutation(result, readings) and is_by_time(result)
 
-  readings.sorted_by(reading => (reading.at, -reading.total.units, reading.error.units))
+  readings.sorted_by(
+    reading => (reading.at, reading.is_replacement, -reading.total.units, reading.error.units)
+  )
 }
 
+// At one time, the old meter's readings come before the new one's.
 spec fn is_by_time(readings: [Reading]) -> Bool {
   every j in 0..readings.size {
-    every i in 0..j { readings[i].at <= readings[j].at }
+    every i in 0..j {
+      readings[i].at <= readings[j].at
+        and (readings[i].at < readings[j].at
+          or readings[j].is_replacement
+          or not readings[i].is_replacement)
+    }
   }
 }
 
@@ -127,7 +169,15 @@ fn Meter.of_sorted(take pump: Pump, take locks: Locks, take readings: List<Readi
     advances.push(Advance { least: so_far.least + advance.least, most: so_far.most + advance.most })
   }
 
-  Meter { pump, locks, readings, retimed, steps, advances }
+  Meter {
+    pump,
+    locks,
+    readings,
+    retimed,
+    steps,
+    advances,
+    handovers: handovers.totals(pump, retimed),
+  }
 }
 
 // The order that the readings and the locks are given in makes no difference.
@@ -182,6 +232,7 @@ spec fn Meter.keeps_to_top_flow(self, truth: Truth, from: Moment, to: Moment) ->
 
 internal spec fn Meter.readings_agree(self, truth: Truth, first: Int, last: Int) -> Bool {
   if not (0 <= first < last < @readings.size == truth.turns.size) { return true }
+  if not @is_one_meter(first, last) { return true }
   count = @readings[last].total.units
     - @readings[first].total.units
     + (truth.turns[last] - truth.turns[first]) * @pump.rollover.units
@@ -190,6 +241,10 @@ internal spec fn Meter.readings_agree(self, truth: Truth, first: Int, last: Int)
   (count - error) * (million - @pump.drift.units) <= moved
     and moved <= (count + error) * (million + @pump.drift.units)
     and 60 * moved <= @pump.sixty_times_flat_out(@retimed[first].at, @retimed[last].at)
+}
+
+internal spec fn Meter.is_one_meter(self, first: Int, last: Int) -> Bool {
+  every at, reading in @readings { not (first < at <= last and reading.is_replacement) }
 }
 
 // Whether each step that lies within a period has just one explanation.
@@ -281,7 +336,8 @@ fn Meter.readings_through(self, moment: Moment) -> Int {
   @readings.partition_point(reading => reading.at <= moment)
 }
 
-// Only the error in the two readings counts, however many others lie between them.
+// Only the error in the two readings counts, however many others lie between them, and that in the
+// readings on each side of a replacement.
 fn Meter.moved_between(self, first: Int, last: Int) -> Range {
   proved require 0 <= first <= last < @readings.size
   claim every truth: Truth {
@@ -292,10 +348,13 @@ fn Meter.moved_between(self, first: Int, last: Int) -> Range {
     advances_cover(self, truth, first, last)
   }
 
-  error = i128(@readings[first].error.units) + @readings[last].error.units
+  (earlier, later) = (@handovers[first], @handovers[last])
+  error = later.error - earlier.error + end_error(@retimed, first) + end_error(@retimed, last)
   Range {
     low: (@advances[last].least - @advances[first].least - error) * (million - @pump.drift.units),
-    high: (@advances[last].most - @advances[first].most + error) * (million + @pump.drift.units),
+    high: (@advances[last].most - @advances[first].most + error) * (million + @pump.drift.units)
+      + later.unmetered
+      - earlier.unmetered,
   }
 }
 

@@ -191,3 +191,60 @@ test "a meter that surely counted more than its locks leave time for has a step 
     }
   }
 }
+
+fn read_at(at: Int, total: Litres, error: Litres = 0) -> Reading {
+  Reading { at: minute(at), total, error }
+}
+
+fn fitted_at(at: Int, total: Litres, error: Litres = 0) -> Reading {
+  Reading { at: minute(at), total, error, is_replacement: true }
+}
+
+test "a reading at the very time of a replacement is the old meter's, even if the two agree" {
+  meter = Meter.new(diesel, [
+    read_at(20, 300, 1),
+    fitted_at(10, 101, 2),
+    read_at(10, 100, 4),
+    read_at(0, 0, 8),
+  ])
+  expect meter.steps == [:counted(0), :replaced, :counted(0)]
+  expect meter.shown(0, 20) == "284.0 to 314.0 L"
+
+  // Each meter's error only counts with its own count.
+  expect meter.shown(0, 10) == "88.0 to 112.0 L" and meter.shown(10, 20) == "196.0 to 202.0 L"
+}
+
+test "between two meters a pump may have done anything up to its top flow while unlocked" {
+  readings = [read_at(0, 9900, 5), fitted_at(10, 0, 5), fitted_at(20, 70, 5)]
+  meter =
+    Meter.new(Pump { ..diesel, drift: 20 }, readings, [Lock { from: minute(2), until: minute(8) }])
+  expect meter.steps == [:replaced, :replaced]
+  expect meter.shown(0, 20) == "0.0 to 700.0 L" and meter.shown(1, 8) == "0.0 to 50.0 L"
+}
+
+test "a replacement keeps its locks beside an impossible step, and sets no other step aside" {
+  readings = [read_at(0, 500), read_at(10, 400), fitted_at(20, 0), read_at(30, 100)]
+  meter = Meter.new(diesel, readings, [Lock { from: minute(0), until: minute(19) }])
+  expect meter.steps == [:impossible, :replaced, :counted(0)]
+  expect meter.shown(0, 30) == "100.0 to 650.0 L" and meter.shown(11, 19) == "0.0 to 0.0 L"
+}
+
+test "readings on each side of a replacement never contradict each other" {
+  readings = [read_at(0, 1000), read_at(1, 900, 200), fitted_at(1, 900, 200), read_at(2, 800)]
+  expect Meter.new(diesel, readings).steps == [:counted(0), :replaced, :counted(0)]
+}
+
+test "a replacement with no reading before it is just the first reading" {
+  (from, to) = each((0, 10), (0, 15), (5, 10), (10, 20), (0, 30))
+  later = [read_at(20, 100, 1)]
+  (fitted, plain) = (
+    Meter.new(diesel, [fitted_at(10, 0, 3)] + later),
+    Meter.new(diesel, [read_at(10, 0, 3)] + later),
+  )
+  expect fitted.steps == plain.steps and fitted.shown(from, to) == plain.shown(from, to)
+}
+
+test "a second replacement at one time is refused" {
+  readings = [fitted_at(5, 0), read_at(5, 3), fitted_at(5, each(0, 7))]
+  expect Meter.new(diesel, readings) fails ReplacedTwice { pump: "diesel", .. }
+}

@@ -16,7 +16,13 @@ pub data Pump {
 }
 
 // A meter's running total. `error` bounds the reading alone, such as a last digit that's left off.
-pub data Reading { at: Moment, total: Litres, error: Litres = 0 }
+pub data Reading {
+  at: Moment,
+  total: Litres,
+  error: Litres = 0,
+  // It's the first reading of a new meter. Any other at that very time is of the old one.
+  is_replacement: Bool = false,
+}
 
 // How many times a meter may have rolled over. It's -1 if the error in two readings either side of
 // zero makes the meter seem to have slipped back across it.
@@ -51,12 +57,14 @@ pub fn Pump.most_counted(self, from: Moment, to: Moment) -> i128 {
   (@top_flow.units * micros).floor_div(60 * (million - @drift.units))
 }
 
-// Whether the meter could have rolled over `turns` times between two readings: it didn't run
-// backward, and the pump had time to move the least fuel that such a count could stand for.
+// Whether the meter could have rolled over `turns` times between two readings: it wasn't
+// replaced, it didn't run backward, and the pump had time to move the least fuel that such a count
+// could stand for.
 pub spec fn Pump.could_turn(self, from: Reading, to: Reading, turns: Int) -> Bool {
   count = to.total.units - from.total.units + turns * @rollover.units
   error = from.error.units + to.error.units
-  count + error >= 0
+  not to.is_replacement
+    and count + error >= 0
     and 60 * (count - error) * (million - @drift.units) <= @sixty_times_flat_out(from.at, to.at)
 }
 
@@ -67,6 +75,8 @@ pub fn Pump.turns(self, from: Reading, to: Reading) -> Turns? {
   }
 
   claim if result is some(found) { found.fewest <= found.most }
+
+  if to.is_replacement { return none }
 
   change = i128(to.total.units) - from.total.units
   error = i128(from.error.units) + to.error.units
@@ -100,11 +110,16 @@ spec fn Pump.turns_until(self, reading: Reading, count: Int) -> Int {
 }
 
 // Returns one reading that says what two at the same time say together, even if they lie either
-// side of the rollover. It's none if they contradict each other, or agree in more than one way.
+// side of the rollover. It's none if they contradict each other, agree in more than one way, or are
+// of different meters.
 pub fn Pump.combine(self, one: Reading, other: Reading) -> Reading? {
   require one.at == other.at
   claim if result is some(both) {
     both.at == one.at and both.error <= one.error and both.error <= other.error
+  }
+
+  claim if result is some(both) {
+    not (one.is_replacement or other.is_replacement or both.is_replacement)
   }
 
   claim if result is some(both) {
@@ -113,6 +128,7 @@ pub fn Pump.combine(self, one: Reading, other: Reading) -> Reading? {
     }
   }
 
+  if one.is_replacement { return none }
   turns = try @turns(one, other)
   if turns.fewest < turns.most { return none }
 

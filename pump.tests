@@ -46,3 +46,9 @@ test "two readings at one time combine into the totals that both allow" {
   expect diesel.combine(reading(0, 100, 1), reading(0, 102.001, 1)) is none
   expect diesel.combine(reading(0, 0, 3000), reading(0, 5000, 3000)) is none
 }
+
+test "readings of different meters are never compared or combined" {
+  (old_one, new_one) = (reading(0, 9900), Reading { ..reading(0, 9900), is_replacement: true })
+  expect diesel.turns(old_one, Reading { ..reading(10, 0), is_replacement: true }) is none
+  expect diesel.combine(old_one, new_one) is none and diesel.combine(new_one, old_one) is none
+}

@@ -12,6 +12,7 @@ pub type Step =
   // One end of an impossible or contradicted step may be wrong, and nothing says which. So the step
   // on the other side of each end isn't trusted either, or a slip of the pen could pass for a loss.
   | beside_impossible
+  | replaced  // From a meter's last reading to the first of the next meter.
 
 // Returns the step from each reading to the next. The readings are in order, and if the pump has
 // locks, their times are those of `Locks.retime`.
@@ -27,8 +28,12 @@ pub fn judge(pump: Pump, readings: [Reading]) -> List<Step> {
   turns =
     List.filled_by(max(readings.size - 1, 0), at => pump.turns(readings[at], readings[at + 1]))
   contradicted = contradictions.find(pump, readings, turns)
-  ruled_out = List.filled_by(turns.size, at => turns[at] is none or contradicted[at])
+  ruled_out = List.filled_by(
+    turns.size,
+    at => (turns[at] is none and not readings[at + 1].is_replacement) or contradicted[at],
+  )
   List.filled_by(turns.size, at => {
+    if readings[at + 1].is_replacement { return :replaced }
     is_beside_impossible =
       (at > 0 and ruled_out[at - 1]) or (at + 1 < turns.size and ruled_out[at + 1])
     if contradicted[at] { :contradicted } else { verdict(turns[at], is_beside_impossible) }
@@ -43,30 +48,30 @@ fn verdict(turns: Turns?, is_beside_impossible: Bool) -> Step {
 
 // Whether a step isn't used. A lock may be what's wrong with it, so its locks aren't used either.
 pub table Step.is_set_aside(self) -> Bool {
-  :counted(_) or :ambiguous(_)                       => false
+  :counted(_) or :ambiguous(_) or :replaced          => false
   :impossible or :contradicted or :beside_impossible => true
 }
 
 spec fn Step.is_ruled_out(self) -> Bool { self is :impossible | :contradicted }
 
-// Whether a step that isn't ruled out is set aside just when its neighbour is.
+// Whether a step that isn't ruled out, or a replacement, is set aside just when its neighbour is.
 pub spec fn sets_aside_neighbours(steps: [Step]) -> Bool {
   every at, step in steps {
     is_beside = (at > 0 and steps[at - 1].is_ruled_out())
       or (at + 1 < steps.size and steps[at + 1].is_ruled_out())
-    step.is_ruled_out() or (step is :beside_impossible) == is_beside
+    step.is_ruled_out() or step is :replaced or (step is :beside_impossible) == is_beside
   }
 }
 
 // Whether a verdict says exactly which counts of rollovers the pump could have made.
 pub spec fn Step.fits(self, pump: Pump, from: Reading, to: Reading) -> Bool {
-  match self {
+  (self is :replaced) == to.is_replacement and match self {
     :counted(only) => every turns: i128 { pump.could_turn(from, to, turns) == (turns == only) }
     :ambiguous(found) => found.fewest < found.most and every turns: i128 {
       pump.could_turn(from, to, turns) == (found.fewest <= turns <= found.most)
     }
     :impossible => every turns: i128 { not pump.could_turn(from, to, turns) }
-    :contradicted | :beside_impossible => true
+    :contradicted | :beside_impossible | :replaced => true
   }
 }
 
@@ -93,6 +98,7 @@ pub fn Step.advance(self, pump: Pump, from: Reading, to: Reading) -> Advance {
       least: -error,
       most: pump.most_counted(from.at, to.at) + error,
     }
+    :replaced => Advance { least: 0, most: 0 }
   }
 }
 

@@ -4,7 +4,7 @@ pub module
 import ./amounts { Range }
 import ./estimates { is_undipped_in, never_gains }
 import ./findings { Direction, Finding, certain }
-import ./flags { Flag, has_doubt, has_doubtful_dip }
+import ./flags { Flag, has_doubt, has_doubtful_dip, is_beyond_doubt }
 import ./ledger { Ledger, Truth, nothing_flows_back }
 
 // An estimate is none if the records around it contradict each other.
@@ -196,14 +196,14 @@ fn findings_in(all: [Finding], ledger: Ledger, from: Moment, to: Moment) -> List
   )
 }
 
-// Whether there's a doubt for each meter step that isn't counted and each doubtful dip, from the
-// time `first` to the time `last`.
+// Whether there's a doubt for each meter step that isn't beyond doubt and each doubtful dip, from
+// the time `first` to the time `last`.
 pub spec fn lists_doubts(listed: [Flag], ledger: Ledger, first: Moment, last: Moment) -> Bool {
   (every item in ledger.meters {
-    every at, step in item.steps {
+    every at in 0..item.steps.size {
       (from, to) = (item.readings[at].at, item.readings[at + 1].at)
       is_between = (first < to and from < last) or (from == to and first <= from <= last)
-      step is :counted(_) or not is_between or has_doubt(listed, from, to)
+      is_beyond_doubt(item, at) or not is_between or has_doubt(listed, from, to)
     }
   })
     and every moment: Moment {

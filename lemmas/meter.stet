@@ -35,7 +35,7 @@ proof fn step_covers(meter: Meter, truth: Truth, at: Int) {
 // A pump that kept to its bounds has no step set aside.
 pub proof fn steps_are_possible(meter: Meter, truth: Truth) {
   require meter.admits(truth)
-  claim every step in meter.steps { step is :counted(_) | :ambiguous(_) }
+  claim every step in meter.steps { step is :counted(_) | :ambiguous(_) | :replaced }
 
   prove every at, step in meter.steps { step is not :impossible } by {
     spec turns = truth.turns[at + 1] - truth.turns[at]

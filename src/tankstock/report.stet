@@ -66,6 +66,9 @@ fn explanation(reason: Reason) -> Text {
     :contradicted(pump) =>
       "{pump}: not used, as it lies between two readings that contradict each other"
     :beside_impossible(pump) => "{pump}: not used, as it shares a reading with an impossible step"
+    :replaced(pump, _) if reason.is_doubt() =>
+      "{pump}: the meter was replaced too long after its last reading"
+    :replaced(pump, _) => "{pump}: the meter was replaced"
     :unread(pump, _, _) => "{pump}: outside the meter's readings, so the pump may have run flat out"
     :dip_too_deep => "dip not used, as it's deeper than the chart"
     :dip_at_delivery => "dip at the time of a delivery, so it may have been before or after"
