@@ -1,4 +1,4 @@
-// Reads CSV logs of dips, deliveries, meter readings and locks.
+// Reads CSV logs of dips, deliveries, meter readings, locks and replacements.
 pub module
 
 import csv
@@ -22,6 +22,7 @@ pub type Entries {
   readings: List<List<Reading>>,          // For each of the tank's pumps.
   locks: List<List<Lock>>,                // Likewise.
   shared_locks: List<Lock> = [],          // Those of every pump.
+  replaced: Set<(Moment, Int)> = Set(),   // The time and the pump's place of each replacement.
 }
 
 pub fn Entries.new(take tank: Tank) -> Entries {
@@ -68,12 +69,12 @@ fn check_columns(names: [Text]) {
 
 fn cell(reader: csv.Reader, column: Str) -> Str { (reader.get(column) else "").trim() }
 
-type Kind = dip | delivery | meter | locked
+type Kind = dip | delivery | meter | locked | replaced
 
 fn Entries.add_row(edit self, reader: csv.Reader) {
   at = moment("time", cell(reader, "time"))
   kind = Kind.from_name(cell(reader, "kind").lower_ascii())
-    else fail refusal("the kind must be dip, delivery, meter or locked")
+    else fail refusal("the kind must be dip, delivery, meter, locked or replaced")
   if has_lost_line(reader) {
     fail refusal("the note's quotes run over more than one line, and take in an entry")
   }
@@ -89,7 +90,7 @@ fn Entries.add_row(edit self, reader: csv.Reader) {
   match kind {
     :dip => @add_dip(at, value, error)
     :delivery => @add_delivery(at, value, error)
-    :meter => @add_reading(at, pump, value, error)
+    :meter | :replaced => @add_reading(at, pump, value, error, is_replacement: kind == :replaced)
     :locked => @add_lock(at, pump, until)
   }
 }
@@ -137,14 +138,25 @@ fn Entries.add_delivery(edit self, at: Moment, value: Str, own_error: Str) {
   @deliveries.push(Delivery { at, volume, error })
 }
 
-fn Entries.add_reading(edit self, at: Moment, name: Str, value: Str, own_error: Str) {
+fn Entries.add_reading(
+  edit self,
+  at: Moment,
+  name: Str,
+  value: Str,
+  own_error: Str,
+  is_replacement: Bool,
+) {
   place = @place_of(name)
   setup = @tank.pumps[place]
   total = litres("value", value)
   if not setup.pump.can_show(total) { fail refusal("the value must be below the meter's rollover") }
 
   error = if own_error.is_empty() { setup.reading_error } else { litres("error", own_error) }
-  @readings[place].push(Reading { at, total, error })
+  if is_replacement and not @replaced.add((at, place)) {
+    fail refusal("a replacement of this pump's meter at this time is already logged")
+  }
+
+  @readings[place].push(Reading { at, total, error, is_replacement })
 }
 
 fn Entries.add_lock(edit self, from: Moment, name: Str, end: Str) {

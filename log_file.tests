@@ -50,7 +50,7 @@ test "logs from a spreadsheet are merged, whatever the order of their columns" {
 fn row_problem(cells: Str) -> Text { problem("{header}\n1970-01-01T00:00:00Z,{cells}\n") }
 
 test "a bad line is refused with its number" {
-  expect row_problem("sale,,1,") == "3: the kind must be dip, delivery, meter or locked"
+  expect row_problem("sale,,1,") == "3: the kind must be dip, delivery, meter, locked or replaced"
   expect row_problem("dip,diesel,1,") == "3: a dip has no pump"
   expect row_problem(each("dip,,,", "dip,,-1,", "dip,,1000001,", "dip,,0.0001,"))
     == "3: the value must be 0 to a million millimetres, with at most 3 digits after the point"
@@ -75,21 +75,41 @@ test "a bad lock is refused, and so is an until on any other line" {
   expect row_problem("locked,,,").starts_with("3: the until must be like ")
   expect until_problem("locked,,,,{each("1970-01-02T01:00:00+01:00", "1970-01-01T00:00:00Z")}")
     == "2: the until must be after the time"
-  expect until_problem("{each("dip,", "delivery,", "meter,diesel")},1,,{later}")
+  expect until_problem("{each("dip,", "delivery,", "meter,diesel", "replaced,diesel")},1,,{later}")
     == "2: only a lock has an until"
 }
 
-test "a lock is of the pump that it names, or else of every pump" {
+fn two_pumps() -> Entries {
   var tank = tank_file.parse(sample_tank)
   tank.pumps.push(tank.pumps[0])
   tank.pumps[1].pump.name = "petrol"
-  var entries = Entries.new(tank)
+  Entries.new(tank)
+}
+
+test "a lock is of the pump that it names, or else of every pump" {
+  var entries = two_pumps()
   entries.add_log("""
     time,kind,pump,value,until
     1970-01-01T01:00:00Z,locked,,,1970-01-01T02:00:00Z
     1970-01-01T02:00:00Z,locked,petrol,,1970-01-01T05:00:00Z
     """)
   expect entries.ledger().meters.map(item => item.locks.unlocked(hour(0), hour(9))) == [8h, 5h]
+}
+
+test "a replacement is refused if a reading would be" {
+  cells = each(",1,", "petrol,1,", "diesel,,", "diesel,100000,", "diesel,1,-1")
+  expect row_problem("replaced,{cells}") == row_problem("meter,{cells}")
+  expect row_problem("replaced,{cells}").starts_with("3: ")
+}
+
+const replaced_twice = "a replacement of this pump's meter at this time is already logged"
+
+test "each pump's meter can be replaced just once at one time, in all the logs" {
+  var entries = two_pumps()
+  entries.add_log(header + "1970-01-01T00:00:00Z,replaced,diesel,0,")
+  entries.add_log(header + "1970-01-01T00:00:00Z,replaced,petrol,0,")
+  expect entries.add_log(header + "1970-01-01T01:00:00+01:00,replaced,diesel,5,") fails BadLine(e)
+    and e == BadLine { line: 2, message: replaced_twice }
 }
 
 test "a time without a zone is refused" {
@@ -140,7 +160,11 @@ fn Line.cell(self, column: Str) -> Text {
   match column {
     "time" => "1970-01-01T0{@hour + @zone}:00:00+0{@zone}:00"
     "kind" => @kind.name
-    "pump" => if @kind == :meter or (@kind == :locked and @error is none) { "diesel" } else { "" }
+    "pump" => if @kind is :meter | :replaced or (@kind == :locked and @error is none) {
+      "diesel"
+    } else {
+      ""
+    }
     "value" => if @kind == :locked { "" } else { "{1000 + @value}.25" }
     "error" => if @kind != :locked and @error is some(error) { "{error}" } else { "" }
     "until" => if @kind == :locked { "1970-01-01T0{@hour + 1 + @value}:00:00Z" } else { "" }
@@ -180,9 +204,14 @@ fn ledger_meant(lines: [Line]) -> Ledger {
           else Tolerance { percent: 0.1 }
         delivered.push(Delivery { at, volume: Litres.units(units), error })
       }
-      :meter => {
+      :meter | :replaced => {
         error = Litres.units(line.error.map(own => 1000 * own) else 500)
-        readings.push(Reading { at, total: Litres.units(units), error })
+        readings.push(Reading {
+          at,
+          total: Litres.units(units),
+          error,
+          is_replacement: line.kind == :replaced,
+        })
       }
       :locked => locks.push(Lock { from: at, until: at + (1 + line.value) * 1h })
     }
@@ -197,14 +226,21 @@ test "each line is read as it was meant, in any order of lines, columns and logs
   lines: List<Line>,
   seed: u64,
 ) {
-  delivered = lines.filter(line => line.kind == :delivery).map(line => (line.hour, line.value))
-  if Set.of(delivered).size < delivered.size {
-    expect ledger_of(scrambled_logs(lines, seed)) fails BadLine {
-      message: "a delivery of this size at this time is already logged",
-      ..,
+  var kept = List<Line>(), refusals = List<Text>()
+  for line in lines {
+    same = kept.filter(other => other.kind == line.kind and other.hour == line.hour)
+    if line.kind == :delivery and same.any(other => other.value == line.value) {
+      refusals.push("a delivery of this size at this time is already logged")
+    } else if line.kind == :replaced and not same.is_empty() {
+      refusals.push(replaced_twice)
+    } else {
+      kept.push(line)
     }
-  } else {
-    expect ledger_of(scrambled_logs(lines, seed)) == ledger_meant(lines)
+  }
+
+  expect ledger_of(scrambled_logs(kept, seed)) == ledger_meant(kept)
+  if not refusals.is_empty() {
+    expect ledger_of(scrambled_logs(lines, seed)) fails BadLine(e) and refusals.has(e.message)
   }
 }
 

@@ -243,14 +243,14 @@ data Report {
   remarks: List<Text>,
 }
 
-fn yard_run(entries: Str, options: Str = "") -> CommandResult {
-  write_file("tank", yard_tank)
+fn yard_run(entries: Str, options: Str = "", tank: Str = yard_tank) -> CommandResult {
+  write_file("tank", tank)
   write_file("log", "time,kind,pump,value,error,until\n{entries}")
   run_command("tank log {options}")
 }
 
-fn yard_report(entries: Str, options: Str = "") -> Report {
-  ran = yard_run(entries, options)
+fn yard_report(entries: Str, options: Str = "", tank: Str = yard_tank) -> Report {
+  ran = yard_run(entries, options, tank)
   lines = ran.stdout.lines().map(line => line.words().list().join(" "))
   Report {
     exit_code: ran.exit_code,
@@ -479,5 +479,62 @@ test "a bad lock exits with 2, and says where it is" with scenarios {
   )
   with_tool(() => {
     expect yard_run(dip(january(1), 1000) + line) == refused("log:3: {message}")
+  })
+}
+
+fn replacement(at: Str, total: Int = 0) -> Text { "{at},replaced,yard,{total},,\n" }
+
+// The old meter is last read on the 1st at 10:00.
+fn replaced_at(clock: Str) -> Text {
+  daily_dips([1000, 600])
+    + reading(january(1), 95_000)
+    + reading(january(1, "10:00:00"), 95_400)
+    + replacement(january(1, clock))
+    + reading(january(2), 600)
+}
+
+const replaced = "yard: the meter was replaced"
+
+test "a replaced meter doesn't pass for a rollover, and both meters' errors count" with scenarios {
+  (error, dispensed, loss) = each(
+    (0, "1000.0 to 1000.0 L", "2960.0 to 3040.0 L"),
+    (1, "996.0 to 1004.0 L", "2956.0 to 3044.0 L"),
+  )
+  with_tool(() => {
+    tank = yard_tank.replace(`"reading_error": 0`, `"reading_error": ` + "{error}")
+    entries = replaced_at("10:00:00").replace(",0,\n", ",,\n")  // No line gives its own error.
+    found = yard_report(entries, tank: tank)
+    expect found.remarks == [lost(days(1, 2), loss), "note {january(1, "10:00:00")} {replaced}"]
+    expect found.dispensed == dispensed and found.exit_code == 1
+  })
+}
+
+test "a meter may be replaced 30 unlocked minutes after its last reading, and no more"
+    with scenarios {
+  last_read = january(1, "10:00:00")
+  (clock, locks, loss, label, words) = each(
+    ("10:30:00", "", "1760.0 to 3040.0 L", "note", replaced),
+    ("10:30:01", "", "1759.3 to 3040.0 L", "CHECK", "{replaced} too long after its last reading"),
+    ("12:00:00", lock(last_read, january(1, "12:00:00")), "2960.0 to 3040.0 L", "note", replaced),
+  )
+  with_tool(() => {
+    found = yard_report(replaced_at(clock) + locks)
+    expect found.remarks
+      == [lost(days(1, 2), loss), "{label} {last_read} to {january(1, clock)} {words}"]
+    expect found.exit_code == 1
+  })
+}
+
+test "a bad replacement exits with 2, and says where it is" with scenarios {
+  (line, message) = each(
+    ("{january(3)},replaced,,0,,", `the tank file has no pump called ""`),
+    (replacement(january(3), 100_000), "the value must be below the meter's rollover"),
+    (
+      replacement(january(1, "10:00:00")),
+      "a replacement of this pump's meter at this time is already logged",
+    ),
+  )
+  with_tool(() => {
+    expect yard_run(replaced_at("10:00:00") + line) == refused("log:8: {message}")
   })
 }
