@@ -89,8 +89,18 @@ fn Locks.of_joined(take items: List<Lock>) -> Locks {
 
 // Returns what a clock would show at a moment if it had stood still during each lock. A pump's top
 // flow applies to the time that passes on this clock.
-pub fn Locks.clock(self, moment: Moment) -> Moment {
-  begun = @begun_by(moment)
+pub fn Locks.clock(self, moment: Moment) -> Moment { @clock_after(@begun_by(moment), moment) }
+
+// Returns the same with a shorter search, if from `fewest` to `most` locks have begun by then.
+internal fn Locks.clock_among(self, fewest: Int, most: Int, moment: Moment) -> Moment {
+  proved require 0 <= fewest <= @begun_by(moment) <= most <= @items.size
+  claim result == @clock(moment)
+
+  begun = fewest + @items[fewest..most].partition_point(lock => lock.from <= moment)
+  @clock_after(begun, moment)
+}
+
+fn Locks.clock_after(self, begun: Int, moment: Moment) -> Moment {
   if begun == 0 { return moment }
   @stops[begun - 1] + max(moment - @items[begun - 1].until, 0s)
 }
@@ -122,7 +132,7 @@ pub fn Locks.take_in(self, from: Moment, to: Moment) -> Bool {
   @items.any(lock => lock.from <= from and to <= lock.until)
 }
 
-fn Locks.begun_by(self, moment: Moment) -> Int {
+internal fn Locks.begun_by(self, moment: Moment) -> Int {
   claim 0 <= result <= @items.size
   claim every at, lock in @items { (at < result) == (lock.from <= moment) }
 

@@ -20,13 +20,17 @@ pub type Meter {
   pub readonly pump: Pump,
   pub readonly locks: Locks,
   pub readonly readings: List<Reading>,  // In order of time, and combined where they share one.
-  pub readonly retimed: List<Reading>,   // The same, with the locked time taken out.
-  pub readonly steps: List<Step>,        // From each reading to the next.
-  advances: List<Advance>,               // From the first reading to each.
-  handovers: List<Handover>,             // Likewise.
+  pub readonly retimed: List<Reading>,  // The same, with the locked time taken out.
+  pub readonly steps: List<Step>,  // From each reading to the next.
+  advances: List<Advance>,  // From the first reading to each.
+  handovers: List<Handover>,  // Likewise.
+  locks_begun: List<Int>,  // How many had begun by each reading.
+  times: List<Moment>,  // Those of the readings, which are quicker to search alone.
 }
   claim is_by_time(@readings)
-  claim @retimed.size == @readings.size
+  claim @retimed.size == @locks_begun.size == @times.size == @readings.size
+  claim every at, reading in @readings { @times[at] == reading.at }
+  claim every at, reading in @readings { @locks_begun[at] == @locks.begun_by(reading.at) }
   claim every at, reading in @readings { @retimed[at] == @locks.retime(reading) }
   claim @steps.size == max(@readings.size - 1, 0) and @advances.size == @steps.size + 1
   claim every at, step in @steps { step.fits(@pump, @retimed[at], @retimed[at + 1]) }
@@ -169,15 +173,10 @@ fn Meter.of_sorted(take pump: Pump, take locks: Locks, take readings: List<Readi
     advances.push(Advance { least: so_far.least + advance.least, most: so_far.most + advance.most })
   }
 
-  Meter {
-    pump,
-    locks,
-    readings,
-    retimed,
-    steps,
-    advances,
-    handovers: handovers.totals(pump, retimed),
-  }
+  totals = handovers.totals(pump, retimed)
+  times = readings.map(reading => reading.at)
+  locks_begun = times.map(time => locks.begun_by(time))
+  Meter { pump, locks, readings, retimed, steps, advances, handovers: totals, locks_begun, times }
 }
 
 // The order that the readings and the locks are given in makes no difference.
@@ -265,10 +264,17 @@ pub spec fn Meter.least_moved(self, from: Moment, to: Moment) -> Int {
 // The most, in the same way. Outside those two readings the pump may have run flat out.
 pub spec fn Meter.most_moved(self, from: Moment, to: Moment) -> Int {
   (first, last) = (@readings_before(from), @readings_through(to) - 1)
-  if first > last { return @flat_out(first, from, to) }
+  if first > last { return @most_unread(first, from, to) }
   (@count(first, last) + @error_at_ends(first, last)) * (million + @pump.drift.units)
-    + @flat_out(first, from, @readings[first].at)
-    + @flat_out(last + 1, @readings[last].at, to)
+    + @most_unread(first, from, @readings[first].at)
+    + @most_unread(last + 1, @readings[last].at, to)
+}
+
+// The top flow in a stretch that comes just before the reading `next`. That's only while the pump
+// is unlocked, unless the stretch is in a step that's not used.
+spec fn Meter.most_unread(self, next: Int, from: Moment, to: Moment) -> Int {
+  if @steps.get(next - 1) is some(step) and step.is_set_aside() { return @pump.flat_out(from, to) }
+  @pump.flat_out(@locks.clock(from), @locks.clock(to))
 }
 
 // The millilitres from one reading to a later one, with the counted rollovers put back.
@@ -326,14 +332,14 @@ fn Meter.readings_before(self, moment: Moment) -> Int {
   claim 0 <= result <= @readings.size
   claim every at, reading in @readings { (at < result) == (reading.at < moment) }
 
-  @readings.partition_point(reading => reading.at < moment)
+  @times.partition_point(time => time < moment)
 }
 
 fn Meter.readings_through(self, moment: Moment) -> Int {
   claim 0 <= result <= @readings.size
   claim every at, reading in @readings { (at < result) == (reading.at <= moment) }
 
-  @readings.partition_point(reading => reading.at <= moment)
+  @times.partition_point(time => time <= moment)
 }
 
 // Only the error in the two readings counts, however many others lie between them, and that in the
@@ -361,23 +367,46 @@ fn Meter.moved_between(self, first: Int, last: Int) -> Range {
 // Returns the fuel moved in a stretch that lies between the reading `next` and the one before it.
 // Their difference says how much was moved, but only the top flow says when.
 fn Meter.moved_unread(self, next: Int, from: Moment, to: Moment) -> Range {
-  proved require 0 <= next <= @readings.size and from <= to
-  proved require next == 0 or @readings[next - 1].at <= from
-  proved require next == @readings.size or to <= @readings[next].at
+  proved require @is_unread(next, from, to)
   claim every truth: Truth {
     if @admits(truth) { result.holds(truth.moved(from, to)) }
   }
 
+  if from == to { return Range { low: 0, high: 0 } }
+
   flat_out = @flat_out(next, from, to)
-  if next == 0 or next == @readings.size { return Range { low: 0, high: flat_out } }
+  if flat_out == 0 or next == 0 or next == @readings.size {
+    return Range { low: 0, high: flat_out }
+  }
 
   whole = @moved_between(next - 1, next)
-  outside = @flat_out(next, @readings[next - 1].at, @readings[next].at) - flat_out
+  timed = if @has_locks_before(next) { @retimed[..] } else { @readings[..] }
+  outside = @pump.flat_out(timed[next - 1].at, timed[next].at) - flat_out
   Range { low: max(whole.low - outside, 0), high: min(whole.high, flat_out) }
 }
 
 // Returns the most that the pump can have moved in such a stretch.
 fn Meter.flat_out(self, next: Int, from: Moment, to: Moment) -> Nanolitres {
-  if @steps.get(next - 1) is some(step) and step.is_set_aside() { return @pump.flat_out(from, to) }
-  @pump.flat_out(@locks.clock(from), @locks.clock(to))
+  proved require @is_unread(next, from, to)
+  claim result == @most_unread(next, from, to)
+
+  if not @has_locks_before(next) { return @pump.flat_out(from, to) }
+
+  // Searching all the locks each time would double the time that a long log takes.
+  fewest = if next == 0 { 0 } else { @locks_begun[next - 1] }
+  most = if next == @readings.size { @locks.items.size } else { @locks_begun[next] }
+  @pump.flat_out(@locks.clock_among(fewest, most, from), @locks.clock_among(fewest, most, to))
+}
+
+// Whether any locks are to be used in the stretch that comes just before the reading `next`.
+fn Meter.has_locks_before(self, next: Int) -> Bool {
+  not (@locks.items.is_empty() or (@steps.get(next - 1) is some(step) and step.is_set_aside()))
+}
+
+// Whether a stretch lies between the reading `next` and the one before it.
+spec fn Meter.is_unread(self, next: Int, from: Moment, to: Moment) -> Bool {
+  0 <= next <= @readings.size
+    and from <= to
+    and (next == 0 or @readings[next - 1].at <= from)
+    and (next == @readings.size or to <= @readings[next].at)
 }
