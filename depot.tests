@@ -5,6 +5,7 @@ import ./amounts { Litres, Millimetres, Tolerance }
 import ./chart { Chart, Row }
 import ./deliveries { Deliveries, Delivery }
 import ./ledger { Dip, Ledger }
+import ./locks { Lock }
 import ./meter { Meter }
 import ./pump { Pump, Reading }
 
@@ -27,8 +28,11 @@ data SimulatedPump {
   pump: Pump,
   millilitres_per_count: Int,
   read_one_in: Int,
+  is_ever_locked: Bool,
+  is_ever_replaced: Bool,
   count: Int,
   readings: List<Reading> = [],
+  locks: List<Lock> = [],
 }
 
 fn pick(edit rng: random.Rng, choices: [Int]) -> Int { choices[rng.below(choices.size)] }
@@ -39,8 +43,25 @@ fn new_pump(edit rng: random.Rng) -> SimulatedPump {
     pump: Pump { name: "diesel", top_flow: 10, rollover, drift: 0.5 },
     millilitres_per_count: pick(edit rng, [995, 1000, 1005]),
     read_one_in: pick(edit rng, [1, 4, 20]),
+    is_ever_locked: rng.below(2) == 0,
+    is_ever_replaced: rng.below(2) == 0,
     count: 99_000 + rng.below(1000),
   }
+}
+
+fn SimulatedPump.take_reading(
+  edit self,
+  edit rng: random.Rng,
+  at: Moment,
+  is_replacement: Bool = false,
+) {
+  shown = (@count + pick(edit rng, [-1, 0, 1])) * 1000
+  @readings.push(Reading {
+    at,
+    total: Litres.units(shown % @pump.rollover.units),
+    error: 1,
+    is_replacement,
+  })
 }
 
 // The tank widens toward the top, and holds 20,000 L at 2 m. It strays 12.5 L from straight lines.
@@ -76,11 +97,17 @@ pub fn simulate_depot(seed: u64, health: Health) -> Depot {
     lost_so_far.push(lost)
 
     for edit each_pump in pumps {
-      if rng.below(each_pump.read_one_in) == 0 {
-        shown = (each_pump.count + pick(edit rng, [-1, 0, 1])) * 1000
-        total = Litres.units(shown % each_pump.pump.rollover.units)
-        each_pump.readings.push(Reading { at, total, error: 1 })
+      if rng.below(each_pump.read_one_in) == 0 { each_pump.take_reading(edit rng, at) }
+      if each_pump.is_ever_replaced and rng.below(15) == 0 {
+        each_pump.count = 1 + rng.below(100_000)
+        each_pump.take_reading(edit rng, at, is_replacement: true)
       }
+
+      if each_pump.is_ever_locked and rng.below(8) == 0 {
+        each_pump.locks.push(Lock { from: at, until: tick(n + 1 + rng.below(12)) })
+      }
+
+      if each_pump.locks.any(lock => at < lock.until) { continue }
 
       counts = pick(edit rng, [0, most_counts, most_counts, rng.below(most_counts + 1)])
       each_pump.count += counts
@@ -99,7 +126,9 @@ pub fn simulate_depot(seed: u64, health: Health) -> Depot {
   }
 
   rng.shuffle(edit dips)
-  meters = pumps.map(each_pump => Meter.new(each_pump.pump, each_pump.readings.reversed()))
+  meters = pumps.map(
+    each_pump => Meter.new(each_pump.pump, each_pump.readings.reversed(), each_pump.locks)
+  )
   ledger = Ledger.new(new_chart(edit rng), dips, Deliveries.new(delivered), meters)
   Depot { ledger, stocks, lost_so_far }
 }

@@ -1,4 +1,5 @@
 import ./amounts { Litres, Millimetres }
+import ./depot { Health, simulate_depot }
 import ./ledger { Dip }
 import ./locks { Lock }
 import ./pump { Pump, Reading }
@@ -133,4 +134,20 @@ test "with one dip, a meter that's never read is noted unless it's locked just t
   expect find(sample_ledger([(5, 500)], [])) == noted and not noted[0].reason.is_doubt()
   expect find(sample_ledger([(5, 500)], [], locked: [(0, 4), (6, 9)])) == noted
   expect find(sample_ledger([(5, 500)], [], locked: [each((0, 5), (0, 9), (5, 9))])).is_empty()
+}
+
+test "a simulated depot has no step set aside, and one line for each replacement" (
+  seed: u64,
+  health: Health,
+) {
+  records = simulate_depot(seed, health).ledger
+  var replacements = 0
+  for item in records.meters {
+    expect not item.steps.any(step => step.is_set_aside())
+    for at, reading in item.readings {
+      if at > 0 and reading.is_replacement { replacements += 1 }
+    }
+  }
+
+  expect find(records).count(found => found.reason is :replaced(_, _)) == replacements
 }

@@ -248,3 +248,37 @@ test "a second replacement at one time is refused" {
   readings = [fitted_at(5, 0), read_at(5, 3), fitted_at(5, each(0, 7))]
   expect Meter.new(diesel, readings) fails ReplacedTwice { pump: "diesel", .. }
 }
+
+test "across replacements, the range is just the sum of each meter's own and the time between" (
+  errors: [Spare; 12],
+  is_new: [Bool; 12],
+  one: u8,
+  other: u8,
+) {
+  pump = Pump { ..diesel, drift: 2 }
+  readings = List.filled_by(12, at => Reading {
+    ..reading_of(10 * at, 300 * at, errors[at]),
+    is_replacement: is_new[at],
+  })
+
+  (first, last) = (min(Int(one % 12), Int(other % 12)), max(Int(one % 12), Int(other % 12)))
+  if first == last { return }
+
+  var expected = Range { low: 0, high: 0 }, start = first
+  for at in first..=last {
+    if at < last and not is_new[at + 1] { continue }
+    own = Meter.new(pump, readings[start..=at].map(each_one => Reading {
+      ..each_one,
+      is_replacement: false,
+    }))
+
+    if start < at {
+      expected = expected.plus(own.moved(minute(10 * start), minute(10 * at)))
+    }
+
+    if at < last { expected.high += 500 * litre }
+    start = at + 1
+  }
+
+  expect Meter.new(pump, readings).moved(minute(10 * first), minute(10 * last)) == expected
+}
