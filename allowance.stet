@@ -37,6 +37,22 @@ pub proof fn range_is_no_wider(ledger: Ledger, first: Int, last: Int) {
   spec (opening, closing) = (ledger.levels[first], ledger.levels[last])
   claim ledger.surely_lost(opening, closing) >= least_loss(ledger, opening, closing)
   claim -ledger.surely_gained(opening, closing) <= most_loss(ledger, opening, closing)
+
+  meters_are_no_wider(ledger.meters, opening.at, closing.at)
+}
+
+proof fn meters_are_no_wider(meters: [Meter], from: Moment, to: Moment) {
+  require from <= to, every item in meters { item.is_counted(from, to) }
+  claim meters.sum(item => item.moved(from, to).low)
+    >= meters.sum(item => item.least_moved(from, to))
+  claim meters.sum(item => item.moved(from, to).high)
+    <= meters.sum(item => item.most_moved(from, to))
+
+  if meters.last() is some(last) {
+    meters_are_no_wider(meters[..meters.size - 1], from, to)
+    prove last.moved(from, to).low >= last.least_moved(from, to)
+    prove last.moved(from, to).high <= last.most_moved(from, to)
+  }
 }
 
 // If no error could explain the records of two dips, that's found by the second of them.

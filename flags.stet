@@ -2,6 +2,7 @@
 pub module
 
 import ./ledger { Ledger }
+import ./locks { clock_keeps_pace }
 import ./meter { Meter }
 import ./pump { Turns }
 
@@ -227,6 +228,14 @@ fn unread_flags(ledger: Ledger, meter: Meter) -> List<Flag> {
   late = ledger.levels[ledger.dips_through(last.at)..].count(
     level => meter.locks.unlocked(last.at, level.at) > 0s
   )
+
+  proof {
+    if first.at < first_dip.at { clock_keeps_pace(meter.locks, first.at, first_dip.at) }
+    if last_dip.at < last.at { clock_keeps_pace(meter.locks, last_dip.at, last.at) }
+  }
+
+  prove early > 0 or meter.locks.unlocked(first_dip.at, first.at) <= 0s
+  prove late > 0 or meter.locks.unlocked(last.at, last_dip.at) <= 0s
 
   var flags = List<Flag>()
   if early > 0 {

@@ -5,9 +5,10 @@
 // that. So a period that uses none of a meter's count has none of its error.
 
 import ./pump { Pump, Reading }
+import ./steps { Count }
 
 pub data Handover {
-  error: Amount,      // The millilitres of error that don't cancel.
+  error: Count,       // The millilitres of error that don't cancel.
   unmetered: Amount,  // The most nanolitres that the pump can have moved between the meters.
 }
 

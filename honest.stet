@@ -9,6 +9,7 @@ import ./amounts { Litres, Tolerance }
 import ./chart { Chart }
 import ./deliveries { Delivery }
 import ./ledger { Dip, Ledger, Truth }
+import ./locks { Lock, Locks, clock_ticks, is_locked }
 import ./meter
 import ./pump { Pump, Reading }
 
@@ -17,7 +18,7 @@ pub spec data Depot {
   truth: Truth,
   row_volumes: List<Int>,          // What the tank holds at the depth of each row of its chart.
   depths: SpecMap<Moment, Depth>,  // At the time of each dip.
-  counts: List<List<Int>>,         // For each meter, all that it had counted at each reading.
+  counts: List<List<Int>>,         // For each pump, all that its meter had counted at each reading.
 }
 
 // A depth of `micrometres / parts`, which needn't be a whole number.
@@ -37,7 +38,7 @@ pub spec fn Depot.is_honest(self, ledger: Ledger) -> Bool {
     and are_honest_deliveries(ledger.deliveries.items, @truth.deliveries)
     and @truth.pumps.size == @counts.size == ledger.meters.size
     and every at, item in ledger.meters {
-      is_honest_meter(item.pump, item.readings, @truth.pumps[at], @counts[at])
+      is_honest_meter(item.pump, item.locks.items, item.readings, @truth.pumps[at], @counts[at])
     }
 }
 
@@ -136,8 +137,10 @@ spec fn arrived_by(items: [Delivery], volumes: [Int], micros: Int) -> Int {
   if last.at.micros() <= micros { earlier + (volumes.get(items.size - 1) else 0) } else { earlier }
 }
 
+// The pump only runs while it's unlocked. A new meter's count has nothing to do with the old one's.
 spec fn is_honest_meter(
   pump: Pump,
+  locks: [Lock],
   readings: [Reading],
   truth: meter.Truth,
   counts: [Int],
@@ -145,19 +148,33 @@ spec fn is_honest_meter(
   truth.turns.size == counts.size == readings.size
     and (every from: Moment {
       every to: Moment {
-        from > to or 0 <= truth.moved(from, to) <= flat_out_by(pump, to) - flat_out_by(pump, from)
+        from > to
+          or 0
+            <= truth.moved(from, to)
+            <= flat_out_by(pump, locks, to) - flat_out_by(pump, locks, from)
       }
     })
     and (every at, reading in readings { shows(pump, reading, truth.turns[at], counts[at]) })
     and every at in 1..readings.size {
       (from, to) = (readings[at - 1].at, readings[at].at)
-      is_honest_step(pump, from, to, truth.moved(from, to), counts[at] - counts[at - 1])
+      readings[at].is_replacement
+        or is_honest_step(pump, locks, from, to, truth.moved(from, to), counts[at] - counts[at - 1])
     }
 }
 
-// The running total, in whole nanolitres, of a pump that has always run at its top flow.
-spec fn flat_out_by(pump: Pump, moment: Moment) -> Int {
-  (pump.top_flow.units * million * moment.micros()).floor_div(60 * million)
+// A count of microseconds that leaves out each one when the pump was locked.
+pub spec fn unlocked_by(locks: [Lock], micros: Int) -> Int {
+  opaque
+
+  decreases micros + (1 << 59)
+
+  if micros <= -(1 << 59) { return micros }  // No Moment is earlier.
+  unlocked_by(locks, micros - 1) + (if is_locked(locks, micros - 1) { 0 } else { 1 })
+}
+
+// The running total, in whole nanolitres, of a pump that has run at its top flow whenever it could.
+spec fn flat_out_by(pump: Pump, locks: [Lock], moment: Moment) -> Int {
+  (pump.top_flow.units * million * unlocked_by(locks, moment.micros())).floor_div(60 * million)
 }
 
 // With its rollovers put back, the reading is within its error of the count.
@@ -168,7 +185,15 @@ spec fn shows(pump: Pump, reading: Reading, turns: Int, count: Int) -> Bool {
 
 // From one reading to the next, the fuel moved is within the drift of the count, and within the top
 // flow even before that's rounded.
-spec fn is_honest_step(pump: Pump, from: Moment, to: Moment, moved: Int, count: Int) -> Bool {
+spec fn is_honest_step(
+  pump: Pump,
+  locks: [Lock],
+  from: Moment,
+  to: Moment,
+  moved: Int,
+  count: Int,
+) -> Bool {
   count * (million - pump.drift.units) <= moved * million <= count * (million + pump.drift.units)
-    and 60 * moved <= pump.top_flow.units * (to.micros() - from.micros())
+    and 60 * moved
+      <= pump.top_flow.units * (unlocked_by(locks, to.micros()) - unlocked_by(locks, from.micros()))
 }

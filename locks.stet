@@ -110,6 +110,19 @@ pub fn Locks.retime(self, reading: Reading) -> Reading {
   Reading { ..reading, at: @clock(reading.at) }
 }
 
+// The clock never runs backward, or faster than time does.
+pub proof fn clock_keeps_pace(locks: Locks, from: Moment, to: Moment) {
+  require from <= to
+  claim 0s <= locks.unlocked(from, to) <= to - from
+
+  decreases to.micros() - from.micros()
+
+  if from < to {
+    clock_keeps_pace(locks, from, to - 1us)
+    clock_ticks(locks, to - 1us, to)
+  }
+}
+
 // The clock runs during just those microseconds that no lock takes in.
 pub proof fn clock_ticks(locks: Locks, moment: Moment, next: Moment) {
   require next.micros() == moment.micros() + 1

@@ -48,13 +48,15 @@ pub type Meter {
     }
   }
   claim every at, step in @steps {
-    timed = if step.is_set_aside() { @readings } else { @retimed }
+    if step is :replaced { @advances[at + 1] == @advances[at] }
+  }
+  claim every at, step in @steps {
     covers(
       @advances[at + 1].least - @advances[at].least,
       @advances[at + 1].most - @advances[at].most,
       @pump,
-      timed[at],
-      timed[at + 1],
+      if step.is_set_aside() { @readings[at] } else { @retimed[at] },
+      if step.is_set_aside() { @readings[at + 1] } else { @retimed[at + 1] },
     )
   }
 
@@ -74,9 +76,14 @@ pub fn Meter.new(take pump: Pump, unsorted: [Reading], locked: [Lock] = []) -> M
     fail PastRollover { pump: pump.name, reading }
   }
 
-  if replaced_twice_at(unsorted) is some(at) { fail ReplacedTwice { pump: pump.name, at } }
+  sorted = in_order(unsorted)
+  prove every moment: Moment {
+    replacements_at(sorted, moment) == replacements_at(unsorted, moment)
+  }
 
-  readings = combined(pump, in_order(unsorted))
+  if replaced_twice_at(sorted) is some(at) { fail ReplacedTwice { pump: pump.name, at } }
+
+  readings = combined(pump, sorted)
   Meter.of_sorted(pump, Locks.new(locked), readings)
 }
 
@@ -167,8 +174,12 @@ fn Meter.of_sorted(take pump: Pump, take locks: Locks, take readings: List<Readi
   steps = judge(pump, retimed)
   var advances: List<Advance> = [Advance { least: 0, most: 0 }]
   for at, step in steps {
-    timed = if step.is_set_aside() { readings[..] } else { retimed[..] }
-    advance = step.advance(pump, timed[at], timed[at + 1])
+    advance = if step.is_set_aside() {
+      step.advance(pump, readings[at], readings[at + 1])
+    } else {
+      step.advance(pump, retimed[at], retimed[at + 1])
+    }
+
     so_far = advances[at]
     advances.push(Advance { least: so_far.least + advance.least, most: so_far.most + advance.most })
   }
@@ -191,6 +202,7 @@ pub proof fn order_is_ignored(
   claim if Meter.new(pump, one, locked) returns meter { Meter.new(pump, other, relocked) == meter }
 
   locks.order_is_ignored(locked, relocked)
+  prove in_order(one) == in_order(other)
 }
 
 // Any two readings with only counted steps between them could both be right, however far apart, in
@@ -314,7 +326,7 @@ pub fn Meter.moved(self, from: Moment, to: Moment) -> Range {
   end = @readings_through(to)
   if first == end { return @moved_unread(first, from, to) }
 
-  proof if @is_counted(from, to) { counted_steps_add_up(self, first, end - 1) }
+  proof if @is_counted(from, to) { counted_range_is_no_wider(self, first, end - 1) }
 
   @moved_unread(first, from, @readings[first].at)
     .plus(@moved_between(first, end - 1))
@@ -351,8 +363,11 @@ fn Meter.moved_between(self, first: Int, last: Int) -> Range {
       result.holds(truth.moved(@readings[first].at, @readings[last].at))
     }
   } by {
-    advances_cover(self, truth, first, last)
+    range_holds(self, truth, first, last, last)
   }
+
+  claim result.low == @least_between(first, last) and result.high == @most_between(first, last)
+  claim is_far_from_overflow(result)
 
   (earlier, later) = (@handovers[first], @handovers[last])
   error = later.error - earlier.error + end_error(@retimed, first) + end_error(@retimed, last)
@@ -370,7 +385,17 @@ fn Meter.moved_unread(self, next: Int, from: Moment, to: Moment) -> Range {
   proved require @is_unread(next, from, to)
   claim every truth: Truth {
     if @admits(truth) { result.holds(truth.moved(from, to)) }
+  } by {
+    steps_are_possible(self, truth)
+    prove @keeps_to_top_flow(truth, from, to)
+    if 0 < next < @readings.size {
+      prove @keeps_to_top_flow(truth, @readings[next - 1].at, from)
+      prove @keeps_to_top_flow(truth, to, @readings[next].at)
+    }
   }
+
+  claim 0 <= result.low and result.high <= @most_unread(next, from, to)
+  claim is_far_from_overflow(result)
 
   if from == to { return Range { low: 0, high: 0 } }
 
@@ -400,7 +425,8 @@ fn Meter.flat_out(self, next: Int, from: Moment, to: Moment) -> Nanolitres {
 
 // Whether any locks are to be used in the stretch that comes just before the reading `next`.
 fn Meter.has_locks_before(self, next: Int) -> Bool {
-  not (@locks.items.is_empty() or (@steps.get(next - 1) is some(step) and step.is_set_aside()))
+  not (@locks.items.is_empty()
+    or (next > 0 and @steps.get(next - 1) is some(step) and step.is_set_aside()))
 }
 
 // Whether a stretch lies between the reading `next` and the one before it.

@@ -83,7 +83,9 @@ pub data Advance { least: Count, most: Count }
 pub type Count = i128 where -(1 << 100) <= it <= 1 << 100
 
 pub fn Step.advance(self, pump: Pump, from: Reading, to: Reading) -> Advance {
-  claim if @fits(pump, from, to) { covers(result.least, result.most, pump, from, to) }
+  claim if @fits(pump, from, to) or @is_set_aside() {
+    covers(result.least, result.most, pump, from, to)
+  }
 
   change = i128(to.total.units) - from.total.units
   error = i128(from.error.units) + to.error.units

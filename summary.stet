@@ -6,6 +6,7 @@ import ./estimates { is_undipped_in, never_gains }
 import ./findings { Direction, Finding, certain }
 import ./flags { Flag, has_doubt, has_doubtful_dip, is_beyond_doubt }
 import ./ledger { Ledger, Truth, nothing_flows_back }
+import ./locks { clock_keeps_pace }
 
 // An estimate is none if the records around it contradict each other.
 pub data Summary {
@@ -244,6 +245,17 @@ fn flags_in(ledger: Ledger, start: Moment?, end: Moment?) -> List<Flag> {
   }
 
   claim every flag in result { flag.is_true_of(ledger) }
+
+  // The first dip and the last are the furthest from any reading, in unlocked time too.
+  prove every item in ledger.meters {
+    every one: Moment {
+      every other: Moment {
+        one > other or item.locks.clock(one) <= item.locks.clock(other)
+      }
+    }
+  } by {
+    clock_keeps_pace(item.locks, one, other)
+  }
 
   flags.find(ledger).filter(flag => overlaps(flag.from, flag.to, start, end))
 }

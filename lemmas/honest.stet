@@ -147,30 +147,56 @@ proof fn the_first_have_arrived(items: [Delivery], volumes: [Int], micros: Int, 
 }
 
 proof fn meter_is_admitted(item: meter.Meter, truth: meter.Truth, counts: [Int]) {
-  require is_honest_meter(item.pump, item.readings, truth, counts)
+  require is_honest_meter(item.pump, item.locks.items, item.readings, truth, counts)
   claim item.admits(truth)
 
+  clock_is_right(item.locks)
   prove every last in 0..item.readings.size {
     every first in 0..last { item.readings_agree(truth, first, last) }
   } by {
-    steps_add_up(item.pump, item.readings, truth, counts, first, last)
+    if item.is_one_meter(first, last) {
+      steps_add_up(item.pump, item.locks.items, item.readings, truth, counts, first, last)
+    }
   }
 }
 
 proof fn steps_add_up(
   pump: Pump,
+  locks: [Lock],
   readings: [Reading],
   truth: meter.Truth,
   counts: [Int],
   first: Int,
   last: Int,
 ) {
-  require is_honest_meter(pump, readings, truth, counts), 0 <= first <= last < readings.size
+  require is_honest_meter(pump, locks, readings, truth, counts), 0 <= first <= last < readings.size
+  require every at in first + 1..=last { not readings[at].is_replacement }
 
   spec (from, to) = (readings[first].at, readings[last].at)
-  claim is_honest_step(pump, from, to, truth.moved(from, to), counts[last] - counts[first])
+  claim is_honest_step(pump, locks, from, to, truth.moved(from, to), counts[last] - counts[first])
 
   decreases last - first
 
-  if first < last { steps_add_up(pump, readings, truth, counts, first, last - 1) }
+  if first < last {
+    steps_add_up(pump, locks, readings, truth, counts, first, last - 1)
+  }
+}
+
+pub proof fn clock_is_right(log: Locks) {
+  claim every moment: Moment {
+    log.clock(moment).micros() == unlocked_by(log.items, moment.micros())
+  } by {
+    clock_is_right_at(log, moment)
+  }
+}
+
+proof fn clock_is_right_at(log: Locks, moment: Moment) {
+  claim log.clock(moment).micros() == unlocked_by(log.items, moment.micros())
+
+  decreases moment.micros() + (1 << 59)
+
+  if moment.micros() > -(1 << 59) {
+    clock_is_right_at(log, moment - 1us)
+    clock_ticks(log, moment - 1us, moment)
+  }
 }

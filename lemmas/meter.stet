@@ -1,8 +1,119 @@
 part of meter
 
+// Whether three such ranges can be added up.
+spec fn is_far_from_overflow(range: Range) -> Bool {
+  -(1 << 124) <= range.low <= 1 << 124 and -(1 << 124) <= range.high <= 1 << 124
+}
+
+// The ends of the range that `moved_between` gives, in exact numbers.
+spec fn Meter.least_between(self, first: Int, last: Int) -> Int {
+  require 0 <= first <= last < @readings.size
+
+  (@advances[last].least - @advances[first].least - @error_between(first, last))
+    * (million - @pump.drift.units)
+}
+
+spec fn Meter.most_between(self, first: Int, last: Int) -> Int {
+  require 0 <= first <= last < @readings.size
+
+  (@advances[last].most - @advances[first].most + @error_between(first, last))
+      * (million + @pump.drift.units)
+    + @handovers[last].unmetered
+    - @handovers[first].unmetered
+}
+
+spec fn Meter.error_between(self, first: Int, last: Int) -> Int {
+  require 0 <= first <= last < @readings.size
+
+  @handovers[last].error
+    - @handovers[first].error
+    + end_error(@retimed, first)
+    + end_error(@retimed, last)
+}
+
+// The range is the sum of each meter's own, and of the stretches between. It looks back from `at`
+// for the start of the last meter.
+proof fn range_holds(meter: Meter, truth: Truth, first: Int, at: Int, last: Int) {
+  require meter.admits(truth), 0 <= first <= at <= last < meter.readings.size
+  require meter.is_one_meter(at, last)
+
+  spec moved = truth.moved(meter.readings[first].at, meter.readings[last].at)
+  claim meter.least_between(first, last) <= moved <= meter.most_between(first, last)
+
+  decreases at - first
+
+  if at == first {
+    one_range_holds(meter, truth, first, last)
+  } else if meter.readings[at].is_replacement {
+    range_holds(meter, truth, first, at - 1, at - 1)
+    prove meter.keeps_to_top_flow(truth, meter.readings[at - 1].at, meter.readings[at].at)
+    one_range_holds(meter, truth, at, last)
+    ranges_add_up(meter, first, at, last)
+  } else {
+    range_holds(meter, truth, first, at - 1, last)
+  }
+}
+
+proof fn ranges_add_up(meter: Meter, first: Int, at: Int, last: Int) {
+  require 0 <= first < at <= last < meter.readings.size, meter.readings[at].is_replacement
+  claim meter.least_between(first, last)
+    == meter.least_between(first, at - 1) + meter.least_between(at, last)
+  claim meter.most_between(first, last)
+    == meter.most_between(first, at - 1)
+      + meter.pump.flat_out(meter.retimed[at - 1].at, meter.retimed[at].at)
+      + meter.most_between(at, last)
+
+  prove meter.steps[at - 1] is :replaced
+  prove meter.error_between(first, last)
+    == meter.error_between(first, at - 1) + meter.error_between(at, last)
+}
+
+proof fn one_range_holds(meter: Meter, truth: Truth, first: Int, last: Int) {
+  require meter.admits(truth), 0 <= first <= last < meter.readings.size
+  require meter.is_one_meter(first, last)
+
+  spec moved = truth.moved(meter.readings[first].at, meter.readings[last].at)
+  claim meter.least_between(first, last) <= moved <= meter.most_between(first, last)
+
+  if first < last {
+    advances_cover(meter, truth, first, last)
+    only_end_errors_count(meter, first, last)
+    prove meter.readings_agree(truth, first, last)
+  }
+}
+
+proof fn only_end_errors_count(meter: Meter, first: Int, last: Int) {
+  require 0 <= first < last < meter.readings.size, meter.is_one_meter(first, last)
+  claim meter.error_between(first, last) == meter.error_at_ends(first, last)
+  claim meter.handovers[last].unmetered == meter.handovers[first].unmetered
+
+  decreases last - first
+
+  if first < last - 1 { only_end_errors_count(meter, first, last - 1) }
+}
+
+proof fn counted_range_is_no_wider(meter: Meter, first: Int, last: Int) {
+  require 0 <= first <= last < meter.readings.size
+  require every at in first..last { meter.steps[at] is :counted(_) }
+
+  spec (count, error) = (meter.count(first, last), meter.error_at_ends(first, last))
+  claim meter.least_between(first, last) >= (count - error) * (million - meter.pump.drift.units)
+  claim meter.most_between(first, last) <= (count + error) * (million + meter.pump.drift.units)
+
+  counted_steps_add_up(meter, first, last)
+  if first < last {
+    prove every at in first + 1..=last { not meter.readings[at].is_replacement } by {
+      prove meter.steps[at - 1] is :counted(_)
+    }
+
+    only_end_errors_count(meter, first, last)
+  }
+}
+
 // The true advance between two readings is within the difference of their running advances.
 proof fn advances_cover(meter: Meter, truth: Truth, first: Int, last: Int) {
   require meter.admits(truth), 0 <= first <= last < meter.readings.size
+  require meter.is_one_meter(first, last)
 
   spec count = meter.readings[last].total.units
     - meter.readings[first].total.units
@@ -20,6 +131,7 @@ proof fn advances_cover(meter: Meter, truth: Truth, first: Int, last: Int) {
 
 proof fn step_covers(meter: Meter, truth: Truth, at: Int) {
   require meter.admits(truth), 0 <= at < meter.steps.size
+  require not meter.readings[at + 1].is_replacement
 
   spec from = meter.retimed[at]
   spec to = meter.retimed[at + 1]
@@ -29,7 +141,32 @@ proof fn step_covers(meter: Meter, truth: Truth, at: Int) {
   claim count <= meter.advances[at + 1].most - meter.advances[at].most
 
   steps_are_possible(meter, truth)
-  turns_are_bounded(meter.pump, from, to, turns)
+  step_is_explained(meter, truth, at)
+}
+
+proof fn step_is_explained(meter: Meter, truth: Truth, at: Int) {
+  require meter.admits(truth), 0 <= at < meter.steps.size
+  require not meter.readings[at + 1].is_replacement
+
+  spec turns = truth.turns[at + 1] - truth.turns[at]
+  claim meter.pump.could_turn(meter.retimed[at], meter.retimed[at + 1], turns)
+  claim i128.min_value() <= turns <= i128.max_value()
+
+  true_turns_fit(meter, truth, at, at + 1)
+  turns_are_bounded(meter.pump, meter.retimed[at], meter.retimed[at + 1], turns)
+}
+
+proof fn true_turns_fit(meter: Meter, truth: Truth, first: Int, last: Int) {
+  require meter.admits(truth), 0 <= first < last < meter.readings.size
+  require meter.is_one_meter(first, last)
+  claim meter.pump.could_turn(
+    meter.retimed[first],
+    meter.retimed[last],
+    truth.turns[last] - truth.turns[first],
+  )
+
+  prove meter.readings_agree(truth, first, last)
+  prove meter.keeps_to_top_flow(truth, meter.readings[first].at, meter.readings[last].at)
 }
 
 // A pump that kept to its bounds has no step set aside.
@@ -38,8 +175,7 @@ pub proof fn steps_are_possible(meter: Meter, truth: Truth) {
   claim every step in meter.steps { step is :counted(_) | :ambiguous(_) | :replaced }
 
   prove every at, step in meter.steps { step is not :impossible } by {
-    spec turns = truth.turns[at + 1] - truth.turns[at]
-    turns_are_bounded(meter.pump, meter.retimed[at], meter.retimed[at + 1], turns)
+    if not meter.readings[at + 1].is_replacement { step_is_explained(meter, truth, at) }
   }
 
   prove every last in 0..meter.readings.size {
@@ -55,7 +191,11 @@ proof fn true_readings_agree(meter: Meter, truth: Truth, first: Int, last: Int) 
 
   if contradict(meter.pump, meter.retimed, first, last) {
     only_turns_are_true(meter, truth, first, last)
-    prove meter.readings_agree(truth, first, last)
+    prove every at in first + 1..=last { not meter.readings[at].is_replacement } by {
+      prove only_turns(meter.pump, meter.retimed, at - 1) is not none
+    }
+
+    true_turns_fit(meter, truth, first, last)
   }
 }
 
@@ -70,8 +210,7 @@ proof fn only_turns_are_true(meter: Meter, truth: Truth, first: Int, last: Int) 
 
   if first < last {
     only_turns_are_true(meter, truth, first, last - 1)
-    spec turns = truth.turns[last] - truth.turns[last - 1]
-    turns_are_bounded(meter.pump, meter.retimed[last - 1], meter.retimed[last], turns)
+    step_is_explained(meter, truth, last - 1)
   }
 }
 
