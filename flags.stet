@@ -3,7 +3,7 @@ pub module
 
 import ./ledger { Ledger }
 import ./locks { clock_keeps_pace }
-import ./meter { Meter }
+import ./meter { Meter, counted_readings_had_time }
 import ./pump { Turns }
 
 pub type Reason =
@@ -65,6 +65,28 @@ pub fn find(ledger: Ledger) -> List<Flag> {
 
   flags.append(dip_flags(ledger))
   flags.sorted_by(flag => flag.from)
+}
+
+// If a meter surely counted more than its locks leave time for, there's a doubt between the two
+// readings that show it, however far apart they are.
+pub proof fn broken_lock_is_doubted(ledger: Ledger, meter: Meter, first: Int, last: Int) {
+  require ledger.meters.has(meter), 0 <= first < last < meter.readings.size
+  require every at in first + 1..=last { not meter.readings[at].is_replacement }
+
+  spec (from, to) = (meter.readings[first], meter.readings[last])
+  spec unlocked = meter.locks.unlocked(from.at, to.at).micros()
+
+  require meter.pump.sixty_times_least_moved(from, to) > meter.pump.top_flow.units * unlocked
+
+  claim if find(ledger) returns flags {
+    any at in first..last {
+      has_doubt(flags, meter.readings[at].at, meter.readings[at + 1].at)
+    }
+  }
+
+  if every at in first..last { meter.steps[at] is :counted(_) } {
+    counted_readings_had_time(meter, first, last)
+  }
 }
 
 // Whether a step is counted, or is a replacement with at most 30 unlocked minutes.

@@ -7,7 +7,7 @@ import ./amounts { Nanolitres, Range, million }
 import ./contradictions { contradict, is_contradicted, only_turns, turns_by }
 import ./handovers { Handover, end_error }
 import ./locks { Lock, Locks }
-import ./pump { Pump, Reading, turns_are_bounded }
+import ./pump { Pump, Reading, least_is_within_reach, turns_are_bounded }
 import ./steps { Advance, Step, covers, judge, sets_aside_neighbours }
 
 // A meter can't show its rollover value or more, so that value or the reading is wrong.
@@ -38,6 +38,8 @@ pub type Meter {
     (step is :contradicted) == is_contradicted(@pump, @retimed, at)
   }
   claim sets_aside_neighbours(@steps)
+  // So no rollover is ever counted from one meter to the next.
+  claim every at, step in @steps { (step is :replaced) == @readings[at + 1].is_replacement }
   claim handovers.are_totals(@handovers, @pump, @retimed)
   claim every at, step in @steps {
     if step is :counted(turns) {

@@ -68,6 +68,13 @@ pub spec fn Pump.could_turn(self, from: Reading, to: Reading, turns: Int) -> Boo
     and 60 * (count - error) * (million - @drift.units) <= @sixty_times_flat_out(from.at, to.at)
 }
 
+// The least fuel that two readings of one meter could stand for, with any count of rollovers.
+pub spec fn Pump.sixty_times_least_moved(self, from: Reading, to: Reading) -> Int {
+  error = from.error.units + to.error.units
+  count = (to.total.units - from.total.units + error).floor_mod(@rollover.units) - error
+  60 * (count - error) * (million - @drift.units)
+}
+
 // Returns none if no count of rollovers explains the readings.
 pub fn Pump.turns(self, from: Reading, to: Reading) -> Turns? {
   claim every turns: i128 {

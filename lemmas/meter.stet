@@ -214,6 +214,23 @@ proof fn only_turns_are_true(meter: Meter, truth: Truth, first: Int, last: Int) 
   }
 }
 
+pub proof fn counted_readings_had_time(meter: Meter, first: Int, last: Int) {
+  require 0 <= first < last < meter.readings.size
+  require every at in first..last { meter.steps[at] is :counted(_) }
+
+  spec (from, to) = (meter.readings[first], meter.readings[last])
+  claim meter.pump.sixty_times_least_moved(from, to)
+    <= meter.pump.top_flow.units * meter.locks.unlocked(from.at, to.at).micros()
+
+  counted_readings_agree(meter, first, last)
+  least_is_within_reach(
+    meter.pump,
+    meter.retimed[first],
+    meter.retimed[last],
+    meter.turns(first, last),
+  )
+}
+
 proof fn counted_turns_add_up(meter: Meter, first: Int, last: Int) {
   require 0 <= first <= last < meter.readings.size
   require every at in first..last { meter.steps[at] is :counted(_) }
