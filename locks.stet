@@ -58,6 +58,8 @@ fn joined(sorted: [Lock]) -> List<Lock> {
   var kept = List<Lock>()
   for at, lock in sorted {
     invariant every each_lock in kept { at > 0 and each_lock.from <= sorted[at - 1].from }
+
+    // Joining locks neither adds locked time nor loses any.
     invariant every micros: Int { is_locked(kept, micros) == is_locked(sorted[..at], micros) }
 
     if kept.last() is some(last) and lock.from <= last.until {
@@ -77,9 +79,6 @@ fn Locks.of_joined(take items: List<Lock>) -> Locks {
   var stops = List<Moment>()
   for at, lock in items {
     invariant every done, stop in stops { stop <= items[done].from }
-    invariant every done in 1..at {
-      stops[done] - stops[done - 1] == items[done].from - items[done - 1].until
-    }
 
     stops.push(if at == 0 { lock.from } else { stops[at - 1] + (lock.from - items[at - 1].until) })
   }
@@ -119,6 +118,8 @@ pub proof fn clock_keeps_pace(locks: Locks, from: Moment, to: Moment) {
 
   if from < to {
     clock_keeps_pace(locks, from, to - 1us)
+
+    // The last microsecond adds one or none.
     clock_ticks(locks, to - 1us, to)
   }
 }

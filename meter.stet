@@ -79,10 +79,6 @@ pub fn Meter.new(take pump: Pump, unsorted: [Reading], locked: [Lock] = []) -> M
   }
 
   sorted = in_order(unsorted)
-  prove every moment: Moment {
-    replacements_at(sorted, moment) == replacements_at(unsorted, moment)
-  }
-
   if replaced_twice_at(sorted) is some(at) { fail ReplacedTwice { pump: pump.name, at } }
 
   readings = combined(pump, sorted)

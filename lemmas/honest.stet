@@ -197,6 +197,8 @@ proof fn clock_is_right_at(log: Locks, moment: Moment) {
 
   if moment.micros() > -(1 << 59) {
     clock_is_right_at(log, moment - 1us)
+
+    // Both go up by one in just the same microseconds.
     clock_ticks(log, moment - 1us, moment)
   }
 }

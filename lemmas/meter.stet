@@ -43,6 +43,7 @@ proof fn range_holds(meter: Meter, truth: Truth, first: Int, at: Int, last: Int)
   decreases at - first
 
   if at == first {
+    // There's just one meter.
     one_range_holds(meter, truth, first, last)
   } else if meter.readings[at].is_replacement {
     range_holds(meter, truth, first, at - 1, at - 1)
@@ -62,10 +63,6 @@ proof fn ranges_add_up(meter: Meter, first: Int, at: Int, last: Int) {
     == meter.most_between(first, at - 1)
       + meter.pump.flat_out(meter.retimed[at - 1].at, meter.retimed[at].at)
       + meter.most_between(at, last)
-
-  prove meter.steps[at - 1] is :replaced
-  prove meter.error_between(first, last)
-    == meter.error_between(first, at - 1) + meter.error_between(at, last)
 }
 
 proof fn one_range_holds(meter: Meter, truth: Truth, first: Int, last: Int) {
@@ -101,13 +98,7 @@ proof fn counted_range_is_no_wider(meter: Meter, first: Int, last: Int) {
   claim meter.most_between(first, last) <= (count + error) * (million + meter.pump.drift.units)
 
   counted_steps_add_up(meter, first, last)
-  if first < last {
-    prove every at in first + 1..=last { not meter.readings[at].is_replacement } by {
-      prove meter.steps[at - 1] is :counted(_)
-    }
-
-    only_end_errors_count(meter, first, last)
-  }
+  if first < last { only_end_errors_count(meter, first, last) }
 }
 
 // The true advance between two readings is within the difference of their running advances.
