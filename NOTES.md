@@ -1,13 +1,20 @@
 # Notes
 
 ## Open questions
-- **Should a replacement's reading errors widen a period that uses none of that meter's count?** I
-  took it that they shouldn't, by rule 5. So a period that ends at a replacement leaves out the new
-  meter's error, and one that starts at the old meter's last reading leaves out that one's.
+- **Should a figure be counted if the pump can't have done it?** I took it that rules 3, 4 and 11
+  come first. A figure that needs more fuel than the pump had time to move, or that makes the meter run
+  backward, gives an impossible step. A reading may be what's wrong, so its neighbours are set aside.
+- **What does a figure mean if a reading's error reaches across the meter's zero?** I took it to go by
+  the values as they're written, so 97,000 to a rough 10 is one rollover, even if the meter really
+  stood at 99,990. That leaves two rare cases where a true figure has two meanings. By rules 2 and 4 I
+  cover both, so the step is still ambiguous if the pump could have done either:
+  - A figure of 0, from 50 to a rough 99,950. The meter may have stood still, or gone nearly round.
+  - Readings at one time that lie either side of zero. The next figure may count from any of them, and
+    a figure that's on several of them may count to any of those.
 
 ## Rules that must always hold
-1. If my locks and replacements are true and my measurements within their bounds, the true stock is
-   inside the range that I'm given, and no step is called impossible.
+1. If my locks, replacements and figures of rollovers are true and my measurements within their
+   bounds, the true stock is inside the range that I'm given, and no step is called impossible.
 2. So is the true loss, over any period. I'm never told of a loss that didn't happen.
 3. A rollover is only counted if the pump could have moved that much fuel in the unlocked time,
    and never from one meter to its replacement.
@@ -22,6 +29,7 @@
    Readings within their bounds are never said to contradict each other.
 10. I'm never given a stock away from a dip during a gain that the log shows.
 11. If a meter surely counted more than its locks leave time for, there's a `CHECK`.
+12. An empty `rollovers` cell says nothing, so a log with no figures is judged by its readings alone.
 
 ## Other rules
 - Fuel can go missing at any rate, but is taken to enter only by a logged delivery. Estimates at the
@@ -33,7 +41,13 @@
 - Only two dips show a loss, so a delivery that can't fit in the tank isn't one until the next dip.
 - Automatic gauges aren't a goal: thousands of dips between two meter readings may be slow.
 - The dips never settle an ambiguous meter reading. The ranges cover every count of rollovers that
-  the pump could have made.
+  the pump could have made, and that my figure allows if I gave one.
+- A figure says how often the meter rolled over since the last earlier time that it was read. The
+  step's count is that line's value, less the previous reading, plus that many rollovers. Repeating it
+  at one time adds nothing, and with no earlier reading it has no effect.
+- A figure only rules out its own step's other explanations. That step can still be contradicted, or
+  set aside for its neighbour.
+- A step with one rollover is noted as `the meter rolled over`, and one with more says how many times.
 - Times are taken as exact, and a delivery as arriving all at once. Temperature isn't corrected for,
   so its effect has to be inside the error bounds.
 - A percentage is a share of the recorded figure, and is at most 50.
@@ -64,7 +78,9 @@
   single time, a lock has to take in that time, which it does at either of its ends too. Otherwise
   dips at one time get a note, and dips at more get a `CHECK`.
 - Readings of different meters are never compared or combined. The error in the old one's last
-  reading and in the new one's first both count, each as part of its own meter's count.
+  reading and in the new one's first both count, each as part of its own meter's count. So a period
+  that ends at a replacement leaves out the new meter's error, and one that starts at the old meter's
+  last reading leaves out that one's.
 - Between those two readings the pump may have done anything up to its top flow while unlocked. That
   stretch gets a note, or a `CHECK` if it has more than 30 unlocked minutes. It keeps its line and its
   locks beside an impossible step, and sets no other step aside.
@@ -90,3 +106,5 @@
 - So is a lock with a value, an error, an unknown pump, or an `until` that's missing, malformed or not
   after its time, and an `until` on any other line. A replacement is refused if a reading would be, or
   if it's the second for that pump at that time.
+- A figure is refused if it isn't a whole number from 0 to 1,000,000, isn't on a `meter` line, or
+  differs from another for that pump at that time, in any of the logs.
