@@ -4,70 +4,88 @@
 part lemmas/contradictions
 
 import ./amounts { million }
+import ./figures { Figure, explains, explanations, figure_at }
 import ./pump { Pump, Reading, Turns }
 
+// Returns the counts of rollovers that explain a step, judged alone.
+pub fn step_turns(pump: Pump, readings: [Reading], figures: [Figure?], at: Int) -> Turns? {
+  explanations(pump, readings[at], readings[at + 1], figure_at(figures, at))
+}
+
 // The count of rollovers that explains a step, judged alone, if there's just one.
-pub spec fn only_turns(pump: Pump, readings: [Reading], at: Int) -> i128? {
+pub spec fn only_turns(pump: Pump, readings: [Reading], figures: [Figure?], at: Int) -> i128? {
   if not (0 <= at < readings.size - 1) { return none }
-  turns = try pump.turns(readings[at], readings[at + 1])
+  turns = try step_turns(pump, readings, figures, at)
   if turns.fewest == turns.most { turns.fewest } else { none }
 }
 
 // The total of those counts, from the first reading to another.
-pub spec fn turns_by(pump: Pump, readings: [Reading], at: Int) -> Int {
+pub spec fn turns_by(pump: Pump, readings: [Reading], figures: [Figure?], at: Int) -> Int {
   if at <= 0 { return 0 }
-  turns_by(pump, readings, at - 1) + (only_turns(pump, readings, at - 1) else 0)
+  turns_by(pump, readings, figures, at - 1) + (only_turns(pump, readings, figures, at - 1) else 0)
 }
 
 // Whether each step between two readings has just one explanation, and with those rollovers put
 // back the meter ran backward, or counted more than the pump had time to move.
-pub spec fn contradict(pump: Pump, readings: [Reading], first: Int, last: Int) -> Bool {
-  turns = turns_by(pump, readings, last) - turns_by(pump, readings, first)
+pub spec fn contradict(
+  pump: Pump,
+  readings: [Reading],
+  figures: [Figure?],
+  first: Int,
+  last: Int,
+) -> Bool {
+  turns = turns_by(pump, readings, figures, last) - turns_by(pump, readings, figures, first)
   0 <= first < last < readings.size
-    and (every at in first..last { only_turns(pump, readings, at) is not none })
+    and (every at in first..last { only_turns(pump, readings, figures, at) is not none })
     and not pump.could_turn(readings[first], readings[last], turns)
 }
 
 // Whether two readings contradict each other, and no closer pair within them does.
-pub spec fn are_closest(pump: Pump, readings: [Reading], first: Int, last: Int) -> Bool {
-  contradict(pump, readings, first, last) and every to in first..=last {
+pub spec fn are_closest(
+  pump: Pump,
+  readings: [Reading],
+  figures: [Figure?],
+  first: Int,
+  last: Int,
+) -> Bool {
+  contradict(pump, readings, figures, first, last) and every to in first..=last {
     every from in first..to {
-      (from == first and to == last) or not contradict(pump, readings, from, to)
+      (from == first and to == last) or not contradict(pump, readings, figures, from, to)
     }
   }
 }
 
 // Whether a step lies between such a pair.
-pub spec fn is_contradicted(pump: Pump, readings: [Reading], at: Int) -> Bool {
+pub spec fn is_contradicted(pump: Pump, readings: [Reading], figures: [Figure?], at: Int) -> Bool {
   any last in at + 1..readings.size {
-    any first in 0..=at { are_closest(pump, readings, first, last) }
+    any first in 0..=at { are_closest(pump, readings, figures, first, last) }
   }
 }
 
-spec fn are_turns_of(turns: [Turns?], pump: Pump, readings: [Reading]) -> Bool {
+spec fn are_turns_of(turns: [Turns?], pump: Pump, readings: [Reading], figures: [Figure?]) -> Bool {
   turns.size == max(readings.size - 1, 0)
-    and every at, found in turns { found == pump.turns(readings[at], readings[at + 1]) }
+    and every at, found in turns { found == step_turns(pump, readings, figures, at) }
 }
 
 // Returns whether each step is contradicted. `turns` has what explains each step alone.
-pub fn find(pump: Pump, readings: [Reading], turns: [Turns?]) -> List<Bool> {
-  proved require are_turns_of(turns, pump, readings)
+pub fn find(pump: Pump, readings: [Reading], figures: [Figure?], turns: [Turns?]) -> List<Bool> {
+  proved require are_turns_of(turns, pump, readings, figures)
   claim result.size == turns.size
-  claim every at, is_found in result { is_found == is_contradicted(pump, readings, at) }
+  claim every at, is_found in result { is_found == is_contradicted(pump, readings, figures, at) }
 
   // A pair that starts before `start` has the last closest pair within it.
   var found = List<Bool>(), start = 0
-  for last, first in latest_contradicted(pump, readings, turns) {
+  for last, first in latest_contradicted(pump, readings, figures, turns) {
     invariant 0 <= start <= found.size <= max(last - 1, 0)
-    invariant start == 0 or contradict(pump, readings, start - 1, found.size)
+    invariant start == 0 or contradict(pump, readings, figures, start - 1, found.size)
     invariant every to in 0..last {
-      every from in start..to { not contradict(pump, readings, from, to) }
+      every from in start..to { not contradict(pump, readings, figures, from, to) }
     }
 
     // Of the pairs that end here only the shortest can be closest, and it is unless it holds
     // another.
     prove every from in 0..last {
-      are_closest(pump, readings, from, last) == (from == first and first >= start)
+      are_closest(pump, readings, figures, from, last) == (from == first and first >= start)
     }
 
     if first < start { continue }
@@ -87,20 +105,28 @@ data Bounds { low: i128, high: i128 }
 //
 // Two totals can never fall: what the meter has counted, and the slack by which that trails a pump
 // that always runs flat out. Two readings contradict each other just if they show that one did.
-fn latest_contradicted(pump: Pump, readings: [Reading], turns: [Turns?]) -> List<Int> {
-  proved require are_turns_of(turns, pump, readings)
+fn latest_contradicted(
+  pump: Pump,
+  readings: [Reading],
+  figures: [Figure?],
+  turns: [Turns?],
+) -> List<Int> {
+  proved require are_turns_of(turns, pump, readings, figures)
   claim result.size == readings.size
-  claim every last, first in result { first == -1 or contradict(pump, readings, first, last) }
   claim every last, first in result {
-    every later in first + 1..last { not contradict(pump, readings, later, last) }
+    first == -1 or contradict(pump, readings, figures, first, last)
   }
 
-  runs = runs_of(pump, readings, turns)
+  claim every last, first in result {
+    every later in first + 1..last { not contradict(pump, readings, figures, later, last) }
+  }
+
+  runs = runs_of(pump, readings, figures, turns)
   counts = List.filled_by(readings.size, at => count(pump, readings[at], runs[at].turns))
   slacks = List.filled_by(readings.size, at => slack(pump, readings[at].at, counts[at]))
   prove every last in 0..readings.size {
     every first in 0..last {
-      contradict(pump, readings, first, last)
+      contradict(pump, readings, figures, first, last)
         == (first >= runs[last].start
           and (counts[first].low > counts[last].high or slacks[first].low > slacks[last].high))
     }
@@ -133,14 +159,14 @@ fn slack(pump: Pump, at: Moment, counted: Bounds) -> Bounds {
 // total of all such steps' rollovers.
 data Run { start: Int, turns: i128 }
 
-fn runs_of(pump: Pump, readings: [Reading], turns: [Turns?]) -> List<Run> {
-  proved require are_turns_of(turns, pump, readings)
+fn runs_of(pump: Pump, readings: [Reading], figures: [Figure?], turns: [Turns?]) -> List<Run> {
+  proved require are_turns_of(turns, pump, readings, figures)
   claim result.size == turns.size + 1
   claim every last, run in result {
     0 <= run.start <= last
-      and run.turns == turns_by(pump, readings, last)
-      and only_turns(pump, readings, run.start - 1) is none
-      and every at in run.start..last { only_turns(pump, readings, at) is not none }
+      and run.turns == turns_by(pump, readings, figures, last)
+      and only_turns(pump, readings, figures, run.start - 1) is none
+      and every at in run.start..last { only_turns(pump, readings, figures, at) is not none }
   }
 
   var runs: List<Run> = [Run { start: 0, turns: 0 }]

@@ -33,9 +33,9 @@ pub type Meter {
   claim every at, reading in @readings { @locks_begun[at] == @locks.begun_by(reading.at) }
   claim every at, reading in @readings { @retimed[at] == @locks.retime(reading) }
   claim @steps.size == max(@readings.size - 1, 0) and @advances.size == @steps.size + 1
-  claim every at, step in @steps { step.fits(@pump, @retimed[at], @retimed[at + 1]) }
+  claim every at, step in @steps { step.fits(@pump, @retimed[at], @retimed[at + 1], none) }
   claim every at, step in @steps {
-    (step is :contradicted) == is_contradicted(@pump, @retimed, at)
+    (step is :contradicted) == is_contradicted(@pump, @retimed, [], at)
   }
   claim sets_aside_neighbours(@steps)
   // So no rollover is ever counted from one meter to the next.
@@ -59,6 +59,7 @@ pub type Meter {
       @pump,
       if step.is_set_aside() { @readings[at] } else { @retimed[at] },
       if step.is_set_aside() { @readings[at + 1] } else { @retimed[at + 1] },
+      none,
     )
   }
 
@@ -211,8 +212,8 @@ pub proof fn counted_readings_agree(meter: Meter, first: Int, last: Int) {
   claim meter.pump.could_turn(meter.retimed[first], meter.retimed[last], meter.turns(first, last))
 
   counted_turns_add_up(meter, first, last)
-  if contradict(meter.pump, meter.retimed, first, last) {
-    contradictions.has_contradicted_step(meter.pump, meter.retimed, first, last)
+  if contradict(meter.pump, meter.retimed, [], first, last) {
+    contradictions.has_contradicted_step(meter.pump, meter.retimed, [], first, last)
   }
 }
 

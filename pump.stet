@@ -15,6 +15,8 @@ pub data Pump {
   drift: Percent = 0,
 }
 
+pub type Rollovers = Int where 0 <= it <= 1_000_000
+
 // A meter's running total. `error` bounds the reading alone, such as a last digit that's left off.
 pub data Reading {
   at: Moment,

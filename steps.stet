@@ -1,7 +1,8 @@
 // Judges the step from each reading of a meter to the next.
 pub module
 
-import ./contradictions { is_contradicted }
+import ./contradictions { is_contradicted, step_turns }
+import ./figures { Figure, explains, figure_at }
 import ./pump { Pump, Reading, Turns }
 
 pub type Step =
@@ -16,18 +17,20 @@ pub type Step =
 
 // Returns the step from each reading to the next. The readings are in order, and if the pump has
 // locks, their times are those of `Locks.retime`.
-pub fn judge(pump: Pump, readings: [Reading]) -> List<Step> {
+pub fn judge(pump: Pump, readings: [Reading], figures: [Figure?] = []) -> List<Step> {
   claim result.size == max(readings.size - 1, 0)
-  claim every at, step in result { step.fits(pump, readings[at], readings[at + 1]) }
   claim every at, step in result {
-    (step is :contradicted) == is_contradicted(pump, readings, at)
+    step.fits(pump, readings[at], readings[at + 1], figure_at(figures, at))
+  }
+
+  claim every at, step in result {
+    (step is :contradicted) == is_contradicted(pump, readings, figures, at)
   }
 
   claim sets_aside_neighbours(result)
 
-  turns =
-    List.filled_by(max(readings.size - 1, 0), at => pump.turns(readings[at], readings[at + 1]))
-  contradicted = contradictions.find(pump, readings, turns)
+  turns = List.filled_by(max(readings.size - 1, 0), at => step_turns(pump, readings, figures, at))
+  contradicted = contradictions.find(pump, readings, figures, turns)
   ruled_out = List.filled_by(
     turns.size,
     at => (turns[at] is none and not readings[at + 1].is_replacement) or contradicted[at],
@@ -46,7 +49,7 @@ fn verdict(turns: Turns?, is_beside_impossible: Bool) -> Step {
   if found.fewest == found.most { :counted(found.fewest) } else { :ambiguous(found) }
 }
 
-// Whether a step isn't used. A lock may be what's wrong with it, so its locks aren't used either.
+// Whether a step isn't used. A lock or its figure may be what's wrong, so they aren't used either.
 pub table Step.is_set_aside(self) -> Bool {
   :counted(_) or :ambiguous(_) or :replaced          => false
   :impossible or :contradicted or :beside_impossible => true
@@ -63,14 +66,17 @@ pub spec fn sets_aside_neighbours(steps: [Step]) -> Bool {
   }
 }
 
-// Whether a verdict says exactly which counts of rollovers the pump could have made.
-pub spec fn Step.fits(self, pump: Pump, from: Reading, to: Reading) -> Bool {
+// Whether a verdict says exactly which counts of rollovers the pump could have made, of those that
+// the figure allows.
+pub spec fn Step.fits(self, pump: Pump, from: Reading, to: Reading, figure: Figure?) -> Bool {
   (self is :replaced) == to.is_replacement and match self {
-    :counted(only) => every turns: i128 { pump.could_turn(from, to, turns) == (turns == only) }
-    :ambiguous(found) => found.fewest < found.most and every turns: i128 {
-      pump.could_turn(from, to, turns) == (found.fewest <= turns <= found.most)
+    :counted(only) => every turns: i128 {
+      explains(pump, from, to, figure, turns) == (turns == only)
     }
-    :impossible => every turns: i128 { not pump.could_turn(from, to, turns) }
+    :ambiguous(found) => found.fewest < found.most and every turns: i128 {
+      explains(pump, from, to, figure, turns) == (found.fewest <= turns <= found.most)
+    }
+    :impossible => every turns: i128 { not explains(pump, from, to, figure, turns) }
     :contradicted | :beside_impossible | :replaced => true
   }
 }
@@ -83,8 +89,9 @@ pub data Advance { least: Count, most: Count }
 pub type Count = i128 where -(1 << 100) <= it <= 1 << 100
 
 pub fn Step.advance(self, pump: Pump, from: Reading, to: Reading) -> Advance {
-  claim if @fits(pump, from, to) or @is_set_aside() {
-    covers(result.least, result.most, pump, from, to)
+  claim if @is_set_aside() { covers(result.least, result.most, pump, from, to, none) }
+  claim every figure: Figure? {
+    if @fits(pump, from, to, figure) { covers(result.least, result.most, pump, from, to, figure) }
   }
 
   change = i128(to.total.units) - from.total.units
@@ -104,10 +111,18 @@ pub fn Step.advance(self, pump: Pump, from: Reading, to: Reading) -> Advance {
   }
 }
 
-// Whether every advance that the pump could have made between two readings is within the bounds.
-pub spec fn covers(least: Int, most: Int, pump: Pump, from: Reading, to: Reading) -> Bool {
+// Whether every advance that the pump could have made between two readings, and that the figure
+// allows, is within the bounds.
+pub spec fn covers(
+  least: Int,
+  most: Int,
+  pump: Pump,
+  from: Reading,
+  to: Reading,
+  figure: Figure?,
+) -> Bool {
   every turns: i128 {
-    if pump.could_turn(from, to, turns) {
+    if explains(pump, from, to, figure, turns) {
       least <= to.total.units - from.total.units + turns * pump.rollover.units <= most
     }
   }

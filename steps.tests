@@ -1,4 +1,5 @@
 import ./amounts { Litres }
+import ./pump { Rollovers }
 import ./samples { straying_meter }
 
 const diesel = Pump { name: "diesel", top_flow: 50, rollover: 10_000 }
@@ -77,13 +78,55 @@ test "two readings are allowed their own error and the drift, to the millilitre"
   expect judge_hourly([(0, 1), (3750, 200), (7503.001, 2)], drifting) == contradicted
 }
 
-fn plainly_contradict(pump: Pump, readings: [Reading], first: Int, last: Int) -> Bool {
+fn figures_of(said: [Rollovers?]) -> List<Figure?> {
+  said.map(figure => figure.map(rollovers => Figure { rollovers }))
+}
+
+const short_meter = Pump { ..diesel, rollover: 1000 }
+
+test "a figure settles its own step, and no other" {
+  said = each(1..=3)
+  open: Step = :ambiguous(Turns { fewest: 0, most: 2 })
+  expect judge(short_meter, hourly([800, 900, 100, 200]), figures_of([none, said]))
+    == [open, :counted(said), open]
+}
+
+test "a figure that's too low or too high for the pump makes its step impossible" {
+  expect judge(short_meter, hourly([800, 900, 100, 200, 300]), figures_of([0, each(0, 4), 0, 0]))
+    == [:beside_impossible, :impossible, :beside_impossible, :counted(0)]
+}
+
+test "a figure of 0 is true of a meter that seems to have slipped back across zero" {
+  readings = hourly([0, 999]).map(reading => Reading { ..reading, error: 1 })
+  expect judge(Pump { ..short_meter, top_flow: 1 }, readings, figures_of([0])) == [:counted(-1)]
+  expect judge(short_meter, readings, figures_of([0]))
+    == [:ambiguous(Turns { fewest: -1, most: 0 })]
+  expect judge(short_meter, readings, figures_of([1])) == [:counted(1)]
+}
+
+test "figures that each fit can contradict each other" {
+  var readings = hourly([200, 250, 300])
+  readings[1].error = 50
+  expect judge(short_meter, readings, figures_of([3, 2])) == [:counted(3), :counted(2)]
+  expect judge(short_meter, readings, figures_of([3, 3])) == [:contradicted, :contradicted]
+}
+
+fn plainly_contradict(
+  pump: Pump,
+  readings: [Reading],
+  said: [Rollovers?],
+  first: Int,
+  last: Int,
+) -> Bool {
   (from, to) = (readings[first], readings[last])
   var count = i128(to.total.units) - from.total.units
   for at in first..last {
     turns = pump.turns(readings[at], readings[at + 1]) else return false
-    if turns.fewest != turns.most { return false }
-    count += turns.most * pump.rollover.units
+    fitting = List
+      .filled_by(Int(turns.most - turns.fewest) + 1, more => turns.fewest + more)
+      .filter(times => said[at] is none or said[at] == Rollovers(max(times, 0)))
+    [only] = fitting else return false
+    count += only * pump.rollover.units
   }
 
   error = from.error.units + to.error.units
@@ -91,11 +134,11 @@ fn plainly_contradict(pump: Pump, readings: [Reading], first: Int, last: Int) ->
 }
 
 // The slow and obvious search, which tries every pair of readings.
-fn contradicted_in_every_pair(pump: Pump, readings: [Reading]) -> Set<Int> {
+fn contradicted_in_every_pair(pump: Pump, readings: [Reading], said: [Rollovers?]) -> Set<Int> {
   var pairs = List<(Int, Int)>(), steps = Set<Int>()
   for last in 0..readings.size {
     for first in 0..last {
-      if plainly_contradict(pump, readings, first, last) { pairs.push((first, last)) }
+      if plainly_contradict(pump, readings, said, first, last) { pairs.push((first, last)) }
     }
   }
 
@@ -108,8 +151,20 @@ fn contradicted_in_every_pair(pump: Pump, readings: [Reading]) -> Set<Int> {
   steps
 }
 
-test "the contradicted steps are those found by trying every pair" (seed: u64) {
+test "the contradicted steps are those found by trying every pair" (
+  seed: u64,
+  has_figure: [Bool; 11],
+) {
   (pump, readings) = straying_meter(seed)
-  expected = contradicted_in_every_pair(pump, readings)
-  for at, step in judge(pump, readings) { expect (step is :contradicted) == expected.has(at) }
+  has_figures = each(false, true)
+  var said = List<Rollovers?>()
+  for at, is_said in has_figure {
+    guess = if readings[at].total - readings[at + 1].total > 15 { 1 } else { 0 }
+    said.push(if has_figures and is_said { guess } else { none })
+  }
+
+  expected = contradicted_in_every_pair(pump, readings, said)
+  for at, step in judge(pump, readings, figures_of(said)) {
+    expect (step is :contradicted) == expected.has(at)
+  }
 }
