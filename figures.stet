@@ -43,3 +43,92 @@ pub fn explanations(pump: Pump, from: Reading, to: Reading, figure: Figure?) -> 
   if turns.fewest > turns.most { return none }
   turns
 }
+
+// Returns a reading whose figure is on a replacement, or differs from another at its time. The
+// readings are in order of time.
+internal fn first_bad(readings: [Reading]) -> Reading? {
+  var latest: Reading? = none
+  for reading in readings {
+    if reading.rollovers is none { continue }
+    if reading.is_replacement { return reading }
+    if latest is some(other) and other.at == reading.at and other.rollovers != reading.rollovers {
+      return reading
+    }
+
+    latest = reading
+  }
+
+  none
+}
+
+// Returns the figure of each step between the readings that were kept when those given were
+// combined. Both lists are in order of time.
+internal fn of_steps(pump: Pump, kept: [Reading], given: [Reading]) -> List<Figure?> {
+  var figures = List<Figure?>(), start = 0
+  for at in 1..kept.size {
+    (from, to) = (kept[at - 1], kept[at])
+    if from.at == to.at { continue }
+
+    middle = end_of(given, start, from.at)
+    end = end_of(given, middle, to.at)
+    if between(pump, given[start..middle], from, given[middle..end], to) is some(figure) {
+      figures.grow_to(at - 1, none)
+      figures.push(figure)
+    }
+
+    start = middle
+  }
+
+  figures
+}
+
+// Returns where the readings up to a moment end. It looks onward from `start`.
+fn end_of(readings: [Reading], start: Int, moment: Moment) -> Int {
+  var end = start
+  while end < readings.size and readings[end].at <= moment { end += 1 }
+  end
+}
+
+// Returns one step's figure, from the readings that were given at each end. It may count from any
+// of the same meter's earlier ones, to any later one that it's written on.
+fn between(
+  pump: Pump,
+  earlier: [Reading],
+  from: Reading,
+  later: [Reading],
+  to: Reading,
+) -> Figure? {
+  rollovers = try later.first_where(reading => reading.rollovers is not none)?.rollovers
+  start = try shifts(pump, earlier, from, reading => reading.is_replacement == from.is_replacement)
+  end = try shifts(pump, later, to, reading => reading.rollovers is not none)
+  Figure {
+    rollovers,
+    shift: Turns { fewest: end.fewest - start.most, most: end.most - start.fewest },
+  }
+}
+
+// Returns the range of the shifts of those readings that the figure may go by.
+fn shifts(
+  pump: Pump,
+  given: [Reading],
+  kept: Reading,
+  may_go_by: pure fn(Reading) -> Bool,
+) -> Turns? {
+  var range: Turns? = none
+  for reading in given {
+    if not may_go_by(reading) { continue }
+    own = shift(pump, reading, kept)
+    so_far = range else own
+    range = Turns { fewest: min(so_far.fewest, own.fewest), most: max(so_far.most, own.most) }
+  }
+
+  range
+}
+
+// Returns the rollovers from a given reading to one that was kept for the same time. If the two
+// contradict each other, it may be either way round the meter.
+fn shift(pump: Pump, given: Reading, kept: Reading) -> Turns {
+  if given.total == kept.total { return no_shift }
+  onward = if kept.total < given.total { 1 } else { 0 }
+  pump.turns(given, kept) else Turns { fewest: onward - 1, most: onward }
+}

@@ -1,6 +1,7 @@
 // The entries of a log that a bookkeeper should know about.
 pub module
 
+import ./contradictions { step_turns }
 import ./ledger { Ledger }
 import ./locks { clock_keeps_pace }
 import ./meter { Meter, counted_readings_had_time }
@@ -229,7 +230,7 @@ fn reason_for(meter: Meter, at: Int) -> Reason? {
 }
 
 fn fits_without_locks(meter: Meter, at: Int) -> Bool {
-  meter.pump.turns(meter.readings[at], meter.readings[at + 1]) is not none
+  step_turns(meter.pump, meter.readings, meter.figures, at) is not none
 }
 
 fn unread_flags(ledger: Ledger, meter: Meter) -> List<Flag> {

@@ -5,6 +5,7 @@ part lemmas/meter
 
 import ./amounts { Nanolitres, Range, million }
 import ./contradictions { contradict, is_contradicted, only_turns, turns_by }
+import ./figures { Figure, figure_at }
 import ./handovers { Handover, end_error }
 import ./locks { Lock, Locks }
 import ./pump { Pump, Reading, least_is_within_reach, turns_are_bounded }
@@ -16,12 +17,16 @@ pub data PastRollover { pump: Text, reading: Reading }
 // Nothing says which of two new meters at one time is the one that was read next.
 pub data ReplacedTwice { pump: Text, at: Moment }
 
+// A figure of rollovers is on a new meter's first reading, or differs from another at that time.
+pub data BadFigure { pump: Text, reading: Reading }
+
 pub type Meter {
   pub readonly pump: Pump,
   pub readonly locks: Locks,
   pub readonly readings: List<Reading>,  // In order of time, and combined where they share one.
   pub readonly retimed: List<Reading>,  // The same, with the locked time taken out.
   pub readonly steps: List<Step>,  // From each reading to the next.
+  pub readonly figures: List<Figure?>,  // Those of the steps. The readings don't keep theirs.
   advances: List<Advance>,  // From the first reading to each.
   handovers: List<Handover>,  // Likewise.
   locks_begun: List<Int>,  // How many had begun by each reading.
@@ -33,9 +38,11 @@ pub type Meter {
   claim every at, reading in @readings { @locks_begun[at] == @locks.begun_by(reading.at) }
   claim every at, reading in @readings { @retimed[at] == @locks.retime(reading) }
   claim @steps.size == max(@readings.size - 1, 0) and @advances.size == @steps.size + 1
-  claim every at, step in @steps { step.fits(@pump, @retimed[at], @retimed[at + 1], none) }
   claim every at, step in @steps {
-    (step is :contradicted) == is_contradicted(@pump, @retimed, [], at)
+    step.fits(@pump, @retimed[at], @retimed[at + 1], figure_at(@figures, at))
+  }
+  claim every at, step in @steps {
+    (step is :contradicted) == is_contradicted(@pump, @retimed, @figures, at)
   }
   claim sets_aside_neighbours(@steps)
   // So no rollover is ever counted from one meter to the next.
@@ -59,14 +66,14 @@ pub type Meter {
       @pump,
       if step.is_set_aside() { @readings[at] } else { @retimed[at] },
       if step.is_set_aside() { @readings[at + 1] } else { @retimed[at + 1] },
-      none,
+      if step.is_set_aside() { none } else { figure_at(@figures, at) },
     )
   }
 
 // The readings and locks may come in any order. Readings at one time narrow each other into one. If
 // they can't, they're kept apart, and the step between them is flagged.
 pub fn Meter.new(take pump: Pump, unsorted: [Reading], locked: [Lock] = []) -> Meter
-    fails PastRollover | ReplacedTwice {
+    fails PastRollover | ReplacedTwice | BadFigure {
   claim fails
     == (unsorted.any(reading => reading.total >= pump.rollover) or is_replaced_twice(unsorted))
   claim if succeeds {
@@ -81,9 +88,11 @@ pub fn Meter.new(take pump: Pump, unsorted: [Reading], locked: [Lock] = []) -> M
 
   sorted = in_order(unsorted)
   if replaced_twice_at(sorted) is some(at) { fail ReplacedTwice { pump: pump.name, at } }
+  if figures.first_bad(sorted) is some(reading) { fail BadFigure { pump: pump.name, reading } }
 
   readings = combined(pump, sorted)
-  Meter.of_sorted(pump, Locks.new(locked), readings)
+  said = figures.of_steps(pump, readings, sorted)
+  Meter.of_sorted(pump, Locks.new(locked), readings, said)
 }
 
 spec fn replacements_at(readings: [Reading], moment: Moment) -> Int {
@@ -137,7 +146,7 @@ fn combined(pump: Pump, sorted: [Reading]) -> List<Reading> {
         and pump.combine(last, reading) is some(both) {
       kept[kept.size - 1] = both
     } else {
-      kept.push(reading)
+      kept.push(Reading { ..reading, rollovers: none })
     }
   }
 
@@ -165,12 +174,17 @@ spec fn is_by_time(readings: [Reading]) -> Bool {
   }
 }
 
-fn Meter.of_sorted(take pump: Pump, take locks: Locks, take readings: List<Reading>) -> Meter {
+fn Meter.of_sorted(
+  take pump: Pump,
+  take locks: Locks,
+  take readings: List<Reading>,
+  take said: List<Figure?>,
+) -> Meter {
   proved require is_by_time(readings)
   claim result.pump == old pump and result.locks == old locks and result.readings == old readings
 
   retimed = readings.map(reading => locks.retime(reading))
-  steps = judge(pump, retimed)
+  steps = judge(pump, retimed, said)
   var advances: List<Advance> = [Advance { least: 0, most: 0 }]
   for at, step in steps {
     advance = if step.is_set_aside() {
@@ -186,7 +200,18 @@ fn Meter.of_sorted(take pump: Pump, take locks: Locks, take readings: List<Readi
   totals = handovers.totals(pump, retimed)
   times = readings.map(reading => reading.at)
   locks_begun = times.map(time => locks.begun_by(time))
-  Meter { pump, locks, readings, retimed, steps, advances, handovers: totals, locks_begun, times }
+  Meter {
+    pump,
+    locks,
+    readings,
+    retimed,
+    steps,
+    figures: said,
+    advances,
+    handovers: totals,
+    locks_begun,
+    times,
+  }
 }
 
 // The order that the readings and the locks are given in makes no difference.
@@ -212,8 +237,8 @@ pub proof fn counted_readings_agree(meter: Meter, first: Int, last: Int) {
   claim meter.pump.could_turn(meter.retimed[first], meter.retimed[last], meter.turns(first, last))
 
   counted_turns_add_up(meter, first, last)
-  if contradict(meter.pump, meter.retimed, [], first, last) {
-    contradictions.has_contradicted_step(meter.pump, meter.retimed, [], first, last)
+  if contradict(meter.pump, meter.retimed, meter.figures, first, last) {
+    contradictions.has_contradicted_step(meter.pump, meter.retimed, meter.figures, first, last)
   }
 }
 

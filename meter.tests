@@ -1,4 +1,5 @@
 import ./amounts { Litres, litre }
+import ./pump { Rollovers, Turns }
 import ./samples { straying_meter }
 
 const diesel = Pump { name: "diesel", top_flow: 50, rollover: 10_000 }
@@ -281,4 +282,81 @@ test "across replacements, the range is just the sum of each meter's own and the
   }
 
   expect Meter.new(pump, readings).moved(minute(10 * first), minute(10 * last)) == expected
+}
+
+// In 1,000 minutes the meter has time to go round five times.
+fn rolled_at(at: Int, total: Litres, rollovers: Rollovers?, error: Litres = 0) -> Reading {
+  Reading { at: minute(at), total, error, rollovers }
+}
+
+test "a reading's figure settles the step to it, and has no effect on the first" {
+  meter = Meter.new(diesel, [rolled_at(2000, 300, 2), read_at(1000, 200), rolled_at(0, 100, 9)])
+  expect meter.steps == [:ambiguous(Turns { fewest: 0, most: 4 }), :counted(2)]
+  expect meter.shown(1000, 2000) == "20100.0 to 20100.0 L"
+}
+
+test "a figure may be on any of the readings at one time, or on all of them" {
+  (one, other) = each<(Rollovers?, Rollovers?)>((1, none), (none, 1), (1, 1))
+  agreed = [read_at(0, 9000), rolled_at(1000, 99, one, 1), rolled_at(1000, 101, other, 1)]
+  expect Meter.new(diesel, agreed).shown(0, 1000) == "1100.0 to 1100.0 L"
+
+  at_odds = agreed.map(reading => Reading { ..reading, error: 0 })
+  expect Meter.new(diesel, at_odds).steps == [:beside_impossible, :impossible]
+}
+
+test "a figure goes by its own reading, even if that's combined with one across zero" {
+  below = [read_at(0, 7000), read_at(1000, 9990), rolled_at(1000, 10, 2, 50)]
+  expect Meter.new(diesel, below).shown(0, 1000) == "12990.0 to 12990.0 L"
+
+  above = [read_at(0, 7000), read_at(1000, 10), rolled_at(1000, 9990, 0, 50)]
+  expect Meter.new(diesel, above).shown(0, 1000) == "3010.0 to 3010.0 L"
+}
+
+test "a figure that may go by a reading on either side of zero covers each that fits" {
+  either_side = [read_at(0, 9990), read_at(0, 10, 50)]
+  once = Meter.new(diesel, either_side + [rolled_at(1000, 2990, 1)])
+  expect once.steps == [:ambiguous(Turns { fewest: 1, most: 2 })]
+  expect Meter.new(diesel, either_side + [rolled_at(1000, 2990, 0)]).steps == [:counted(1)]
+
+  on_both = [read_at(0, 7000), rolled_at(1000, 9990, 1), rolled_at(1000, 10, 1, 50)]
+  expect Meter.new(diesel, on_both).shown(0, 1000) == "2990.0 to 12990.0 L"
+}
+
+test "a figure beside a replacement goes by its own meter's readings" {
+  readings = [read_at(0, 0), rolled_at(1000, 9999, 1), fitted_at(1000, 0), rolled_at(2000, 1, 2)]
+  meter = Meter.new(diesel, readings.map(reading => Reading { ..reading, error: 1 }))
+  expect meter.steps == [:counted(1), :replaced, :counted(2)]
+  expect meter.shown(0, 2000) == "39996.0 to 40004.0 L"
+}
+
+test "a figure is judged even if the locks leave its step no time" {
+  readings = [read_at(0, 5), rolled_at(1000, 5, 1)]
+  meter = Meter.new(diesel, readings, [Lock { from: minute(0), until: minute(1000) }])
+  expect meter.steps == [:impossible] and meter.shown(0, 1000) == "0.0 to 50000.0 L"
+}
+
+test "a figure is refused on a replacement, or if another at that time differs" {
+  fitted = Reading { ..fitted_at(5, 0), rollovers: 0 }
+  expect Meter.new(diesel, [fitted]) fails BadFigure(e) and e.reading == fitted
+  expect Meter.new(diesel, [
+    rolled_at(5, 1, 0),
+    read_at(5, 2),
+    rolled_at(5, 3, 1),
+  ]) fails BadFigure { pump: "diesel", .. }
+}
+
+test "a true figure keeps the truth in range, whichever readings it goes by" (
+  early: Glances,
+  late: Glances,
+) {
+  (start, sold) = (each(5000, 9000, 10_000), each(0, 1000, 10_000, 21_000))
+  opening = early.map(glance => glance.reading(0, start))
+  var closing = late.map(glance => glance.reading(1000, start + sold))
+  turns = (start + sold + late[0].off) / 10_000 - (start + early[0].off) / 10_000
+  closing[0].rollovers = Rollovers(max(turns, 0))
+
+  meter = Meter.new(diesel, opening + closing)
+  moved = meter.moved(minute(0), minute(1000))
+  expect moved.low <= sold * litre <= moved.high and not meter.steps[0].is_set_aside()
+  if start != 10_000 { expect meter.steps[0] is :counted(_) }
 }

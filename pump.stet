@@ -24,6 +24,9 @@ pub data Reading {
   error: Litres = 0,
   // It's the first reading of a new meter. Any other at that very time is of the old one.
   is_replacement: Bool = false,
+  // How many times the meter rolled over since the last earlier time that it was read, if that's
+  // known. It goes by the two totals as they're given, whatever their error.
+  rollovers: Rollovers? = none,
 }
 
 // How many times a meter may have rolled over. It's -1 if the error in two readings either side of

@@ -170,7 +170,9 @@ pub proof fn steps_are_possible(meter: Meter, truth: Truth) {
   }
 
   prove every last in 0..meter.readings.size {
-    every first in 0..last { not contradict(meter.pump, meter.retimed, [], first, last) }
+    every first in 0..last {
+      not contradict(meter.pump, meter.retimed, meter.figures, first, last)
+    }
   } by {
     true_readings_agree(meter, truth, first, last)
   }
@@ -178,12 +180,12 @@ pub proof fn steps_are_possible(meter: Meter, truth: Truth) {
 
 proof fn true_readings_agree(meter: Meter, truth: Truth, first: Int, last: Int) {
   require meter.admits(truth), 0 <= first < last < meter.readings.size
-  claim not contradict(meter.pump, meter.retimed, [], first, last)
+  claim not contradict(meter.pump, meter.retimed, meter.figures, first, last)
 
-  if contradict(meter.pump, meter.retimed, [], first, last) {
+  if contradict(meter.pump, meter.retimed, meter.figures, first, last) {
     only_turns_are_true(meter, truth, first, last)
     prove every at in first + 1..=last { not meter.readings[at].is_replacement } by {
-      prove only_turns(meter.pump, meter.retimed, [], at - 1) is not none
+      prove only_turns(meter.pump, meter.retimed, meter.figures, at - 1) is not none
     }
 
     true_turns_fit(meter, truth, first, last)
@@ -193,9 +195,12 @@ proof fn true_readings_agree(meter: Meter, truth: Truth, first: Int, last: Int) 
 // Where each step has just one explanation, those are the rollovers that really happened.
 proof fn only_turns_are_true(meter: Meter, truth: Truth, first: Int, last: Int) {
   require meter.admits(truth), 0 <= first <= last < meter.readings.size
-  require every at in first..last { only_turns(meter.pump, meter.retimed, [], at) is not none }
-  claim turns_by(meter.pump, meter.retimed, [], last)
-      - turns_by(meter.pump, meter.retimed, [], first)
+  require every at in first..last {
+    only_turns(meter.pump, meter.retimed, meter.figures, at) is not none
+  }
+
+  claim turns_by(meter.pump, meter.retimed, meter.figures, last)
+      - turns_by(meter.pump, meter.retimed, meter.figures, first)
     == truth.turns[last] - truth.turns[first]
 
   decreases last - first
@@ -226,16 +231,19 @@ pub proof fn counted_readings_had_time(meter: Meter, first: Int, last: Int) {
 proof fn counted_turns_add_up(meter: Meter, first: Int, last: Int) {
   require 0 <= first <= last < meter.readings.size
   require every at in first..last { meter.steps[at] is :counted(_) }
-  claim every at in first..last { only_turns(meter.pump, meter.retimed, [], at) is not none }
-  claim turns_by(meter.pump, meter.retimed, [], last)
-      - turns_by(meter.pump, meter.retimed, [], first)
+  claim every at in first..last {
+    only_turns(meter.pump, meter.retimed, meter.figures, at) is not none
+  }
+
+  claim turns_by(meter.pump, meter.retimed, meter.figures, last)
+      - turns_by(meter.pump, meter.retimed, meter.figures, first)
     == meter.turns(first, last)
 
   decreases last - first
 
   if first < last and meter.steps[last - 1] is :counted(turns) {
     counted_turns_add_up(meter, first, last - 1)
-    contradictions.are_only_turns(meter.pump, meter.retimed, [], last - 1, turns)
+    contradictions.are_only_turns(meter.pump, meter.retimed, meter.figures, last - 1, turns)
   }
 }
 
