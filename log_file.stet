@@ -8,7 +8,7 @@ import ./deliveries { Deliveries, Delivery }
 import ./ledger { Dip, Ledger }
 import ./locks { Lock, Locks }
 import ./meter { Meter }
-import ./pump { Reading }
+import ./pump { Reading, Rollovers }
 import ./tank_file { Tank }
 
 pub data BadLine { line: Int, message: Text }
@@ -23,6 +23,9 @@ pub type Entries {
   locks: List<List<Lock>>,                // Likewise.
   shared_locks: List<Lock> = [],          // Those of every pump.
   replaced: Set<(Moment, Int)> = Set(),   // The time and the pump's place of each replacement.
+
+  // Each figure of rollovers, by its time and its pump's place.
+  figures: Map<(Moment, Int), Rollovers> = Map(),
 }
 
 pub fn Entries.new(take tank: Tank) -> Entries {
@@ -32,7 +35,7 @@ pub fn Entries.new(take tank: Tank) -> Entries {
 }
 
 const needed_columns: List<Text> = ["time", "kind", "value"]
-const other_columns: List<Text> = ["pump", "error", "until", "note"]
+const other_columns: List<Text> = ["pump", "error", "until", "rollovers", "note"]
 
 // Adds a log's entries, as far as its first bad line.
 pub fn Entries.add_log(edit self, text: Str) fails BadLine {
@@ -62,7 +65,9 @@ fn check_columns(names: [Text]) {
 
   for name in names {
     if not needed_columns.has(name) and not other_columns.has(name) {
-      fail refusal("the column \"{name}\" isn't time, kind, pump, value, error, until or note")
+      fail refusal(
+        "the column \"{name}\" isn't time, kind, pump, value, error, until, rollovers or note"
+      )
     }
   }
 }
@@ -80,9 +85,10 @@ fn Entries.add_row(edit self, reader: csv.Reader) {
   }
 
   (pump, value, error) = (cell(reader, "pump"), cell(reader, "value"), cell(reader, "error"))
-  until = cell(reader, "until")
+  (until, figure) = (cell(reader, "until"), cell(reader, "rollovers"))
   if kind is :dip | :delivery and not pump.is_empty() { fail refusal("a {kind.name} has no pump") }
   if kind != :locked and not until.is_empty() { fail refusal("only a lock has an until") }
+  if kind != :meter and not figure.is_empty() { fail refusal("only a meter line has rollovers") }
   if kind == :locked and not (value.is_empty() and error.is_empty()) {
     fail refusal("a lock has no value or error")
   }
@@ -90,7 +96,8 @@ fn Entries.add_row(edit self, reader: csv.Reader) {
   match kind {
     :dip => @add_dip(at, value, error)
     :delivery => @add_delivery(at, value, error)
-    :meter | :replaced => @add_reading(at, pump, value, error, is_replacement: kind == :replaced)
+    :meter | :replaced =>
+      @add_reading(at, pump, value, error, figure, is_replacement: kind == :replaced)
     :locked => @add_lock(at, pump, until)
   }
 }
@@ -144,6 +151,7 @@ fn Entries.add_reading(
   name: Str,
   value: Str,
   own_error: Str,
+  figure: Str,
   is_replacement: Bool,
 ) {
   place = @place_of(name)
@@ -156,7 +164,12 @@ fn Entries.add_reading(
     fail refusal("a replacement of this pump's meter at this time is already logged")
   }
 
-  @readings[place].push(Reading { at, total, error, is_replacement })
+  rollovers: Rollovers? = if figure.is_empty() { none } else { times_round(figure) }
+  if rollovers is some(times) and @figures.get_or_insert((at, place), times) != times {
+    fail refusal("a different figure of rollovers for this pump at this time is already logged")
+  }
+
+  @readings[place].push(Reading { at, total, error, is_replacement, rollovers })
 }
 
 fn Entries.add_lock(edit self, from: Moment, name: Str, end: Str) {
@@ -183,6 +196,14 @@ fn litres(column: Str, text: Str) -> Litres {
 
 fn millimetres(column: Str, text: Str) -> Millimetres {
   read_millimetres(text) else fail bad_number(column, "0 to a million millimetres")
+}
+
+type Whole = Decimal(0)
+
+// It's read like any other number, since a spreadsheet may write 2 as 2.0.
+fn times_round(text: Str) -> Rollovers {
+  if Whole.read(text) is some(number) and Rollovers.of(number.units) is some(times) { return times }
+  fail refusal("the rollovers must be a whole number from 0 to a million")
 }
 
 fn bad_number(column: Str, range: Str) -> Refusal {

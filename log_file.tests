@@ -1,4 +1,5 @@
 import random
+import ./figures { figure_at }
 import ./samples { hour, sample_tank }
 import ./tank_file
 
@@ -112,6 +113,31 @@ test "each pump's meter can be replaced just once at one time, in all the logs" 
     and e == BadLine { line: 2, message: replaced_twice }
 }
 
+const figure_header = "time,kind,pump,value,rollovers\n"
+
+test "a figure is a whole number up to a million, and an empty cell says nothing" {
+  (text, meant) =
+    each<(Str, Rollovers?)>((" ", none), ("0", 0), (" 2.0", 2), ("1000000", 1_000_000))
+  found = ledger_of([
+    figure_header + "1970-01-01T00:00:00Z,meter,diesel,0,",
+    figure_header + "1970-01-02T00:00:00Z,meter,diesel,0,{text}",
+  ])
+  expect figure_at(found.meters[0].figures, 0)?.rollovers == meant
+}
+
+const figures_differ =
+  "a different figure of rollovers for this pump at this time is already logged"
+
+test "each pump has just one figure at one time, in all the logs" {
+  var entries = two_pumps()
+  entries.add_log(figure_header + "1970-01-01T00:00:00Z,meter,diesel,0,1")
+  entries.add_log(figure_header + "1970-01-01T00:00:00Z,meter,petrol,0,2")
+  entries.add_log(figure_header + "1970-01-01T00:00:01Z,meter,diesel,0,2")
+  expect entries.add_log(
+    figure_header + "1970-01-01T01:00:00+01:00,meter,diesel,5,2"
+  ) fails BadLine(e) and e == BadLine { line: 2, message: figures_differ }
+}
+
 test "a time without a zone is refused" {
   expect problem(header + "1970-01-01T00:00:00,dip,,1,").starts_with("2: the time must be like ")
 }
@@ -120,7 +146,7 @@ test "a log needs the right columns" {
   expect problem(each("", "time,value\n"))
     == "1: the first line must name the columns time, kind and value"
   expect problem("time,kind,value,eror\n")
-    == `1: the column "eror" isn't time, kind, pump, value, error, until or note`
+    == `1: the column "eror" isn't time, kind, pump, value, error, until, rollovers or note`
   expect problem("time,kind,value,Value\n").starts_with("1: ")
 }
 
@@ -154,7 +180,11 @@ test "a note may have several lines, or quote an entry on one" {
 // An entry has few times and values to choose from, so that many share a time, and some agree.
 type Hour = Int where 0 <= it <= 3
 type Few = Int where 0 <= it <= 5
-data Line { kind: Kind, hour: Hour, value: Few, error: Few?, zone: Few }
+data Line { kind: Kind, hour: Hour, value: Few, error: Few?, zone: Few, has_figure: Bool }
+
+fn Line.rollovers(self) -> Rollovers? {
+  if @kind == :meter and @has_figure { @hour % 2 } else { none }
+}
 
 fn Line.cell(self, column: Str) -> Text {
   match column {
@@ -168,6 +198,7 @@ fn Line.cell(self, column: Str) -> Text {
     "value" => if @kind == :locked { "" } else { "{1000 + @value}.25" }
     "error" => if @kind != :locked and @error is some(error) { "{error}" } else { "" }
     "until" => if @kind == :locked { "1970-01-01T0{@hour + 1 + @value}:00:00Z" } else { "" }
+    "rollovers" => if @rollovers() is some(times) { "{times}" } else { "" }
     else => "7"
   }
 }
@@ -178,7 +209,9 @@ fn scrambled_logs(lines: [Line], seed: u64) -> List<Text> {
   rng.shuffle(edit shuffled)
   cut = rng.below(lines.size + 1)
   for part in [shuffled[..cut], shuffled[cut..]] {
-    var columns: List<Text> = ["time", "kind", "pump", "value", "error", "until", "note"]
+    var columns: List<Text> = [
+      "time", "kind", "pump", "value", "error", "until", "rollovers", "note",
+    ]
     rng.shuffle(edit columns)
     rows = part.map(line => columns.map(column => line.cell(column)).join(","))
     logs.push(([columns.join(",")] + rows).join("\n"))
@@ -211,6 +244,7 @@ fn ledger_meant(lines: [Line]) -> Ledger {
           total: Litres.units(units),
           error,
           is_replacement: line.kind == :replaced,
+          rollovers: line.rollovers(),
         })
       }
       :locked => locks.push(Lock { from: at, until: at + (1 + line.value) * 1h })
@@ -259,7 +293,7 @@ test "no two stray quotes in a column make one entry out of several lines" (
   seed: u64,
 ) {
   var rng = random.new(seed)
-  var columns: List<Text> = ["time", "kind", "pump", "value", "error", "until", "note"]
+  var columns: List<Text> = ["time", "kind", "pump", "value", "error", "until", "rollovers", "note"]
   rng.shuffle(edit columns)
   quoted = each(0..columns.size)
 

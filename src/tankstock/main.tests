@@ -250,7 +250,10 @@ fn yard_run(entries: Str, options: Str = "", tank: Str = yard_tank) -> CommandRe
 }
 
 fn yard_report(entries: Str, options: Str = "", tank: Str = yard_tank) -> Report {
-  ran = yard_run(entries, options, tank)
+  report_of(yard_run(entries, options, tank))
+}
+
+fn report_of(ran: CommandResult) -> Report {
   lines = ran.stdout.lines().map(line => line.words().list().join(" "))
   Report {
     exit_code: ran.exit_code,
@@ -536,5 +539,111 @@ test "a bad replacement exits with 2, and says where it is" with scenarios {
   )
   with_tool(() => {
     expect yard_run(replaced_at("10:00:00") + line) == refused("log:8: {message}")
+  })
+}
+
+fn rolled(at: Str, total: Int, figure: Str = "") -> Text { "{at},meter,yard,{total},{figure},\n" }
+
+// The stock falls by 3,100 L in a week.
+fn week_run(entries: Str, tank: Str = yard_tank) -> CommandResult {
+  dips = dip(january(1), 1500) + dip(january(8), 1190)
+  write_file("tank", tank)
+  write_file("log", "time,kind,pump,value,rollovers,until\n{dips}{entries}")
+  run_command("tank log")
+}
+
+// The report of such a week if 3,000 L were sold.
+fn leaking_week(notes: [Text] = []) -> Report {
+  Report {
+    exit_code: 1,
+    opening: "14980.0 to 15020.0 L",
+    dispensed: "3000.0 to 3000.0 L",
+    closing: "11880.0 to 11920.0 L",
+    loss: "60.0 to 140.0 L",
+    remarks: [lost(days(1, 8), "60.0 to 140.0 L")] + notes,
+  }
+}
+
+fn sold_in_week(figure: Str) -> Text {
+  rolled(january(1), 20_000) + rolled(january(8), 23_000, figure)
+}
+
+const up_to_four = "yard: ambiguous, as the meter may have rolled over 0 to 4 times"
+
+test "a figure of 0 shows a week's loss, which an empty cell leaves ambiguous" with scenarios {
+  with_tool(() => {
+    expect report_of(week_run(sold_in_week("0"))) == leaking_week()
+
+    unsaid = report_of(week_run(sold_in_week("")))
+    expect unsaid.remarks == ["CHECK {days(1, 8)} {up_to_four}"]
+    expect unsaid.loss == "-399940.0 to 140.0 L" and unsaid.exit_code == 4
+  })
+}
+
+test "a figure of 1 is noted once, however its reading is repeated" with scenarios {
+  figures = each("1", "1,1", "1,", ",1")
+  with_tool(() => {
+    closing = figures.split(',').map(figure => rolled(january(8), 2000, figure)).join("")
+    expect report_of(week_run(rolled(january(1), 99_000) + closing))
+      == leaking_week(["note {days(1, 8)} yard: the meter rolled over"])
+  })
+}
+
+test "a figure doesn't speak for the next week" with scenarios {
+  with_tool(() => {
+    next_week = dip(january(15), 890) + rolled(january(15), 26_000)
+    found = report_of(week_run(sold_in_week("0") + next_week))
+    expect found.remarks
+      == [lost(days(1, 8), "60.0 to 140.0 L"), "CHECK {days(8, 15)} {up_to_four}"]
+    expect found.dispensed == "6000.0 to 406000.0 L" and found.exit_code == 1
+  })
+}
+
+test "a figure on the first reading has no effect" with scenarios {
+  with_tool(() => {
+    totals = rolled(january(1), 20_000, "1") + rolled(january(8), 23_000, "0")
+    expect report_of(week_run(totals)) == leaking_week()
+  })
+}
+
+test "a figure after a replacement counts from the new meter's first reading" with scenarios {
+  fitted = january(1, "10:00:00")
+  old_meter = rolled(january(1), 95_000) + rolled(fitted, 95_400)
+  with_tool(() => {
+    expect report_of(week_run(old_meter + replacement(fitted) + rolled(january(8), 2600, "0")))
+      == leaking_week(["note {fitted} {replaced}"])
+  })
+}
+
+const impossible = "yard: not used, as the pump can't have gone from one reading to the other"
+
+test "a figure that the pump can't have made needs checking, and isn't counted" with scenarios {
+  (entries, words) = each(
+    (sold_in_week("5"), impossible),
+    (sold_in_week("1000000") + lock(january(2), january(8)), impossible),
+    (sold_in_week("1") + lock(january(2), january(8)), beyond_locks),
+    (rolled(january(1), 99_000) + rolled(january(8), 2000, "0"), impossible),
+  )
+  with_tool(() => {
+    found = report_of(week_run(entries))
+    expect found.remarks == ["CHECK {days(1, 8)} {words}"]
+    expect found.dispensed == "0.0 to 403200.0 L" and found.exit_code == 4
+  })
+}
+
+test "a bad figure exits with 2, and says where it is" with scenarios {
+  with_tool(() => {
+    for figure in ["-1", "1.5", "yes", "1000001"] {
+      expect week_run(sold_in_week(figure))
+        == refused("log:5: the rollovers must be a whole number from 0 to a million")
+    }
+
+    for cells in ["dip,,9,0,", "delivery,,9,0,", "locked,,,0,{january(3)}", "replaced,yard,9,0,"] {
+      expect week_run("{january(2)},{cells}") == refused("log:4: only a meter line has rollovers")
+    }
+
+    expect week_run(sold_in_week("0") + rolled(january(8), 23_000, "1")) == refused(
+      "log:6: a different figure of rollovers for this pump at this time is already logged"
+    )
   })
 }
