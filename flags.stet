@@ -8,7 +8,7 @@ import ./meter { Meter, counted_readings_had_time }
 import ./pump { Turns }
 
 pub type Reason =
-  | rollover(pump: Text)
+  | rollover(pump: Text, times: i128)
   | ambiguous(pump: Text, turns: Turns)
   | impossible(pump: Text)
   | beyond_locks(pump: Text)  // An impossible step that would be possible without the locks.
@@ -29,7 +29,7 @@ const longest_usual_gap = 30m
 // Whether an entry needs checking. The others only explain how the ranges came about.
 pub fn Reason.is_doubt(self) -> Bool {
   match self {
-    :rollover(_) => false
+    :rollover(_, _) => false
     :replaced(_, gap) => gap > longest_usual_gap
     // Between two dips a leak could hide, however near they are.
     :unread(_, dips, gap) => dips >= 2 or gap > longest_usual_gap
@@ -130,7 +130,7 @@ spec fn flags_far_dips(flags: [Flag], ledger: Ledger, meter: Meter) -> Bool {
 // Whether the ledger has what a flag says that it has. It doesn't judge a flag on unread dips.
 pub spec fn Flag.is_true_of(self, ledger: Ledger) -> Bool {
   match @reason {
-    :rollover(_)
+    :rollover(_, _)
       | :ambiguous(_, _)
       | :impossible(_)
       | :beyond_locks(_)
@@ -149,7 +149,8 @@ pub spec fn Flag.is_true_of(self, ledger: Ledger) -> Bool {
 spec fn Flag.is_about_a_step_of(self, meter: Meter) -> Bool {
   any at, step in meter.steps {
     @from == meter.readings[at].at and @to == meter.readings[at + 1].at and match @reason {
-      :rollover(pump) => pump == meter.pump.name and step is :counted(turns) and turns > 0
+      :rollover(pump, times) =>
+        pump == meter.pump.name and step is :counted(turns) and turns == times > 0
       :ambiguous(pump, turns) =>
         pump == meter.pump.name and step is :ambiguous(found) and found == turns
       :impossible(pump) =>
@@ -216,7 +217,7 @@ fn step_flags(meter: Meter) -> List<Flag> {
 fn reason_for(meter: Meter, at: Int) -> Reason? {
   pump = meter.pump.name
   match meter.steps[at] {
-    :counted(turns) => if turns > 0 { :rollover(pump) } else { none }
+    :counted(turns) => if turns > 0 { :rollover(pump, turns) } else { none }
     :ambiguous(turns) => :ambiguous(pump, turns)
     :impossible => if fits_without_locks(meter, at) {
       :beyond_locks(pump)

@@ -16,7 +16,7 @@ test "a tidy log has no flags" {
 test "a rollover is noted, and a gap that leaves room for one is a doubt" {
   flags = find(sample_ledger([], [(0, 99_900), (1, 100), (200, 500)]))
   expect flags == [
-    flag(0, 1, :rollover("diesel")),
+    flag(0, 1, :rollover("diesel", 1)),
     flag(1, 200, :ambiguous("diesel", Turns { fewest: 0, most: 1 })),
   ]
   expect flags.map(found => found.reason.is_doubt()) == [false, true]

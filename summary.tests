@@ -15,7 +15,7 @@ test "the period runs from the first dip to the last, with every flag in the log
   expect (found.from, found.to) == (hour(0), hour(72))
   expect "{found.delivered}, {found.dispensed}" == "5000.0 to 5000.0 L, 3000.0 to 3000.0 L"
   expect found.loss.map(loss => "{loss}") == "20.0 to 100.0 L"
-  expect found.flags.map(flag => flag.reason) == [:rollover("diesel"), :dip_too_deep]
+  expect found.flags.map(flag => flag.reason) == [:rollover("diesel", 1), :dip_too_deep]
   expect found.has_doubts()
 }
 

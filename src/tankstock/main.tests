@@ -589,6 +589,26 @@ test "a figure of 1 is noted once, however its reading is repeated" with scenari
   })
 }
 
+test "several rollovers are noted by number, and error and drift apply to them" with scenarios {
+  (error, drift, dispensed, loss) = each(
+    ("0", "0", "3000.0 to 3000.0 L", "60.0 to 140.0 L"),
+    ("1", "0.2", "2992.0 to 3008.1 L", "51.9 to 148.0 L"),
+  )
+  tank = yard_tank
+    .replace("100000", "1000")
+    .replace(`"reading_error": 0`, `"reading_error": ` + error)
+    .replace(`"drift_percent": 0`, `"drift_percent": ` + drift)
+  with_tool(() => {
+    found = report_of(week_run(rolled(january(1), 200) + rolled(january(8), 200, "3"), tank))
+    expect found == Report {
+      ..leaking_week(),
+      dispensed,
+      loss,
+      remarks: [lost(days(1, 8), loss), "note {days(1, 8)} yard: the meter rolled over 3 times"],
+    }
+  })
+}
+
 test "a figure doesn't speak for the next week" with scenarios {
   with_tool(() => {
     next_week = dip(january(15), 890) + rolled(january(15), 26_000)

@@ -56,7 +56,8 @@ fn remarks(ledger: Ledger, period: Summary) -> List<List<Text>> {
 
 fn explanation(reason: Reason) -> Text {
   match reason {
-    :rollover(pump) => "{pump}: the meter rolled over"
+    :rollover(pump, 1) => "{pump}: the meter rolled over"
+    :rollover(pump, times) => "{pump}: the meter rolled over {times} times"
     :ambiguous(pump, turns) =>
       "{pump}: ambiguous, as the meter may have rolled over {turns.fewest} to {turns.most} times"
     :impossible(pump) =>
