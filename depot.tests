@@ -7,7 +7,7 @@ import ./deliveries { Deliveries, Delivery }
 import ./ledger { Dip, Ledger }
 import ./locks { Lock }
 import ./meter { Meter }
-import ./pump { Pump, Reading }
+import ./pump { Pump, Reading, Rollovers }
 
 pub const ticks = 120
 
@@ -30,7 +30,9 @@ data SimulatedPump {
   read_one_in: Int,
   is_ever_locked: Bool,
   is_ever_replaced: Bool,
+  has_sales_slips: Bool,
   count: Int,
+  turns: Int = 0,  // The rollovers by its last reading.
   readings: List<Reading> = [],
   locks: List<Lock> = [],
 }
@@ -45,6 +47,7 @@ fn new_pump(edit rng: random.Rng) -> SimulatedPump {
     read_one_in: pick(edit rng, [1, 4, 20]),
     is_ever_locked: rng.below(2) == 0,
     is_ever_replaced: rng.below(2) == 0,
+    has_sales_slips: rng.below(2) == 0,
     count: 99_000 + rng.below(1000),
   }
 }
@@ -56,12 +59,17 @@ fn SimulatedPump.take_reading(
   is_replacement: Bool = false,
 ) {
   shown = (@count + pick(edit rng, [-1, 0, 1])) * 1000
+  turns = shown / @pump.rollover.units
+  has_figure = @has_sales_slips and not is_replacement and rng.below(4) > 0
   @readings.push(Reading {
     at,
     total: Litres.units(shown % @pump.rollover.units),
     error: 1,
     is_replacement,
+    rollovers: if has_figure { Rollovers(max(turns - @turns, 0)) } else { none },
   })
+
+  @turns = turns
 }
 
 // The tank widens toward the top, and holds 20,000 L at 2 m. It strays 12.5 L from straight lines.
