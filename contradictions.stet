@@ -9,6 +9,9 @@ import ./pump { Pump, Reading, Turns }
 
 // Returns the counts of rollovers that explain a step, judged alone.
 pub fn step_turns(pump: Pump, readings: [Reading], figures: [Figure?], at: Int) -> Turns? {
+  require 0 <= at < readings.size - 1
+  claim never panics
+
   explanations(pump, readings[at], readings[at + 1], figure_at(figures, at))
 }
 

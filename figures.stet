@@ -5,9 +5,11 @@ import ./pump { Pump, Reading, Rollovers, Turns }
 
 // A figure counts between two readings as they were written. A step lies between combined readings,
 // which may be across the meter's zero from those, and so has `shift` more rollovers.
-pub data Figure { rollovers: Rollovers, shift: Turns = no_shift }
+pub data Figure { rollovers: Rollovers, shift: Shift = no_shift }
 
-const no_shift = Turns { fewest: 0, most: 0 }
+pub data Shift { fewest: Int, most: Int }
+
+const no_shift = Shift { fewest: 0, most: 0 }
 
 // Returns a step's figure. The list may stop short of the steps that have none.
 pub fn figure_at(figures: [Figure?], at: Int) -> Figure? { try figures.get(at) }
@@ -35,20 +37,45 @@ pub fn explanations(pump: Pump, from: Reading, to: Reading, figure: Figure?) -> 
 
   var turns = try pump.turns(from, to)
   given = figure else return turns
-  turns.most = min(turns.most, given.rollovers + given.shift.most)
+  turns.most = min(turns.most, i128(given.rollovers) + given.shift.most)
   if given.rollovers > 0 {
-    turns.fewest = max(turns.fewest, given.rollovers + given.shift.fewest)
+    turns.fewest = max(turns.fewest, i128(given.rollovers) + given.shift.fewest)
   }
 
   if turns.fewest > turns.most { return none }
   turns
 }
 
-// Returns a reading whose figure is on a replacement, or differs from another at its time. The
-// readings are in order of time.
+spec fn are_in_order(readings: [Reading]) -> Bool {
+  every j in 0..readings.size {
+    every i in 0..j { readings[i].at <= readings[j].at }
+  }
+}
+
+// Whether a reading's figure is on a replacement, or differs from another at its time.
+pub spec fn is_bad_among(reading: Reading, readings: [Reading]) -> Bool {
+  reading.rollovers is some(own)
+    and (reading.is_replacement or any other in readings {
+      other.at == reading.at and other.rollovers is some(figure) and figure != own
+    })
+}
+
 internal fn first_bad(readings: [Reading]) -> Reading? {
+  proved require are_in_order(readings)
+  claim if result is some(bad) {
+    readings.has(bad) and is_bad_among(bad, readings)
+  } else {
+    every reading in readings { not is_bad_among(reading, readings) }
+  }
+
   var latest: Reading? = none
-  for reading in readings {
+  for at, reading in readings {
+    invariant if latest is some(last) { last.rollovers is not none and readings[..at].has(last) }
+    invariant every done in readings[..at] {
+      done.rollovers is none
+        or (latest is some(last) and done.at <= last.at and not is_bad_among(done, readings[..at]))
+    }
+
     if reading.rollovers is none { continue }
     if reading.is_replacement { return reading }
     if latest is some(other) and other.at == reading.at and other.rollovers != reading.rollovers {
@@ -103,7 +130,7 @@ fn between(
   end = try shifts(pump, later, to, reading => reading.rollovers is not none)
   Figure {
     rollovers,
-    shift: Turns { fewest: end.fewest - start.most, most: end.most - start.fewest },
+    shift: Shift { fewest: end.fewest - start.most, most: end.most - start.fewest },
   }
 }
 
@@ -113,13 +140,13 @@ fn shifts(
   given: [Reading],
   kept: Reading,
   may_go_by: pure fn(Reading) -> Bool,
-) -> Turns? {
-  var range: Turns? = none
+) -> Shift? {
+  var range: Shift? = none
   for reading in given {
     if not may_go_by(reading) { continue }
     own = shift(pump, reading, kept)
     so_far = range else own
-    range = Turns { fewest: min(so_far.fewest, own.fewest), most: max(so_far.most, own.most) }
+    range = Shift { fewest: min(so_far.fewest, own.fewest), most: max(so_far.most, own.most) }
   }
 
   range
@@ -127,8 +154,15 @@ fn shifts(
 
 // Returns the rollovers from a given reading to one that was kept for the same time. If the two
 // contradict each other, it may be either way round the meter.
-fn shift(pump: Pump, given: Reading, kept: Reading) -> Turns {
+fn shift(pump: Pump, given: Reading, kept: Reading) -> Shift {
   if given.total == kept.total { return no_shift }
-  onward = if kept.total < given.total { 1 } else { 0 }
-  pump.turns(given, kept) else Turns { fewest: onward - 1, most: onward }
+  if pump.turns(given, kept) is some(turns) {
+    return Shift { fewest: Int(turns.fewest), most: Int(turns.most) }
+  }
+
+  if kept.total < given.total {
+    Shift { fewest: 0, most: 1 }
+  } else {
+    Shift { fewest: -1, most: 0 }
+  }
 }

@@ -8,6 +8,7 @@ part lemmas/honest
 import ./amounts { Litres, Tolerance }
 import ./chart { Chart }
 import ./deliveries { Delivery }
+import ./figures { Figure }
 import ./ledger { Dip, Ledger, Truth }
 import ./locks { Lock, Locks, clock_ticks, is_locked }
 import ./meter
@@ -39,6 +40,7 @@ pub spec fn Depot.is_honest(self, ledger: Ledger) -> Bool {
     and @truth.pumps.size == @counts.size == ledger.meters.size
     and every at, item in ledger.meters {
       is_honest_meter(item.pump, item.locks.items, item.readings, @truth.pumps[at], @counts[at])
+        and are_true_figures(item.figures, @truth.pumps[at].turns)
     }
 }
 
@@ -160,6 +162,19 @@ spec fn is_honest_meter(
       readings[at].is_replacement
         or is_honest_step(pump, locks, from, to, truth.moved(from, to), counts[at] - counts[at - 1])
     }
+}
+
+// Each figure is how often the meter went round between the two readings that it goes by, and 0 if
+// it seems to have slipped back. The shift is 0 unless a step's readings are across zero from
+// those.
+spec fn are_true_figures(said: [Figure?], turns: [Int]) -> Bool {
+  every at in 0..min(said.size, turns.size - 1) {
+    if said[at] is some(figure) {
+      any shift in figure.shift.fewest..=figure.shift.most {
+        figure.rollovers == max(turns[at + 1] - turns[at] - shift, 0)
+      }
+    }
+  }
 }
 
 // A count of microseconds that leaves out each one when the pump was locked.

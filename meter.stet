@@ -5,7 +5,7 @@ part lemmas/meter
 
 import ./amounts { Nanolitres, Range, million }
 import ./contradictions { contradict, is_contradicted, only_turns, turns_by }
-import ./figures { Figure, figure_at }
+import ./figures { Figure, allows, figure_at, is_bad_among }
 import ./handovers { Handover, end_error }
 import ./locks { Lock, Locks }
 import ./pump { Pump, Reading, least_is_within_reach, turns_are_bounded }
@@ -75,7 +75,9 @@ pub type Meter {
 pub fn Meter.new(take pump: Pump, unsorted: [Reading], locked: [Lock] = []) -> Meter
     fails PastRollover | ReplacedTwice | BadFigure {
   claim fails
-    == (unsorted.any(reading => reading.total >= pump.rollover) or is_replaced_twice(unsorted))
+    == (unsorted.any(reading => reading.total >= pump.rollover)
+      or is_replaced_twice(unsorted)
+      or any reading in unsorted { is_bad_among(reading, unsorted) })
   claim if succeeds {
     result.pump == old pump and stand_for(result.readings, unsorted, result.pump)
   }
@@ -158,7 +160,13 @@ fn in_order(readings: [Reading]) -> List<Reading> {
   claim is_permutation(result, readings) and is_by_time(result)
 
   readings.sorted_by(
-    reading => (reading.at, reading.is_replacement, -reading.total.units, reading.error.units)
+    reading => (
+      reading.at,
+      reading.is_replacement,
+      -reading.total.units,
+      reading.error.units,
+      reading.rollovers else -1,
+    )
   )
 }
 
@@ -250,7 +258,8 @@ pub spec fn Truth.moved(self, from: Moment, to: Moment) -> Int {
   (@totals.get(to) else 0) - (@totals.get(from) else 0)
 }
 
-// Whether the pump kept to its top flow and its locks, and its readings to their error bounds.
+// Whether the pump kept to its top flow and its locks, its readings to their error bounds, and its
+// meter to the figures.
 pub spec fn Meter.admits(self, truth: Truth) -> Bool {
   truth.turns.size == @readings.size
     and (every from: Moment {
@@ -258,6 +267,9 @@ pub spec fn Meter.admits(self, truth: Truth) -> Bool {
     })
     and every last in 0..@readings.size {
       every first in 0..last { @readings_agree(truth, first, last) }
+    }
+    and every at in 0..@steps.size {
+      allows(figure_at(@figures, at), truth.turns[at + 1] - truth.turns[at])
     }
 }
 

@@ -32,7 +32,7 @@ const records = Ledger.new(
       Pump { name: "diesel", top_flow: 6, rollover: 100_000, drift: 0.5 },
       [
         Reading { at: dawn, total: 99_001, error: 1 },
-        Reading { at: dawn + 21h, total: 999, error: 1 },
+        Reading { at: dawn + 21h, total: 999, error: 1, rollovers: 1 },
         Reading { at: next_dawn, total: 1, error: 1, is_replacement: true },
       ],
       [lock],
