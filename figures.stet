@@ -1,6 +1,8 @@
 // What the bookkeeper's figures of rollovers say about a meter's steps.
 pub module
 
+part lemmas/figures
+
 import ./pump { Pump, Reading, Rollovers, Turns }
 
 // A figure counts between two readings as they were written. A step lies between combined readings,
@@ -88,17 +90,96 @@ internal fn first_bad(readings: [Reading]) -> Reading? {
   none
 }
 
-// Returns the figure of each step between the readings that were kept when those given were
-// combined. Both lists are in order of time.
+// Whether a figure on the given reading `other` may count from `one`, and is for this step.
+spec fn may_span(one: Reading, other: Reading, from: Reading, to: Reading) -> Bool {
+  one.at == from.at < to.at == other.at
+    and one.is_replacement == from.is_replacement
+    and other.rollovers is not none
+}
+
+// Whether a given reading and a kept one can show one count with `turns` rollovers between them.
+spec fn may_differ_by(pump: Pump, given: Reading, kept: Reading, turns: Int) -> Bool {
+  if given.total == kept.total { turns == 0 } else { pump.could_turn(given, kept, turns) }
+}
+
+// Whether a step has a figure just if one was written for it. That has to allow for each pair of
+// readings that it may go by, and for nothing more if those have the step's own totals.
+spec fn is_carried(
+  figure: Figure?,
+  pump: Pump,
+  given: [Reading],
+  from: Reading,
+  to: Reading,
+) -> Bool {
+  opaque
+
+  carried = figure else return every one in given {
+    every other in given { not may_span(one, other, from, to) }
+  }
+
+  (any other in given {
+    from.at < to.at == other.at and other.rollovers == carried.rollovers
+  })
+    and (every one in given {
+      every other in given {
+        if may_span(one, other, from, to) { carried.shift.covers(pump, one, other, from, to) }
+      }
+    })
+    and (carried.shift == no_shift or any one in given {
+      any other in given {
+        may_span(one, other, from, to) and (one.total != from.total or other.total != to.total)
+      }
+    })
+}
+
+spec fn Shift.covers(
+  self,
+  pump: Pump,
+  one: Reading,
+  other: Reading,
+  from: Reading,
+  to: Reading,
+) -> Bool {
+  every start: i128 {
+    every end: i128 {
+      if may_differ_by(pump, one, from, start) and may_differ_by(pump, other, to, end) {
+        @fewest <= end - start <= @most
+      }
+    }
+  }
+}
+
+pub spec fn are_carried(figures: [Figure?], pump: Pump, kept: [Reading], given: [Reading]) -> Bool {
+  every at in 0..kept.size - 1 {
+    is_carried(figure_at(figures, at), pump, given, kept[at], kept[at + 1])
+  }
+}
+
+// Returns the figure of each step between the readings that were kept when those given combined.
 internal fn of_steps(pump: Pump, kept: [Reading], given: [Reading]) -> List<Figure?> {
+  proved require are_in_order(kept), are_in_order(given)
+  proved require every reading in given {
+    any other in kept { other.at == reading.at }
+  }
+
+  claim are_carried(result, pump, kept, given)
+
   var figures = List<Figure?>(), start = 0
   for at in 1..kept.size {
+    invariant figures.size < at and 0 <= start <= given.size
+    invariant every place, reading in given { (place < start) == (reading.at < kept[at - 1].at) }
+    invariant every done in 0..at - 1 {
+      is_carried(figure_at(figures, done), pump, given, kept[done], kept[done + 1])
+    }
+
     (from, to) = (kept[at - 1], kept[at])
     if from.at == to.at { continue }
 
     middle = end_of(given, start, from.at)
     end = end_of(given, middle, to.at)
-    if between(pump, given[start..middle], from, given[middle..end], to) is some(figure) {
+    figure = between(pump, given[start..middle], from, given[middle..end], to)
+    proof is_carried_alike(figure, pump, given[start..middle] + given[middle..end], given, from, to)
+    if figure is not none {
       figures.grow_to(at - 1, none)
       figures.push(figure)
     }
@@ -111,6 +192,11 @@ internal fn of_steps(pump: Pump, kept: [Reading], given: [Reading]) -> List<Figu
 
 // Returns where the readings up to a moment end. It looks onward from `start`.
 fn end_of(readings: [Reading], start: Int, moment: Moment) -> Int {
+  proved require are_in_order(readings), 0 <= start <= readings.size
+  proved require every at in 0..start { readings[at].at <= moment }
+  claim start <= result <= readings.size
+  claim every at, reading in readings { (at < result) == (reading.at <= moment) }
+
   var end = start
   while end < readings.size and readings[end].at <= moment { end += 1 }
   end
@@ -125,6 +211,10 @@ fn between(
   later: [Reading],
   to: Reading,
 ) -> Figure? {
+  proved require from.at < to.at, every reading in earlier { reading.at == from.at }
+  proved require every reading in later { reading.at == to.at }
+  claim is_carried(result, pump, earlier + later, from, to)
+
   rollovers = try later.first_where(reading => reading.rollovers is not none)?.rollovers
   start = try shifts(pump, earlier, from, reading => reading.is_replacement == from.is_replacement)
   end = try shifts(pump, later, to, reading => reading.rollovers is not none)
@@ -141,6 +231,18 @@ fn shifts(
   kept: Reading,
   may_go_by: pure fn(Reading) -> Bool,
 ) -> Shift? {
+  claim (result is not none) == any reading in given { may_go_by(reading) }
+  claim every reading in given {
+    every turns: i128 {
+      if may_go_by(reading) and may_differ_by(pump, reading, kept, turns) {
+        result is some(found) and found.fewest <= turns <= found.most
+      }
+    }
+  }
+
+  claim (result else no_shift) == no_shift
+    or any reading in given { may_go_by(reading) and reading.total != kept.total }
+
   var range: Shift? = none
   for reading in given {
     if not may_go_by(reading) { continue }
@@ -155,6 +257,10 @@ fn shifts(
 // Returns the rollovers from a given reading to one that was kept for the same time. If the two
 // contradict each other, it may be either way round the meter.
 fn shift(pump: Pump, given: Reading, kept: Reading) -> Shift {
+  claim every turns: i128 {
+    if may_differ_by(pump, given, kept, turns) { result.fewest <= turns <= result.most }
+  }
+
   if given.total == kept.total { return no_shift }
   if pump.turns(given, kept) is some(turns) {
     return Shift { fewest: Int(turns.fewest), most: Int(turns.most) }

@@ -5,10 +5,10 @@ part lemmas/meter
 
 import ./amounts { Nanolitres, Range, million }
 import ./contradictions { contradict, is_contradicted, only_turns, turns_by }
-import ./figures { Figure, allows, figure_at, is_bad_among }
+import ./figures { Figure, allows, are_carried, explains, figure_at, is_bad_among }
 import ./handovers { Handover, end_error }
 import ./locks { Lock, Locks }
-import ./pump { Pump, Reading, least_is_within_reach, turns_are_bounded }
+import ./pump { Pump, Reading, Rollovers, least_is_within_reach, turns_are_bounded }
 import ./steps { Advance, Step, covers, judge, sets_aside_neighbours }
 
 // A meter can't show its rollover value or more, so that value or the reading is wrong.
@@ -83,6 +83,9 @@ pub fn Meter.new(take pump: Pump, unsorted: [Reading], locked: [Lock] = []) -> M
   }
 
   claim if succeeds { result.locks == Locks.new(locked) }
+  claim if succeeds {
+    are_carried(result.figures, result.pump, result.readings, unsorted)
+  }
 
   if unsorted.first_where(reading => not pump.can_show(reading.total)) is some(reading) {
     fail PastRollover { pump: pump.name, reading }
@@ -94,6 +97,7 @@ pub fn Meter.new(take pump: Pump, unsorted: [Reading], locked: [Lock] = []) -> M
 
   readings = combined(pump, sorted)
   said = figures.of_steps(pump, readings, sorted)
+  proof figures.order_is_ignored(said, pump, readings, sorted, unsorted)
   Meter.of_sorted(pump, Locks.new(locked), readings, said)
 }
 
@@ -247,6 +251,39 @@ pub proof fn counted_readings_agree(meter: Meter, first: Int, last: Int) {
   counted_turns_add_up(meter, first, last)
   if contradict(meter.pump, meter.retimed, meter.figures, first, last) {
     contradictions.has_contradicted_step(meter.pump, meter.retimed, meter.figures, first, last)
+  }
+}
+
+// A step with a figure is counted with it if the pump could have done that, unless it's set aside
+// for other readings. If the pump couldn't, it's never counted. A figure of 0 is left out here if
+// the meter may have slipped back across zero.
+pub proof fn figure_settles_step(meter: Meter, at: Int, rollovers: Rollovers) {
+  require 0 <= at < meter.steps.size, figure_at(meter.figures, at) == Figure { rollovers }
+
+  spec (from, to) = (meter.retimed[at], meter.retimed[at + 1])
+  spec most = to.total.units - from.total.units + from.error.units + to.error.units
+
+  require not to.is_replacement, rollovers > 0 or most < meter.pump.rollover.units
+
+  claim if meter.pump.could_turn(from, to, rollovers) {
+    meter.steps[at] == :counted(rollovers) or meter.steps[at] is :contradicted | :beside_impossible
+  } else {
+    meter.steps[at].is_set_aside()
+  }
+
+  spec figure = figure_at(meter.figures, at)
+  prove every turns: i128 {
+    explains(meter.pump, from, to, figure, turns)
+      == (turns == rollovers and meter.pump.could_turn(from, to, rollovers))
+  }
+
+  prove meter.steps[at].fits(meter.pump, from, to, figure)
+  prove explains(meter.pump, from, to, figure, rollovers)
+    == meter.pump.could_turn(from, to, rollovers)
+  if meter.steps[at] is :counted(only) { prove explains(meter.pump, from, to, figure, only) }
+  if meter.steps[at] is :ambiguous(found) {
+    prove explains(meter.pump, from, to, figure, found.fewest)
+    prove explains(meter.pump, from, to, figure, found.most)
   }
 }
 
