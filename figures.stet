@@ -168,6 +168,8 @@ internal fn of_steps(pump: Pump, kept: [Reading], given: [Reading]) -> List<Figu
   for at in 1..kept.size {
     invariant figures.size < at and 0 <= start <= given.size
     invariant every place, reading in given { (place < start) == (reading.at < kept[at - 1].at) }
+
+    // Each step so far has its own figure, or none.
     invariant every done in 0..at - 1 {
       is_carried(figure_at(figures, done), pump, given, kept[done], kept[done + 1])
     }

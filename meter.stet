@@ -280,8 +280,8 @@ pub proof fn figure_settles_step(meter: Meter, at: Int, rollovers: Rollovers) {
   prove meter.steps[at].fits(meter.pump, from, to, figure)
   prove explains(meter.pump, from, to, figure, rollovers)
     == meter.pump.could_turn(from, to, rollovers)
-  if meter.steps[at] is :counted(only) { prove explains(meter.pump, from, to, figure, only) }
   if meter.steps[at] is :ambiguous(found) {
+    // Both of its ends would have to be the figure.
     prove explains(meter.pump, from, to, figure, found.fewest)
     prove explains(meter.pump, from, to, figure, found.most)
   }

@@ -161,7 +161,6 @@ pub fn Pump.combine(self, one: Reading, other: Reading) -> Reading? {
 
     // A count that both show explains the step between them, which has only one explanation.
     prove @could_turn(one, other, second - first)
-    turns_are_bounded(self, one, other, second - first)
     prove second - first == turns.fewest
     is_shown(self, both, first + middle.floor_div(@rollover.units), count)
   }

@@ -29,7 +29,5 @@ pub proof fn order_is_ignored(
 
   prove every at in 0..kept.size - 1 {
     is_carried(figure_at(figures, at), pump, other, kept[at], kept[at + 1])
-  } by {
-    is_carried_alike(figure_at(figures, at), pump, one, other, kept[at], kept[at + 1])
   }
 }
