@@ -164,6 +164,8 @@ internal fn of_steps(pump: Pump, kept: [Reading], given: [Reading]) -> List<Figu
 
   claim are_carried(result, pump, kept, given)
 
+  if given.all(reading => reading.rollovers is none) { return [] }
+
   var figures = List<Figure?>(), start = 0
   for at in 1..kept.size {
     invariant figures.size < at and 0 <= start <= given.size

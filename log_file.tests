@@ -183,7 +183,7 @@ type Few = Int where 0 <= it <= 5
 data Line { kind: Kind, hour: Hour, value: Few, error: Few?, zone: Few, has_figure: Bool }
 
 fn Line.rollovers(self) -> Rollovers? {
-  if @kind == :meter and @has_figure { @hour % 2 } else { none }
+  if @kind == :meter and @has_figure { Rollovers(@hour % 2) } else { none }
 }
 
 fn Line.cell(self, column: Str) -> Text {

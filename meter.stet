@@ -169,7 +169,7 @@ fn in_order(readings: [Reading]) -> List<Reading> {
       reading.is_replacement,
       -reading.total.units,
       reading.error.units,
-      reading.rollovers else -1,
+      reading.rollovers else u32.max_value(),
     )
   )
 }

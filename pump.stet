@@ -15,7 +15,8 @@ pub data Pump {
   drift: Percent = 0,
 }
 
-pub type Rollovers = Int where 0 <= it <= 1_000_000
+// An Int would make each Reading a quarter larger, and a long log slower.
+pub type Rollovers = u32 where it <= 1_000_000
 
 // A meter's running total. `error` bounds the reading alone, such as a last digit that's left off.
 pub data Reading {

@@ -87,7 +87,7 @@ const short_meter = Pump { ..diesel, rollover: 1000 }
 test "a figure settles its own step, and no other" {
   said = each(1..=3)
   open: Step = :ambiguous(Turns { fewest: 0, most: 2 })
-  expect judge(short_meter, hourly([800, 900, 100, 200]), figures_of([none, said]))
+  expect judge(short_meter, hourly([800, 900, 100, 200]), figures_of([none, Rollovers(said)]))
     == [open, :counted(said), open]
 }
 
@@ -160,7 +160,7 @@ test "the contradicted steps are those found by trying every pair" (
   var said = List<Rollovers?>()
   for at, is_said in has_figure {
     guess = if readings[at].total - readings[at + 1].total > 15 { 1 } else { 0 }
-    said.push(if has_figures and is_said { guess } else { none })
+    said.push(if has_figures and is_said { Rollovers(guess) } else { none })
   }
 
   expected = contradicted_in_every_pair(pump, readings, said)
