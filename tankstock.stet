@@ -20,5 +20,6 @@ pub type Delivery = deliveries.Delivery
 pub type Meter = meter.Meter
 pub type Pump = pump.Pump
 pub type Reading = pump.Reading
+pub type Rollovers = pump.Rollovers
 pub type Lock = locks.Lock
 pub type Tolerance = amounts.Tolerance
