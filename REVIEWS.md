@@ -1,5 +1,90 @@
 # Reviews
 
+## 2027-01-06, a second review, of e28964c
+
+**Two bugs found,** which may be one. Each hides a real `LOSS` and exits with 0.
+
+### Bugs, worst first
+Both use this tank file:
+
+```json
+{"chart": [[0, 0], [2000, 20000]], "chart_error": {}, "chart_curve": 0, "dip_error": 2,
+ "delivery_error": {}, "pumps": [
+  {"name": "yard", "top_flow": 40, "rollover": 100000, "drift_percent": 0, "reading_error": 10}]}
+```
+
+**1. Reading the meter after the dip, but before opening, widens the ranges.**
+
+```csv
+time,kind,pump,value,until
+2027-01-01T00:00:00Z,locked,,,2027-01-01T07:00:00Z
+2027-01-01T06:00:00Z,dip,,1500,
+2027-01-01T06:20:00Z,meter,yard,20000,
+2027-01-02T00:00:00Z,locked,,,2027-01-02T07:00:00Z
+2027-01-02T06:00:00Z,dip,,1193,
+2027-01-02T06:20:00Z,meter,yard,23000,
+```
+
+- **Right:** 2980.0 to 3020.0 L dispensed, a `LOSS` of 10.0 to 130.0 L, and exit 1. That's the report
+  with both readings at 06:00, and README.md says that "reading a meter after the dip, but before
+  opening, widens no range". The dips and readings can explain only 60 L of the missing 70, so
+  NOTES.md's rule 5 asks for a `LOSS` too.
+- **It gave:** 2960.0 to 3040.0 L dispensed, a loss of -10.0 to 150.0 L, "No loss beyond what
+  measurement error could explain", and exit 0.
+
+It's the same with the readings at 05:40, and doesn't show with a reading error of 0. It shows in
+examples/ too, where that error is 1 L. With locks from 05:00 to 07:00 each day, moving the readings to
+06:20 delays the first `LOSS` from the 6th to the 7th. The proved allowance is wide enough to permit it.
+
+**2. One reading makes a pump that's locked throughout seem to have dispensed fuel.**
+
+```csv
+time,kind,pump,value,until
+2027-01-01T18:00:00Z,locked,,,2027-01-02T06:00:00Z
+2027-01-01T18:00:00Z,dip,,1500,
+2027-01-02T06:00:00Z,dip,,1495,
+2027-01-02T06:00:00Z,meter,yard,20000,
+```
+
+- **Right:** 0.0 to 0.0 L dispensed, a `LOSS` of 10.0 to 90.0 L, and exit 1, as it is without the last
+  line. The lock says that no fuel moved, and a single reading can't say otherwise. The dips can
+  explain only 40 L of the missing 50, so rule 5 applies again.
+- **It gave:** 0.0 to 20.0 L dispensed, a loss of -10.0 to 110.0 L, no `LOSS`, and exit 0.
+
+### What else I tried
+None of these found a bug.
+- 20,000 random logs, many of them wrong, with up to three pumps, mixed time zones and any period.
+  The flags matched a separate model of NOTES.md, and the exit code matched the report.
+- 4,000 depots with a known truth and a round tank, run empty and full, with coarse charts, with and
+  without a curve, and with up to four pumps. Every range and `LOSS` held the truth.
+- The tank file, with odd numbers, names and charts, misspelled and repeated fields, and cut at each byte.
+- Odd options and times, pipes, the report given as a log, and a log replaced while in use.
+- 7,300 logs at once, and a million lines with up to 500 pumps and 20,001 chart rows, in at most 1.2 s.
+
+### For the owner to decide, worst first
+Each was run on the tank above, with a reading error of 0. Days are in January 2027, at 06:00.
+
+1. **A new meter's reading that's also logged as a `meter` line passes for a rollover.** Take 95000 on
+   the 1st, both `replaced` and `meter` with 0 on the 2nd, and dips of 1500 and 1000. That counts
+   5,000 L and exits with 0. If the old meter stopped at 98000, it hides a loss of 2,000 L. Should a
+   `meter` line with a replacement's time and value get a `CHECK`?
+2. **A corrected delivery counts twice.** With both 5000 and 4998 at 08:00, and dips of 500 and 1000,
+   there's a false `LOSS` of 4958.0 to 5038.0 L, with no `CHECK`. Only equal sizes are refused.
+3. **"No loss" and exit 0 are given when nothing was compared.** That happens for a log with one dip,
+   for a period in the wrong year, and for a log that's only a header, if `--from` and `--to` are given.
+   The last two get notes, and the first gets none.
+4. **A dip below the chart's first row gets no line,** though one that's too deep does. With 3,000 L
+   sold, dips of 500 and 50 show a `LOSS` of 1460.0 to 1540.0 L. If the chart starts at 200 mm and
+   2,000 L, the loss is -20.0 to 2020.0 L, with exit 0.
+5. **A replacement with just a note can hide 1,200 L.** Take 20000 on the 1st, a new meter at 0 at
+   06:30, 3000 on the 2nd, and dips of 1500 and 1080. The loss is -40.0 to 1240.0 L, with exit 0.
+6. **Selling more than the tank held gets no line.** Take a dip of 100 on the 1st, 3,000 L metered by
+   the 2nd, 5,000 L delivered at noon that day, and a dip of 300 on the 3rd. It exits with 0. With
+   `--to` on the 2nd, the same log says that fuel appeared without a delivery.
+7. **Two rough readings outweigh a lock.** Dips of 1500 and 1490 at the ends of a lock show a `LOSS` of
+   60.0 to 140.0 L. Add equal readings, each within 50 L, at those times, and it goes. NOTES.md says
+   that a rough reading beside a dip counts in full. Should it, when the pump was locked?
+
 ## 2027-01-06, of a7bf3fc
 
 **No bug found.** The gaps below are for the owner to decide.
