@@ -667,3 +667,32 @@ test "a bad figure exits with 2, and says where it is" with scenarios {
     )
   })
 }
+
+// The tank falls by 50 L overnight, with the pump locked.
+fn locked_night(totals: Str) -> Report {
+  evening = january(1, "18:00:00")
+  yard_report(lock(evening, january(2)) + dip(evening, 1500) + dip(january(2), 1495) + totals)
+}
+
+test "a pump that's locked all night dispenses nothing, however it's read" with scenarios {
+  evening = january(1, "18:00:00")
+  totals = each(
+    "",
+    reading(january(2), 20_000, 10),
+    reading(evening, 20_000, 50) + reading(january(2), 20_000, 50),
+  )
+  with_tool(() => {
+    found = locked_night(totals)
+    expect found.dispensed == "0.0 to 0.0 L" and found.exit_code == 1
+    expect found.remarks == [lost("{evening} to {january(2)}", "10.0 to 90.0 L")]
+  })
+}
+
+test "a night's lock is ignored if the meter surely counted during it" with scenarios {
+  evening = january(1, "18:00:00")
+  with_tool(() => {
+    found = locked_night(reading(evening, 20_000, 10) + reading(january(2), 20_050, 10))
+    expect found.dispensed == "0.0 to 28840.0 L" and found.exit_code == 4
+    expect found.remarks == ["CHECK {evening} to {january(2)} {beyond_locks}"]
+  })
+}
