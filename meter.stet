@@ -382,6 +382,14 @@ spec fn Meter.error_at_ends(self, first: Int, last: Int) -> Int {
   @readings[first].error.units + @readings[last].error.units
 }
 
+// Whether there's no unlocked time from one moment to another. All the time in a step that's not
+// used counts as unlocked.
+pub spec fn Meter.has_no_time(self, from: Moment, to: Moment) -> Bool {
+  from <= to and @locks.clock(from) == @locks.clock(to) and every at, step in @steps {
+    not step.is_set_aside() or max(from, @readings[at].at) >= min(to, @readings[at + 1].at)
+  }
+}
+
 // Returns the fuel that the pump moved. If it stood idle, the low end may be a little below zero.
 pub fn Meter.moved(self, from: Moment, to: Moment) -> Range {
   require from <= to
@@ -394,6 +402,8 @@ pub fn Meter.moved(self, from: Moment, to: Moment) -> Range {
   claim if @is_counted(from, to) {
     result.low >= @least_moved(from, to) and result.high <= @most_moved(from, to)
   }
+
+  claim if @has_no_time(from, to) { result == Range { low: 0, high: 0 } }
 
   first = @readings_before(from)
   end = @readings_through(to)
