@@ -53,6 +53,8 @@
 - A percentage is a share of the recorded figure, and is at most 50.
 - Wherever top flow limits what a pump moved, only unlocked time counts. Locks that overlap, touch or
   repeat count as one.
+- A pump with no unlocked time in a period adds nothing to its fuel dispensed or its range of loss,
+  however many readings it has. That goes for a period of no length too.
 - A step that only the locks make impossible is an impossible step, with words of its own.
 - In a step that's not used the lock may be what's wrong, so the ranges there ignore locks. An
   ambiguous step keeps them.

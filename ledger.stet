@@ -282,6 +282,8 @@ pub spec fn Ledger.surely_gained(self, opening: Level, closing: Level) -> Int {
 
 // Whether every dip up to `from` keeps its rank as the start of a loss, for any end from `to` on.
 pub fn Ledger.is_settled(self, from: Moment, to: Moment) -> Bool {
+  require from <= to
+
   @meters.all(each_meter => each_meter.is_settled(from, to))
 }
 

@@ -143,7 +143,24 @@ pub fn Locks.unlocked(self, from: Moment, to: Moment) -> Duration { @clock(to) -
 
 // Whether the pump was locked all the way from one time to another, which may be the same.
 pub fn Locks.take_in(self, from: Moment, to: Moment) -> Bool {
-  @items.any(lock => lock.from <= from and to <= lock.until)
+  require from <= to
+  claim result == any lock in @items { lock.from <= from and to <= lock.until }
+
+  @items.get(@begun_by(from) - 1) is some(latest) and to <= latest.until
+}
+
+// The clock stands still from one time to a later one just if one lock takes in both.
+pub proof fn clock_stops(locks: Locks, from: Moment, to: Moment) {
+  require from < to
+  claim (locks.clock(from) == locks.clock(to)) == locks.take_in(from, to)
+
+  if not locks.take_in(from, to) {
+    // It runs for the first microsecond after the lock at `from`, if there is one.
+    spec opens = max(from, locks.items.get(locks.begun_by(from) - 1)?.until else from)
+    clock_keeps_pace(locks, from, opens)
+    clock_ticks(locks, opens, opens + 1us)
+    clock_keeps_pace(locks, opens + 1us, to)
+  }
 }
 
 internal fn Locks.begun_by(self, moment: Moment) -> Int {

@@ -31,6 +31,7 @@ pub type Meter {
   handovers: List<Handover>,  // Likewise.
   locks_begun: List<Int>,  // How many had begun by each reading.
   times: List<Moment>,  // Those of the readings, which are quicker to search alone.
+  unused: List<Int>,  // The places of the steps that have some length and aren't used.
 }
   claim is_by_time(@readings)
   claim @retimed.size == @locks_begun.size == @times.size == @readings.size
@@ -45,6 +46,7 @@ pub type Meter {
     (step is :contradicted) == is_contradicted(@pump, @retimed, @figures, at)
   }
   claim sets_aside_neighbours(@steps)
+  claim are_unused(@unused, @steps, @times)
   // So no rollover is ever counted from one meter to the next.
   claim every at, step in @steps { (step is :replaced) == @readings[at + 1].is_replacement }
   claim handovers.are_totals(@handovers, @pump, @retimed)
@@ -212,6 +214,7 @@ fn Meter.of_sorted(
   totals = handovers.totals(pump, retimed)
   times = readings.map(reading => reading.at)
   locks_begun = times.map(time => locks.begun_by(time))
+  unused = unused_of(steps, times)
   Meter {
     pump,
     locks,
@@ -223,7 +226,32 @@ fn Meter.of_sorted(
     handovers: totals,
     locks_begun,
     times,
+    unused,
   }
+}
+
+spec fn are_unused(places: [Int], steps: [Step], times: [Moment]) -> Bool {
+  (every j in 0..places.size {
+    every i in 0..j { places[i] < places[j] }
+  })
+    and (every at in places { 0 <= at < steps.size < times.size })
+    and every at in 0..min(steps.size, times.size - 1) {
+      places.has(at) == (steps[at].is_set_aside() and times[at] < times[at + 1])
+    }
+}
+
+fn unused_of(steps: [Step], times: [Moment]) -> List<Int> {
+  proved require steps.size == max(times.size - 1, 0)
+  claim are_unused(result, steps, times)
+
+  var places = List<Int>()
+  for at, step in steps {
+    invariant are_unused(places, steps[..at], times)
+
+    if step.is_set_aside() and times[at] < times[at + 1] { places.push(at) }
+  }
+
+  places
 }
 
 // The order that the readings and the locks are given in makes no difference.
@@ -390,7 +418,23 @@ pub spec fn Meter.has_no_time(self, from: Moment, to: Moment) -> Bool {
   }
 }
 
-// Returns the fuel that the pump moved. If it stood idle, the low end may be a little below zero.
+// Whether the pump stood still from one moment to another, whatever its readings' error.
+internal fn Meter.is_idle(self, from: Moment, to: Moment) -> Bool {
+  proved require from <= to
+  claim result == @has_no_time(from, to)
+
+  if from == to { return true }
+
+  proof locks.clock_stops(@locks, from, to)
+  if not @locks.take_in(from, to) { return false }
+
+  ended = @unused.partition_point(at => @times[at + 1] <= from)
+  prove every place, at in @unused { (place < ended) == (@times[at + 1] <= from) }
+  ended == @unused.size or to <= @times[@unused[ended]]
+}
+
+// Returns the fuel that the pump moved. If that was nothing, the low end may be a little below
+// zero.
 pub fn Meter.moved(self, from: Moment, to: Moment) -> Range {
   require from <= to
   claim never panics
@@ -405,6 +449,11 @@ pub fn Meter.moved(self, from: Moment, to: Moment) -> Range {
 
   claim if @has_no_time(from, to) { result == Range { low: 0, high: 0 } }
 
+  if @is_idle(from, to) {
+    proof if @is_counted(from, to) { nothing_is_allowed(self, from, to) }
+    return Range { low: 0, high: 0 }
+  }
+
   first = @readings_before(from)
   end = @readings_through(to)
   if first == end { return @moved_unread(first, from, to) }
@@ -417,10 +466,13 @@ pub fn Meter.moved(self, from: Moment, to: Moment) -> Range {
 }
 
 // Whether the fuel moved since `from` has a share of its own by `to`, which stays the same however
-// far the period is extended. It doesn't while the two times lie between the same pair of readings.
+// far the period is extended. It doesn't while the two times lie between the same pair of readings,
+// or in the same lock.
 pub fn Meter.is_settled(self, from: Moment, to: Moment) -> Bool {
+  require from <= to
+
   next = @readings_before(from)
-  next == 0 or next == @readings.size or @readings[next].at <= to
+  (next == 0 or next == @readings.size or @readings[next].at <= to) and not @is_idle(from, to)
 }
 
 fn Meter.readings_before(self, moment: Moment) -> Int {

@@ -360,3 +360,14 @@ test "a true figure keeps the truth in range, whichever readings it goes by" (
   expect moved.low <= sold * litre <= moved.high and not meter.steps[0].is_set_aside()
   if start != 10_000 { expect meter.steps[0] is :counted(_) }
 }
+
+test "a locked period adds nothing, unless it takes in some of a step that's not used" {
+  readings: List<(Int, Litres)> = [(0, 0), (10, 5), (20, 0), (30, 100), (40, 100), (50, 100)]
+  meter = meter_of(diesel, readings, 10, locked: [(-5, 55)])
+  expect meter.steps
+    == [:counted(0), :beside_impossible, :impossible, :beside_impossible, :counted(0)]
+
+  (from, to) = each((-5, 10), (0, 10), (5, 10), (20, 20), (40, 55))
+  expect meter.shown(from, to) == "0.0 to 0.0 L"
+  expect meter.shown(0, 11) == "-15.0 to 75.0 L" and meter.shown(39, 40) == "-20.0 to 70.0 L"
+}

@@ -258,6 +258,31 @@ proof fn counted_steps_add_up(meter: Meter, first: Int, last: Int) {
   if first < last { counted_steps_add_up(meter, first, last - 1) }
 }
 
+// Counted steps with no unlocked time can't have counted more than their error.
+proof fn nothing_is_allowed(meter: Meter, from: Moment, to: Moment) {
+  require meter.has_no_time(from, to), meter.is_counted(from, to)
+  claim meter.least_moved(from, to) <= 0 <= meter.most_moved(from, to)
+
+  spec (first, last) = (meter.readings_before(from), meter.readings_through(to) - 1)
+  if first <= last {
+    locks.clock_keeps_pace(meter.locks, from, meter.readings[first].at)
+    locks.clock_keeps_pace(meter.locks, meter.readings[first].at, meter.readings[last].at)
+    locks.clock_keeps_pace(meter.locks, meter.readings[last].at, to)
+    if first < last { counted_readings_agree(meter, first, last) }
+  }
+}
+
+// A period with no unlocked time has none in any of its parts, and two such periods that meet make
+// another.
+pub proof fn no_time_adds_up(meter: Meter, from: Moment, middle: Moment, to: Moment) {
+  require from <= middle <= to
+  claim meter.has_no_time(from, to)
+    == (meter.has_no_time(from, middle) and meter.has_no_time(middle, to))
+
+  locks.clock_keeps_pace(meter.locks, from, middle)
+  locks.clock_keeps_pace(meter.locks, middle, to)
+}
+
 // Extending a period adds the same to it from either of two settled starts.
 pub proof fn moved_is_settled(
   meter: Meter,
@@ -271,4 +296,8 @@ pub proof fn moved_is_settled(
     == meter.moved(earlier, to).low - meter.moved(later, to).low
   claim meter.moved(earlier, end).high - meter.moved(later, end).high
     == meter.moved(earlier, to).high - meter.moved(later, to).high
+
+  no_time_adds_up(meter, earlier, later, to)
+  no_time_adds_up(meter, later, to, end)
+  no_time_adds_up(meter, earlier, later, end)
 }
