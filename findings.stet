@@ -3,8 +3,8 @@ pub module
 
 part lemmas/findings
 
-import ./amounts { Range }
-import ./ledger { Ledger, Truth, extends_alike }
+import ./amounts { Nanolitres, Range }
+import ./ledger { Ledger, Truth, extends_alike, part_keeps_rank }
 
 pub type Direction = loss | gain
 
@@ -27,18 +27,14 @@ pub fn find(ledger: Ledger, direction: Direction) -> List<Finding> {
     }
   }
 
-  // Trying every pair of dips would be too slow for a long log. But once the meters have been read
-  // again, a dip that's the better start for one end is the better start for every later end. So of
-  // the dips before `unsettled`, only the `leader` has to be tried.
-  var findings = List<Finding>(), leader = 0, unsettled = 1
+  var findings = List<Finding>(), groups = List<Group>()
   spec var start = 0
   for last in 1..ledger.levels.size {
-    // The search began again at `start`, and the leader is one of the settled dips since then.
-    invariant 0 <= start <= leader < unsettled <= last
-    invariant if findings.last() is some(latest) { latest.last == start } else { start == 0 }
+    invariant every finding in findings { finding.is_shown_by(ledger, direction) }
 
-    // None of the dips that have been forgotten could ever be a better start than the leader.
-    invariant leads(ledger, direction, start, leader, unsettled, last - 1)
+    // The search began again at `start`, and the groups have each dip since then.
+    invariant if findings.last() is some(latest) { latest.last == start } else { start == 0 }
+    invariant are_groups(groups, ledger, direction, start, last - 1, last - 1)
 
     // Nothing that the earlier dips show has been missed.
     invariant every earlier_end in 0..last {
@@ -49,43 +45,99 @@ pub fn find(ledger: Ledger, direction: Direction) -> List<Finding> {
       }
     }
 
-    end = ledger.levels[last].at
-    while unsettled < last and ledger.is_settled(ledger.levels[unsettled].at, end) {
-      // Whichever dip loses here can be forgotten, as it would lose at every later end too.
-      invariant leads(ledger, direction, start, leader, unsettled, last)
+    groups = regrouped(groups, ledger, direction, last)
+    best = best_of(groups)
+    proof none_shows_more(groups, ledger, direction, start, last, last, best.shown)
 
-      proof rank_is_kept(ledger, direction, leader, unsettled, last)
-
-      leader = better_start(ledger, direction, leader, unsettled, last)
-      unsettled += 1
-    }
-
-    var best = leader
-    for first in unsettled..last {
-      invariant start <= best < last
-      invariant every other in start..first {
-        certain(ledger, direction, other, last) <= certain(ledger, direction, best, last)
-      }
-
-      best = better_start(ledger, direction, best, first, last)
-    }
-
-    found = amount(ledger, direction, best, last)
-    if found.low > 0 {
-      findings.push(Finding { first: best, last, amount: found })
+    if best.shown > 0 {
+      first = best.leader
+      found = Finding { first, last, amount: amount(ledger, direction, first, last) }
+      prove found.is_shown_by(ledger, direction)
+      findings.push(found)
       spec start = last
-      leader = last
-      unsettled = last + 1
+      groups.clear()
     }
   }
 
   findings
 }
 
-// Of two dips, returns the one since which more is certain. The later one wins a tie.
-fn better_start(ledger: Ledger, direction: Direction, earlier: Int, later: Int, last: Int) -> Int {
-  since_earlier = amount(ledger, direction, earlier, last)
-  if amount(ledger, direction, later, last).low >= since_earlier.low { later } else { earlier }
+// Trying every pair of dips would be too slow for a long log. But neighbouring dips mostly keep
+// their rank as a start from one end to the next, and then only the best of them has to be tried.
+// That's the `leader` of the dips from `first` to `last`.
+data Group {
+  first: Int,
+  last: Int,
+  leader: Int,
+  shown: Nanolitres,  // What's certain from the leader to the latest end.
+}
+
+// Moves the groups on to the next end, and adds the dip that was the end before. A group whose
+// order may have changed, as when a lock ends, is worked out again from its dips.
+fn regrouped(groups: [Group], ledger: Ledger, direction: Direction, end: Int) -> List<Group> {
+  spec start = groups.first()?.first else end - 1
+  proved require 0 < end < ledger.levels.size
+  proved require are_groups(groups, ledger, direction, start, end - 1, end - 1)
+  claim are_groups(result, ledger, direction, start, end, end)
+
+  (before, now) = (ledger.levels[end - 1].at, ledger.levels[end].at)
+  var moved = List<Group>()
+  for at, group in groups {
+    invariant are_groups(moved, ledger, direction, start, groups.get(at)?.first else end - 1, end)
+
+    (first, last) = (ledger.levels[group.first].at, ledger.levels[group.last].at)
+    if first == last or ledger.keeps_rank(first, last, before, now) {
+      proof leader_is_kept(group, ledger, direction, end)
+
+      shown = amount(ledger, direction, group.leader, end).low
+      add(edit moved, Group { ..group, shown }, ledger, now)
+    } else {
+      for dip in group.first..group.last + 1 {
+        invariant are_groups(moved, ledger, direction, start, dip, end)
+
+        add(edit moved, alone(ledger, direction, dip, end), ledger, now)
+      }
+    }
+  }
+
+  add(edit moved, alone(ledger, direction, end - 1, end), ledger, now)
+  moved
+}
+
+fn alone(ledger: Ledger, direction: Direction, dip: Int, end: Int) -> Group {
+  Group { first: dip, last: dip, leader: dip, shown: amount(ledger, direction, dip, end).low }
+}
+
+// Adds a group, or joins it to the one before if their dips keep their rank for `now`.
+fn add(edit groups: List<Group>, group: Group, ledger: Ledger, now: Moment) {
+  if groups.last() is some(latest)
+      and ledger.keeps_rank(
+        ledger.levels[latest.first].at,
+        ledger.levels[group.last].at,
+        now,
+        now,
+      ) {
+    groups[groups.size - 1] = Group {
+      ..better(latest, group),
+      first: latest.first,
+      last: group.last,
+    }
+  } else {
+    groups.push(group)
+  }
+}
+
+fn best_of(groups: [Group]) -> Group {
+  claim groups.has(result) and every group in groups { group.shown <= result.shown }
+
+  var best = groups[0]
+  for group in groups { best = better(best, group) }
+  best
+}
+
+// The later one wins a tie.
+fn better(earlier: Group, later: Group) -> Group {
+  if later.shown >= earlier.shown { later } else { earlier }
 }
 
 fn amount(ledger: Ledger, direction: Direction, first: Int, last: Int) -> Range {

@@ -280,11 +280,12 @@ pub spec fn Ledger.surely_gained(self, opening: Level, closing: Level) -> Int {
   closing.stock.low + dispensed - @deliveries.most_between(from, to) - opening.stock.high
 }
 
-// Whether every dip up to `from` keeps its rank as the start of a loss, for any end from `to` on.
-pub fn Ledger.is_settled(self, from: Moment, to: Moment) -> Bool {
-  require from <= to
+// Whether the dips from `first` to `last` keep their rank as the start of a loss, as its end moves
+// from `to` to `end`.
+pub fn Ledger.keeps_rank(self, first: Moment, last: Moment, to: Moment, end: Moment) -> Bool {
+  require first <= last <= to <= end
 
-  @meters.all(each_meter => each_meter.is_settled(from, to))
+  @meters.all(each_meter => each_meter.keeps_rank(first, last, to, end))
 }
 
 pub spec fn Level.is_right(self, truth: Truth) -> Bool { @stock.holds(truth.stock(@at)) }

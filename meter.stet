@@ -454,6 +454,21 @@ pub fn Meter.moved(self, from: Moment, to: Moment) -> Range {
     return Range { low: 0, high: 0 }
   }
 
+  @moved_as_timed(from, to)
+}
+
+// Goes by the readings from one time to the other, and by the top flow outside them.
+fn Meter.moved_as_timed(self, from: Moment, to: Moment) -> Range {
+  proved require from <= to
+  claim never panics
+  claim every truth: Truth {
+    if @admits(truth) { result.holds(truth.moved(from, to)) }
+  }
+
+  claim if @is_counted(from, to) {
+    result.low >= @least_moved(from, to) and result.high <= @most_moved(from, to)
+  }
+
   first = @readings_before(from)
   end = @readings_through(to)
   if first == end { return @moved_unread(first, from, to) }
@@ -466,13 +481,19 @@ pub fn Meter.moved(self, from: Moment, to: Moment) -> Range {
 }
 
 // Whether the fuel moved since `from` has a share of its own by `to`, which stays the same however
-// far the period is extended. It doesn't while the two times lie between the same pair of readings,
-// or in the same lock.
+// far the period is extended. It doesn't while the two times lie between the same pair of readings.
 pub fn Meter.is_settled(self, from: Moment, to: Moment) -> Bool {
-  require from <= to
-
   next = @readings_before(from)
-  (next == 0 or next == @readings.size or @readings[next].at <= to) and not @is_idle(from, to)
+  next == 0 or next == @readings.size or @readings[next].at <= to
+}
+
+// Whether moving a period's end from `to` to `end` adds the same to it, for any start from `first`
+// to `last`. That's so if the pump has run since the last and they're all settled, or if it's still
+// idle since the first.
+pub fn Meter.keeps_rank(self, first: Moment, last: Moment, to: Moment, end: Moment) -> Bool {
+  require first <= last <= to <= end
+
+  if @is_idle(last, to) { @is_idle(first, end) } else { @is_settled(last, to) }
 }
 
 fn Meter.readings_before(self, moment: Moment) -> Int {

@@ -1,24 +1,45 @@
 part of ledger
 
-// Extending a period adds the same to it from either of two settled starts.
+pub proof fn part_keeps_rank(
+  ledger: Ledger,
+  first: Moment,
+  earlier: Moment,
+  later: Moment,
+  last: Moment,
+  to: Moment,
+  end: Moment,
+) {
+  require first <= earlier <= later <= last <= to <= end, ledger.keeps_rank(first, last, to, end)
+  claim ledger.keeps_rank(earlier, later, to, end)
+
+  prove every item in ledger.meters { item.keeps_rank(earlier, later, to, end) } by {
+    meter.no_time_adds_up(item, first, earlier, end)
+    meter.no_time_adds_up(item, later, last, to)
+    meter.no_time_adds_up(item, earlier, later, to)
+  }
+}
+
+// Extending a period adds the same to it from either of two starts that keep their rank.
 pub proof fn extends_alike(ledger: Ledger, earlier: Level, later: Level, to: Level, end: Level) {
-  require earlier.at <= later.at < to.at <= end.at, ledger.is_settled(later.at, to.at)
+  require earlier.at <= later.at < to.at <= end.at
+  require ledger.keeps_rank(earlier.at, later.at, to.at, end.at)
   claim ledger.surely_lost(earlier, end) - ledger.surely_lost(later, end)
     == ledger.surely_lost(earlier, to) - ledger.surely_lost(later, to)
   claim ledger.surely_gained(earlier, end) - ledger.surely_gained(later, end)
     == ledger.surely_gained(earlier, to) - ledger.surely_gained(later, to)
 
-  meters_are_settled(ledger.meters, earlier.at, later.at, to.at, end.at)
+  meters_extend_alike(ledger.meters, earlier.at, later.at, to.at, end.at)
 }
 
-proof fn meters_are_settled(
+proof fn meters_extend_alike(
   meters: [Meter],
   earlier: Moment,
   later: Moment,
   to: Moment,
   end: Moment,
 ) {
-  require earlier <= later <= to <= end, every item in meters { item.is_settled(later, to) }
+  require earlier <= later <= to <= end
+  require every item in meters { item.keeps_rank(earlier, later, to, end) }
   require every item in meters { item.moved(earlier, to) returns _ }
   require every item in meters { item.moved(later, to) returns _ }
   require every item in meters { item.moved(earlier, end) returns _ }
@@ -34,8 +55,8 @@ proof fn meters_are_settled(
       - meters.sum(item => item.moved(later, to).high)
 
   if meters.last() is some(last) {
-    meters_are_settled(meters[..meters.size - 1], earlier, later, to, end)
-    meter.moved_is_settled(last, earlier, later, to, end)
+    meters_extend_alike(meters[..meters.size - 1], earlier, later, to, end)
+    meter.moved_extends_alike(last, earlier, later, to, end)
   }
 }
 

@@ -283,15 +283,15 @@ pub proof fn no_time_adds_up(meter: Meter, from: Moment, middle: Moment, to: Mom
   locks.clock_keeps_pace(meter.locks, middle, to)
 }
 
-// Extending a period adds the same to it from either of two settled starts.
-pub proof fn moved_is_settled(
+// Extending a period adds the same to it from either of two starts that keep their rank.
+pub proof fn moved_extends_alike(
   meter: Meter,
   earlier: Moment,
   later: Moment,
   to: Moment,
   end: Moment,
 ) {
-  require earlier <= later <= to <= end, meter.is_settled(later, to)
+  require earlier <= later <= to <= end, meter.keeps_rank(earlier, later, to, end)
   claim meter.moved(earlier, end).low - meter.moved(later, end).low
     == meter.moved(earlier, to).low - meter.moved(later, to).low
   claim meter.moved(earlier, end).high - meter.moved(later, end).high
@@ -300,4 +300,42 @@ pub proof fn moved_is_settled(
   no_time_adds_up(meter, earlier, later, to)
   no_time_adds_up(meter, later, to, end)
   no_time_adds_up(meter, earlier, later, end)
+  no_time_adds_up(meter, earlier, to, end)
+  if not meter.is_idle(later, to) { timed_extends_alike(meter, earlier, later, to, end) }
+}
+
+proof fn timed_extends_alike(
+  meter: Meter,
+  earlier: Moment,
+  later: Moment,
+  to: Moment,
+  end: Moment,
+) {
+  require earlier <= later <= to <= end, meter.is_settled(later, to)
+  claim meter.moved_as_timed(earlier, end).low - meter.moved_as_timed(later, end).low
+    == meter.moved_as_timed(earlier, to).low - meter.moved_as_timed(later, to).low
+  claim meter.moved_as_timed(earlier, end).high - meter.moved_as_timed(later, end).high
+    == meter.moved_as_timed(earlier, to).high - meter.moved_as_timed(later, to).high
+
+  spec (one, other) = (meter.readings_before(earlier), meter.readings_before(later))
+  spec (last, further) = (meter.readings_through(to) - 1, meter.readings_through(end) - 1)
+  prove one <= other and last <= further
+  if other <= last {
+    prove meter.least_between(one, further) - meter.least_between(other, further)
+      == meter.least_between(one, last) - meter.least_between(other, last)
+    prove meter.most_between(one, further) - meter.most_between(other, further)
+      == meter.most_between(one, last) - meter.most_between(other, last)
+  } else if other == 0 {
+    prove one == 0 and last == -1
+    prove meter.moved_unread(0, earlier, to).high - meter.moved_unread(0, later, to).high
+      == meter.most_unread(0, earlier, later)
+  } else {
+    prove other == meter.readings.size and last == further == other - 1
+    prove every from in [earlier, later, meter.readings[last].at] {
+      if meter.readings[last].at <= from {
+        meter.moved_unread(other, from, end).high - meter.moved_unread(other, from, to).high
+          == meter.most_unread(other, to, end)
+      }
+    }
+  }
 }
