@@ -696,3 +696,14 @@ test "a night's lock is ignored if the meter surely counted during it" with scen
     expect found.remarks == ["CHECK {evening} to {january(2)} {beyond_locks}"]
   })
 }
+
+test "a rough meter hides no loss, whenever it's read during the dip's lock" with scenarios {
+  clock = each("06:00:00", "06:20:00", "05:40:00", "07:00:00")
+  totals = reading(january(1, clock), 20_000, 10) + reading(january(2, clock), 23_000, 10)
+  locks = [1, 2].map(day => lock(january(day, "00:00:00"), january(day, "07:00:00"))).join("")
+  with_tool(() => {
+    found = yard_report(daily_dips([1500, 1193]) + totals + locks)
+    expect found.dispensed == "2980.0 to 3020.0 L" and found.exit_code == 1
+    expect found.remarks == [lost(days(1, 2), "10.0 to 130.0 L")]
+  })
+}
