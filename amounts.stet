@@ -31,6 +31,10 @@ pub data Range { low: Nanolitres, high: Nanolitres }
 
 pub spec fn Range.holds(self, amount: Int) -> Bool { @low <= amount <= @high }
 
+pub spec fn Range.is_within(self, other: Range) -> Bool {
+  other.low <= @low and @high <= other.high
+}
+
 pub fn Range.plus(self, other: Range) -> Range {
   Range { low: @low + other.low, high: @high + other.high }
 }

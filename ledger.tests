@@ -1,3 +1,4 @@
+import ./depot { simulate_depot }
 import ./samples { hour, sample_ledger }
 
 test "the loss between dips is what the deliveries and meters don't explain" {
@@ -27,4 +28,24 @@ test "dips at one time that differ by more than their error are all allowed for"
   ledger = sample_ledger([(0, 1000), (0, 996), (24, 1000), (24, 998), (24, 995.999)], [])
   expect stocks(ledger) == ["9980.0 to 9980.0 L", "9939.9 to 10020.0 L"]
   expect ledger.levels.map(level => level.is_disputed) == [false, true]
+}
+
+test "a meter's only reading during a lock is as good as at a dip during it" (seed: u64) {
+  records = simulate_depot(seed, :dripping).ledger
+  for item in records.meters {
+    given = Meter.new(item.pump, item.readings, item.locks.items)
+    for lock in item.locks.items {
+      [only] = item.readings.filter(reading => lock.from <= reading.at <= lock.until) else continue
+      for dip in records.levels.filter(level => lock.from <= level.at <= lock.until) {
+        var readings = item.readings.filter(reading => reading != only) + [only]
+        readings[readings.size - 1].at = dip.at
+        at_dip = Meter.new(item.pump, readings, item.locks.items)
+        for other in records.levels {
+          (from, to) = (min(dip.at, other.at), max(dip.at, other.at))
+          (found, best) = (given.moved(from, to), at_dip.moved(from, to))
+          expect best.low <= found.low <= found.high <= best.high
+        }
+      }
+    }
+  }
 }

@@ -457,6 +457,30 @@ pub fn Meter.moved(self, from: Moment, to: Moment) -> Range {
   @moved_as_timed(from, to)
 }
 
+// Whether there's no unlocked time between a reading and a moment, before or after it.
+pub spec fn Meter.is_beside(self, reading: Reading, moment: Moment) -> Bool {
+  @has_no_time(min(reading.at, moment), max(reading.at, moment))
+}
+
+// If only locked time lies between the start of a period and a reading, the range is no wider than
+// if the period started at that reading. Of several such readings, that's true of one.
+pub proof fn start_is_as_good(meter: Meter, from: Moment, to: Moment) {
+  require from <= to, any reading in meter.readings { meter.is_beside(reading, from) }
+  claim any reading in meter.readings {
+    meter.is_beside(reading, from)
+      and meter.moved(from, to).is_within(meter.moved(min(reading.at, to), to))
+  }
+}
+
+// The same goes for its end.
+pub proof fn end_is_as_good(meter: Meter, from: Moment, to: Moment) {
+  require from <= to, any reading in meter.readings { meter.is_beside(reading, to) }
+  claim any reading in meter.readings {
+    meter.is_beside(reading, to)
+      and meter.moved(from, to).is_within(meter.moved(from, max(reading.at, from)))
+  }
+}
+
 // Goes by the readings from one time to the other, and by the top flow outside them.
 fn Meter.moved_as_timed(self, from: Moment, to: Moment) -> Range {
   proved require from <= to
