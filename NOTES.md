@@ -56,8 +56,8 @@
 - A pump with no unlocked time in a period adds nothing to its fuel dispensed or its range of loss,
   however many readings it has. That goes for a period of no length too.
 - A step that only the locks make impossible is an impossible step, with words of its own.
-- In a step that's not used the lock may be what's wrong, so the ranges there ignore locks. An
-  ambiguous step keeps them.
+- In a step that's not used the lock may be what's wrong, so the ranges there ignore locks, and all
+  its time counts as unlocked. An ambiguous step keeps them.
 - A higher reading is ambiguous too, if the meter had time to go all the way round as well.
 - Several readings of a meter at one time count as one, which has the totals that they all allow, to
   a millilitre for each. If they allow none, that's an impossible step.
@@ -73,6 +73,9 @@
   words.
 - A rough reading beside a dip counts in full, even if good ones just before and after it would
   narrow it.
+- If only locked time lies between an end of a period and a reading, before or after it, the ranges
+  are no wider than with that reading at that end. Of several such readings, the nearest inside the
+  period is used, or else the nearest outside it. One that's outside only ever narrows the ranges.
 - Usable dips outside a meter's readings are noted, leaving out any with no unlocked time between it
   and the nearest reading. They need checking if one is more than 30 unlocked minutes outside, or if
   one end has such dips at two or more times.

@@ -43,6 +43,11 @@ pub fn Range.minus(self, other: Range) -> Range {
   Range { low: @low - other.high, high: @high - other.low }
 }
 
+// What two ranges of the same amount say together.
+pub fn Range.narrowed(self, other: Range) -> Range {
+  Range { low: max(@low, other.low), high: min(@high, other.high) }
+}
+
 pub fn Range.negated(self) -> Range { Range { low: -@high, high: -@low } }
 
 // Narrows the range of an amount that can't be negative.

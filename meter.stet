@@ -441,6 +441,11 @@ pub fn Meter.moved(self, from: Moment, to: Moment) -> Range {
   claim terminates
   claim every truth: Truth {
     if @admits(truth) { result.holds(truth.moved(from, to)) }
+  } by {
+    prove @keeps_to_top_flow(truth, from, to)
+    if @start_beyond(@start_at(from)) is some(other) {
+      prove @keeps_to_top_flow(truth, other.at, from)
+    }
   }
 
   claim if @is_counted(from, to) {
@@ -454,7 +459,85 @@ pub fn Meter.moved(self, from: Moment, to: Moment) -> Range {
     return Range { low: 0, high: 0 }
   }
 
-  @moved_as_timed(from, to)
+  (start, end) = (@start_at(from), @end_at(to))
+  later = @end_beyond(end)
+  range = @moved_to_either(start, end, later)
+  earlier = @start_beyond(start) else return range
+  range.narrowed(@moved_to_either(earlier, end, later))
+}
+
+// An end of a period. `next` is the place of the first reading on its later side, and a reading at
+// that very time is inside the period.
+data Edge { at: Moment, next: Int }
+
+fn Meter.start_at(self, from: Moment) -> Edge { Edge { at: from, next: @readings_before(from) } }
+
+fn Meter.end_at(self, to: Moment) -> Edge { Edge { at: to, next: @readings_through(to) } }
+
+// If only locked time lies between a period and the reading before it, the period may as well start
+// there. That's not needed if a reading inside it is as near.
+fn Meter.start_beyond(self, start: Edge) -> Edge? {
+  proved require start == @start_at(start.at)
+  claim if result is some(edge) {
+    edge == @start_at(edge.at) and @has_no_time(edge.at, start.at)
+  }
+
+  (outside, inside) = (start.next - 1, start.next)
+  if not @is_idle_after(outside, start.at) or @is_idle_before(inside, start.at) { return none }
+  @start_at(@times[outside])
+}
+
+// The same for the reading after it.
+fn Meter.end_beyond(self, end: Edge) -> Edge? {
+  proved require end == @end_at(end.at)
+  claim if result is some(edge) { edge == @end_at(edge.at) and @has_no_time(end.at, edge.at) }
+
+  (inside, outside) = (end.next - 1, end.next)
+  if not @is_idle_before(outside, end.at) or @is_idle_after(inside, end.at) { return none }
+  @end_at(@times[outside])
+}
+
+// These are quicker than `is_idle`, from a reading to a moment in the step after it or before it.
+fn Meter.is_idle_after(self, at: Int, moment: Moment) -> Bool {
+  proved require @is_unread(at + 1, moment, moment)
+  claim result == (at >= 0 and @has_no_time(@readings[at].at, moment))
+
+  time = @times.get(at) else return false
+  if time == moment { return true }
+
+  proof locks.clock_stops(@locks, time, moment)
+  @has_locks_before(at + 1) and @lock_at(at) is some(lock) and moment <= lock.until
+}
+
+fn Meter.is_idle_before(self, at: Int, moment: Moment) -> Bool {
+  proved require @is_unread(at, moment, moment)
+  claim result == (at < @readings.size and @has_no_time(moment, @readings[at].at))
+
+  time = @times.get(at) else return false
+  if time == moment { return true }
+
+  proof locks.clock_stops(@locks, moment, time)
+  @has_locks_before(at)
+    and @lock_at(at) is some(lock)
+    and lock.from <= moment
+    and time <= lock.until
+}
+
+// Returns the last lock to have begun by a reading.
+fn Meter.lock_at(self, at: Int) -> Lock? { @locks.items.get(@locks_begun[at] - 1) }
+
+fn Meter.moved_to_either(self, start: Edge, end: Edge, later: Edge?) -> Range {
+  proved require start.at <= end.at, start == @start_at(start.at), end == @end_at(end.at)
+  proved require later == @end_beyond(end)
+  claim never panics
+  claim every truth: Truth {
+    if @admits(truth) { result.holds(truth.moved(start.at, end.at)) }
+  } by {
+    if later is some(other) { prove @keeps_to_top_flow(truth, end.at, other.at) }
+  }
+
+  range = @moved_as_timed(start, end)
+  if later is some(other) { range.narrowed(@moved_as_timed(start, other)) } else { range }
 }
 
 // Whether there's no unlocked time between a reading and a moment, before or after it.
@@ -470,6 +553,19 @@ pub proof fn start_is_as_good(meter: Meter, from: Moment, to: Moment) {
     meter.is_beside(reading, from)
       and meter.moved(from, to).is_within(meter.moved(min(reading.at, to), to))
   }
+
+  spec start = meter.start_at(from)
+  nearest_is_beside(meter, start.next, from)
+  if meter.is_idle_before(start.next, from) {
+    starts_alike(meter, from, min(meter.readings[start.next].at, to), to)
+    prove meter.is_beside(meter.readings[start.next], from)
+  } else {
+    spec outside = meter.readings[start.next - 1]
+    no_time_adds_up(meter, outside.at, from, to)
+    prove meter.start_beyond(meter.start_at(outside.at)) is none
+    prove meter.is_beside(outside, from)
+    prove meter.moved(from, to).is_within(meter.moved(outside.at, to))
+  }
 }
 
 // The same goes for its end.
@@ -479,11 +575,26 @@ pub proof fn end_is_as_good(meter: Meter, from: Moment, to: Moment) {
     meter.is_beside(reading, to)
       and meter.moved(from, to).is_within(meter.moved(from, max(reading.at, from)))
   }
+
+  spec end = meter.end_at(to)
+  nearest_is_beside(meter, end.next, to)
+  if meter.is_idle_after(end.next - 1, to) {
+    ends_alike(meter, from, max(meter.readings[end.next - 1].at, from), to)
+    prove meter.is_beside(meter.readings[end.next - 1], to)
+  } else {
+    spec outside = meter.readings[end.next]
+    no_time_adds_up(meter, from, to, outside.at)
+    prove meter.end_beyond(meter.end_at(outside.at)) is none
+    prove meter.is_beside(outside, to)
+    prove meter.moved(from, to).is_within(meter.moved(from, outside.at))
+  }
 }
 
-// Goes by the readings from one time to the other, and by the top flow outside them.
-fn Meter.moved_as_timed(self, from: Moment, to: Moment) -> Range {
-  proved require from <= to
+// Goes by the readings inside a period, and by the top flow outside them.
+fn Meter.moved_as_timed(self, start: Edge, end: Edge) -> Range {
+  spec from = start.at
+  spec to = end.at
+  proved require from <= to, start == @start_at(from), end == @end_at(to)
   claim never panics
   claim every truth: Truth {
     if @admits(truth) { result.holds(truth.moved(from, to)) }
@@ -493,15 +604,14 @@ fn Meter.moved_as_timed(self, from: Moment, to: Moment) -> Range {
     result.low >= @least_moved(from, to) and result.high <= @most_moved(from, to)
   }
 
-  first = @readings_before(from)
-  end = @readings_through(to)
-  if first == end { return @moved_unread(first, from, to) }
+  (first, last) = (start.next, end.next - 1)
+  if first > last { return @moved_unread(first, start.at, end.at) }
 
-  proof if @is_counted(from, to) { counted_range_is_no_wider(self, first, end - 1) }
+  proof if @is_counted(from, to) { counted_range_is_no_wider(self, first, last) }
 
-  @moved_unread(first, from, @readings[first].at)
-    .plus(@moved_between(first, end - 1))
-    .plus(@moved_unread(end, @readings[end - 1].at, to))
+  @moved_unread(first, start.at, @readings[first].at)
+    .plus(@moved_between(first, last))
+    .plus(@moved_unread(end.next, @readings[last].at, end.at))
 }
 
 // Whether the fuel moved since `from` has a share of its own by `to`, which stays the same however

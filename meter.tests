@@ -371,3 +371,27 @@ test "a locked period adds nothing, unless it takes in some of a step that's not
   expect meter.shown(from, to) == "0.0 to 0.0 L"
   expect meter.shown(0, 11) == "-15.0 to 75.0 L" and meter.shown(39, 40) == "-20.0 to 70.0 L"
 }
+
+test "of several readings during a lock, the nearest inside the period is used, or else outside" {
+  readings = [read_at(0, 0, 8), read_at(10, 0, 4), read_at(60, 900, 2), read_at(70, 900, 1)]
+  locks = [
+    Lock { from: minute(-5), until: minute(15) },
+    Lock { from: minute(55), until: minute(75) },
+  ]
+  meter = Meter.new(diesel, readings, locks)
+  expect meter.shown(each(5, 10, 15), each(55, 60, 65)) == "894.0 to 906.0 L"
+  expect meter.shown(0, 75) == "891.0 to 909.0 L"
+}
+
+test "a rough reading during a lock doesn't widen what a good one after it shows" {
+  readings = [read_at(0, 0, 500), read_at(11, 0), read_at(60, 900)]
+  meter = Meter.new(diesel, readings, [Lock { from: minute(0), until: minute(10) }])
+  expect meter.shown(5, 60) == "900.0 to 950.0 L"
+}
+
+test "a lock doesn't bring a reading any nearer across a step that's not used" {
+  readings: List<(Int, Litres)> = [(0, 500), (10, 0), (20, 100), (30, 200), (40, 300)]
+  meter = meter_of(diesel, readings, 1, locked: [(15, 25), (38, 45)])
+  expect meter.steps == [:impossible, :beside_impossible, :counted(0), :counted(0)]
+  expect meter.shown(25, 38) == "198.0 to 202.0 L" and meter.shown(19, 38) == "198.0 to 252.0 L"
+}

@@ -283,6 +283,65 @@ pub proof fn no_time_adds_up(meter: Meter, from: Moment, middle: Moment, to: Mom
   locks.clock_keeps_pace(meter.locks, middle, to)
 }
 
+// If any reading is beside a moment, then the one before it or the one after it is.
+proof fn nearest_is_beside(meter: Meter, next: Int, moment: Moment) {
+  require meter.is_unread(next, moment, moment)
+  require any reading in meter.readings { meter.is_beside(reading, moment) }
+  claim meter.is_idle_after(next - 1, moment) or meter.is_idle_before(next, moment)
+
+  prove every at, reading in meter.readings {
+    if meter.is_beside(reading, moment) {
+      meter.is_idle_after(next - 1, moment) or meter.is_idle_before(next, moment)
+    }
+  } by {
+    if at < next {
+      no_time_adds_up(meter, reading.at, meter.readings[next - 1].at, moment)
+    } else {
+      no_time_adds_up(meter, moment, meter.readings[next].at, reading.at)
+    }
+  }
+}
+
+// Locked time before a period's first reading adds nothing to it.
+proof fn starts_alike(meter: Meter, from: Moment, later: Moment, to: Moment) {
+  spec first = meter.readings_before(from)
+
+  require from <= to, meter.is_idle_before(first, from), later == min(meter.readings[first].at, to)
+
+  claim meter.moved(from, to) == meter.moved(later, to)
+
+  no_time_adds_up(meter, from, later, meter.readings[first].at)
+  no_time_adds_up(meter, from, later, to)
+  if not meter.is_idle(from, to) {
+    prove meter.readings_before(later) == first
+    prove meter.start_beyond(meter.start_at(later)) is none
+    prove meter.moved_unread(first, from, later) == Range { low: 0, high: 0 }
+    prove every end: Moment {
+      end < to or meter.timed(from, end) == meter.timed(later, end)
+    }
+  }
+}
+
+// Nor does that after its last.
+proof fn ends_alike(meter: Meter, from: Moment, earlier: Moment, to: Moment) {
+  spec last = meter.readings_through(to) - 1
+
+  require from <= to, meter.is_idle_after(last, to), earlier == max(meter.readings[last].at, from)
+
+  claim meter.moved(from, to) == meter.moved(from, earlier)
+
+  no_time_adds_up(meter, meter.readings[last].at, earlier, to)
+  no_time_adds_up(meter, from, earlier, to)
+  if not meter.is_idle(from, to) {
+    prove meter.readings_through(earlier) == last + 1
+    prove meter.end_beyond(meter.end_at(earlier)) is none
+    prove meter.moved_unread(last + 1, earlier, to) == Range { low: 0, high: 0 }
+    prove every start: Moment {
+      start > from or meter.timed(start, to) == meter.timed(start, earlier)
+    }
+  }
+}
+
 // Extending a period adds the same to it from either of two starts that keep their rank.
 pub proof fn moved_extends_alike(
   meter: Meter,
@@ -301,7 +360,35 @@ pub proof fn moved_extends_alike(
   no_time_adds_up(meter, later, to, end)
   no_time_adds_up(meter, earlier, later, end)
   no_time_adds_up(meter, earlier, to, end)
-  if not meter.is_idle(later, to) { timed_extends_alike(meter, earlier, later, to, end) }
+  if not meter.is_idle(later, to) {
+    moved_is_offset(meter, earlier, later, to, to)
+    moved_is_offset(meter, earlier, later, to, end)
+    moved_is_offset(meter, later, later, to, to)
+    moved_is_offset(meter, later, later, to, end)
+  }
+}
+
+// A start that's no later than a settled one differs from it by the same, whatever the end.
+proof fn moved_is_offset(meter: Meter, from: Moment, settled: Moment, to: Moment, end: Moment) {
+  require from <= settled <= to <= end, meter.is_settled(settled, to), not meter.is_idle(from, end)
+
+  spec start = meter.start_beyond(meter.start_at(from))?.at else from
+  spec further = meter.end_beyond(meter.end_at(end))?.at else end
+  spec by_start = meter.timed(from, to).narrowed(meter.timed(start, to))
+  spec by_end = meter.timed(settled, end).narrowed(meter.timed(settled, further))
+  claim meter.moved(from, end).low == by_start.low + by_end.low - meter.timed(settled, to).low
+  claim meter.moved(from, end).high == by_start.high + by_end.high - meter.timed(settled, to).high
+
+  timed_extends_alike(meter, from, settled, to, end)
+  timed_extends_alike(meter, from, settled, to, further)
+  timed_extends_alike(meter, start, settled, to, end)
+  timed_extends_alike(meter, start, settled, to, further)
+}
+
+spec fn Meter.timed(self, from: Moment, to: Moment) -> Range {
+  require from <= to
+
+  @moved_as_timed(@start_at(from), @end_at(to))
 }
 
 proof fn timed_extends_alike(
@@ -312,10 +399,10 @@ proof fn timed_extends_alike(
   end: Moment,
 ) {
   require earlier <= later <= to <= end, meter.is_settled(later, to)
-  claim meter.moved_as_timed(earlier, end).low - meter.moved_as_timed(later, end).low
-    == meter.moved_as_timed(earlier, to).low - meter.moved_as_timed(later, to).low
-  claim meter.moved_as_timed(earlier, end).high - meter.moved_as_timed(later, end).high
-    == meter.moved_as_timed(earlier, to).high - meter.moved_as_timed(later, to).high
+  claim meter.timed(earlier, end).low - meter.timed(later, end).low
+    == meter.timed(earlier, to).low - meter.timed(later, to).low
+  claim meter.timed(earlier, end).high - meter.timed(later, end).high
+    == meter.timed(earlier, to).high - meter.timed(later, to).high
 
   spec (one, other) = (meter.readings_before(earlier), meter.readings_before(later))
   spec (last, further) = (meter.readings_through(to) - 1, meter.readings_through(end) - 1)
