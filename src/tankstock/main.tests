@@ -707,3 +707,56 @@ test "a rough meter hides no loss, whenever it's read during the dip's lock" wit
     expect found.remarks == [lost(days(1, 2), "10.0 to 130.0 L")]
   })
 }
+
+// The tank is dipped at 1500 on the 1st, when the meter is read at `total`. `closing` has the
+// value, the error and the figure of the next reading.
+fn figure_report(tank: Str, total: Int, day: Int, depth: Int, closing: Str) -> Report {
+  write_file("tank", tank)
+  write_file(
+    "log",
+    """
+      time,kind,pump,value,error,rollovers
+      {january(1)},dip,,1500,,
+      {january(1)},meter,yard,{total},,
+      {january(day)},dip,,{depth},,
+      {january(day)},meter,yard,{closing}
+      """,
+  )
+  report_of(run_command("tank log"))
+}
+
+fn may_have_rolled(times: Str) -> Text {
+  "CHECK {days(1, 8)} yard: ambiguous, as the meter may have rolled over {times} times"
+}
+
+fn rolled_over(times: Int) -> Text {
+  "note {days(1, 8)} yard: the meter rolled over {times} times"
+}
+
+test "a figure that's true of the meter itself invents no loss" with scenarios {
+  (opening, closing, line, dispensed, code) = each(
+    (200, "0,,2", may_have_rolled("2 to 3"), "1798.0 to 2802.0 L", 4),
+    (200, "0,,3", may_have_rolled("3 to 4"), "2798.0 to 3802.0 L", 4),
+    (200, "1,,3", rolled_over(3), "2799.0 to 2803.0 L", 0),
+    (200, "999,,3", may_have_rolled("2 to 3"), "2797.0 to 3801.0 L", 4),
+    (200, "998,,2", rolled_over(2), "2796.0 to 2800.0 L", 0),
+    (0, "800,,3", may_have_rolled("2 to 3"), "2798.0 to 3802.0 L", 4),
+  )
+  tank = yard_tank.replace("100000", "1000").replace(`"reading_error": 0`, `"reading_error": 1`)
+  with_tool(() => {
+    found = figure_report(tank, opening, 8, 1220, closing)
+    expect found.remarks == [line] and found.dispensed == dispensed and found.exit_code == code
+  })
+}
+
+test "a figure with two meanings is counted if the pump had time for only one" with scenarios {
+  with_tool(() => {
+    week = figure_report(yard_tank, 97_000, 8, 1199, "99990,50,1")
+    expect week.remarks == [may_have_rolled("0 to 1")]
+    expect week.loss == "-100070.0 to 110.0 L" and week.exit_code == 4
+
+    day = figure_report(yard_tank, 97_000, 2, 1199, "99990,50,1")
+    expect day.remarks.is_empty() and day.dispensed == "2940.0 to 3040.0 L"
+    expect day.loss == "-70.0 to 110.0 L" and day.exit_code == 0
+  })
+}
