@@ -32,7 +32,8 @@ data SimulatedPump {
   is_ever_replaced: Bool,
   has_sales_slips: Bool,
   count: Int,
-  turns: Int = 0,  // The rollovers by its last reading.
+  turns: Int = 0,      // The rollovers by its last reading, as that was written.
+  own_turns: Int = 0,  // Those that the meter itself had made by then.
   readings: List<Reading> = [],
   locks: List<Lock> = [],
 }
@@ -60,16 +61,19 @@ fn SimulatedPump.take_reading(
 ) {
   shown = (@count + pick(edit rng, [-1, 0, 1])) * 1000
   turns = shown / @pump.rollover.units
+  own_turns = @count * 1000 / @pump.rollover.units
+  figure = pick(edit rng, [max(turns - @turns, 0), own_turns - @own_turns])
   has_figure = @has_sales_slips and not is_replacement and rng.below(4) > 0
   @readings.push(Reading {
     at,
     total: Litres.units(shown % @pump.rollover.units),
     error: 1,
     is_replacement,
-    rollovers: if has_figure { Rollovers(max(turns - @turns, 0)) } else { none },
+    rollovers: if has_figure { Rollovers(figure) } else { none },
   })
 
   @turns = turns
+  @own_turns = own_turns
 }
 
 // The tank widens toward the top, and holds 20,000 L at 2 m. It strays 12.5 L from straight lines.

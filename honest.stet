@@ -40,7 +40,7 @@ pub spec fn Depot.is_honest(self, ledger: Ledger) -> Bool {
     and @truth.pumps.size == @counts.size == ledger.meters.size
     and every at, item in ledger.meters {
       is_honest_meter(item.pump, item.locks.items, item.readings, @truth.pumps[at], @counts[at])
-        and are_true_figures(item.figures, @truth.pumps[at].turns)
+        and are_true_figures(item.pump, item.figures, @truth.pumps[at].turns, @counts[at])
     }
 }
 
@@ -164,17 +164,26 @@ spec fn is_honest_meter(
     }
 }
 
-// Each figure is how often the meter went round between the two readings that it goes by, and 0 if
-// it seems to have slipped back. The shift is 0 unless a step's readings are across zero from
-// those.
-spec fn are_true_figures(said: [Figure?], turns: [Int]) -> Bool {
-  every at in 0..min(said.size, turns.size - 1) {
+// Each figure is true of the meter itself, or of the values as they're written.
+spec fn are_true_figures(pump: Pump, said: [Figure?], turns: [Int], counts: [Int]) -> Bool {
+  turns.size == counts.size and every at in 0..min(said.size, turns.size - 1) {
     if said[at] is some(figure) {
-      any shift in figure.shift.fewest..=figure.shift.most {
-        figure.rollovers == max(turns[at + 1] - turns[at] - shift, 0)
-      }
+      figure.rollovers == times_round(pump, counts[at + 1]) - times_round(pump, counts[at])
+        or is_true_as_written(figure, turns[at + 1] - turns[at])
     }
   }
+}
+
+// How often the meter itself has passed zero by the time of a count.
+spec fn times_round(pump: Pump, count: Int) -> Int {
+  count.floor_div(pump.rollover.units * 1_000_000)
+}
+
+// The figure is how often the meter went round between the two readings that it goes by, and 0 if
+// it seems to have slipped back. The shift is 0 unless a step's readings are across zero from
+// those.
+spec fn is_true_as_written(figure: Figure, turns: Int) -> Bool {
+  any shift in figure.shift.fewest..=figure.shift.most { figure.rollovers == max(turns - shift, 0) }
 }
 
 // A count of microseconds that leaves out each one when the pump was locked.

@@ -395,3 +395,53 @@ test "a lock doesn't bring a reading any nearer across a step that's not used" {
   expect meter.steps == [:impossible, :beside_impossible, :counted(0), :counted(0)]
   expect meter.shown(25, 38) == "198.0 to 202.0 L" and meter.shown(19, 38) == "198.0 to 252.0 L"
 }
+
+test "a figure that's true of the meter itself keeps the truth in range, however it's read" (
+  early: Glances,
+  late: Glances,
+) {
+  (start, sold) = (each(5000, 9999, 10_000), each(0, 1, 1000, 10_000, 24_999))
+  opening = early.map(glance => glance.reading(0, start))
+  var closing = late.map(glance => glance.reading(1000, start + sold))
+  closing[0].rollovers = Rollovers((start + sold) / 10_000 - start / 10_000)
+
+  meter = Meter.new(diesel, opening + closing)
+  moved = meter.moved(minute(0), minute(1000))
+  expect moved.low <= sold * litre <= moved.high and not meter.steps[0].is_set_aside()
+}
+
+type Digit = Int where 0 <= it <= 9
+type Few = Int where 0 <= it <= 3
+
+// The slow and obvious way tries each total that each reading allows, on a meter with one digit.
+test "a step has just the counts that either meaning of its figure gives, and the pump allows" (
+  totals: [Digit; 2],
+  errors: [Digit; 2],
+  figure: Few,
+  minutes: Digit,
+) {
+  pump = Pump { ..diesel, top_flow: 4, rollover: 10 }
+  from = read_at(0, Litres(totals[0]), Litres(errors[0]))
+  to = rolled_at(1 + minutes, Litres(totals[1]), Rollovers(figure), Litres(errors[1]))
+
+  var fitting = List<i128>()
+  for turns in -9..=9 {
+    var is_meant = figure == max(turns, 0)
+    for start in totals[0] - errors[0]..=totals[0] + errors[0] {
+      for end in totals[1] - errors[1]..=totals[1] + errors[1] {
+        if figure == (end + 10 * turns).floor_div(10) - start.floor_div(10) { is_meant = true }
+      }
+    }
+
+    (count, error) = (totals[1] + 10 * turns - totals[0], errors[0] + errors[1])
+    if is_meant and -error <= count <= 4 * (1 + minutes) + error { fitting.push(turns) }
+  }
+
+  expected: Step = match fitting {
+    [] => :impossible
+    [only] => :counted(only)
+    else => :ambiguous(Turns { fewest: fitting[0], most: fitting[fitting.size - 1] })
+  }
+
+  expect Meter.new(pump, [from, to]).steps == [expected]
+}

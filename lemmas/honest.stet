@@ -148,7 +148,7 @@ proof fn the_first_have_arrived(items: [Delivery], volumes: [Int], micros: Int, 
 
 proof fn meter_is_admitted(item: meter.Meter, truth: meter.Truth, counts: [Int]) {
   require is_honest_meter(item.pump, item.locks.items, item.readings, truth, counts)
-  require are_true_figures(item.figures, truth.turns)
+  require are_true_figures(item.pump, item.figures, truth.turns, counts)
   claim item.admits(truth)
 
   clock_is_right(item.locks)
