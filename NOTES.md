@@ -1,20 +1,12 @@
 # Notes
 
 ## Open questions
-- **Should a figure be counted if the pump can't have done it?** I took it that rules 3, 4 and 11
-  come first. A figure that needs more fuel than the pump had time to move, or that makes the meter run
-  backward, gives an impossible step. A reading may be what's wrong, so its neighbours are set aside.
-- **What does a figure mean if a reading's error reaches across the meter's zero?** I took it to go by
-  the values as they're written, so 97,000 to a rough 10 is one rollover, even if the meter really
-  stood at 99,990. That leaves two rare cases where a true figure has two meanings. By rules 2 and 4 I
-  cover both, so the step is still ambiguous if the pump could have done either:
-  - A figure of 0, from 50 to a rough 99,950. The meter may have stood still, or gone nearly round.
-  - Readings at one time that lie either side of zero. The next figure may count from any of them, and
-    a figure that's on several of them may count to any of those.
+None.
 
 ## Rules that must always hold
-1. If my locks, replacements and figures of rollovers are true and my measurements within their
-   bounds, the true stock is inside the range that I'm given, and no step is called impossible.
+1. If my measurements are within their bounds, my locks and replacements true, and each figure of
+   rollovers true as written or of the meter itself, the true stock is inside the range that I'm
+   given, and no step is called impossible.
 2. So is the true loss, over any period. I'm never told of a loss that didn't happen.
 3. A rollover is only counted if the pump could have moved that much fuel in the unlocked time,
    and never from one meter to its replacement.
@@ -45,6 +37,18 @@
 - A figure says how often the meter rolled over since the last earlier time that it was read. The
   step's count is that line's value, less the previous reading, plus that many rollovers. Repeating it
   at one time adds nothing, and with no earlier reading it has no effect.
+- A figure may also be true of the meter itself. That can differ if either reading's value less its
+  error is below 0, or its value plus its error is the rollover or more. Each count is allowed that
+  either meaning gives and the pump could have made. With several the step is ambiguous, and with one
+  it's counted.
+- With none it's impossible, and its neighbours are set aside. So a figure is never counted if it
+  needs more fuel than the pump had time to move, or makes the meter run backward.
+- These stay ambiguous too, if the pump could have done either:
+  - A figure of 0, from 50 to a rough 99,950. The meter may have stood still, or gone nearly round.
+  - Readings at one time that lie either side of zero. The next figure may count from any of them, and
+    a figure that's on several of them may count to any of those.
+- Where the meter itself stood is judged by all its readings at that time. So a good one that's clear
+  of zero settles a figure, though a rough one on the same side reaches across.
 - A figure only rules out its own step's other explanations. That step can still be contradicted, or
   set aside for its neighbour.
 - A step with one rollover is noted as `the meter rolled over`, and one with more says how many times.

@@ -5,8 +5,8 @@ part lemmas/figures
 
 import ./pump { Pump, Reading, Rollovers, Turns }
 
-// A figure counts between two readings as they were written. A step lies between combined readings,
-// which may be across the meter's zero from those, and so has `shift` more rollovers.
+// A figure may count between two readings as they were written. A step lies between combined
+// readings, which may be across the meter's zero from those, and so has `shift` more rollovers.
 pub data Figure { rollovers: Rollovers, shift: Shift = no_shift }
 
 pub data Shift { fewest: Int, most: Int }
@@ -16,16 +16,43 @@ const no_shift = Shift { fewest: 0, most: 0 }
 // Returns a step's figure. The list may stop short of the steps that have none.
 pub fn figure_at(figures: [Figure?], at: Int) -> Figure? { try figures.get(at) }
 
+// Whether a reading's error reaches across the meter's zero.
+pub spec fn reaches_zero(pump: Pump, reading: Reading) -> Bool {
+  reading.total.units - reading.error.units < 0
+    or reading.total.units + reading.error.units >= pump.rollover.units
+}
+
+// Returns how many more rollovers the meter itself may have made than a reading shows.
+internal fn unseen(pump: Pump, reading: Reading) -> Shift {
+  claim reaches_zero(pump, reading) or result == no_shift
+
+  Shift {
+    fewest: (reading.total.units - reading.error.units).floor_div(pump.rollover.units),
+    most: (reading.total.units + reading.error.units).floor_div(pump.rollover.units),
+  }
+}
+
+// Returns how many more rollovers a step may have than its figure, whether that's true of the
+// values as they were written or of the meter itself.
+fn Figure.either_shift(self, pump: Pump, from: Reading, to: Reading) -> Shift {
+  (start, end) = (unseen(pump, from), unseen(pump, to))
+  Shift {
+    fewest: min(@shift.fewest, start.fewest - end.most),
+    most: max(@shift.most, start.most - end.fewest),
+  }
+}
+
 // Whether a step with `turns` rollovers makes its figure true. A meter that seems to have slipped
 // back across zero didn't roll over, so 0 is true of that too.
-pub spec fn allows(figure: Figure?, turns: Int) -> Bool {
+pub spec fn allows(pump: Pump, from: Reading, to: Reading, figure: Figure?, turns: Int) -> Bool {
   given = figure else return true
-  turns <= given.rollovers + given.shift.most
-    and (given.rollovers == 0 or turns >= given.rollovers + given.shift.fewest)
+  more = given.either_shift(pump, from, to)
+  turns <= given.rollovers + more.most
+    and (given.rollovers == 0 or turns >= given.rollovers + more.fewest)
 }
 
 pub spec fn explains(pump: Pump, from: Reading, to: Reading, figure: Figure?, turns: Int) -> Bool {
-  pump.could_turn(from, to, turns) and allows(figure, turns)
+  pump.could_turn(from, to, turns) and allows(pump, from, to, figure, turns)
 }
 
 // Returns the counts of rollovers that the pump could have made and the figure allows, if any.
@@ -39,9 +66,10 @@ pub fn explanations(pump: Pump, from: Reading, to: Reading, figure: Figure?) -> 
 
   var turns = try pump.turns(from, to)
   given = figure else return turns
-  turns.most = min(turns.most, i128(given.rollovers) + given.shift.most)
+  more = given.either_shift(pump, from, to)
+  turns.most = min(turns.most, i128(given.rollovers) + more.most)
   if given.rollovers > 0 {
-    turns.fewest = max(turns.fewest, i128(given.rollovers) + given.shift.fewest)
+    turns.fewest = max(turns.fewest, i128(given.rollovers) + more.fewest)
   }
 
   if turns.fewest > turns.most { return none }

@@ -5,7 +5,7 @@ part lemmas/meter
 
 import ./amounts { Nanolitres, Range, million }
 import ./contradictions { contradict, is_contradicted, only_turns, turns_by }
-import ./figures { Figure, allows, are_carried, explains, figure_at, is_bad_among }
+import ./figures { Figure, allows, are_carried, explains, figure_at, is_bad_among, reaches_zero }
 import ./handovers { Handover, end_error }
 import ./locks { Lock, Locks }
 import ./pump { Pump, Reading, Rollovers, least_is_within_reach, turns_are_bounded }
@@ -283,15 +283,16 @@ pub proof fn counted_readings_agree(meter: Meter, first: Int, last: Int) {
 }
 
 // A step with a figure is counted with it if the pump could have done that, unless it's set aside
-// for other readings. If the pump couldn't, it's never counted. A figure of 0 is left out here if
-// the meter may have slipped back across zero.
+// for other readings. If the pump couldn't, it's never counted. That's if neither reading's error
+// reaches across zero, which gives the figure two meanings.
 pub proof fn figure_settles_step(meter: Meter, at: Int, rollovers: Rollovers) {
   require 0 <= at < meter.steps.size, figure_at(meter.figures, at) == Figure { rollovers }
 
   spec (from, to) = (meter.retimed[at], meter.retimed[at + 1])
-  spec most = to.total.units - from.total.units + from.error.units + to.error.units
 
-  require not to.is_replacement, rollovers > 0 or most < meter.pump.rollover.units
+  require not to.is_replacement,
+    not reaches_zero(meter.pump, from),
+    not reaches_zero(meter.pump, to)
 
   claim if meter.pump.could_turn(from, to, rollovers) {
     meter.steps[at] == :counted(rollovers) or meter.steps[at] is :contradicted | :beside_impossible
@@ -334,7 +335,8 @@ pub spec fn Meter.admits(self, truth: Truth) -> Bool {
       every first in 0..last { @readings_agree(truth, first, last) }
     }
     and every at in 0..@steps.size {
-      allows(figure_at(@figures, at), truth.turns[at + 1] - truth.turns[at])
+      turns = truth.turns[at + 1] - truth.turns[at]
+      allows(@pump, @retimed[at], @retimed[at + 1], figure_at(@figures, at), turns)
     }
 }
 

@@ -304,9 +304,9 @@ test "a figure may be on any of the readings at one time, or on all of them" {
   expect Meter.new(diesel, at_odds).steps == [:beside_impossible, :impossible]
 }
 
-test "a figure goes by its own reading, even if that's combined with one across zero" {
+test "a figure may go by its own reading, even if that's combined with one across zero" {
   below = [read_at(0, 7000), read_at(1000, 9990), rolled_at(1000, 10, 2, 50)]
-  expect Meter.new(diesel, below).shown(0, 1000) == "12990.0 to 12990.0 L"
+  expect Meter.new(diesel, below).shown(0, 1000) == "12990.0 to 22990.0 L"
 
   above = [read_at(0, 7000), read_at(1000, 10), rolled_at(1000, 9990, 0, 50)]
   expect Meter.new(diesel, above).shown(0, 1000) == "3010.0 to 3010.0 L"
@@ -323,10 +323,17 @@ test "a figure that may go by a reading on either side of zero covers each that 
 }
 
 test "a figure beside a replacement goes by its own meter's readings" {
-  readings = [read_at(0, 0), rolled_at(1000, 9999, 1), fitted_at(1000, 0), rolled_at(2000, 1, 2)]
+  readings = [read_at(0, 1), rolled_at(1000, 9998, 1), fitted_at(1000, 1), rolled_at(2000, 4, 2)]
   meter = Meter.new(diesel, readings.map(reading => Reading { ..reading, error: 1 }))
   expect meter.steps == [:counted(1), :replaced, :counted(2)]
   expect meter.shown(0, 2000) == "39996.0 to 40004.0 L"
+
+  at_zero = [read_at(0, 0), rolled_at(1000, 9999, 1), fitted_at(1000, 0), rolled_at(2000, 1, 2)]
+  expect Meter.new(diesel, at_zero.map(reading => Reading { ..reading, error: 1 })).steps == [
+    :ambiguous(Turns { fewest: -1, most: 1 }),
+    :replaced,
+    :ambiguous(Turns { fewest: 1, most: 2 }),
+  ]
 }
 
 test "a figure is judged even if the locks leave its step no time" {
@@ -358,7 +365,8 @@ test "a true figure keeps the truth in range, whichever readings it goes by" (
   meter = Meter.new(diesel, opening + closing)
   moved = meter.moved(minute(0), minute(1000))
   expect moved.low <= sold * litre <= moved.high and not meter.steps[0].is_set_aside()
-  if start != 10_000 { expect meter.steps[0] is :counted(_) }
+  has_one_meaning = start != 10_000 and ((start + sold) % 10_000 != 0 or closing[0].error == 0)
+  if has_one_meaning { expect meter.steps[0] is :counted(_) }
 }
 
 test "a locked period adds nothing, unless it takes in some of a step that's not used" {

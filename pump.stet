@@ -26,7 +26,7 @@ pub data Reading {
   // It's the first reading of a new meter. Any other at that very time is of the old one.
   is_replacement: Bool = false,
   // How many times the meter rolled over since the last earlier time that it was read, if that's
-  // known. It goes by the two totals as they're given, whatever their error.
+  // known. It may be true of the meter itself, or of the two totals as they're given.
   rollovers: Rollovers? = none,
 }
 

@@ -101,7 +101,8 @@ test "a figure of 0 is true of a meter that seems to have slipped back across ze
   expect judge(Pump { ..short_meter, top_flow: 1 }, readings, figures_of([0])) == [:counted(-1)]
   expect judge(short_meter, readings, figures_of([0]))
     == [:ambiguous(Turns { fewest: -1, most: 0 })]
-  expect judge(short_meter, readings, figures_of([1])) == [:counted(1)]
+  expect judge(short_meter, readings, figures_of([1]))
+    == [:ambiguous(Turns { fewest: -1, most: 1 })]
 }
 
 test "figures that each fit can contradict each other" {
@@ -109,6 +110,19 @@ test "figures that each fit can contradict each other" {
   readings[1].error = 50
   expect judge(short_meter, readings, figures_of([3, 2])) == [:counted(3), :counted(2)]
   expect judge(short_meter, readings, figures_of([3, 3])) == [:contradicted, :contradicted]
+}
+
+// Tries a figure on the values as they're written, and on each whole total that they allow.
+fn is_meant(pump: Pump, from: Reading, to: Reading, figure: Rollovers, times: i128) -> Bool {
+  if figure == max(times, 0) { return true }
+  for start in (from.total - from.error).units..=(from.total + from.error).units by 1000 {
+    for end in (to.total - to.error).units..=(to.total + to.error).units by 1000 {
+      rollover = pump.rollover.units
+      if figure == times + end.floor_div(rollover) - start.floor_div(rollover) { return true }
+    }
+  }
+
+  false
 }
 
 fn plainly_contradict(
@@ -124,7 +138,11 @@ fn plainly_contradict(
     turns = pump.turns(readings[at], readings[at + 1]) else return false
     fitting = List
       .filled_by(Int(turns.most - turns.fewest) + 1, more => turns.fewest + more)
-      .filter(times => said[at] is none or said[at] == Rollovers(max(times, 0)))
+      .filter(times => {
+        figure = said[at] else return true
+        is_meant(pump, readings[at], readings[at + 1], figure, times)
+      })
+
     [only] = fitting else return false
     count += only * pump.rollover.units
   }

@@ -152,6 +152,14 @@ proof fn meter_is_admitted(item: meter.Meter, truth: meter.Truth, counts: [Int])
   claim item.admits(truth)
 
   clock_is_right(item.locks)
+  prove every at, reading in item.retimed {
+    figures.unseen(item.pump, reading).fewest
+      <= times_round(item.pump, counts[at]) - truth.turns[at]
+      <= figures.unseen(item.pump, reading).most
+  } by {
+    unseen_is_right(item.pump, reading, truth.turns[at], counts[at])
+  }
+
   prove every last in 0..item.readings.size {
     every first in 0..last { item.readings_agree(truth, first, last) }
   } by {
@@ -159,6 +167,13 @@ proof fn meter_is_admitted(item: meter.Meter, truth: meter.Truth, counts: [Int])
       steps_add_up(item.pump, item.locks.items, item.readings, truth, counts, first, last)
     }
   }
+}
+
+proof fn unseen_is_right(pump: Pump, reading: Reading, turns: Int, count: Int) {
+  require shows(pump, reading, turns, count)
+
+  spec more = figures.unseen(pump, reading)
+  claim more.fewest <= times_round(pump, count) - turns <= more.most
 }
 
 proof fn steps_add_up(
