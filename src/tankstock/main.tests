@@ -760,3 +760,61 @@ test "a figure with two meanings is counted if the pump had time for only one" w
     expect day.loss == "-70.0 to 110.0 L" and day.exit_code == 0
   })
 }
+
+const uncompared = "no two dips to compare, so a loss can't show"
+
+// Returns the report of a run that mustn't say that there's no loss.
+fn uncompared_report(entries: Str, options: Str = "") -> Report {
+  ran = yard_run(entries, options)
+  expect ran.exit_code == 4 and not ran.stdout.contains("No loss")
+  report_of(ran)
+}
+
+test "one dip can't show that there's no loss" with scenarios {
+  with_tool(() => {
+    found = uncompared_report(dip(january(1), 500) + reading(january(1), 0))
+    expect found.closing == "4980.0 to 5020.0 L"
+    expect found.remarks == ["CHECK {january(1)} {uncompared}"]
+  })
+}
+
+test "nor can a log with only a header" with scenarios {
+  with_tool(() => {
+    expect uncompared_report("", "--from {january(1)} --to {january(2)}").remarks == [
+      "CHECK {days(1, 2)} {uncompared}",
+      "note {january(1)} no dip this early, so the tank may have been full",
+      "note {january(2)} no dip this late, so the tank may have emptied",
+    ]
+  })
+}
+
+fn still_day() -> Text {
+  daily_dips([500, 500]) + reading(january(1), 0) + reading(january(2), 0)
+}
+
+test "nor can a period that's wholly outside the dips" with scenarios {
+  (from, to) = ("2026-01-01T06:00:00Z", "2026-01-02T06:00:00Z")
+  with_tool(() => {
+    early = uncompared_report(still_day(), "--from {from} --to {to}")
+    expect early.loss == "0.0 to 15020.0 L"
+      and early.remarks == [
+        "CHECK {from} to {to} {uncompared}",
+        "note {from} no dip this early, so the tank may have been full",
+      ]
+
+    expect uncompared_report(still_day(), "--from {january(2)} --to {january(3)}").remarks == [
+      "CHECK {days(2, 3)} {uncompared}",
+      "note {january(3)} no dip this late, so the tank may have emptied",
+    ]
+  })
+}
+
+test "a period with a second between two dips, or with no length, may have no loss" with scenarios {
+  (from, to) = each((january(2, "05:59:59"), january(3)), (january(2), january(2)))
+  with_tool(() => {
+    ran = yard_run(still_day(), "--from {from} --to {to}")
+    expect ran.exit_code == 0
+      and ran.stdout.contains("No loss")
+      and not ran.stdout.contains("CHECK")
+  })
+}
