@@ -94,6 +94,9 @@ pub fn summarize(ledger: Ledger, start: Moment? = none, end: Moment? = none) -> 
     any flag in result.flags { flag.reason.is_doubt() }
   }
 
+  // Nor is it unless two dips were compared.
+  claim if succeeds and not result.has_doubts() { compares_dips(ledger, result.from, result.to) }
+
   from = start else ledger.levels.first()?.at else fail PeriodError.no_dips
   to = end else ledger.levels.last()?.at else fail PeriodError.no_dips
   if from > to { fail PeriodError.backward }
@@ -122,6 +125,16 @@ pub fn summarize(ledger: Ledger, start: Moment? = none, end: Moment? = none) -> 
     losses: findings_in(findings.find(ledger, :loss), ledger, from, to),
     gains: findings_in(gains, ledger, from, to),
     flags: flags_in(ledger, used_from, used_to),
+  }
+}
+
+// Whether there are usable dips at two times, and a period takes in some of the time between them
+// or has no length.
+pub spec fn compares_dips(ledger: Ledger, from: Moment, to: Moment) -> Bool {
+  any one in ledger.dips {
+    any other in ledger.dips {
+      one.at < other.at and (from == to or (one.at < to and from < other.at))
+    }
   }
 }
 

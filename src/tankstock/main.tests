@@ -818,3 +818,23 @@ test "a period with a second between two dips, or with no length, may have no lo
       and not ran.stdout.contains("CHECK")
   })
 }
+
+type Day = Int where 1 <= it <= 5
+
+test "the report says that there's no loss just if two dips bear on its period" (
+  dipped: List<Day>,
+  one: Day,
+  other: Day,
+) with scenarios {
+  (from, to) = (min(one, other), max(one, other))
+  is_compared = dipped.any(
+    first => dipped.any(last => first < last and (from == to or (first < to and from < last)))
+  )
+  with_tool(() => {
+    entries = dipped.map(day => dip(january(day), 500)).join("")
+    ran = yard_run(entries, "--from {january(from)} --to {january(to)}", pumpless_tank)
+    expect ran.stdout.contains("No loss") == is_compared
+    expect ran.stdout.count(uncompared) == if is_compared { 0 } else { 1 }
+    expect ran.exit_code == if is_compared { 0 } else { 4 }
+  })
+}
