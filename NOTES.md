@@ -22,6 +22,8 @@ None.
 10. I'm never given a stock away from a dip during a gain that the log shows.
 11. If a meter surely counted more than its locks leave time for, there's a `CHECK`.
 12. An empty `rollovers` cell says nothing, so a log with no figures is judged by its readings alone.
+13. Where locks are used, a meter's only reading during one is as good as at a dip during it.
+14. I'm never told that all is well when no two dips were compared.
 
 ## Other rules
 - Fuel can go missing at any rate, but is taken to enter only by a logged delivery. Estimates at the
@@ -31,6 +33,9 @@ None.
 - The chart's error counts in full in both dips. With a 1% chart, an idle tank that falls from 10,000
   to 9,800 L isn't reported.
 - Only two dips show a loss, so a delivery that can't fit in the tank isn't one until the next dip.
+- Nothing is compared if the logs have usable dips at fewer than two times, or if the period has some
+  length and ends at or before the first, or starts at or after the last. Its `CHECK` has the period's
+  times, and comes after the flags that start no later.
 - Automatic gauges aren't a goal: thousands of dips between two meter readings may be slow.
 - The dips never settle an ambiguous meter reading. The ranges cover every count of rollovers that
   the pump could have made, and that my figure allows if I gave one.

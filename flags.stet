@@ -21,6 +21,7 @@ pub type Reason =
   | dip_too_deep
   | dip_at_delivery
   | dips_disagree
+  | uncompared  // No two dips bear on a summary's period, so a loss can't show.
 
 // A meter is usually read a few minutes from the dip, or from its replacement. Beyond this, a
 // reading has been forgotten.
@@ -35,7 +36,7 @@ pub fn Reason.is_doubt(self) -> Bool {
     :unread(_, dips, gap) => dips >= 2 or gap > longest_usual_gap
     :ambiguous(_, _) | :impossible(_) | :beyond_locks(_) => true
     :contradicted(_) | :beside_impossible(_) => true
-    :dip_too_deep | :dip_at_delivery | :dips_disagree => true
+    :dip_too_deep | :dip_at_delivery | :dips_disagree | :uncompared => true
   }
 }
 
@@ -54,7 +55,7 @@ pub fn find(ledger: Ledger) -> List<Flag> {
 
   claim every each_meter in ledger.meters { flags_far_dips(result, ledger, each_meter) }
   claim flags_doubtful_dips(result, ledger)
-  claim every flag in result { flag.is_true_of(ledger) }
+  claim every flag in result { flag.is_true_of(ledger) and flag.reason is not :uncompared }
 
   var flags = List<Flag>()
   for at, each_meter in ledger.meters {
@@ -66,6 +67,18 @@ pub fn find(ledger: Ledger) -> List<Flag> {
 
   flags.append(dip_flags(ledger))
   flags.sorted_by(flag => flag.from)
+}
+
+// Whether there are usable dips at two times, and a period takes in some of the time between them
+// or has no length.
+pub spec fn compares_dips(ledger: Ledger, from: Moment, to: Moment) -> Bool {
+  opaque
+
+  any one in ledger.dips {
+    any other in ledger.dips {
+      one.at < other.at and (from == to or (one.at < to and from < other.at))
+    }
+  }
 }
 
 // If a meter surely counted more than its locks leave time for, there's a doubt between the two
@@ -143,6 +156,7 @@ pub spec fn Flag.is_true_of(self, ledger: Ledger) -> Bool {
       @from == @to and ledger.has_dip_at(@from) and ledger.deliveries.has_one_at(@from)
     :dips_disagree => @from == @to
       and any level in ledger.levels { level.at == @from and level.is_disputed }
+    :uncompared => not compares_dips(ledger, @from, @to)
   }
 }
 
@@ -161,14 +175,14 @@ spec fn Flag.is_about_a_step_of(self, meter: Meter) -> Bool {
       :beside_impossible(pump) => pump == meter.pump.name and step is :beside_impossible
       :replaced(pump, gap) =>
         pump == meter.pump.name and step is :replaced and gap == meter.locks.unlocked(@from, @to)
-      :unread(_, _, _) | :dip_too_deep | :dip_at_delivery | :dips_disagree => false
+      :unread(_, _, _) | :dip_too_deep | :dip_at_delivery | :dips_disagree | :uncompared => false
     }
   }
 }
 
 fn dip_flags(ledger: Ledger) -> List<Flag> {
   claim flags_doubtful_dips(result, ledger)
-  claim every flag in result { flag.is_true_of(ledger) }
+  claim every flag in result { flag.is_true_of(ledger) and flag.reason is not :uncompared }
 
   var flags = List<Flag>()
   for dip in ledger.too_deep {

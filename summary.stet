@@ -4,7 +4,7 @@ pub module
 import ./amounts { Range }
 import ./estimates { is_undipped_in, never_gains }
 import ./findings { Direction, Finding, certain }
-import ./flags { Flag, has_doubt, has_doubtful_dip, is_beyond_doubt }
+import ./flags { Flag, compares_dips, has_doubt, has_doubtful_dip, is_beyond_doubt }
 import ./ledger { Ledger, Truth, nothing_flows_back }
 import ./locks { clock_keeps_pace }
 
@@ -96,6 +96,11 @@ pub fn summarize(ledger: Ledger, start: Moment? = none, end: Moment? = none) -> 
 
   // Nor is it unless two dips were compared.
   claim if succeeds and not result.has_doubts() { compares_dips(ledger, result.from, result.to) }
+  claim if succeeds {
+    result.is_compared() == compares_dips(ledger, result.from, result.to)
+  }
+
+  claim if succeeds and not result.is_compared() { result.losses.is_empty() }
 
   from = start else ledger.levels.first()?.at else fail PeriodError.no_dips
   to = end else ledger.levels.last()?.at else fail PeriodError.no_dips
@@ -124,17 +129,7 @@ pub fn summarize(ledger: Ledger, start: Moment? = none, end: Moment? = none) -> 
     loss: estimates.loss(ledger, from, to, gains),
     losses: findings_in(findings.find(ledger, :loss), ledger, from, to),
     gains: findings_in(gains, ledger, from, to),
-    flags: flags_in(ledger, used_from, used_to),
-  }
-}
-
-// Whether there are usable dips at two times, and a period takes in some of the time between them
-// or has no length.
-pub spec fn compares_dips(ledger: Ledger, from: Moment, to: Moment) -> Bool {
-  any one in ledger.dips {
-    any other in ledger.dips {
-      one.at < other.at and (from == to or (one.at < to and from < other.at))
-    }
+    flags: with_uncompared(flags_in(ledger, used_from, used_to), ledger, from, to),
   }
 }
 
@@ -205,6 +200,13 @@ fn findings_in(all: [Finding], ledger: Ledger, from: Moment, to: Moment) -> List
       or ledger.levels[finding.last].at <= from
   }
 
+  claim result.is_empty() or compares_dips(ledger, from, to) by {
+    if result.first() is some(found) {
+      prove ledger.levels[found.first].at < to and ledger.levels[found.last].at > from
+      prove has_dips_to_compare(ledger, from, to)
+    }
+  }
+
   all.filter(
     found => overlaps(ledger.levels[found.first].at, ledger.levels[found.last].at, from, to)
   )
@@ -257,7 +259,7 @@ fn flags_in(ledger: Ledger, start: Moment?, end: Moment?) -> List<Flag> {
     }
   }
 
-  claim every flag in result { flag.is_true_of(ledger) }
+  claim every flag in result { flag.is_true_of(ledger) and flag.reason is not :uncompared }
 
   // The first dip and the last are the furthest from any reading, in unlocked time too.
   prove every item in ledger.meters {
@@ -273,6 +275,45 @@ fn flags_in(ledger: Ledger, start: Moment?, end: Moment?) -> List<Flag> {
   flags.find(ledger).filter(flag => overlaps(flag.from, flag.to, start, end))
 }
 
+// Adds the flag of a period that has no two dips to compare, in its place by time.
+fn with_uncompared(
+  take listed: List<Flag>,
+  ledger: Ledger,
+  from: Moment,
+  to: Moment,
+) -> List<Flag> {
+  proved require from <= to
+  proved require every flag in listed { flag.is_true_of(ledger) and flag.reason is not :uncompared }
+  claim every flag in old listed { result.has(flag) }
+  claim every first: Moment {
+    every last: Moment {
+      if lists_doubts(old listed, ledger, first, last) { lists_doubts(result, ledger, first, last) }
+    }
+  }
+
+  claim every flag in result { flag.is_true_of(ledger) }
+  claim result.any(flag => flag.reason is :uncompared) == not compares_dips(ledger, from, to)
+
+  if has_dips_to_compare(ledger, from, to) { return listed }
+  listed.insert(listed.count(flag => flag.from <= from), Flag { from, to, reason: :uncompared })
+  prove every flag in old listed { listed.has(flag) }
+  prove every first: Moment {
+    every last: Moment {
+      if has_doubt(old listed, first, last) { has_doubt(listed, first, last) }
+    }
+  }
+
+  listed
+}
+
+fn has_dips_to_compare(ledger: Ledger, from: Moment, to: Moment) -> Bool {
+  claim result == compares_dips(ledger, from, to)
+
+  if ledger.levels.size < 2 { return false }
+  (first, last) = (ledger.levels[0].at, ledger.levels[ledger.levels.size - 1].at)
+  from == to or (first < to and from < last)
+}
+
 // Whether something bears on a period, whose ends may be open. A stretch that only touches the
 // period doesn't, but an instant does.
 fn overlaps(first: Moment, last: Moment, start: Moment?, end: Moment?) -> Bool {
@@ -281,6 +322,9 @@ fn overlaps(first: Moment, last: Moment, start: Moment?, end: Moment?) -> Bool {
   if end is some(to) and (first > to or (first == to and not is_instant)) { return false }
   true
 }
+
+// Whether there were two dips to compare. If not, an empty list of losses says nothing.
+pub fn Summary.is_compared(self) -> Bool { not @flags.any(flag => flag.reason is :uncompared) }
 
 // Whether there's a gain, a doubtful entry or a contradiction to look into.
 pub fn Summary.has_doubts(self) -> Bool {

@@ -67,3 +67,9 @@ test "a period that surely lost fuel always lists a loss" (
     summarize(simulate_depot(seed, health).ledger, tick(min(one, other)), tick(max(one, other)))
   if found.loss is some(loss) and loss.low > 0 { expect not found.losses.is_empty() }
 }
+
+test "a dip that's too deep isn't compared, and the flags stay in order of time" {
+  found = summarize(sample_ledger([(0, 9999), (5, 500), (5, 501), (9, 9999)], [(5, 0)]))
+  expect found.flags.map(flag => flag.reason) == [:dip_too_deep, :uncompared, :dip_too_deep]
+  expect not found.is_compared() and summarize(three_days()).is_compared()
+}

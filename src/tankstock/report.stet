@@ -21,7 +21,7 @@ pub fn text(ledger: Ledger, period: Summary) -> Text {
   )
 
   out += "\n"
-  if period.losses.is_empty() {
+  if period.losses.is_empty() and period.is_compared() {
     out += "No loss beyond what measurement error could explain.\n"
   }
 
@@ -75,6 +75,7 @@ fn explanation(reason: Reason) -> Text {
     :dip_at_delivery => "dip at the time of a delivery, so it may have been before or after"
     :dips_disagree =>
       "dips at one time differ by more than their error, so any may be the right one"
+    :uncompared => "no two dips to compare, so a loss can't show"
   }
 }
 
