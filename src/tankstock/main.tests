@@ -838,3 +838,30 @@ test "the report says that there's no loss just if two dips bear on its period" 
     expect ran.exit_code == if is_compared { 0 } else { 4 }
   })
 }
+
+fn noted_run(note: Str) -> CommandResult {
+  write_file("tank", yard_tank)
+  write_file(
+    "log",
+    """
+      time,kind,pump,value,note
+      {january(1)},dip,,500,
+      {january(1)},meter,yard,0,
+      {january(1, "08:00:00")},delivery,,1000,"{note}"
+      {january(2)},dip,,600,
+      {january(2)},meter,yard,0,
+      """,
+  )
+  run_command("tank log")
+}
+
+test "ditto marks can't swallow a delivery, however its line ends" with scenarios {
+  ending = each("\n", "\r\n", "\r")
+  with_tool(() => {
+    expect noted_run("{ending}{january(1, "09:00:00")},delivery,,2000,")
+      == refused("log:4: the note's quotes run over more than one line, and take in an entry")
+
+    found = report_of(noted_run("late{ending}again"))
+    expect found.loss == "-40.0 to 40.0 L" and found.exit_code == 0
+  })
+}
