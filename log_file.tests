@@ -301,8 +301,34 @@ test "no two stray quotes in a column make one entry out of several lines" (
   (top, bottom) = (0, rows.size - 1)
   rows[top][quoted] = "\"" + rows[top][quoted]
   rows[bottom][quoted] += "\""
-  log = ([columns] + rows).map(row => row.join(",")).join(each("\n", "\r\n"))
+  (ending, inside) = (each("\n", "\r\n"), each("\n", "\r\n", "\r"))
+  log = columns.join(",") + ending + rows.map(row => row.join(",")).join(inside)
   expect ledger_of([log]) fails BadLine { line: 2, .. }
+}
+
+table Piece | text: Str {
+  word      | "wet"
+  comma     | ","
+  time      | "1970-01-02T00:00:00Z"
+  kind      | "dip"
+  ending    | "\n"
+}
+
+test "a note is judged the same whatever its lines end with" (pieces: List<(Piece, Few)>) {
+  (names, before, after) = each(
+    ("time,kind,value,note", "1970-01-01T00:00:00Z,dip,1000,", ""),
+    ("time,note,kind,value", "1970-01-01T00:00:00Z,", ",dip,1000"),
+  )
+  plain = pieces.map(((piece, _)) => piece.text).join("")
+  mixed = pieces
+    .map(((piece, way)) => if piece == :ending {
+      ["\n", "\r\n", "\r"][way % 3]
+    } else {
+      piece.text
+    })
+    .join("")
+  expect problem("{names}\n{before}\"{mixed}\"{after}\n")
+    == problem("{names}\n{before}\"{plain}\"{after}\n")
 }
 
 test "a damaged log is refused, or keeps an entry for each line" (position: u16, byte: u8) {
