@@ -116,7 +116,8 @@ None.
 - A log is refused at its first bad line. That includes an unknown column, a reading at or above the
   rollover, a second delivery of the same size at the same time, and a quoted note of several lines
   that may be stray quotes. That's one with the time and the kind of an entry on one line, or with so
-  many commas that its first and last lines could each be a whole line of the log.
+  many commas that its first and last lines could each be a whole line of the log. There a lone
+  carriage return ends a line, as a line feed does.
 - So is a lock with a value, an error, an unknown pump, or an `until` that's missing, malformed or not
   after its time, and an `until` on any other line. A replacement is refused if a reading would be, or
   if it's the second for that pump at that time.

@@ -102,13 +102,16 @@ fn Entries.add_row(edit self, reader: csv.Reader) {
   }
 }
 
+// A CR LF leaves an empty line between the two, which can't pass for an entry.
+const line_ends = ascii_set("\r\n")
+
 // A note may have several lines. But two stray quotes, such as ditto marks, also make one note of
 // all that's between them, and the entries there would never be read.
 fn has_lost_line(reader: csv.Reader) -> Bool {
   column = reader.names.find("note") else return false
   note = reader.row[column][..]
-  if not note.has('\n') { return false }
-  lines = note.split('\n').list()
+  if note.bytes.find_in(line_ends) is none { return false }
+  lines = note.split_in(line_ends)
   (first, last) = (lines[0], lines[lines.size - 1])
 
   // Read without the quotes, its first and last lines would each have a cell for every column.
