@@ -1,7 +1,12 @@
 # Notes
 
 ## Open questions
-None.
+- **Which dip is a reading "as good as at", if a lock has several?** I took it to be the one that the
+  period starts or ends at, and I never widen a range that a reading outside the period already gave.
+  So say a lock has dips at 18:00 and 06:00, and the meter is read at 06:20. A period from 06:00 is as
+  narrow as with the reading at 06:00. With the reading at 18:00 it could be narrower still, as the
+  period could then do without that reading's error. Making all three equal would either hide some
+  losses that show today, or change the ranges for readings that are at their dips.
 
 ## Rules that must always hold
 1. If my measurements are within their bounds, my locks and replacements true, and each figure of
@@ -22,7 +27,8 @@ None.
 10. I'm never given a stock away from a dip during a gain that the log shows.
 11. If a meter surely counted more than its locks leave time for, there's a `CHECK`.
 12. An empty `rollovers` cell says nothing, so a log with no figures is judged by its readings alone.
-13. Where locks are used, a meter's only reading during one is as good as at a dip during it.
+13. Where locks are used, a meter's only reading during one is as good as at a dip during it, in a
+    period that starts or ends at that dip.
 14. I'm never told that all is well when no two dips were compared.
 
 ## Other rules

@@ -421,7 +421,7 @@ pub spec fn Meter.has_no_time(self, from: Moment, to: Moment) -> Bool {
 }
 
 // Whether the pump stood still from one moment to another, whatever its readings' error.
-internal fn Meter.is_idle(self, from: Moment, to: Moment) -> Bool {
+fn Meter.is_idle(self, from: Moment, to: Moment) -> Bool {
   proved require from <= to
   claim result == @has_no_time(from, to)
 
@@ -528,6 +528,7 @@ fn Meter.is_idle_before(self, at: Int, moment: Moment) -> Bool {
 // Returns the last lock to have begun by a reading.
 fn Meter.lock_at(self, at: Int) -> Lock? { @locks.items.get(@locks_begun[at] - 1) }
 
+// Returns what a period's own end and the one beyond it, if there is one, say together.
 fn Meter.moved_to_either(self, start: Edge, end: Edge, later: Edge?) -> Range {
   proved require start.at <= end.at, start == @start_at(start.at), end == @end_at(end.at)
   proved require later == @end_beyond(end)
