@@ -32,8 +32,10 @@ pub fn find(ledger: Ledger, direction: Direction) -> List<Finding> {
   for last in 1..ledger.levels.size {
     invariant every finding in findings { finding.is_shown_by(ledger, direction) }
 
-    // The search began again at `start`, and the groups have each dip since then.
+    // The search began again at `start`.
     invariant if findings.last() is some(latest) { latest.last == start } else { start == 0 }
+
+    // Each dip since then is in a group, and is no better a start than its leader.
     invariant are_groups(groups, ledger, direction, start, last - 1, last - 1)
 
     // Nothing that the earlier dips show has been missed.

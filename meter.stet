@@ -246,8 +246,6 @@ fn unused_of(steps: [Step], times: [Moment]) -> List<Int> {
 
   var places = List<Int>()
   for at, step in steps {
-    invariant are_unused(places, steps[..at], times)
-
     if step.is_set_aside() and times[at] < times[at + 1] { places.push(at) }
   }
 
@@ -306,9 +304,6 @@ pub proof fn figure_settles_step(meter: Meter, at: Int, rollovers: Rollovers) {
       == (turns == rollovers and meter.pump.could_turn(from, to, rollovers))
   }
 
-  prove meter.steps[at].fits(meter.pump, from, to, figure)
-  prove explains(meter.pump, from, to, figure, rollovers)
-    == meter.pump.could_turn(from, to, rollovers)
   if meter.steps[at] is :ambiguous(found) {
     // Both of its ends would have to be the figure.
     prove explains(meter.pump, from, to, figure, found.fewest)
@@ -444,7 +439,6 @@ pub fn Meter.moved(self, from: Moment, to: Moment) -> Range {
   claim every truth: Truth {
     if @admits(truth) { result.holds(truth.moved(from, to)) }
   } by {
-    prove @keeps_to_top_flow(truth, from, to)
     if @start_beyond(@start_at(from)) is some(other) {
       prove @keeps_to_top_flow(truth, other.at, from)
     }
@@ -561,13 +555,9 @@ pub proof fn start_is_as_good(meter: Meter, from: Moment, to: Moment) {
   nearest_is_beside(meter, start.next, from)
   if meter.is_idle_before(start.next, from) {
     starts_alike(meter, from, min(meter.readings[start.next].at, to), to)
-    prove meter.is_beside(meter.readings[start.next], from)
   } else {
     spec outside = meter.readings[start.next - 1]
-    no_time_adds_up(meter, outside.at, from, to)
     prove meter.start_beyond(meter.start_at(outside.at)) is none
-    prove meter.is_beside(outside, from)
-    prove meter.moved(from, to).is_within(meter.moved(outside.at, to))
   }
 }
 
@@ -583,12 +573,10 @@ pub proof fn end_is_as_good(meter: Meter, from: Moment, to: Moment) {
   nearest_is_beside(meter, end.next, to)
   if meter.is_idle_after(end.next - 1, to) {
     ends_alike(meter, from, max(meter.readings[end.next - 1].at, from), to)
-    prove meter.is_beside(meter.readings[end.next - 1], to)
   } else {
     spec outside = meter.readings[end.next]
     no_time_adds_up(meter, from, to, outside.at)
     prove meter.end_beyond(meter.end_at(outside.at)) is none
-    prove meter.is_beside(outside, to)
     prove meter.moved(from, to).is_within(meter.moved(from, outside.at))
   }
 }

@@ -200,12 +200,7 @@ fn findings_in(all: [Finding], ledger: Ledger, from: Moment, to: Moment) -> List
       or ledger.levels[finding.last].at <= from
   }
 
-  claim result.is_empty() or compares_dips(ledger, from, to) by {
-    if result.first() is some(found) {
-      prove ledger.levels[found.first].at < to and ledger.levels[found.last].at > from
-      prove has_dips_to_compare(ledger, from, to)
-    }
-  }
+  claim result.is_empty() or compares_dips(ledger, from, to)
 
   all.filter(
     found => overlaps(ledger.levels[found.first].at, ledger.levels[found.last].at, from, to)
@@ -296,13 +291,6 @@ fn with_uncompared(
 
   if has_dips_to_compare(ledger, from, to) { return listed }
   listed.insert(listed.count(flag => flag.from <= from), Flag { from, to, reason: :uncompared })
-  prove every flag in old listed { listed.has(flag) }
-  prove every first: Moment {
-    every last: Moment {
-      if has_doubt(old listed, first, last) { has_doubt(listed, first, last) }
-    }
-  }
-
   listed
 }
 

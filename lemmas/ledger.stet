@@ -14,7 +14,6 @@ pub proof fn part_keeps_rank(
 
   prove every item in ledger.meters { item.keeps_rank(earlier, later, to, end) } by {
     meter.no_time_adds_up(item, first, earlier, end)
-    meter.no_time_adds_up(item, later, last, to)
     meter.no_time_adds_up(item, earlier, later, to)
   }
 }

@@ -356,10 +356,7 @@ pub proof fn moved_extends_alike(
   claim meter.moved(earlier, end).high - meter.moved(later, end).high
     == meter.moved(earlier, to).high - meter.moved(later, to).high
 
-  no_time_adds_up(meter, earlier, later, to)
-  no_time_adds_up(meter, later, to, end)
   no_time_adds_up(meter, earlier, later, end)
-  no_time_adds_up(meter, earlier, to, end)
   if not meter.is_idle(later, to) {
     moved_is_offset(meter, earlier, later, to, to)
     moved_is_offset(meter, earlier, later, to, end)
@@ -406,10 +403,8 @@ proof fn timed_extends_alike(
 
   spec (one, other) = (meter.readings_before(earlier), meter.readings_before(later))
   spec (last, further) = (meter.readings_through(to) - 1, meter.readings_through(end) - 1)
-  prove one <= other and last <= further
   if other <= last {
-    prove meter.least_between(one, further) - meter.least_between(other, further)
-      == meter.least_between(one, last) - meter.least_between(other, last)
+    // Both periods take in a reading, so their later steps add the same to each.
     prove meter.most_between(one, further) - meter.most_between(other, further)
       == meter.most_between(one, last) - meter.most_between(other, last)
   } else if other == 0 {
