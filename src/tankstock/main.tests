@@ -1,6 +1,11 @@
 // These tests run the real main on a simulated machine.
 import server/scenarios { CommandResult, run_command, start_command, write_file }
 import /samples { sample_tank }
+import ./yard {
+  Pump, Report, Tank, ambiguous, beside, beyond_locks, contradicted, daily_dips, daily_readings,
+  days, delivery, dip, gained, impossible, january, line, lock, lost, reading, replaced,
+  replacement, report_of, rolled_over, uncompared, unread, yard_report, yard_run,
+}
 
 // It sells 1,000 L and loses 30 L on each of two days. A day's figures can be out by 41 L.
 const two_days = """
@@ -100,10 +105,7 @@ test "doubts with no loss exit with 4" with scenarios {
   })
 }
 
-const pumpless_tank = `
-  {"chart": [[0, 0], [2000, 20000]], "chart_error": {}, "chart_curve": 0, "dip_error": 2,
-   "delivery_error": {}, "pumps": []}
-  `
+const pumpless_tank = Tank { pumps: [] }
 
 const two_dips_report = """
   Period            2027-01-01T06:00:00Z to 2027-01-02T06:00:00Z
@@ -119,7 +121,7 @@ const two_dips_report = """
 test "two dips at one time give one report, whichever line comes first" with scenarios {
   (one, other) = each((1000, 997), (997, 1000))
   with_tool(() => {
-    write_file("tank", pumpless_tank)
+    write_file("tank", pumpless_tank.file())
     write_file(
       "log",
       """
@@ -214,63 +216,9 @@ test "a reader that goes away ends the tool with 141" with scenarios {
   })
 }
 
-const yard_tank = `
-  {"chart": [[0, 0], [2000, 20000]], "chart_error": {}, "chart_curve": 0, "dip_error": 2,
-   "delivery_error": {},
-   "pumps": [{"name": "yard", "top_flow": 40, "rollover": 100000,
-              "drift_percent": 0, "reading_error": 0}]}
-  `
-
-fn january(day: Int, clock: Str = "06:00:00") -> Text { "2027-01-{day.zero_pad(2)}T{clock}Z" }
-
-fn days(from: Int, to: Int) -> Text { "{january(from)} to {january(to)}" }
-
-fn dip(at: Str, depth: Int) -> Text { "{at},dip,,{depth},,\n" }
-
-fn reading(at: Str, total: Int, error: Int = 0) -> Text { "{at},meter,yard,{total},{error},\n" }
-
-fn daily_dips(depths: [Int]) -> Text {
-  List.filled_by(depths.size, at => dip(january(at + 1), depths[at])).join("")
-}
-
-// A report's figures and its LOSS, GAIN, CHECK and note lines, with single spaces.
-data Report {
-  exit_code: Int,
-  opening: Text,
-  dispensed: Text,
-  closing: Text,
-  loss: Text,
-  remarks: List<Text>,
-}
-
-fn yard_run(entries: Str, options: Str = "", tank: Str = yard_tank) -> CommandResult {
-  write_file("tank", tank)
-  write_file("log", "time,kind,pump,value,error,until\n{entries}")
-  run_command("tank log {options}")
-}
-
-fn yard_report(entries: Str, options: Str = "", tank: Str = yard_tank) -> Report {
-  report_of(yard_run(entries, options, tank))
-}
-
-fn report_of(ran: CommandResult) -> Report {
-  lines = ran.stdout.lines().map(line => line.words().list().join(" "))
-  Report {
-    exit_code: ran.exit_code,
-    opening: lines[1].trim_prefix("Opening stock "),
-    dispensed: lines[3].trim_prefix("Dispensed "),
-    closing: lines[4].trim_prefix("Closing stock "),
-    loss: lines[5].trim_prefix("Unexplained loss "),
-    remarks: lines[7..].filter(line => not line.starts_with("No loss")),
-  }
-}
-
-const unread = "yard: outside the meter's readings, so the pump may have run flat out"
-
 test "a forgotten meter reading needs checking" with scenarios {
   with_tool(() => {
-    totals = reading(january(1), 5000) + reading(january(2), 5500)
-    found = yard_report(daily_dips([1900, 1850, 1300]) + totals)
+    found = yard_report(daily_dips([1900, 1850, 1300]) + daily_readings([5000, 5500]))
     expect found.remarks == ["CHECK {days(2, 3)} {unread}"]
     expect found.loss == "-52140.0 to 5540.0 L" and found.exit_code == 4
   })
@@ -303,9 +251,6 @@ fn idle_days(totals: [(Int, Int)]) -> Text {
       .filled_by(totals.size, at => reading(january(at + 1), totals[at].0, totals[at].1))
       .join("")
 }
-
-const contradicted = "yard: not used, as it lies between two readings that contradict each other"
-const beside = "yard: not used, as it shares a reading with an impossible step"
 
 test "a meter that runs backward past a rough reading isn't a loss" with scenarios {
   totals = each([(1000, 0), (900, 200), (800, 0)], [(50, 0), (99_950, 200), (99_850, 0)])
@@ -343,7 +288,7 @@ test "a rough reading gives the pump no more time" with scenarios {
   entries = dip(start, 1000) + dip(end, 992) + reading(start, 99_960) + reading(middle, 10, 20)
   with_tool(() => {
     flat_out = yard_report(entries + reading(end, 40))
-    expect flat_out.remarks == ["note {start} to {middle} yard: the meter rolled over"]
+    expect flat_out.remarks == ["note {start} to {middle} {rolled_over}"]
     expect flat_out.loss == "-40.0 to 40.0 L" and flat_out.exit_code == 0
 
     too_fast = yard_report(entries + reading(end, 41))
@@ -355,7 +300,7 @@ test "a rough reading gives the pump no more time" with scenarios {
 
 // The level creeps up by 30 L on each of two days, which no one day shows.
 fn slow_gain() -> Text {
-  daily_dips([1000, 1003, 1006, 1006]) + [1, 2, 3, 4].map(day => reading(january(day), 0)).join("")
+  daily_dips([1000, 1003, 1006, 1006]) + daily_readings([0, 0, 0, 0])
 }
 
 test "there's no stock away from a dip during a gain that took several dips to show"
@@ -368,7 +313,7 @@ test "there's no stock away from a dip during a gain that took several dips to s
       dispensed: "0.0 to 0.0 L",
       closing: "10010.0 to 10050.0 L",
       loss: "unknown, as fuel appeared without a delivery",
-      remarks: ["GAIN {days(1, 3)} 20.0 to 100.0 L appeared without a delivery"],
+      remarks: [gained(days(1, 3), "20.0 to 100.0 L")],
     }
   })
 }
@@ -386,10 +331,6 @@ test "the stock is given again after a gain" with scenarios {
     }
   })
 }
-
-fn lock(from: Str, until: Str, pump: Str = "") -> Text { "{from},locked,{pump},,,{until}\n" }
-
-fn lost(stretch: Str, range: Str) -> Text { "LOSS {stretch} {range} went missing" }
 
 fn weekend(locks: Str) -> Report {
   totals = reading(january(1), 99_800) + reading(january(4), 300)
@@ -410,10 +351,7 @@ test "a weekend's lock leaves time for just one rollover" with scenarios {
       dispensed: "500.0 to 500.0 L",
       closing: "9380.0 to 9420.0 L",
       loss: "60.0 to 140.0 L",
-      remarks: [
-        lost(days(1, 4), "60.0 to 140.0 L"),
-        "note {days(1, 4)} yard: the meter rolled over",
-      ],
+      remarks: [lost(days(1, 4), "60.0 to 140.0 L"), "note {days(1, 4)} {rolled_over}"],
     }
   })
 }
@@ -422,8 +360,7 @@ test "a weekend is ambiguous if the pump had time for a second rollover" with sc
   locks = each("", lock(january(2, "23:52:30"), january(4)))
   with_tool(() => {
     found = weekend(locks)
-    expect found.remarks
-      == ["CHECK {days(1, 4)} yard: ambiguous, as the meter may have rolled over 1 to 2 times"]
+    expect found.remarks == ["CHECK {days(1, 4)} {ambiguous("1 to 2")}"]
     expect found.loss == "-99940.0 to 140.0 L" and found.exit_code == 4
   })
 }
@@ -457,8 +394,6 @@ test "a dip may be 30 unlocked minutes after a meter's last reading, and no more
   })
 }
 
-const beyond_locks = "yard: not used, as the meter counted more than the locks leave time for"
-
 test "fuel that's counted during a lock needs checking, and isn't a loss" with scenarios {
   evening = january(1, "18:00:00")
   totals = reading(january(1), 0) + reading(evening, 500) + reading(january(2), 800)
@@ -474,18 +409,16 @@ test "fuel that's counted during a lock needs checking, and isn't a loss" with s
 }
 
 test "a bad lock exits with 2, and says where it is" with scenarios {
-  (line, message) = each(
+  (entry, message) = each(
     (lock(january(2), january(2)), "the until must be after the time"),
     (lock(january(2), ""), "the until must be like {january(5)} or 2027-01-05T06:00:00+01:00"),
-    ("{january(2)},locked,,0,,{january(3)}", "a lock has no value or error"),
-    ("{january(2)},dip,,1000,,{january(3)}", "only a lock has an until"),
+    (line(january(2), "locked", value: "0", until: january(3)), "a lock has no value or error"),
+    (line(january(2), "dip", value: "1000", until: january(3)), "only a lock has an until"),
   )
   with_tool(() => {
-    expect yard_run(dip(january(1), 1000) + line) == refused("log:3: {message}")
+    expect yard_run(dip(january(1), 1000) + entry) == refused("log:3: {message}")
   })
 }
-
-fn replacement(at: Str, total: Int = 0) -> Text { "{at},replaced,yard,{total},,\n" }
 
 // The old meter is last read on the 1st at 10:00.
 fn replaced_at(clock: Str) -> Text {
@@ -496,17 +429,14 @@ fn replaced_at(clock: Str) -> Text {
     + reading(january(2), 600)
 }
 
-const replaced = "yard: the meter was replaced"
-
 test "a replaced meter doesn't pass for a rollover, and both meters' errors count" with scenarios {
   (error, dispensed, loss) = each(
     (0, "1000.0 to 1000.0 L", "2960.0 to 3040.0 L"),
     (1, "996.0 to 1004.0 L", "2956.0 to 3044.0 L"),
   )
   with_tool(() => {
-    tank = yard_tank.replace(`"reading_error": 0`, `"reading_error": ` + "{error}")
-    entries = replaced_at("10:00:00").replace(",0,\n", ",,\n")  // No line gives its own error.
-    found = yard_report(entries, tank: tank)
+    tank = Tank { pumps: [Pump { reading_error: error }] }
+    found = yard_report(replaced_at("10:00:00"), tank: tank)
     expect found.remarks == [lost(days(1, 2), loss), "note {january(1, "10:00:00")} {replaced}"]
     expect found.dispensed == dispensed and found.exit_code == 1
   })
@@ -529,8 +459,8 @@ test "a meter may be replaced 30 unlocked minutes after its last reading, and no
 }
 
 test "a bad replacement exits with 2, and says where it is" with scenarios {
-  (line, message) = each(
-    ("{january(3)},replaced,,0,,", `the tank file has no pump called ""`),
+  (entry, message) = each(
+    (line(january(3), "replaced", value: "0"), `the tank file has no pump called ""`),
     (replacement(january(3), 100_000), "the value must be below the meter's rollover"),
     (
       replacement(january(1, "10:00:00")),
@@ -538,19 +468,12 @@ test "a bad replacement exits with 2, and says where it is" with scenarios {
     ),
   )
   with_tool(() => {
-    expect yard_run(replaced_at("10:00:00") + line) == refused("log:8: {message}")
+    expect yard_run(replaced_at("10:00:00") + entry) == refused("log:8: {message}")
   })
 }
 
-fn rolled(at: Str, total: Int, figure: Str = "") -> Text { "{at},meter,yard,{total},{figure},\n" }
-
 // The stock falls by 3,100 L in a week.
-fn week_run(entries: Str, tank: Str = yard_tank) -> CommandResult {
-  dips = dip(january(1), 1500) + dip(january(8), 1190)
-  write_file("tank", tank)
-  write_file("log", "time,kind,pump,value,rollovers,until\n{dips}{entries}")
-  run_command("tank log")
-}
+const week_dips = dip(january(1), 1500) + dip(january(8), 1190)
 
 // The report of such a week if 3,000 L were sold.
 fn leaking_week(notes: [Text] = []) -> Report {
@@ -564,88 +487,83 @@ fn leaking_week(notes: [Text] = []) -> Report {
   }
 }
 
-fn sold_in_week(figure: Str) -> Text {
-  rolled(january(1), 20_000) + rolled(january(8), 23_000, figure)
+fn sold_in_week(figure: Int?) -> Text {
+  week_dips + reading(january(1), 20_000) + reading(january(8), 23_000, rollovers: figure)
 }
-
-const up_to_four = "yard: ambiguous, as the meter may have rolled over 0 to 4 times"
 
 test "a figure of 0 shows a week's loss, which an empty cell leaves ambiguous" with scenarios {
   with_tool(() => {
-    expect report_of(week_run(sold_in_week("0"))) == leaking_week()
+    expect yard_report(sold_in_week(0)) == leaking_week()
 
-    unsaid = report_of(week_run(sold_in_week("")))
-    expect unsaid.remarks == ["CHECK {days(1, 8)} {up_to_four}"]
+    unsaid = yard_report(sold_in_week(none))
+    expect unsaid.remarks == ["CHECK {days(1, 8)} {ambiguous("0 to 4")}"]
     expect unsaid.loss == "-399940.0 to 140.0 L" and unsaid.exit_code == 4
   })
 }
 
 test "a figure of 1 is noted once, however its reading is repeated" with scenarios {
-  figures = each("1", "1,1", "1,", ",1")
+  figures = each<List<Int?>>([1], [1, 1], [1, none], [none, 1])
   with_tool(() => {
-    closing = figures.split(',').map(figure => rolled(january(8), 2000, figure)).join("")
-    expect report_of(week_run(rolled(january(1), 99_000) + closing))
-      == leaking_week(["note {days(1, 8)} yard: the meter rolled over"])
+    closing = figures.map(figure => reading(january(8), 2000, rollovers: figure)).join("")
+    expect yard_report(week_dips + reading(january(1), 99_000) + closing)
+      == leaking_week(["note {days(1, 8)} {rolled_over}"])
   })
 }
 
 test "several rollovers are noted by number, and error and drift apply to them" with scenarios {
   (error, drift, dispensed, loss) = each(
-    ("0", "0", "3000.0 to 3000.0 L", "60.0 to 140.0 L"),
-    ("1", "0.2", "2992.0 to 3008.1 L", "51.9 to 148.0 L"),
+    (0, 0.0, "3000.0 to 3000.0 L", "60.0 to 140.0 L"),
+    (1, 0.2, "2992.0 to 3008.1 L", "51.9 to 148.0 L"),
   )
-  tank = yard_tank
-    .replace("100000", "1000")
-    .replace(`"reading_error": 0`, `"reading_error": ` + error)
-    .replace(`"drift_percent": 0`, `"drift_percent": ` + drift)
+  tank = Tank { pumps: [Pump { rollover: 1000, drift_percent: drift, reading_error: error }] }
+  totals = reading(january(1), 200) + reading(january(8), 200, rollovers: 3)
   with_tool(() => {
-    found = report_of(week_run(rolled(january(1), 200) + rolled(january(8), 200, "3"), tank))
+    found = yard_report(week_dips + totals, tank: tank)
     expect found == Report {
       ..leaking_week(),
       dispensed,
       loss,
-      remarks: [lost(days(1, 8), loss), "note {days(1, 8)} yard: the meter rolled over 3 times"],
+      remarks: [lost(days(1, 8), loss), "note {days(1, 8)} {rolled_over} 3 times"],
     }
   })
 }
 
 test "a figure doesn't speak for the next week" with scenarios {
   with_tool(() => {
-    next_week = dip(january(15), 890) + rolled(january(15), 26_000)
-    found = report_of(week_run(sold_in_week("0") + next_week))
+    next_week = dip(january(15), 890) + reading(january(15), 26_000)
+    found = yard_report(sold_in_week(0) + next_week)
     expect found.remarks
-      == [lost(days(1, 8), "60.0 to 140.0 L"), "CHECK {days(8, 15)} {up_to_four}"]
+      == [lost(days(1, 8), "60.0 to 140.0 L"), "CHECK {days(8, 15)} {ambiguous("0 to 4")}"]
     expect found.dispensed == "6000.0 to 406000.0 L" and found.exit_code == 1
   })
 }
 
 test "a figure on the first reading has no effect" with scenarios {
   with_tool(() => {
-    totals = rolled(january(1), 20_000, "1") + rolled(january(8), 23_000, "0")
-    expect report_of(week_run(totals)) == leaking_week()
+    totals = reading(january(1), 20_000, rollovers: 1) + reading(january(8), 23_000, rollovers: 0)
+    expect yard_report(week_dips + totals) == leaking_week()
   })
 }
 
 test "a figure after a replacement counts from the new meter's first reading" with scenarios {
   fitted = january(1, "10:00:00")
-  old_meter = rolled(january(1), 95_000) + rolled(fitted, 95_400)
+  old_meter = reading(january(1), 95_000) + reading(fitted, 95_400)
+  new_meter = replacement(fitted) + reading(january(8), 2600, rollovers: 0)
   with_tool(() => {
-    expect report_of(week_run(old_meter + replacement(fitted) + rolled(january(8), 2600, "0")))
+    expect yard_report(week_dips + old_meter + new_meter)
       == leaking_week(["note {fitted} {replaced}"])
   })
 }
 
-const impossible = "yard: not used, as the pump can't have gone from one reading to the other"
-
 test "a figure that the pump can't have made needs checking, and isn't counted" with scenarios {
   (entries, words) = each(
-    (sold_in_week("5"), impossible),
-    (sold_in_week("1000000") + lock(january(2), january(8)), impossible),
-    (sold_in_week("1") + lock(january(2), january(8)), beyond_locks),
-    (rolled(january(1), 99_000) + rolled(january(8), 2000, "0"), impossible),
+    (sold_in_week(5), impossible),
+    (sold_in_week(1_000_000) + lock(january(2), january(8)), impossible),
+    (sold_in_week(1) + lock(january(2), january(8)), beyond_locks),
+    (week_dips + reading(january(1), 99_000) + reading(january(8), 2000, rollovers: 0), impossible),
   )
   with_tool(() => {
-    found = report_of(week_run(entries))
+    found = yard_report(entries)
     expect found.remarks == ["CHECK {days(1, 8)} {words}"]
     expect found.dispensed == "0.0 to 403200.0 L" and found.exit_code == 4
   })
@@ -654,15 +572,21 @@ test "a figure that the pump can't have made needs checking, and isn't counted" 
 test "a bad figure exits with 2, and says where it is" with scenarios {
   with_tool(() => {
     for figure in ["-1", "1.5", "yes", "1000001"] {
-      expect week_run(sold_in_week(figure))
+      closing = line(january(8), "meter", "yard", "23000", rollovers: figure)
+      expect yard_run(week_dips + reading(january(1), 20_000) + closing)
         == refused("log:5: the rollovers must be a whole number from 0 to a million")
     }
 
-    for cells in ["dip,,9,0,", "delivery,,9,0,", "locked,,,0,{january(3)}", "replaced,yard,9,0,"] {
-      expect week_run("{january(2)},{cells}") == refused("log:4: only a meter line has rollovers")
+    for entry in [
+      line(january(2), "dip", value: "9", rollovers: "0"),
+      line(january(2), "delivery", value: "9", rollovers: "0"),
+      line(january(2), "locked", until: january(3), rollovers: "0"),
+      line(january(2), "replaced", "yard", "9", rollovers: "0"),
+    ] {
+      expect yard_run(week_dips + entry) == refused("log:4: only a meter line has rollovers")
     }
 
-    expect week_run(sold_in_week("0") + rolled(january(8), 23_000, "1")) == refused(
+    expect yard_run(sold_in_week(0) + reading(january(8), 23_000, rollovers: 1)) == refused(
       "log:6: a different figure of rollovers for this pump at this time is already logged"
     )
   })
@@ -708,60 +632,43 @@ test "a rough meter hides no loss, whenever it's read during the dip's lock" wit
   })
 }
 
-// The tank is dipped at 1500 on the 1st, when the meter is read at `total`. `closing` has the
-// value, the error and the figure of the next reading.
-fn figure_report(tank: Str, total: Int, day: Int, depth: Int, closing: Str) -> Report {
-  write_file("tank", tank)
-  write_file(
-    "log",
-    """
-      time,kind,pump,value,error,rollovers
-      {january(1)},dip,,1500,,
-      {january(1)},meter,yard,{total},,
-      {january(day)},dip,,{depth},,
-      {january(day)},meter,yard,{closing}
-      """,
-  )
-  report_of(run_command("tank log"))
-}
-
-fn may_have_rolled(times: Str) -> Text {
-  "CHECK {days(1, 8)} yard: ambiguous, as the meter may have rolled over {times} times"
-}
-
-fn rolled_over(times: Int) -> Text {
-  "note {days(1, 8)} yard: the meter rolled over {times} times"
-}
-
 test "a figure that's true of the meter itself invents no loss" with scenarios {
-  (opening, closing, line, dispensed, code) = each(
-    (200, "0,,2", may_have_rolled("2 to 3"), "1798.0 to 2802.0 L", 4),
-    (200, "0,,3", may_have_rolled("3 to 4"), "2798.0 to 3802.0 L", 4),
-    (200, "1,,3", rolled_over(3), "2799.0 to 2803.0 L", 0),
-    (200, "999,,3", may_have_rolled("2 to 3"), "2797.0 to 3801.0 L", 4),
-    (200, "998,,2", rolled_over(2), "2796.0 to 2800.0 L", 0),
-    (0, "800,,3", may_have_rolled("2 to 3"), "2798.0 to 3802.0 L", 4),
+  (opening, closing, figure, label, words, dispensed, code) = each(
+    (200, 0, 2, "CHECK", ambiguous("2 to 3"), "1798.0 to 2802.0 L", 4),
+    (200, 0, 3, "CHECK", ambiguous("3 to 4"), "2798.0 to 3802.0 L", 4),
+    (200, 1, 3, "note", "{rolled_over} 3 times", "2799.0 to 2803.0 L", 0),
+    (200, 999, 3, "CHECK", ambiguous("2 to 3"), "2797.0 to 3801.0 L", 4),
+    (200, 998, 2, "note", "{rolled_over} 2 times", "2796.0 to 2800.0 L", 0),
+    (0, 800, 3, "CHECK", ambiguous("2 to 3"), "2798.0 to 3802.0 L", 4),
   )
-  tank = yard_tank.replace("100000", "1000").replace(`"reading_error": 0`, `"reading_error": 1`)
+  tank = Tank { pumps: [Pump { rollover: 1000, reading_error: 1 }] }
+  totals = reading(january(1), opening) + reading(january(8), closing, rollovers: figure)
   with_tool(() => {
-    found = figure_report(tank, opening, 8, 1220, closing)
-    expect found.remarks == [line] and found.dispensed == dispensed and found.exit_code == code
+    found = yard_report(dip(january(1), 1500) + dip(january(8), 1220) + totals, tank: tank)
+    expect found.remarks == ["{label} {days(1, 8)} {words}"]
+    expect found.dispensed == dispensed and found.exit_code == code
   })
+}
+
+// The last reading's error reaches across zero, and its figure says that the meter rolled over.
+fn near_zero_on(day: Int) -> Text {
+  dip(january(1), 1500)
+    + reading(january(1), 97_000)
+    + dip(january(day), 1199)
+    + reading(january(day), 99_990, error: 50, rollovers: 1)
 }
 
 test "a figure with two meanings is counted if the pump had time for only one" with scenarios {
   with_tool(() => {
-    week = figure_report(yard_tank, 97_000, 8, 1199, "99990,50,1")
-    expect week.remarks == [may_have_rolled("0 to 1")]
+    week = yard_report(near_zero_on(8))
+    expect week.remarks == ["CHECK {days(1, 8)} {ambiguous("0 to 1")}"]
     expect week.loss == "-100070.0 to 110.0 L" and week.exit_code == 4
 
-    day = figure_report(yard_tank, 97_000, 2, 1199, "99990,50,1")
+    day = yard_report(near_zero_on(2))
     expect day.remarks.is_empty() and day.dispensed == "2940.0 to 3040.0 L"
     expect day.loss == "-70.0 to 110.0 L" and day.exit_code == 0
   })
 }
-
-const uncompared = "no two dips to compare, so a loss can't show"
 
 // Returns the report of a run that mustn't say that there's no loss.
 fn uncompared_report(entries: Str, options: Str = "") -> Report {
@@ -788,9 +695,7 @@ test "nor can a log with only a header" with scenarios {
   })
 }
 
-fn still_day() -> Text {
-  daily_dips([500, 500]) + reading(january(1), 0) + reading(january(2), 0)
-}
+fn still_day() -> Text { daily_dips([500, 500]) + daily_readings([0, 0]) }
 
 test "nor can a period that's wholly outside the dips" with scenarios {
   (from, to) = ("2026-01-01T06:00:00Z", "2026-01-02T06:00:00Z")
@@ -839,29 +744,23 @@ test "the report says that there's no loss just if two dips bear on its period" 
   })
 }
 
-fn noted_run(note: Str) -> CommandResult {
-  write_file("tank", yard_tank)
-  write_file(
-    "log",
-    """
-      time,kind,pump,value,note
-      {january(1)},dip,,500,
-      {january(1)},meter,yard,0,
-      {january(1, "08:00:00")},delivery,,1000,"{note}"
-      {january(2)},dip,,600,
-      {january(2)},meter,yard,0,
-      """,
-  )
-  run_command("tank log")
+// A day whose delivery has a note, between quotes.
+fn noted_day(note: Str) -> Text {
+  dip(january(1), 500)
+    + reading(january(1), 0)
+    + delivery(january(1, "08:00:00"), 1000, note: "\"{note}\"")
+    + dip(january(2), 600)
+    + reading(january(2), 0)
 }
 
 test "ditto marks can't swallow a delivery, however its line ends" with scenarios {
   ending = each("\n", "\r\n", "\r")
   with_tool(() => {
-    expect noted_run("{ending}{january(1, "09:00:00")},delivery,,2000,")
+    swallowed = delivery(january(1, "09:00:00"), 2000).trim_end()
+    expect yard_run(noted_day("{ending}{swallowed}"))
       == refused("log:4: the note's quotes run over more than one line, and take in an entry")
 
-    found = report_of(noted_run("late{ending}again"))
+    found = yard_report(noted_day("late{ending}again"))
     expect found.loss == "-40.0 to 40.0 L" and found.exit_code == 0
   })
 }
