@@ -1,4 +1,4 @@
-// These tests run the real main on a simulated machine.
+// These tests run the real main on a simulated machine. Most use the depot in yard.tests.
 import server/scenarios { CommandResult, run_command, start_command, write_file }
 import /samples { sample_tank }
 import ./yard {
@@ -7,7 +7,7 @@ import ./yard {
   replacement, report_of, rolled_over, uncompared, unread, yard_report, yard_run,
 }
 
-// It sells 1,000 L and loses 30 L on each of two days. A day's figures can be out by 41 L.
+// It sells 1,000 L and loses 30 L on each of two days. A day's records can be out by 41 L.
 const two_days = """
   time,kind,pump,value
   2027-01-01T06:00:00Z,dip,,1000
@@ -29,6 +29,8 @@ fn printed(exit_code: u8, lines: Str) -> CommandResult {
 fn refused(message: Str) -> CommandResult {
   CommandResult { exit_code: 2, stderr: "tankstock: {message}\n" }
 }
+
+// ---- The report and the exit code
 
 const loss_report = """
   Period            2027-01-01T06:00:00Z to 2027-01-03T06:00:00Z
@@ -105,6 +107,62 @@ test "doubts with no loss exit with 4" with scenarios {
   })
 }
 
+test "a period beyond the dips says why its ranges are wide" with scenarios {
+  with_tool(() => {
+    lines = run_command("tank log --from 2027-01-01T00:00:00Z --to 2027-01-04T00:00:00Z").stdout
+    expect lines.contains("no dip this early") and lines.contains("no dip this late")
+  })
+}
+
+test "a reader that goes away ends the tool with 141" with scenarios {
+  with_tool(() => {
+    process = start_command("tank log")
+    process.close_output()
+    expect process.wait_for_exit(1m) == 141
+  })
+}
+
+// ---- Bad input
+
+test "bad input exits with 2, and says where it is" with scenarios {
+  with_tool(() => {
+    write_file("bad", two_days.replace("897", "897mm"))
+    write_file("empty", "time,kind,value\n")
+    expect run_command("tank log bad") == refused(
+      "bad:4: the value must be 0 to a million millimetres, with at most 3 digits after the point"
+    )
+    expect run_command("log log") == refused("log: must be JSON, but has a syntax error at byte 0")
+    expect run_command("tank x") == refused("x: no such file or folder")
+    expect run_command("tank empty")
+      == refused("the log has no usable dip, so the period needs both a start and an end")
+    expect run_command("tank log --to 2026-01-01T00:00:00Z")
+      == refused("the period ends before it starts")
+  })
+}
+
+// A day whose delivery has a note, between quotes.
+fn noted_day(note: Str) -> Text {
+  dip(january(1), 500)
+    + reading(january(1), 0)
+    + delivery(january(1, "08:00:00"), 1000, note: "\"{note}\"")
+    + dip(january(2), 600)
+    + reading(january(2), 0)
+}
+
+test "ditto marks can't swallow a delivery, however its line ends" with scenarios {
+  ending = each("\n", "\r\n", "\r")
+  with_tool(() => {
+    swallowed = delivery(january(1, "09:00:00"), 2000).trim_end()
+    expect yard_run(noted_day("{ending}{swallowed}"))
+      == refused("log:4: the note's quotes run over more than one line, and take in an entry")
+
+    found = yard_report(noted_day("late{ending}again"))
+    expect found.loss == "-40.0 to 40.0 L" and found.exit_code == 0
+  })
+}
+
+// ---- Dips at one time
+
 const pumpless_tank = Tank { pumps: [] }
 
 const two_dips_report = """
@@ -157,64 +215,119 @@ test "dips that disagree exit with 4, whichever log comes first" with scenarios 
   })
 }
 
-test "a rough reading doesn't hide a loss that a good one at the same time shows" with scenarios {
+// ---- Periods with no two dips to compare
+
+// Returns the report of a run that mustn't say that there's no loss.
+fn uncompared_report(entries: Str, options: Str = "") -> Report {
+  ran = yard_run(entries, options)
+  expect ran.exit_code == 4 and not ran.stdout.contains("No loss")
+  report_of(ran)
+}
+
+test "one dip can't show that there's no loss" with scenarios {
   with_tool(() => {
-    write_file("rough", "time,kind,pump,value,error\n2027-01-03T06:00:00Z,meter,diesel,1400,500")
-    expect run_command("tank log rough") == printed(1, loss_report)
+    found = uncompared_report(dip(january(1), 500) + reading(january(1), 0))
+    expect found.closing == "4980.0 to 5020.0 L"
+    expect found.remarks == ["CHECK {january(1)} {uncompared}"]
   })
 }
 
-test "a slip that's in two logs doesn't pass for a loss" with scenarios {
-  slip = "2027-01-02T06:00:00Z,meter,diesel,18000"  // It should be 8000.
+test "a log with only a header can't show that there's no loss" with scenarios {
   with_tool(() => {
-    write_file(
-      "log",
-      """
-        time,kind,pump,value
-        2027-01-01T06:00:00Z,dip,,1900
-        2027-01-01T06:00:00Z,meter,diesel,1000
-        2027-01-02T06:00:00Z,dip,,1200
-        {slip}
-        2027-01-03T06:00:00Z,dip,,100
-        2027-01-03T06:00:00Z,meter,diesel,19000
-        """,
-    )
-    write_file("again", "time,kind,pump,value\n{slip}")
-    once = run_command("tank log")
-    expect once.exit_code == 4 and run_command("tank log again") == once
+    expect uncompared_report("", "--from {january(1)} --to {january(2)}").remarks == [
+      "CHECK {days(1, 2)} {uncompared}",
+      "note {january(1)} no dip this early, so the tank may have been full",
+      "note {january(2)} no dip this late, so the tank may have emptied",
+    ]
   })
 }
 
-test "a period beyond the dips says why its ranges are wide" with scenarios {
+fn still_day() -> Text { daily_dips([500, 500]) + daily_readings([0, 0]) }
+
+test "a period that's wholly outside the dips can't show that there's no loss" with scenarios {
+  (from, to) = ("2026-01-01T06:00:00Z", "2026-01-02T06:00:00Z")
   with_tool(() => {
-    lines = run_command("tank log --from 2027-01-01T00:00:00Z --to 2027-01-04T00:00:00Z").stdout
-    expect lines.contains("no dip this early") and lines.contains("no dip this late")
+    early = uncompared_report(still_day(), "--from {from} --to {to}")
+    expect early.loss == "0.0 to 15020.0 L"
+      and early.remarks == [
+        "CHECK {from} to {to} {uncompared}",
+        "note {from} no dip this early, so the tank may have been full",
+      ]
+
+    expect uncompared_report(still_day(), "--from {january(2)} --to {january(3)}").remarks == [
+      "CHECK {days(2, 3)} {uncompared}",
+      "note {january(3)} no dip this late, so the tank may have emptied",
+    ]
   })
 }
 
-test "bad input exits with 2, and says where it is" with scenarios {
+test "a period with a second between two dips, or with no length, may have no loss" with scenarios {
+  (from, to) = each((january(2, "05:59:59"), january(3)), (january(2), january(2)))
   with_tool(() => {
-    write_file("bad", two_days.replace("897", "897mm"))
-    write_file("empty", "time,kind,value\n")
-    expect run_command("tank log bad") == refused(
-      "bad:4: the value must be 0 to a million millimetres, with at most 3 digits after the point"
-    )
-    expect run_command("log log") == refused("log: must be JSON, but has a syntax error at byte 0")
-    expect run_command("tank x") == refused("x: no such file or folder")
-    expect run_command("tank empty")
-      == refused("the log has no usable dip, so the period needs both a start and an end")
-    expect run_command("tank log --to 2026-01-01T00:00:00Z")
-      == refused("the period ends before it starts")
+    ran = yard_run(still_day(), "--from {from} --to {to}")
+    expect ran.exit_code == 0
+      and ran.stdout.contains("No loss")
+      and not ran.stdout.contains("CHECK")
   })
 }
 
-test "a reader that goes away ends the tool with 141" with scenarios {
+type Day = Int where 1 <= it <= 5
+
+test "the report says that there's no loss just if two dips bear on its period" (
+  dipped: List<Day>,
+  one: Day,
+  other: Day,
+) with scenarios {
+  (from, to) = (min(one, other), max(one, other))
+  is_compared = dipped.any(
+    first => dipped.any(last => first < last and (from == to or (first < to and from < last)))
+  )
   with_tool(() => {
-    process = start_command("tank log")
-    process.close_output()
-    expect process.wait_for_exit(1m) == 141
+    entries = dipped.map(day => dip(january(day), 500)).join("")
+    ran = yard_run(entries, "--from {january(from)} --to {january(to)}", pumpless_tank)
+    expect ran.stdout.contains("No loss") == is_compared
+    expect ran.stdout.count(uncompared) == if is_compared { 0 } else { 1 }
+    expect ran.exit_code == if is_compared { 0 } else { 4 }
   })
 }
+
+// ---- Gains
+
+// The level creeps up by 30 L on each of two days, which no one day shows.
+fn slow_gain() -> Text {
+  daily_dips([1000, 1003, 1006, 1006]) + daily_readings([0, 0, 0, 0])
+}
+
+test "there's no stock away from a dip during a gain that took several dips to show"
+    with scenarios {
+  with_tool(() => {
+    found = yard_report(slow_gain(), "--from {january(1, "12:00:00")} --to {january(2)}")
+    expect found == Report {
+      exit_code: 4,
+      opening: "unknown, as fuel appeared without a delivery",
+      dispensed: "0.0 to 0.0 L",
+      closing: "10010.0 to 10050.0 L",
+      loss: "unknown, as fuel appeared without a delivery",
+      remarks: [gained(days(1, 3), "20.0 to 100.0 L")],
+    }
+  })
+}
+
+test "the stock is given again after a gain" with scenarios {
+  with_tool(() => {
+    found = yard_report(slow_gain(), "--from {january(3)} --to {january(3, "12:00:00")}")
+    expect found == Report {
+      exit_code: 0,
+      opening: "10040.0 to 10080.0 L",
+      dispensed: "0.0 to 0.0 L",
+      closing: "10040.0 to 10080.0 L",
+      loss: "0.0 to 40.0 L",
+      remarks: [],
+    }
+  })
+}
+
+// ---- Forgotten readings
 
 test "a forgotten meter reading needs checking" with scenarios {
   with_tool(() => {
@@ -241,6 +354,36 @@ test "a dip may be 30 minutes after a meter's last reading, and no more" with sc
     found = yard_report(daily_dips([1000, 1000]) + totals)
     expect found.remarks == ["{label} {january(2, clock)} to {january(2)} {unread}"]
     expect found.exit_code == code
+  })
+}
+
+// ---- Rough readings, slips and contradictions
+
+test "a rough reading doesn't hide a loss that a good one at the same time shows" with scenarios {
+  with_tool(() => {
+    write_file("rough", "time,kind,pump,value,error\n2027-01-03T06:00:00Z,meter,diesel,1400,500")
+    expect run_command("tank log rough") == printed(1, loss_report)
+  })
+}
+
+test "a slip that's in two logs doesn't pass for a loss" with scenarios {
+  slip = "2027-01-02T06:00:00Z,meter,diesel,18000"  // It should be 8000.
+  with_tool(() => {
+    write_file(
+      "log",
+      """
+        time,kind,pump,value
+        2027-01-01T06:00:00Z,dip,,1900
+        2027-01-01T06:00:00Z,meter,diesel,1000
+        2027-01-02T06:00:00Z,dip,,1200
+        {slip}
+        2027-01-03T06:00:00Z,dip,,100
+        2027-01-03T06:00:00Z,meter,diesel,19000
+        """,
+    )
+    write_file("again", "time,kind,pump,value\n{slip}")
+    once = run_command("tank log")
+    expect once.exit_code == 4 and run_command("tank log again") == once
   })
 }
 
@@ -298,39 +441,7 @@ test "a rough reading gives the pump no more time" with scenarios {
   })
 }
 
-// The level creeps up by 30 L on each of two days, which no one day shows.
-fn slow_gain() -> Text {
-  daily_dips([1000, 1003, 1006, 1006]) + daily_readings([0, 0, 0, 0])
-}
-
-test "there's no stock away from a dip during a gain that took several dips to show"
-    with scenarios {
-  with_tool(() => {
-    found = yard_report(slow_gain(), "--from {january(1, "12:00:00")} --to {january(2)}")
-    expect found == Report {
-      exit_code: 4,
-      opening: "unknown, as fuel appeared without a delivery",
-      dispensed: "0.0 to 0.0 L",
-      closing: "10010.0 to 10050.0 L",
-      loss: "unknown, as fuel appeared without a delivery",
-      remarks: [gained(days(1, 3), "20.0 to 100.0 L")],
-    }
-  })
-}
-
-test "the stock is given again after a gain" with scenarios {
-  with_tool(() => {
-    found = yard_report(slow_gain(), "--from {january(3)} --to {january(3, "12:00:00")}")
-    expect found == Report {
-      exit_code: 0,
-      opening: "10040.0 to 10080.0 L",
-      dispensed: "0.0 to 0.0 L",
-      closing: "10040.0 to 10080.0 L",
-      loss: "0.0 to 40.0 L",
-      remarks: [],
-    }
-  })
-}
+// ---- Locks
 
 fn weekend(locks: Str) -> Report {
   totals = reading(january(1), 99_800) + reading(january(4), 300)
@@ -378,6 +489,17 @@ test "a meter that's read after the dip but before opening hides no loss" with s
   })
 }
 
+test "a rough meter hides no loss, whenever it's read during the dip's lock" with scenarios {
+  clock = each("06:00:00", "06:20:00", "05:40:00", "07:00:00")
+  totals = reading(january(1, clock), 20_000, 10) + reading(january(2, clock), 23_000, 10)
+  locks = [1, 2].map(day => lock(january(day, "00:00:00"), january(day, "07:00:00"))).join("")
+  with_tool(() => {
+    found = yard_report(daily_dips([1500, 1193]) + totals + locks)
+    expect found.dispensed == "2980.0 to 3020.0 L" and found.exit_code == 1
+    expect found.remarks == [lost(days(1, 2), "10.0 to 130.0 L")]
+  })
+}
+
 test "a dip may be 30 unlocked minutes after a meter's last reading, and no more" with scenarios {
   evening = january(1, "18:00:00")
   (clock, loss, label, code) = each(
@@ -408,6 +530,35 @@ test "fuel that's counted during a lock needs checking, and isn't a loss" with s
   })
 }
 
+// The tank falls by 50 L overnight, with the pump locked.
+fn locked_night(totals: Str) -> Report {
+  evening = january(1, "18:00:00")
+  yard_report(lock(evening, january(2)) + dip(evening, 1500) + dip(january(2), 1495) + totals)
+}
+
+test "a pump that's locked all night dispenses nothing, however it's read" with scenarios {
+  evening = january(1, "18:00:00")
+  totals = each(
+    "",
+    reading(january(2), 20_000, 10),
+    reading(evening, 20_000, 50) + reading(january(2), 20_000, 50),
+  )
+  with_tool(() => {
+    found = locked_night(totals)
+    expect found.dispensed == "0.0 to 0.0 L" and found.exit_code == 1
+    expect found.remarks == [lost("{evening} to {january(2)}", "10.0 to 90.0 L")]
+  })
+}
+
+test "a night's lock is ignored if the meter surely counted during it" with scenarios {
+  evening = january(1, "18:00:00")
+  with_tool(() => {
+    found = locked_night(reading(evening, 20_000, 10) + reading(january(2), 20_050, 10))
+    expect found.dispensed == "0.0 to 28840.0 L" and found.exit_code == 4
+    expect found.remarks == ["CHECK {evening} to {january(2)} {beyond_locks}"]
+  })
+}
+
 test "a bad lock exits with 2, and says where it is" with scenarios {
   (entry, message) = each(
     (lock(january(2), january(2)), "the until must be after the time"),
@@ -419,6 +570,8 @@ test "a bad lock exits with 2, and says where it is" with scenarios {
     expect yard_run(dip(january(1), 1000) + entry) == refused("log:3: {message}")
   })
 }
+
+// ---- Replacements
 
 // The old meter is last read on the 1st at 10:00.
 fn replaced_at(clock: Str) -> Text {
@@ -471,6 +624,8 @@ test "a bad replacement exits with 2, and says where it is" with scenarios {
     expect yard_run(replaced_at("10:00:00") + entry) == refused("log:8: {message}")
   })
 }
+
+// ---- Figures of rollovers
 
 // The stock falls by 3,100 L in a week.
 const week_dips = dip(january(1), 1500) + dip(january(8), 1190)
@@ -569,69 +724,6 @@ test "a figure that the pump can't have made needs checking, and isn't counted" 
   })
 }
 
-test "a bad figure exits with 2, and says where it is" with scenarios {
-  with_tool(() => {
-    for figure in ["-1", "1.5", "yes", "1000001"] {
-      closing = line(january(8), "meter", "yard", "23000", rollovers: figure)
-      expect yard_run(week_dips + reading(january(1), 20_000) + closing)
-        == refused("log:5: the rollovers must be a whole number from 0 to a million")
-    }
-
-    for entry in [
-      line(january(2), "dip", value: "9", rollovers: "0"),
-      line(january(2), "delivery", value: "9", rollovers: "0"),
-      line(january(2), "locked", until: january(3), rollovers: "0"),
-      line(january(2), "replaced", "yard", "9", rollovers: "0"),
-    ] {
-      expect yard_run(week_dips + entry) == refused("log:4: only a meter line has rollovers")
-    }
-
-    expect yard_run(sold_in_week(0) + reading(january(8), 23_000, rollovers: 1)) == refused(
-      "log:6: a different figure of rollovers for this pump at this time is already logged"
-    )
-  })
-}
-
-// The tank falls by 50 L overnight, with the pump locked.
-fn locked_night(totals: Str) -> Report {
-  evening = january(1, "18:00:00")
-  yard_report(lock(evening, january(2)) + dip(evening, 1500) + dip(january(2), 1495) + totals)
-}
-
-test "a pump that's locked all night dispenses nothing, however it's read" with scenarios {
-  evening = january(1, "18:00:00")
-  totals = each(
-    "",
-    reading(january(2), 20_000, 10),
-    reading(evening, 20_000, 50) + reading(january(2), 20_000, 50),
-  )
-  with_tool(() => {
-    found = locked_night(totals)
-    expect found.dispensed == "0.0 to 0.0 L" and found.exit_code == 1
-    expect found.remarks == [lost("{evening} to {january(2)}", "10.0 to 90.0 L")]
-  })
-}
-
-test "a night's lock is ignored if the meter surely counted during it" with scenarios {
-  evening = january(1, "18:00:00")
-  with_tool(() => {
-    found = locked_night(reading(evening, 20_000, 10) + reading(january(2), 20_050, 10))
-    expect found.dispensed == "0.0 to 28840.0 L" and found.exit_code == 4
-    expect found.remarks == ["CHECK {evening} to {january(2)} {beyond_locks}"]
-  })
-}
-
-test "a rough meter hides no loss, whenever it's read during the dip's lock" with scenarios {
-  clock = each("06:00:00", "06:20:00", "05:40:00", "07:00:00")
-  totals = reading(january(1, clock), 20_000, 10) + reading(january(2, clock), 23_000, 10)
-  locks = [1, 2].map(day => lock(january(day, "00:00:00"), january(day, "07:00:00"))).join("")
-  with_tool(() => {
-    found = yard_report(daily_dips([1500, 1193]) + totals + locks)
-    expect found.dispensed == "2980.0 to 3020.0 L" and found.exit_code == 1
-    expect found.remarks == [lost(days(1, 2), "10.0 to 130.0 L")]
-  })
-}
-
 test "a figure that's true of the meter itself invents no loss" with scenarios {
   (opening, closing, figure, label, words, dispensed, code) = each(
     (200, 0, 2, "CHECK", ambiguous("2 to 3"), "1798.0 to 2802.0 L", 4),
@@ -670,97 +762,25 @@ test "a figure with two meanings is counted if the pump had time for only one" w
   })
 }
 
-// Returns the report of a run that mustn't say that there's no loss.
-fn uncompared_report(entries: Str, options: Str = "") -> Report {
-  ran = yard_run(entries, options)
-  expect ran.exit_code == 4 and not ran.stdout.contains("No loss")
-  report_of(ran)
-}
-
-test "one dip can't show that there's no loss" with scenarios {
+test "a bad figure exits with 2, and says where it is" with scenarios {
   with_tool(() => {
-    found = uncompared_report(dip(january(1), 500) + reading(january(1), 0))
-    expect found.closing == "4980.0 to 5020.0 L"
-    expect found.remarks == ["CHECK {january(1)} {uncompared}"]
-  })
-}
+    for figure in ["-1", "1.5", "yes", "1000001"] {
+      closing = line(january(8), "meter", "yard", "23000", rollovers: figure)
+      expect yard_run(week_dips + reading(january(1), 20_000) + closing)
+        == refused("log:5: the rollovers must be a whole number from 0 to a million")
+    }
 
-test "nor can a log with only a header" with scenarios {
-  with_tool(() => {
-    expect uncompared_report("", "--from {january(1)} --to {january(2)}").remarks == [
-      "CHECK {days(1, 2)} {uncompared}",
-      "note {january(1)} no dip this early, so the tank may have been full",
-      "note {january(2)} no dip this late, so the tank may have emptied",
-    ]
-  })
-}
+    for entry in [
+      line(january(2), "dip", value: "9", rollovers: "0"),
+      line(january(2), "delivery", value: "9", rollovers: "0"),
+      line(january(2), "locked", until: january(3), rollovers: "0"),
+      line(january(2), "replaced", "yard", "9", rollovers: "0"),
+    ] {
+      expect yard_run(week_dips + entry) == refused("log:4: only a meter line has rollovers")
+    }
 
-fn still_day() -> Text { daily_dips([500, 500]) + daily_readings([0, 0]) }
-
-test "nor can a period that's wholly outside the dips" with scenarios {
-  (from, to) = ("2026-01-01T06:00:00Z", "2026-01-02T06:00:00Z")
-  with_tool(() => {
-    early = uncompared_report(still_day(), "--from {from} --to {to}")
-    expect early.loss == "0.0 to 15020.0 L"
-      and early.remarks == [
-        "CHECK {from} to {to} {uncompared}",
-        "note {from} no dip this early, so the tank may have been full",
-      ]
-
-    expect uncompared_report(still_day(), "--from {january(2)} --to {january(3)}").remarks == [
-      "CHECK {days(2, 3)} {uncompared}",
-      "note {january(3)} no dip this late, so the tank may have emptied",
-    ]
-  })
-}
-
-test "a period with a second between two dips, or with no length, may have no loss" with scenarios {
-  (from, to) = each((january(2, "05:59:59"), january(3)), (january(2), january(2)))
-  with_tool(() => {
-    ran = yard_run(still_day(), "--from {from} --to {to}")
-    expect ran.exit_code == 0
-      and ran.stdout.contains("No loss")
-      and not ran.stdout.contains("CHECK")
-  })
-}
-
-type Day = Int where 1 <= it <= 5
-
-test "the report says that there's no loss just if two dips bear on its period" (
-  dipped: List<Day>,
-  one: Day,
-  other: Day,
-) with scenarios {
-  (from, to) = (min(one, other), max(one, other))
-  is_compared = dipped.any(
-    first => dipped.any(last => first < last and (from == to or (first < to and from < last)))
-  )
-  with_tool(() => {
-    entries = dipped.map(day => dip(january(day), 500)).join("")
-    ran = yard_run(entries, "--from {january(from)} --to {january(to)}", pumpless_tank)
-    expect ran.stdout.contains("No loss") == is_compared
-    expect ran.stdout.count(uncompared) == if is_compared { 0 } else { 1 }
-    expect ran.exit_code == if is_compared { 0 } else { 4 }
-  })
-}
-
-// A day whose delivery has a note, between quotes.
-fn noted_day(note: Str) -> Text {
-  dip(january(1), 500)
-    + reading(january(1), 0)
-    + delivery(january(1, "08:00:00"), 1000, note: "\"{note}\"")
-    + dip(january(2), 600)
-    + reading(january(2), 0)
-}
-
-test "ditto marks can't swallow a delivery, however its line ends" with scenarios {
-  ending = each("\n", "\r\n", "\r")
-  with_tool(() => {
-    swallowed = delivery(january(1, "09:00:00"), 2000).trim_end()
-    expect yard_run(noted_day("{ending}{swallowed}"))
-      == refused("log:4: the note's quotes run over more than one line, and take in an entry")
-
-    found = yard_report(noted_day("late{ending}again"))
-    expect found.loss == "-40.0 to 40.0 L" and found.exit_code == 0
+    expect yard_run(sold_in_week(0) + reading(january(8), 23_000, rollovers: 1)) == refused(
+      "log:6: a different figure of rollovers for this pump at this time is already logged"
+    )
   })
 }
