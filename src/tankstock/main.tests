@@ -107,6 +107,41 @@ test "doubts with no loss exit with 4" with scenarios {
   })
 }
 
+test "each pump's rollover is noted, in the order of the tank file" with scenarios {
+  tank = Tank { pumps: [Pump {}, Pump { name: "gate" }] }
+  totals = daily_readings([99_000, 1000]) + daily_readings([99_500, 500], "gate")
+  with_tool(() => {
+    found = yard_report(daily_dips([1500, 1190]) + totals, tank: tank)
+    expect found.remarks == [
+      lost(days(1, 2), "60.0 to 140.0 L"),
+      "note {days(1, 2)} {rolled_over}",
+      "note {days(1, 2)} gate: the meter rolled over",
+    ]
+    expect found.dispensed == "3000.0 to 3000.0 L" and found.exit_code == 1
+  })
+}
+
+test "a delivery has the tank file's error unless it gives its own" with scenarios {
+  morning = january(1, "08:00:00")
+  deliveries = delivery(morning, 3000) + delivery(morning, 2000, error: 5)
+  entries = daily_dips([500, 1000]) + daily_readings([0, 0]) + deliveries
+  with_tool(() => {
+    found = yard_report(entries, tank: Tank { delivery_percent: 1 })
+    expect found.delivered == "4965.0 to 5035.0 L" and found.loss == "-75.0 to 75.0 L"
+    expect found.remarks.is_empty() and found.exit_code == 0
+  })
+}
+
+test "without a curve, a dip is only known to lie between two rows of the chart" with scenarios {
+  tank = Tank { chart: "[[0, 0], [1000, 8000], [2000, 20000]]", curve: none }
+  with_tool(() => {
+    found = yard_report(daily_dips([1500, 500]) + daily_readings([0, 9000]), tank: tank)
+    expect found.opening == "8000.0 to 20000.0 L" and found.closing == "0.0 to 8000.0 L"
+    expect found.loss == "-9000.0 to 11000.0 L"
+    expect found.remarks.is_empty() and found.exit_code == 0
+  })
+}
+
 test "a period beyond the dips says why its ranges are wide" with scenarios {
   with_tool(() => {
     lines = run_command("tank log --from 2027-01-01T00:00:00Z --to 2027-01-04T00:00:00Z").stdout
@@ -305,6 +340,7 @@ test "there's no stock away from a dip during a gain that took several dips to s
     expect found == Report {
       exit_code: 4,
       opening: "unknown, as fuel appeared without a delivery",
+      delivered: "0.0 to 0.0 L",
       dispensed: "0.0 to 0.0 L",
       closing: "10010.0 to 10050.0 L",
       loss: "unknown, as fuel appeared without a delivery",
@@ -319,11 +355,23 @@ test "the stock is given again after a gain" with scenarios {
     expect found == Report {
       exit_code: 0,
       opening: "10040.0 to 10080.0 L",
+      delivered: "0.0 to 0.0 L",
       dispensed: "0.0 to 0.0 L",
       closing: "10040.0 to 10080.0 L",
       loss: "0.0 to 40.0 L",
       remarks: [],
     }
+  })
+}
+
+test "a loss is listed before an earlier gain, even if the two cancel out" with scenarios {
+  with_tool(() => {
+    ran = yard_run(daily_dips([1000, 1100, 1000]) + daily_readings([0, 0, 0]))
+    found = report_of(ran)
+    expect found.loss == "-40.0 to 40.0 L" and not ran.stdout.contains("No loss")
+    expect found.remarks
+      == [lost(days(2, 3), "960.0 to 1040.0 L"), gained(days(1, 2), "960.0 to 1040.0 L")]
+    expect found.exit_code == 1
   })
 }
 
@@ -459,6 +507,7 @@ test "a weekend's lock leaves time for just one rollover" with scenarios {
     expect weekend(locks) == Report {
       exit_code: 1,
       opening: "9980.0 to 10020.0 L",
+      delivered: "0.0 to 0.0 L",
       dispensed: "500.0 to 500.0 L",
       closing: "9380.0 to 9420.0 L",
       loss: "60.0 to 140.0 L",
@@ -559,6 +608,73 @@ test "a night's lock is ignored if the meter surely counted during it" with scen
   })
 }
 
+const rough_yard = Pump { reading_error: 10 }
+
+test "a lock on one of two pumps leaves out the error in that pump's readings" with scenarios {
+  tank = Tank { pumps: [rough_yard, Pump { ..rough_yard, name: "gate" }] }
+  entries =
+    daily_dips([1500, 1193]) + daily_readings([20_000, 23_000]) + daily_readings([500, 500], "gate")
+  with_tool(() => {
+    locked = yard_report(entries + lock(january(1), january(2), "gate"), tank: tank)
+    expect locked.dispensed == "2980.0 to 3020.0 L" and locked.exit_code == 1
+    expect locked.remarks == [lost(days(1, 2), "10.0 to 130.0 L")]
+
+    open = yard_report(entries, tank: tank)
+    expect open.dispensed == "2960.0 to 3040.0 L" and open.loss == "-10.0 to 150.0 L"
+    expect open.remarks.is_empty() and open.exit_code == 0
+  })
+}
+
+// The tank is dipped twice during a night's lock, and the meter is only read after both.
+fn night_then_day(options: Str) -> Report {
+  evening = january(1, "18:00:00")
+  dips = dip(evening, 1500) + dip(january(2), 1500) + dip(january(3), 1193)
+  totals = reading(january(2, "06:20:00"), 20_000) + reading(january(3), 23_000)
+  night = lock(evening, january(2, "07:00:00"), "yard")
+  yard_report(dips + totals + night, options, Tank { pumps: [rough_yard] })
+}
+
+test "a lock's only reading serves a period that starts at either of its dips" with scenarios {
+  options = each("", "--from {january(2)}")
+  with_tool(() => {
+    found = night_then_day(options)
+    expect found.dispensed == "2980.0 to 3020.0 L" and found.exit_code == 1
+    expect found.remarks == [lost(days(2, 3), "10.0 to 130.0 L")]
+  })
+}
+
+test "a period between two dips in one lock has none of its reading's error" with scenarios {
+  with_tool(() => {
+    found = night_then_day("--to {january(2)}")
+    expect found.dispensed == "0.0 to 0.0 L" and found.loss == "-40.0 to 40.0 L"
+    expect found.remarks.is_empty() and found.exit_code == 0
+  })
+}
+
+test "a period of no length has no fuel dispensed or lost, even at a rough reading" with scenarios {
+  with_tool(() => {
+    expect night_then_day("--from {january(3)} --to {january(3)}") == Report {
+      exit_code: 0,
+      opening: "11910.0 to 11950.0 L",
+      delivered: "0.0 to 0.0 L",
+      dispensed: "0.0 to 0.0 L",
+      closing: "11910.0 to 11950.0 L",
+      loss: "0.0 to 0.0 L",
+      remarks: [],
+    }
+  })
+}
+
+test "a leak that starts during a lock is reported from its start" with scenarios {
+  entries = daily_dips([1500, 1498, 1496, 1193])
+    + daily_readings([20_000, 20_000, 20_000, 23_000])
+    + lock(january(1), january(3, "07:00:00"), "yard")
+  with_tool(() => {
+    found = yard_report(entries, tank: Tank { pumps: [rough_yard] })
+    expect found.remarks == [lost(days(1, 4), "10.0 to 130.0 L")] and found.exit_code == 1
+  })
+}
+
 test "a bad lock exits with 2, and says where it is" with scenarios {
   (entry, message) = each(
     (lock(january(2), january(2)), "the until must be after the time"),
@@ -635,6 +751,7 @@ fn leaking_week(notes: [Text] = []) -> Report {
   Report {
     exit_code: 1,
     opening: "14980.0 to 15020.0 L",
+    delivered: "0.0 to 0.0 L",
     dispensed: "3000.0 to 3000.0 L",
     closing: "11880.0 to 11920.0 L",
     loss: "60.0 to 140.0 L",

@@ -15,7 +15,12 @@ pub data Pump {
   reading_error: Int = 0,
 }
 
-pub data Tank { pumps: List<Pump> = [Pump {}] }
+pub data Tank {
+  chart: Text = "[[0, 0], [2000, 20000]]",
+  curve: Int? = 0,
+  delivery_percent: Int = 0,
+  pumps: List<Pump> = [Pump {}],
+}
 
 fn Pump.entry(self) -> Text {
   """
@@ -25,9 +30,10 @@ fn Pump.entry(self) -> Text {
 }
 
 pub fn Tank.file(self) -> Text {
+  curve = if @curve is some(litres) { `"chart_curve": ` + "{litres}," } else { "" }
   """
-    \{"chart": [[0, 0], [2000, 20000]], "chart_error": \{}, "chart_curve": 0, "dip_error": 2,
-     "delivery_error": \{},
+    \{"chart": {@chart}, "chart_error": \{}, {curve} "dip_error": 2,
+     "delivery_error": \{"percent": {@delivery_percent}},
      "pumps": [{@pumps.map(pump => pump.entry()).join(", ")}]}
     """
 }
@@ -93,6 +99,7 @@ pub fn yard_run(entries: Str, options: Str = "", tank: Tank = Tank {}) -> Comman
 pub data Report {
   exit_code: Int,
   opening: Text,
+  delivered: Text,
   dispensed: Text,
   closing: Text,
   loss: Text,
@@ -104,6 +111,7 @@ pub fn report_of(ran: CommandResult) -> Report {
   Report {
     exit_code: ran.exit_code,
     opening: lines[1].trim_prefix("Opening stock "),
+    delivered: lines[2].trim_prefix("Delivered "),
     dispensed: lines[3].trim_prefix("Dispensed "),
     closing: lines[4].trim_prefix("Closing stock "),
     loss: lines[5].trim_prefix("Unexplained loss "),
