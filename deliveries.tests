@@ -1,4 +1,4 @@
-fn hour(n: Int) -> Moment { Moment.epoch() + n * 1h }
+import ./samples { hour }
 
 fn two_deliveries() -> Deliveries {
   Deliveries.new([

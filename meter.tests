@@ -1,10 +1,11 @@
 import ./amounts { Litres, litre }
 import ./pump { Rollovers, Turns }
-import ./samples { straying_meter }
+import ./samples { diesel, minute, reading_at, replacement_at, straying_meter }
 
-const diesel = Pump { name: "diesel", top_flow: 50, rollover: 10_000 }
+fn lock(from: Int, until: Int) -> Lock { Lock { from: minute(from), until: minute(until) } }
 
-fn minute(n: Int) -> Moment { Moment.epoch() + n * 1m }
+// What diesel's meter shows when it has counted this many litres.
+fn wrapped(count: Int) -> Litres { Litres(count.floor_mod(10_000)) }
 
 fn meter_of(
   pump: Pump,
@@ -14,8 +15,8 @@ fn meter_of(
 ) -> Meter {
   Meter.new(
     pump,
-    readings.map(((at, total)) => Reading { at: minute(at), total, error }),
-    locked.map(((from, until)) => Lock { from: minute(from), until: minute(until) }),
+    readings.map(((at, total)) => reading_at(at, total, error)),
+    locked.map(((from, until)) => lock(from, until)),
   )
 }
 
@@ -35,11 +36,8 @@ test "two readings at one time narrow each other, in either order" {
 }
 
 test "a rough reading doesn't reconcile two others that contradict each other" {
-  meter = Meter.new(diesel, [
-    Reading { at: minute(0), total: 1000, error: 1 },
-    Reading { at: minute(0), total: 900, error: 200 },
-    Reading { at: minute(0), total: 800, error: 1 },
-  ])
+  meter =
+    Meter.new(diesel, [reading_at(0, 1000, 1), reading_at(0, 900, 200), reading_at(0, 800, 1)])
   expect meter.steps.has(:impossible)
 }
 
@@ -61,7 +59,7 @@ test "outside its readings, a pump may have run flat out" {
   expect meter_of(diesel, []).shown(0, 2) == "0.0 to 100.0 L"
 }
 
-test "a meter that was replaced is still covered" {
+test "a meter that's reset with no entry may have run flat out, in that step and the next" {
   meter = meter_of(diesel, [(0, 5000), (10, 20), (20, 120), (30, 220)])
   expect meter.shown(0, 30) == "100.0 to 1100.0 L"
 }
@@ -76,12 +74,8 @@ type Spare = Int where 0 <= it <= 300
 data Glance { off: Off, spare: Spare }
 type Glances = List<Glance> where it.size > 0
 
-fn reading_of(at: Int, count: Int, error: Int) -> Reading {
-  Reading { at: minute(at), total: Litres(count.floor_mod(10_000)), error: Litres(error) }
-}
-
 fn Glance.reading(self, at: Int, count: Int) -> Reading {
-  reading_of(at, count + @off, @off.abs() + @spare)
+  reading_at(at, wrapped(count + @off), Litres(@off.abs() + @spare))
 }
 
 test "honest readings at two times show as much as any two of them, and hold the truth" (
@@ -105,8 +99,8 @@ test "no step to or from a time is counted if its readings can't all be right" (
   guesses: List<(Off, Spare)>,
 ) {
   count = each(5000, 10_000)
-  readings = [reading_of(0, count - 1000, 1), reading_of(120, count + 1000, 1)]
-    + guesses.map(((off, error)) => reading_of(60, count + off, error))
+  readings = [reading_at(0, wrapped(count - 1000), 1), reading_at(120, wrapped(count + 1000), 1)]
+    + guesses.map(((off, error)) => reading_at(60, wrapped(count + off), Litres(error)))
   agree = guesses.all(one => guesses.all(other => one.0 - other.0 <= one.1 + other.1))
   steps = Meter.new(diesel, readings).steps
   expect steps.all(step => (step is :counted(_)) == agree)
@@ -117,7 +111,8 @@ type Hour = Int where 0 <= it <= 5
 test "giving a reading again changes nothing, even if it's a slip" (
   entries: List<(Hour, u16, Spare)>,
 ) {
-  readings = entries.map(((hour, total, error)) => reading_of(60 * hour, Int(total), error))
+  readings =
+    entries.map(((hour, total, error)) => reading_at(60 * hour, wrapped(Int(total)), Litres(error)))
   once = Meter.new(diesel, readings)
   for reading in readings { expect Meter.new(diesel, readings + [reading]) == once }
 }
@@ -155,12 +150,8 @@ test "a step that's not used ignores its locks, and the next one that's used kee
 }
 
 test "a rough reading doesn't hide fuel that was counted during a lock" {
-  readings: List<Reading> = [
-    Reading { at: minute(0), total: 0 },
-    Reading { at: minute(10), total: 50, error: 50 },
-    Reading { at: minute(20), total: 100 },
-  ]
-  meter = Meter.new(diesel, readings, [Lock { from: minute(0), until: minute(19) }])
+  readings = [reading_at(0, 0), reading_at(10, 50, 50), reading_at(20, 100)]
+  meter = Meter.new(diesel, readings, [lock(0, 19)])
   expect meter.steps == [:contradicted, :contradicted]
 
   // As in any step that's not used, each is widened by the rough reading's error.
@@ -193,20 +184,12 @@ test "a meter that surely counted more than its locks leave time for has a step 
   }
 }
 
-fn read_at(at: Int, total: Litres, error: Litres = 0) -> Reading {
-  Reading { at: minute(at), total, error }
-}
-
-fn fitted_at(at: Int, total: Litres, error: Litres = 0) -> Reading {
-  Reading { at: minute(at), total, error, is_replacement: true }
-}
-
 test "a reading at the very time of a replacement is the old meter's, even if the two agree" {
   meter = Meter.new(diesel, [
-    read_at(20, 300, 1),
-    fitted_at(10, 101, 2),
-    read_at(10, 100, 4),
-    read_at(0, 0, 8),
+    reading_at(20, 300, 1),
+    replacement_at(10, 101, 2),
+    reading_at(10, 100, 4),
+    reading_at(0, 0, 8),
   ])
   expect meter.steps == [:counted(0), :replaced, :counted(0)]
   expect meter.shown(0, 20) == "284.0 to 314.0 L"
@@ -216,37 +199,41 @@ test "a reading at the very time of a replacement is the old meter's, even if th
 }
 
 test "between two meters a pump may have done anything up to its top flow while unlocked" {
-  readings = [read_at(0, 9900, 5), fitted_at(10, 0, 5), fitted_at(20, 70, 5)]
-  meter =
-    Meter.new(Pump { ..diesel, drift: 20 }, readings, [Lock { from: minute(2), until: minute(8) }])
+  readings = [reading_at(0, 9900, 5), replacement_at(10, 0, 5), replacement_at(20, 70, 5)]
+  meter = Meter.new(Pump { ..diesel, drift: 20 }, readings, [lock(2, 8)])
   expect meter.steps == [:replaced, :replaced]
   expect meter.shown(0, 20) == "0.0 to 700.0 L" and meter.shown(1, 8) == "0.0 to 50.0 L"
 }
 
 test "a replacement keeps its locks beside an impossible step, and sets no other step aside" {
-  readings = [read_at(0, 500), read_at(10, 400), fitted_at(20, 0), read_at(30, 100)]
-  meter = Meter.new(diesel, readings, [Lock { from: minute(0), until: minute(19) }])
+  readings = [reading_at(0, 500), reading_at(10, 400), replacement_at(20, 0), reading_at(30, 100)]
+  meter = Meter.new(diesel, readings, [lock(0, 19)])
   expect meter.steps == [:impossible, :replaced, :counted(0)]
   expect meter.shown(0, 30) == "100.0 to 650.0 L" and meter.shown(11, 19) == "0.0 to 0.0 L"
 }
 
 test "readings on each side of a replacement never contradict each other" {
-  readings = [read_at(0, 1000), read_at(1, 900, 200), fitted_at(1, 900, 200), read_at(2, 800)]
+  readings = [
+    reading_at(0, 1000),
+    reading_at(1, 900, 200),
+    replacement_at(1, 900, 200),
+    reading_at(2, 800),
+  ]
   expect Meter.new(diesel, readings).steps == [:counted(0), :replaced, :counted(0)]
 }
 
 test "a replacement with no reading before it is just the first reading" {
   (from, to) = each((0, 10), (0, 15), (5, 10), (10, 20), (0, 30))
-  later = [read_at(20, 100, 1)]
+  later = [reading_at(20, 100, 1)]
   (fitted, plain) = (
-    Meter.new(diesel, [fitted_at(10, 0, 3)] + later),
-    Meter.new(diesel, [read_at(10, 0, 3)] + later),
+    Meter.new(diesel, [replacement_at(10, 0, 3)] + later),
+    Meter.new(diesel, [reading_at(10, 0, 3)] + later),
   )
   expect fitted.steps == plain.steps and fitted.shown(from, to) == plain.shown(from, to)
 }
 
 test "a second replacement at one time is refused" {
-  readings = [fitted_at(5, 0), read_at(5, 3), fitted_at(5, each(0, 7))]
+  readings = [replacement_at(5, 0), reading_at(5, 3), replacement_at(5, each(0, 7))]
   expect Meter.new(diesel, readings) fails ReplacedTwice { pump: "diesel", .. }
 }
 
@@ -258,7 +245,7 @@ test "across replacements, the range is just the sum of each meter's own and the
 ) {
   pump = Pump { ..diesel, drift: 2 }
   readings = List.filled_by(12, at => Reading {
-    ..reading_of(10 * at, 300 * at, errors[at]),
+    ..reading_at(10 * at, Litres(300 * at), Litres(errors[at])),
     is_replacement: is_new[at],
   })
 
@@ -285,19 +272,23 @@ test "across replacements, the range is just the sum of each meter's own and the
 }
 
 // In 1,000 minutes the meter has time to go round five times.
-fn rolled_at(at: Int, total: Litres, rollovers: Rollovers?, error: Litres = 0) -> Reading {
-  Reading { at: minute(at), total, error, rollovers }
-}
-
 test "a reading's figure settles the step to it, and has no effect on the first" {
-  meter = Meter.new(diesel, [rolled_at(2000, 300, 2), read_at(1000, 200), rolled_at(0, 100, 9)])
+  meter = Meter.new(diesel, [
+    reading_at(2000, 300, rollovers: 2),
+    reading_at(1000, 200),
+    reading_at(0, 100, rollovers: 9),
+  ])
   expect meter.steps == [:ambiguous(Turns { fewest: 0, most: 4 }), :counted(2)]
   expect meter.shown(1000, 2000) == "20100.0 to 20100.0 L"
 }
 
 test "a figure may be on any of the readings at one time, or on all of them" {
   (one, other) = each<(Rollovers?, Rollovers?)>((1, none), (none, 1), (1, 1))
-  agreed = [read_at(0, 9000), rolled_at(1000, 99, one, 1), rolled_at(1000, 101, other, 1)]
+  agreed = [
+    reading_at(0, 9000),
+    reading_at(1000, 99, 1, rollovers: one),
+    reading_at(1000, 101, 1, rollovers: other),
+  ]
   expect Meter.new(diesel, agreed).shown(0, 1000) == "1100.0 to 1100.0 L"
 
   at_odds = agreed.map(reading => Reading { ..reading, error: 0 })
@@ -305,30 +296,45 @@ test "a figure may be on any of the readings at one time, or on all of them" {
 }
 
 test "a figure may go by its own reading, even if that's combined with one across zero" {
-  below = [read_at(0, 7000), read_at(1000, 9990), rolled_at(1000, 10, 2, 50)]
+  below = [reading_at(0, 7000), reading_at(1000, 9990), reading_at(1000, 10, 50, rollovers: 2)]
   expect Meter.new(diesel, below).shown(0, 1000) == "12990.0 to 22990.0 L"
 
-  above = [read_at(0, 7000), read_at(1000, 10), rolled_at(1000, 9990, 0, 50)]
+  above = [reading_at(0, 7000), reading_at(1000, 10), reading_at(1000, 9990, 50, rollovers: 0)]
   expect Meter.new(diesel, above).shown(0, 1000) == "3010.0 to 3010.0 L"
 }
 
 test "a figure that may go by a reading on either side of zero covers each that fits" {
-  either_side = [read_at(0, 9990), read_at(0, 10, 50)]
-  once = Meter.new(diesel, either_side + [rolled_at(1000, 2990, 1)])
+  either_side = [reading_at(0, 9990), reading_at(0, 10, 50)]
+  once = Meter.new(diesel, either_side + [reading_at(1000, 2990, rollovers: 1)])
   expect once.steps == [:ambiguous(Turns { fewest: 1, most: 2 })]
-  expect Meter.new(diesel, either_side + [rolled_at(1000, 2990, 0)]).steps == [:counted(1)]
+  expect Meter.new(diesel, either_side + [reading_at(1000, 2990, rollovers: 0)]).steps
+    == [:counted(1)]
 
-  on_both = [read_at(0, 7000), rolled_at(1000, 9990, 1), rolled_at(1000, 10, 1, 50)]
+  on_both = [
+    reading_at(0, 7000),
+    reading_at(1000, 9990, rollovers: 1),
+    reading_at(1000, 10, 50, rollovers: 1),
+  ]
   expect Meter.new(diesel, on_both).shown(0, 1000) == "2990.0 to 12990.0 L"
 }
 
 test "a figure beside a replacement goes by its own meter's readings" {
-  readings = [read_at(0, 1), rolled_at(1000, 9998, 1), fitted_at(1000, 1), rolled_at(2000, 4, 2)]
+  readings = [
+    reading_at(0, 1),
+    reading_at(1000, 9998, rollovers: 1),
+    replacement_at(1000, 1),
+    reading_at(2000, 4, rollovers: 2),
+  ]
   meter = Meter.new(diesel, readings.map(reading => Reading { ..reading, error: 1 }))
   expect meter.steps == [:counted(1), :replaced, :counted(2)]
   expect meter.shown(0, 2000) == "39996.0 to 40004.0 L"
 
-  at_zero = [read_at(0, 0), rolled_at(1000, 9999, 1), fitted_at(1000, 0), rolled_at(2000, 1, 2)]
+  at_zero = [
+    reading_at(0, 0),
+    reading_at(1000, 9999, rollovers: 1),
+    replacement_at(1000, 0),
+    reading_at(2000, 1, rollovers: 2),
+  ]
   expect Meter.new(diesel, at_zero.map(reading => Reading { ..reading, error: 1 })).steps == [
     :ambiguous(Turns { fewest: -1, most: 1 }),
     :replaced,
@@ -337,18 +343,18 @@ test "a figure beside a replacement goes by its own meter's readings" {
 }
 
 test "a figure is judged even if the locks leave its step no time" {
-  readings = [read_at(0, 5), rolled_at(1000, 5, 1)]
-  meter = Meter.new(diesel, readings, [Lock { from: minute(0), until: minute(1000) }])
+  readings = [reading_at(0, 5), reading_at(1000, 5, rollovers: 1)]
+  meter = Meter.new(diesel, readings, [lock(0, 1000)])
   expect meter.steps == [:impossible] and meter.shown(0, 1000) == "0.0 to 50000.0 L"
 }
 
 test "a figure is refused on a replacement, or if another at that time differs" {
-  fitted = Reading { ..fitted_at(5, 0), rollovers: 0 }
+  fitted = Reading { ..replacement_at(5, 0), rollovers: 0 }
   expect Meter.new(diesel, [fitted]) fails BadFigure(e) and e.reading == fitted
   expect Meter.new(diesel, [
-    rolled_at(5, 1, 0),
-    read_at(5, 2),
-    rolled_at(5, 3, 1),
+    reading_at(5, 1, rollovers: 0),
+    reading_at(5, 2),
+    reading_at(5, 3, rollovers: 1),
   ]) fails BadFigure { pump: "diesel", .. }
 }
 
@@ -381,19 +387,21 @@ test "a locked period adds nothing, unless it takes in some of a step that's not
 }
 
 test "of several readings during a lock, the nearest inside the period is used, or else outside" {
-  readings = [read_at(0, 0, 8), read_at(10, 0, 4), read_at(60, 900, 2), read_at(70, 900, 1)]
-  locks = [
-    Lock { from: minute(-5), until: minute(15) },
-    Lock { from: minute(55), until: minute(75) },
+  readings = [
+    reading_at(0, 0, 8),
+    reading_at(10, 0, 4),
+    reading_at(60, 900, 2),
+    reading_at(70, 900, 1),
   ]
+  locks = [lock(-5, 15), lock(55, 75)]
   meter = Meter.new(diesel, readings, locks)
   expect meter.shown(each(5, 10, 15), each(55, 60, 65)) == "894.0 to 906.0 L"
   expect meter.shown(0, 75) == "891.0 to 909.0 L"
 }
 
 test "a rough reading during a lock doesn't widen what a good one after it shows" {
-  readings = [read_at(0, 0, 500), read_at(11, 0), read_at(60, 900)]
-  meter = Meter.new(diesel, readings, [Lock { from: minute(0), until: minute(10) }])
+  readings = [reading_at(0, 0, 500), reading_at(11, 0), reading_at(60, 900)]
+  meter = Meter.new(diesel, readings, [lock(0, 10)])
   expect meter.shown(5, 60) == "900.0 to 950.0 L"
 }
 
@@ -429,8 +437,8 @@ test "a step has just the counts that either meaning of its figure gives, and th
   minutes: Digit,
 ) {
   pump = Pump { ..diesel, top_flow: 4, rollover: 10 }
-  from = read_at(0, Litres(totals[0]), Litres(errors[0]))
-  to = rolled_at(1 + minutes, Litres(totals[1]), Rollovers(figure), Litres(errors[1]))
+  from = reading_at(0, Litres(totals[0]), Litres(errors[0]))
+  to = reading_at(1 + minutes, Litres(totals[1]), Litres(errors[1]), rollovers: Rollovers(figure))
 
   var fitting = List<i128>()
   for turns in -9..=9 {

@@ -1,15 +1,10 @@
 import ./amounts { Litres }
 import ./pump { Rollovers }
-import ./samples { straying_meter }
-
-const diesel = Pump { name: "diesel", top_flow: 50, rollover: 10_000 }
+import ./samples { diesel, reading_at, straying_meter }
 
 // The pump can move 3,000 L between one of these readings and the next.
 fn hourly(totals: [Litres]) -> List<Reading> {
-  List.filled_by(totals.size, hour => Reading {
-    at: Moment.epoch() + hour * 1h,
-    total: totals[hour],
-  })
+  List.filled_by(totals.size, hour => reading_at(60 * hour, totals[hour]))
 }
 
 test "a meter with fewer than two readings has no steps" {
@@ -45,11 +40,7 @@ test "neither end of an impossible step is trusted" {
 
 // Each of these readings has its total and its error.
 fn judge_hourly(totals: [(Litres, Litres)], pump: Pump = diesel) -> List<Step> {
-  judge(pump, List.filled_by(totals.size, hour => Reading {
-    at: Moment.epoch() + hour * 1h,
-    total: totals[hour].0,
-    error: totals[hour].1,
-  }))
+  judge(pump, List.filled_by(totals.size, at => reading_at(60 * at, totals[at].0, totals[at].1)))
 }
 
 test "only the closest pair that contradict each other is set aside" {
