@@ -22,23 +22,22 @@ fn meter_of(
 
 fn Meter.shown(self, from: Int, to: Int) -> Text { "{@moved(minute(from), minute(to))}" }
 
+// A reading that's `off` litres from the count, with an error of that much and `spare` more.
+type Off = Int where -200 <= it <= 200
+type Spare = Int where 0 <= it <= 300
+data Glance { off: Off, spare: Spare }
+type Glances = List<Glance> where it.size > 0
+
+fn Glance.reading(self, at: Int, count: Int) -> Reading {
+  reading_at(at, wrapped(count + @off), Litres(@off.abs() + @spare))
+}
+
+// ---- Steps, and the time between readings
+
 test "readings in any order add up across a rollover" {
   meter = meter_of(diesel, [(120, 1500), (0, 9000), (60, 9900)])
   expect meter.shown(0, 120) == "2500.0 to 2500.0 L"
   expect meter.shown(60, 120) == "1600.0 to 1600.0 L"
-}
-
-test "two readings at one time narrow each other, in either order" {
-  (one, other) = each((56, 58), (58, 56))
-  meter = meter_of(diesel, [(0, 0), (60, Litres(one)), (60, Litres(other)), (120, 100)], 1)
-  expect meter.shown(0, 60) == "56.0 to 58.0 L"
-  expect meter.shown(60, 120) == "42.0 to 44.0 L"
-}
-
-test "a rough reading doesn't reconcile two others that contradict each other" {
-  meter =
-    Meter.new(diesel, [reading_at(0, 1000, 1), reading_at(0, 900, 200), reading_at(0, 800, 1)])
-  expect meter.steps.has(:impossible)
 }
 
 test "the error in readings doesn't build up, but drift does" {
@@ -68,14 +67,31 @@ test "a reading that the meter can't show is refused" {
   expect meter_of(diesel, [(0, 10_000)]) fails PastRollover { pump: "diesel", .. }
 }
 
-// A reading that's `off` litres from the count, with an error of that much and `spare` more.
-type Off = Int where -200 <= it <= 200
-type Spare = Int where 0 <= it <= 300
-data Glance { off: Off, spare: Spare }
-type Glances = List<Glance> where it.size > 0
+test "between two readings that can't both be right, some step isn't counted" (seed: u64) {
+  (pump, readings) = straying_meter(seed)
+  meter = Meter.new(pump, readings)
+  for last, to in meter.readings {
+    for first, from in meter.readings[..last] {
+      if pump.turns(from, to) is none {
+        expect meter.steps[first..last].any(step => step is not :counted(_))
+      }
+    }
+  }
+}
 
-fn Glance.reading(self, at: Int, count: Int) -> Reading {
-  reading_at(at, wrapped(count + @off), Litres(@off.abs() + @spare))
+// ---- Readings at one time
+
+test "two readings at one time narrow each other, in either order" {
+  (one, other) = each((56, 58), (58, 56))
+  meter = meter_of(diesel, [(0, 0), (60, Litres(one)), (60, Litres(other)), (120, 100)], 1)
+  expect meter.shown(0, 60) == "56.0 to 58.0 L"
+  expect meter.shown(60, 120) == "42.0 to 44.0 L"
+}
+
+test "a rough reading doesn't reconcile two others that contradict each other" {
+  meter =
+    Meter.new(diesel, [reading_at(0, 1000, 1), reading_at(0, 900, 200), reading_at(0, 800, 1)])
+  expect meter.steps.has(:impossible)
 }
 
 test "honest readings at two times show as much as any two of them, and hold the truth" (
@@ -117,17 +133,7 @@ test "giving a reading again changes nothing, even if it's a slip" (
   for reading in readings { expect Meter.new(diesel, readings + [reading]) == once }
 }
 
-test "between two readings that can't both be right, some step isn't counted" (seed: u64) {
-  (pump, readings) = straying_meter(seed)
-  meter = Meter.new(pump, readings)
-  for last, to in meter.readings {
-    for first, from in meter.readings[..last] {
-      if pump.turns(from, to) is none {
-        expect meter.steps[first..last].any(step => step is not :counted(_))
-      }
-    }
-  }
-}
+// ---- Locks
 
 test "only unlocked time leaves room for a rollover" {
   readings: List<(Int, Litres)> = [(0, 100), (1000, 100)]
@@ -183,6 +189,45 @@ test "a meter that surely counted more than its locks leave time for has a step 
     }
   }
 }
+
+test "a locked period adds nothing, unless it takes in some of a step that's not used" {
+  readings: List<(Int, Litres)> = [(0, 0), (10, 5), (20, 0), (30, 100), (40, 100), (50, 100)]
+  meter = meter_of(diesel, readings, 10, locked: [(-5, 55)])
+  expect meter.steps
+    == [:counted(0), :beside_impossible, :impossible, :beside_impossible, :counted(0)]
+
+  (from, to) = each((-5, 10), (0, 10), (5, 10), (20, 20), (40, 55))
+  expect meter.shown(from, to) == "0.0 to 0.0 L"
+  expect meter.shown(0, 11) == "-15.0 to 75.0 L" and meter.shown(39, 40) == "-20.0 to 70.0 L"
+}
+
+test "of several readings during a lock, the nearest inside the period is used, or else outside" {
+  readings = [
+    reading_at(0, 0, 8),
+    reading_at(10, 0, 4),
+    reading_at(60, 900, 2),
+    reading_at(70, 900, 1),
+  ]
+  locks = [lock(-5, 15), lock(55, 75)]
+  meter = Meter.new(diesel, readings, locks)
+  expect meter.shown(each(5, 10, 15), each(55, 60, 65)) == "894.0 to 906.0 L"
+  expect meter.shown(0, 75) == "891.0 to 909.0 L"
+}
+
+test "a rough reading during a lock doesn't widen what a good one after it shows" {
+  readings = [reading_at(0, 0, 500), reading_at(11, 0), reading_at(60, 900)]
+  meter = Meter.new(diesel, readings, [lock(0, 10)])
+  expect meter.shown(5, 60) == "900.0 to 950.0 L"
+}
+
+test "a lock doesn't bring a reading any nearer across a step that's not used" {
+  readings: List<(Int, Litres)> = [(0, 500), (10, 0), (20, 100), (30, 200), (40, 300)]
+  meter = meter_of(diesel, readings, 1, locked: [(15, 25), (38, 45)])
+  expect meter.steps == [:impossible, :beside_impossible, :counted(0), :counted(0)]
+  expect meter.shown(25, 38) == "198.0 to 202.0 L" and meter.shown(19, 38) == "198.0 to 252.0 L"
+}
+
+// ---- Replacements
 
 test "a reading at the very time of a replacement is the old meter's, even if the two agree" {
   meter = Meter.new(diesel, [
@@ -271,7 +316,9 @@ test "across replacements, the range is just the sum of each meter's own and the
   expect Meter.new(pump, readings).moved(minute(10 * first), minute(10 * last)) == expected
 }
 
+// ---- Figures of rollovers
 // In 1,000 minutes the meter has time to go round five times.
+
 test "a reading's figure settles the step to it, and has no effect on the first" {
   meter = Meter.new(diesel, [
     reading_at(2000, 300, rollovers: 2),
@@ -373,43 +420,6 @@ test "a true figure keeps the truth in range, whichever readings it goes by" (
   expect moved.low <= sold * litre <= moved.high and not meter.steps[0].is_set_aside()
   has_one_meaning = start != 10_000 and ((start + sold) % 10_000 != 0 or closing[0].error == 0)
   if has_one_meaning { expect meter.steps[0] is :counted(_) }
-}
-
-test "a locked period adds nothing, unless it takes in some of a step that's not used" {
-  readings: List<(Int, Litres)> = [(0, 0), (10, 5), (20, 0), (30, 100), (40, 100), (50, 100)]
-  meter = meter_of(diesel, readings, 10, locked: [(-5, 55)])
-  expect meter.steps
-    == [:counted(0), :beside_impossible, :impossible, :beside_impossible, :counted(0)]
-
-  (from, to) = each((-5, 10), (0, 10), (5, 10), (20, 20), (40, 55))
-  expect meter.shown(from, to) == "0.0 to 0.0 L"
-  expect meter.shown(0, 11) == "-15.0 to 75.0 L" and meter.shown(39, 40) == "-20.0 to 70.0 L"
-}
-
-test "of several readings during a lock, the nearest inside the period is used, or else outside" {
-  readings = [
-    reading_at(0, 0, 8),
-    reading_at(10, 0, 4),
-    reading_at(60, 900, 2),
-    reading_at(70, 900, 1),
-  ]
-  locks = [lock(-5, 15), lock(55, 75)]
-  meter = Meter.new(diesel, readings, locks)
-  expect meter.shown(each(5, 10, 15), each(55, 60, 65)) == "894.0 to 906.0 L"
-  expect meter.shown(0, 75) == "891.0 to 909.0 L"
-}
-
-test "a rough reading during a lock doesn't widen what a good one after it shows" {
-  readings = [reading_at(0, 0, 500), reading_at(11, 0), reading_at(60, 900)]
-  meter = Meter.new(diesel, readings, [lock(0, 10)])
-  expect meter.shown(5, 60) == "900.0 to 950.0 L"
-}
-
-test "a lock doesn't bring a reading any nearer across a step that's not used" {
-  readings: List<(Int, Litres)> = [(0, 500), (10, 0), (20, 100), (30, 200), (40, 300)]
-  meter = meter_of(diesel, readings, 1, locked: [(15, 25), (38, 45)])
-  expect meter.steps == [:impossible, :beside_impossible, :counted(0), :counted(0)]
-  expect meter.shown(25, 38) == "198.0 to 202.0 L" and meter.shown(19, 38) == "198.0 to 252.0 L"
 }
 
 test "a figure that's true of the meter itself keeps the truth in range, however it's read" (
