@@ -1,26 +1,9 @@
 #!/usr/bin/env python3
 # Runs the built program, $PROGRAM, on a million lines in no order, of which half have a figure.
-import json, os, random, subprocess, tempfile
-from datetime import datetime, timedelta
+from yard import pump, run, shuffled, single_spaced, stamp
 
 HOURS = 500_000
 BUSY, LEAK_STARTS = 100_000, HOURS - 1000
-
-scratch = tempfile.TemporaryDirectory()
-os.chdir(scratch.name)
-
-with open("tank.json", "w") as tank:
-    json.dump({
-        "chart": [[0, 0], [2000, 20000]], "chart_error": {}, "chart_curve": 0,
-        "dip_error": 2, "delivery_error": {},
-        "pumps": [{"name": "yard", "top_flow": 40, "rollover": 1000,
-                   "drift_percent": 0, "reading_error": 0}],
-    }, tank)
-
-
-def stamp(hour):
-    return (datetime(1980, 1, 1) + timedelta(hours=hour)).isoformat() + "Z"
-
 
 # The meter has time to go round twice in any hour, and in one it does. At the end the tank leaks
 # 0.05 L an hour.
@@ -32,17 +15,10 @@ for hour in range(HOURS + 1):
         f"{stamp(hour)},meter,yard,200,{2 if hour == BUSY else 0}",
     ]
 
-random.Random(1).shuffle(lines)
-with open("log.csv", "w") as log:
-    print("time,kind,pump,value,rollovers", *lines, sep="\n", file=log)
-
-run = subprocess.run([os.environ["PROGRAM"], "tank.json", "log.csv"],
-                     capture_output=True, text=True, timeout=30)
-assert run.returncode == 1, (run.returncode, run.stderr)
+report = run([pump(rollover=1000)], "time,kind,pump,value,rollovers", shuffled(lines), exit_code=1)
 
 # Error explains 40 L, which the leak passes after 800 hours.
-report = [" ".join(line.split()) for line in run.stdout.splitlines()]
-assert report[5:] == [
+assert single_spaced(report[5:]) == [
     "Unexplained loss 10.0 to 90.0 L",
     "",
     f"LOSS {stamp(LEAK_STARTS)} to {stamp(LEAK_STARTS + 801)} 0.0 to 80.1 L went missing",
