@@ -1,0 +1,236 @@
+// Works out the range of fuel that a pump moved in a period.
+part of meter
+
+// Returns the fuel that the pump moved. If that was nothing, the low end may be a little below
+// zero.
+pub fn Meter.moved(self, from: Moment, to: Moment) -> Range {
+  require from <= to
+  claim never panics
+  claim terminates
+  claim every truth: Truth {
+    if @admits(truth) { result.holds(truth.moved(from, to)) }
+  } by {
+    if @start_beyond(@start_at(from)) is some(other) {
+      prove @keeps_to_top_flow(truth, other.at, from)
+    }
+  }
+
+  claim if @is_counted(from, to) {
+    result.low >= @least_moved(from, to) and result.high <= @most_moved(from, to)
+  }
+
+  claim if @has_no_time(from, to) { result == Range { low: 0, high: 0 } }
+
+  if @is_idle(from, to) {
+    proof if @is_counted(from, to) { nothing_is_allowed(self, from, to) }
+    return Range { low: 0, high: 0 }
+  }
+
+  (start, end) = (@start_at(from), @end_at(to))
+  later = @end_beyond(end)
+  range = @moved_to_either(start, end, later)
+  earlier = @start_beyond(start) else return range
+  range.narrowed(@moved_to_either(earlier, end, later))
+}
+
+// An end of a period. `next` is the place of the first reading on its later side, and a reading at
+// that very time is inside the period.
+data Edge { at: Moment, next: Int }
+
+fn Meter.start_at(self, from: Moment) -> Edge { Edge { at: from, next: @readings_before(from) } }
+
+fn Meter.end_at(self, to: Moment) -> Edge { Edge { at: to, next: @readings_through(to) } }
+
+// If only locked time lies between a period and the reading before it, the period may as well start
+// there. That's not needed if a reading inside it is as near.
+fn Meter.start_beyond(self, start: Edge) -> Edge? {
+  proved require start == @start_at(start.at)
+  claim if result is some(edge) {
+    edge == @start_at(edge.at) and @has_no_time(edge.at, start.at)
+  }
+
+  (outside, inside) = (start.next - 1, start.next)
+  if not @is_idle_after(outside, start.at) or @is_idle_before(inside, start.at) { return none }
+  @start_at(@times[outside])
+}
+
+// The same for the reading after it.
+fn Meter.end_beyond(self, end: Edge) -> Edge? {
+  proved require end == @end_at(end.at)
+  claim if result is some(edge) { edge == @end_at(edge.at) and @has_no_time(end.at, edge.at) }
+
+  (inside, outside) = (end.next - 1, end.next)
+  if not @is_idle_before(outside, end.at) or @is_idle_after(inside, end.at) { return none }
+  @end_at(@times[outside])
+}
+
+// Returns what a period's own end and the one beyond it, if there is one, say together.
+fn Meter.moved_to_either(self, start: Edge, end: Edge, later: Edge?) -> Range {
+  proved require start.at <= end.at, start == @start_at(start.at), end == @end_at(end.at)
+  proved require later == @end_beyond(end)
+  claim never panics
+  claim every truth: Truth {
+    if @admits(truth) { result.holds(truth.moved(start.at, end.at)) }
+  } by {
+    if later is some(other) { prove @keeps_to_top_flow(truth, end.at, other.at) }
+  }
+
+  range = @moved_as_timed(start, end)
+  if later is some(other) { range.narrowed(@moved_as_timed(start, other)) } else { range }
+}
+
+// Goes by the readings inside a period, and by the top flow outside them.
+fn Meter.moved_as_timed(self, start: Edge, end: Edge) -> Range {
+  spec from = start.at
+  spec to = end.at
+  proved require from <= to, start == @start_at(from), end == @end_at(to)
+  claim never panics
+  claim every truth: Truth {
+    if @admits(truth) { result.holds(truth.moved(from, to)) }
+  }
+
+  claim if @is_counted(from, to) {
+    result.low >= @least_moved(from, to) and result.high <= @most_moved(from, to)
+  }
+
+  (first, last) = (start.next, end.next - 1)
+  if first > last { return @moved_unread(first, start.at, end.at) }
+
+  proof if @is_counted(from, to) { counted_range_is_no_wider(self, first, last) }
+
+  @moved_unread(first, start.at, @readings[first].at)
+    .plus(@moved_between(first, last))
+    .plus(@moved_unread(end.next, @readings[last].at, end.at))
+}
+
+// Only the error in the two readings counts, however many others lie between them, and that in the
+// readings on each side of a replacement.
+fn Meter.moved_between(self, first: Int, last: Int) -> Range {
+  proved require 0 <= first <= last < @readings.size
+  claim every truth: Truth {
+    if @admits(truth) {
+      result.holds(truth.moved(@readings[first].at, @readings[last].at))
+    }
+  } by {
+    range_holds(self, truth, first, last, last)
+  }
+
+  claim result.low == @least_between(first, last) and result.high == @most_between(first, last)
+  claim is_far_from_overflow(result)
+
+  (earlier, later) = (@handovers[first], @handovers[last])
+  error = later.error - earlier.error + end_error(@retimed, first) + end_error(@retimed, last)
+  Range {
+    low: (@advances[last].least - @advances[first].least - error) * (million - @pump.drift.units),
+    high: (@advances[last].most - @advances[first].most + error) * (million + @pump.drift.units)
+      + later.unmetered
+      - earlier.unmetered,
+  }
+}
+
+// Returns the fuel moved in a stretch that lies between the reading `next` and the one before it.
+// Their difference says how much was moved, but only the top flow says when.
+fn Meter.moved_unread(self, next: Int, from: Moment, to: Moment) -> Range {
+  proved require @is_unread(next, from, to)
+  claim every truth: Truth {
+    if @admits(truth) { result.holds(truth.moved(from, to)) }
+  } by {
+    steps_are_possible(self, truth)
+    prove @keeps_to_top_flow(truth, from, to)
+    if 0 < next < @readings.size {
+      prove @keeps_to_top_flow(truth, @readings[next - 1].at, from)
+      prove @keeps_to_top_flow(truth, to, @readings[next].at)
+    }
+  }
+
+  claim 0 <= result.low and result.high <= @most_unread(next, from, to)
+  claim is_far_from_overflow(result)
+
+  if from == to { return Range { low: 0, high: 0 } }
+
+  flat_out = @flat_out(next, from, to)
+  if flat_out == 0 or next == 0 or next == @readings.size {
+    return Range { low: 0, high: flat_out }
+  }
+
+  whole = @moved_between(next - 1, next)
+  timed = if @has_locks_before(next) { @retimed[..] } else { @readings[..] }
+  outside = @pump.flat_out(timed[next - 1].at, timed[next].at) - flat_out
+  Range { low: max(whole.low - outside, 0), high: min(whole.high, flat_out) }
+}
+
+// Returns the most that the pump can have moved in such a stretch.
+fn Meter.flat_out(self, next: Int, from: Moment, to: Moment) -> Nanolitres {
+  proved require @is_unread(next, from, to)
+  claim result == @most_unread(next, from, to)
+
+  if not @has_locks_before(next) { return @pump.flat_out(from, to) }
+
+  // Searching all the locks each time would double the time that a long log takes.
+  fewest = if next == 0 { 0 } else { @locks_begun[next - 1] }
+  most = if next == @readings.size { @locks.items.size } else { @locks_begun[next] }
+  @pump.flat_out(@locks.clock_among(fewest, most, from), @locks.clock_among(fewest, most, to))
+}
+
+// Whether a stretch lies between the reading `next` and the one before it.
+spec fn Meter.is_unread(self, next: Int, from: Moment, to: Moment) -> Bool {
+  0 <= next <= @readings.size
+    and from <= to
+    and (next == 0 or @readings[next - 1].at <= from)
+    and (next == @readings.size or to <= @readings[next].at)
+}
+
+// Whether the fuel moved since `from` has a share of its own by `to`, which stays the same however
+// far the period is extended. It doesn't while the two times lie between the same pair of readings.
+pub fn Meter.is_settled(self, from: Moment, to: Moment) -> Bool {
+  next = @readings_before(from)
+  next == 0 or next == @readings.size or @readings[next].at <= to
+}
+
+// Whether moving a period's end from `to` to `end` adds the same to it, for any start from `first`
+// to `last`. That's so if the pump has run since the last and they're all settled, or if it's still
+// idle since the first.
+pub fn Meter.keeps_rank(self, first: Moment, last: Moment, to: Moment, end: Moment) -> Bool {
+  require first <= last <= to <= end
+
+  if @is_idle(last, to) { @is_idle(first, end) } else { @is_settled(last, to) }
+}
+
+// If only locked time lies between the start of a period and a reading, the range is no wider than
+// if the period started at that reading. Of several such readings, that's true of one.
+pub proof fn start_is_as_good(meter: Meter, from: Moment, to: Moment) {
+  require from <= to, any reading in meter.readings { meter.is_beside(reading, from) }
+  claim any reading in meter.readings {
+    meter.is_beside(reading, from)
+      and meter.moved(from, to).is_within(meter.moved(min(reading.at, to), to))
+  }
+
+  spec start = meter.start_at(from)
+  nearest_is_beside(meter, start.next, from)
+  if meter.is_idle_before(start.next, from) {
+    starts_alike(meter, from, min(meter.readings[start.next].at, to), to)
+  } else {
+    spec outside = meter.readings[start.next - 1]
+    prove meter.start_beyond(meter.start_at(outside.at)) is none
+  }
+}
+
+// The same goes for its end.
+pub proof fn end_is_as_good(meter: Meter, from: Moment, to: Moment) {
+  require from <= to, any reading in meter.readings { meter.is_beside(reading, to) }
+  claim any reading in meter.readings {
+    meter.is_beside(reading, to)
+      and meter.moved(from, to).is_within(meter.moved(from, max(reading.at, from)))
+  }
+
+  spec end = meter.end_at(to)
+  nearest_is_beside(meter, end.next, to)
+  if meter.is_idle_after(end.next - 1, to) {
+    ends_alike(meter, from, max(meter.readings[end.next - 1].at, from), to)
+  } else {
+    spec outside = meter.readings[end.next]
+    no_time_adds_up(meter, from, to, outside.at)
+    prove meter.end_beyond(meter.end_at(outside.at)) is none
+    prove meter.moved(from, to).is_within(meter.moved(from, outside.at))
+  }
+}
