@@ -5,7 +5,7 @@ spec fn is_far_from_overflow(range: Range) -> Bool {
   -(1 << 124) <= range.low <= 1 << 124 and -(1 << 124) <= range.high <= 1 << 124
 }
 
-// The ends of the range that `moved_between` gives, in exact numbers.
+// The ends of the range that `moved_between_readings` gives, in exact numbers.
 spec fn Meter.least_between(self, first: Int, last: Int) -> Int {
   require 0 <= first <= last < @readings.size
 
@@ -285,7 +285,7 @@ pub proof fn no_time_adds_up(meter: Meter, from: Moment, middle: Moment, to: Mom
 
 // If any reading is beside a moment, then the one before it or the one after it is.
 proof fn nearest_is_beside(meter: Meter, next: Int, moment: Moment) {
-  require meter.is_unread(next, moment, moment)
+  require meter.is_in_gap(next, moment, moment)
   require any reading in meter.readings { meter.is_beside(reading, moment) }
   claim meter.is_idle_after(next - 1, moment) or meter.is_idle_before(next, moment)
 
@@ -315,9 +315,9 @@ proof fn starts_alike(meter: Meter, from: Moment, later: Moment, to: Moment) {
   if not meter.is_idle(from, to) {
     prove meter.readings_before(later) == first
     prove meter.start_beyond(meter.start_at(later)) is none
-    prove meter.moved_unread(first, from, later) == Range { low: 0, high: 0 }
+    prove meter.moved_in_gap(first, from, later) == Range { low: 0, high: 0 }
     prove every end: Moment {
-      end < to or meter.timed(from, end) == meter.timed(later, end)
+      end < to or meter.plain_range(from, end) == meter.plain_range(later, end)
     }
   }
 }
@@ -335,9 +335,9 @@ proof fn ends_alike(meter: Meter, from: Moment, earlier: Moment, to: Moment) {
   if not meter.is_idle(from, to) {
     prove meter.readings_through(earlier) == last + 1
     prove meter.end_beyond(meter.end_at(earlier)) is none
-    prove meter.moved_unread(last + 1, earlier, to) == Range { low: 0, high: 0 }
+    prove meter.moved_in_gap(last + 1, earlier, to) == Range { low: 0, high: 0 }
     prove every start: Moment {
-      start > from or meter.timed(start, to) == meter.timed(start, earlier)
+      start > from or meter.plain_range(start, to) == meter.plain_range(start, earlier)
     }
   }
 }
@@ -371,24 +371,26 @@ proof fn moved_is_offset(meter: Meter, from: Moment, settled: Moment, to: Moment
 
   spec start = meter.start_beyond(meter.start_at(from))?.at else from
   spec further = meter.end_beyond(meter.end_at(end))?.at else end
-  spec by_start = meter.timed(from, to).narrowed(meter.timed(start, to))
-  spec by_end = meter.timed(settled, end).narrowed(meter.timed(settled, further))
-  claim meter.moved(from, end).low == by_start.low + by_end.low - meter.timed(settled, to).low
-  claim meter.moved(from, end).high == by_start.high + by_end.high - meter.timed(settled, to).high
+  spec by_start = meter.plain_range(from, to).narrowed(meter.plain_range(start, to))
+  spec by_end = meter.plain_range(settled, end).narrowed(meter.plain_range(settled, further))
+  claim meter.moved(from, end).low == by_start.low + by_end.low - meter.plain_range(settled, to).low
+  claim meter.moved(from, end).high
+    == by_start.high + by_end.high - meter.plain_range(settled, to).high
 
-  timed_extends_alike(meter, from, settled, to, end)
-  timed_extends_alike(meter, from, settled, to, further)
-  timed_extends_alike(meter, start, settled, to, end)
-  timed_extends_alike(meter, start, settled, to, further)
+  plain_range_extends_alike(meter, from, settled, to, end)
+  plain_range_extends_alike(meter, from, settled, to, further)
+  plain_range_extends_alike(meter, start, settled, to, end)
+  plain_range_extends_alike(meter, start, settled, to, further)
 }
 
-spec fn Meter.timed(self, from: Moment, to: Moment) -> Range {
+// The range for a period that isn't stretched to any reading outside it.
+spec fn Meter.plain_range(self, from: Moment, to: Moment) -> Range {
   require from <= to
 
-  @moved_as_timed(@start_at(from), @end_at(to))
+  @moved_between_edges(@start_at(from), @end_at(to))
 }
 
-proof fn timed_extends_alike(
+proof fn plain_range_extends_alike(
   meter: Meter,
   earlier: Moment,
   later: Moment,
@@ -396,10 +398,10 @@ proof fn timed_extends_alike(
   end: Moment,
 ) {
   require earlier <= later <= to <= end, meter.is_settled(later, to)
-  claim meter.timed(earlier, end).low - meter.timed(later, end).low
-    == meter.timed(earlier, to).low - meter.timed(later, to).low
-  claim meter.timed(earlier, end).high - meter.timed(later, end).high
-    == meter.timed(earlier, to).high - meter.timed(later, to).high
+  claim meter.plain_range(earlier, end).low - meter.plain_range(later, end).low
+    == meter.plain_range(earlier, to).low - meter.plain_range(later, to).low
+  claim meter.plain_range(earlier, end).high - meter.plain_range(later, end).high
+    == meter.plain_range(earlier, to).high - meter.plain_range(later, to).high
 
   spec (one, other) = (meter.readings_before(earlier), meter.readings_before(later))
   spec (last, further) = (meter.readings_through(to) - 1, meter.readings_through(end) - 1)
@@ -409,14 +411,14 @@ proof fn timed_extends_alike(
       == meter.most_between(one, last) - meter.most_between(other, last)
   } else if other == 0 {
     prove one == 0 and last == -1
-    prove meter.moved_unread(0, earlier, to).high - meter.moved_unread(0, later, to).high
-      == meter.most_unread(0, earlier, later)
+    prove meter.moved_in_gap(0, earlier, to).high - meter.moved_in_gap(0, later, to).high
+      == meter.most_in_gap(0, earlier, later)
   } else {
     prove other == meter.readings.size and last == further == other - 1
     prove every from in [earlier, later, meter.readings[last].at] {
       if meter.readings[last].at <= from {
-        meter.moved_unread(other, from, end).high - meter.moved_unread(other, from, to).high
-          == meter.most_unread(other, to, end)
+        meter.moved_in_gap(other, from, end).high - meter.moved_in_gap(other, from, to).high
+          == meter.most_in_gap(other, to, end)
       }
     }
   }

@@ -20,15 +20,15 @@ pub spec fn Meter.least_moved(self, from: Moment, to: Moment) -> Int {
 // The most, in the same way. Outside those two readings the pump may have run flat out.
 pub spec fn Meter.most_moved(self, from: Moment, to: Moment) -> Int {
   (first, last) = (@readings_before(from), @readings_through(to) - 1)
-  if first > last { return @most_unread(first, from, to) }
+  if first > last { return @most_in_gap(first, from, to) }
   (@count(first, last) + @error_at_ends(first, last)) * (million + @pump.drift.units)
-    + @most_unread(first, from, @readings[first].at)
-    + @most_unread(last + 1, @readings[last].at, to)
+    + @most_in_gap(first, from, @readings[first].at)
+    + @most_in_gap(last + 1, @readings[last].at, to)
 }
 
-// The top flow in a stretch that comes just before the reading `next`. That's only while the pump
+// The top flow in a stretch of the gap before the reading `next`. That's only while the pump
 // is unlocked, unless the stretch is in a step that's not used.
-spec fn Meter.most_unread(self, next: Int, from: Moment, to: Moment) -> Int {
+spec fn Meter.most_in_gap(self, next: Int, from: Moment, to: Moment) -> Int {
   if @steps.get(next - 1) is some(step) and step.is_set_aside() { return @pump.flat_out(from, to) }
   @pump.flat_out(@locks.clock(from), @locks.clock(to))
 }

@@ -31,7 +31,7 @@ pub spec fn Meter.is_beside(self, reading: Reading, moment: Moment) -> Bool {
 
 // These are quicker than `is_idle`, from a reading to a moment in the step after it or before it.
 fn Meter.is_idle_after(self, at: Int, moment: Moment) -> Bool {
-  proved require @is_unread(at + 1, moment, moment)
+  proved require @is_in_gap(at + 1, moment, moment)
   claim result == (at >= 0 and @has_no_time(@readings[at].at, moment))
 
   time = @times.get(at) else return false
@@ -42,7 +42,7 @@ fn Meter.is_idle_after(self, at: Int, moment: Moment) -> Bool {
 }
 
 fn Meter.is_idle_before(self, at: Int, moment: Moment) -> Bool {
-  proved require @is_unread(at, moment, moment)
+  proved require @is_in_gap(at, moment, moment)
   claim result == (at < @readings.size and @has_no_time(moment, @readings[at].at))
 
   time = @times.get(at) else return false
@@ -58,7 +58,7 @@ fn Meter.is_idle_before(self, at: Int, moment: Moment) -> Bool {
 // Returns the last lock to have begun by a reading.
 fn Meter.lock_at(self, at: Int) -> Lock? { @locks.items.get(@locks_begun[at] - 1) }
 
-// Whether any locks are to be used in the stretch that comes just before the reading `next`.
+// Whether any locks are to be used in the gap before the reading `next`.
 fn Meter.has_locks_before(self, next: Int) -> Bool {
   not (@locks.items.is_empty()
     or (next > 0 and @steps.get(next - 1) is some(step) and step.is_set_aside()))

@@ -1,4 +1,16 @@
 // Works out the range of fuel that a pump moved in a period.
+//
+// The readings divide time into *gaps*: one for each step, one before the first reading and one
+// after the last. A gap is known by `next`, the place of the reading that comes after it.
+//
+// 1. `moved` gives 0 for a period with no unlocked time.
+// 2. Otherwise `moved_between_edges` adds up three pieces. The meter's count gives the middle one,
+//    from the period's first reading to its last (`moved_between_readings`). The top flow limits
+//    the piece on each side (`moved_in_gap`). A period with no reading is all in one gap.
+// 3. A period can be stretched over locked time to a reading just outside it, and the same fuel was
+//    moved. So each way of stretching it gives another range, and the answer is what they all
+//    allow. `moved` tries both starts, and for each of them `moved_trying_later_end` tries both
+//    ends.
 part of meter
 
 // Returns the fuel that the pump moved. If that was nothing, the low end may be a little below
@@ -28,9 +40,9 @@ pub fn Meter.moved(self, from: Moment, to: Moment) -> Range {
 
   (start, end) = (@start_at(from), @end_at(to))
   later = @end_beyond(end)
-  range = @moved_to_either(start, end, later)
+  range = @moved_trying_later_end(start, end, later)
   earlier = @start_beyond(start) else return range
-  range.narrowed(@moved_to_either(earlier, end, later))
+  range.narrowed(@moved_trying_later_end(earlier, end, later))
 }
 
 // An end of a period. `next` is the place of the first reading on its later side, and a reading at
@@ -64,8 +76,8 @@ fn Meter.end_beyond(self, end: Edge) -> Edge? {
   @end_at(@times[outside])
 }
 
-// Returns what a period's own end and the one beyond it, if there is one, say together.
-fn Meter.moved_to_either(self, start: Edge, end: Edge, later: Edge?) -> Range {
+// Returns the range up to `end`, narrowed by the range up to the `later` end if there is one.
+fn Meter.moved_trying_later_end(self, start: Edge, end: Edge, later: Edge?) -> Range {
   proved require start.at <= end.at, start == @start_at(start.at), end == @end_at(end.at)
   proved require later == @end_beyond(end)
   claim never panics
@@ -75,12 +87,12 @@ fn Meter.moved_to_either(self, start: Edge, end: Edge, later: Edge?) -> Range {
     if later is some(other) { prove @keeps_to_top_flow(truth, end.at, other.at) }
   }
 
-  range = @moved_as_timed(start, end)
-  if later is some(other) { range.narrowed(@moved_as_timed(start, other)) } else { range }
+  range = @moved_between_edges(start, end)
+  if later is some(other) { range.narrowed(@moved_between_edges(start, other)) } else { range }
 }
 
-// Goes by the readings inside a period, and by the top flow outside them.
-fn Meter.moved_as_timed(self, start: Edge, end: Edge) -> Range {
+// Returns the range for just this period, without stretching it.
+fn Meter.moved_between_edges(self, start: Edge, end: Edge) -> Range {
   spec from = start.at
   spec to = end.at
   proved require from <= to, start == @start_at(from), end == @end_at(to)
@@ -94,18 +106,18 @@ fn Meter.moved_as_timed(self, start: Edge, end: Edge) -> Range {
   }
 
   (first, last) = (start.next, end.next - 1)
-  if first > last { return @moved_unread(first, start.at, end.at) }
+  if first > last { return @moved_in_gap(first, start.at, end.at) }
 
   proof if @is_counted(from, to) { counted_range_is_no_wider(self, first, last) }
 
-  @moved_unread(first, start.at, @readings[first].at)
-    .plus(@moved_between(first, last))
-    .plus(@moved_unread(end.next, @readings[last].at, end.at))
+  @moved_in_gap(first, start.at, @readings[first].at)
+    .plus(@moved_between_readings(first, last))
+    .plus(@moved_in_gap(end.next, @readings[last].at, end.at))
 }
 
 // Only the error in the two readings counts, however many others lie between them, and that in the
 // readings on each side of a replacement.
-fn Meter.moved_between(self, first: Int, last: Int) -> Range {
+fn Meter.moved_between_readings(self, first: Int, last: Int) -> Range {
   proved require 0 <= first <= last < @readings.size
   claim every truth: Truth {
     if @admits(truth) {
@@ -128,10 +140,10 @@ fn Meter.moved_between(self, first: Int, last: Int) -> Range {
   }
 }
 
-// Returns the fuel moved in a stretch that lies between the reading `next` and the one before it.
-// Their difference says how much was moved, but only the top flow says when.
-fn Meter.moved_unread(self, next: Int, from: Moment, to: Moment) -> Range {
-  proved require @is_unread(next, from, to)
+// Returns the fuel moved in a stretch of one gap. The readings on each side say how much was moved
+// in the whole gap, but only the top flow says when.
+fn Meter.moved_in_gap(self, next: Int, from: Moment, to: Moment) -> Range {
+  proved require @is_in_gap(next, from, to)
   claim every truth: Truth {
     if @admits(truth) { result.holds(truth.moved(from, to)) }
   } by {
@@ -143,7 +155,7 @@ fn Meter.moved_unread(self, next: Int, from: Moment, to: Moment) -> Range {
     }
   }
 
-  claim 0 <= result.low and result.high <= @most_unread(next, from, to)
+  claim 0 <= result.low and result.high <= @most_in_gap(next, from, to)
   claim is_far_from_overflow(result)
 
   if from == to { return Range { low: 0, high: 0 } }
@@ -153,7 +165,7 @@ fn Meter.moved_unread(self, next: Int, from: Moment, to: Moment) -> Range {
     return Range { low: 0, high: flat_out }
   }
 
-  whole = @moved_between(next - 1, next)
+  whole = @moved_between_readings(next - 1, next)
   timed = if @has_locks_before(next) { @retimed[..] } else { @readings[..] }
   outside = @pump.flat_out(timed[next - 1].at, timed[next].at) - flat_out
   Range { low: max(whole.low - outside, 0), high: min(whole.high, flat_out) }
@@ -161,8 +173,8 @@ fn Meter.moved_unread(self, next: Int, from: Moment, to: Moment) -> Range {
 
 // Returns the most that the pump can have moved in such a stretch.
 fn Meter.flat_out(self, next: Int, from: Moment, to: Moment) -> Nanolitres {
-  proved require @is_unread(next, from, to)
-  claim result == @most_unread(next, from, to)
+  proved require @is_in_gap(next, from, to)
+  claim result == @most_in_gap(next, from, to)
 
   if not @has_locks_before(next) { return @pump.flat_out(from, to) }
 
@@ -172,8 +184,8 @@ fn Meter.flat_out(self, next: Int, from: Moment, to: Moment) -> Nanolitres {
   @pump.flat_out(@locks.clock_among(fewest, most, from), @locks.clock_among(fewest, most, to))
 }
 
-// Whether a stretch lies between the reading `next` and the one before it.
-spec fn Meter.is_unread(self, next: Int, from: Moment, to: Moment) -> Bool {
+// Whether a stretch lies in the gap before the reading `next`.
+spec fn Meter.is_in_gap(self, next: Int, from: Moment, to: Moment) -> Bool {
   0 <= next <= @readings.size
     and from <= to
     and (next == 0 or @readings[next - 1].at <= from)
