@@ -287,11 +287,11 @@ pub proof fn no_time_adds_up(meter: Meter, from: Moment, middle: Moment, to: Mom
 proof fn nearest_is_beside(meter: Meter, next: Int, moment: Moment) {
   require meter.is_in_gap(next, moment, moment)
   require any reading in meter.readings { meter.is_beside(reading, moment) }
-  claim meter.is_idle_after(next - 1, moment) or meter.is_idle_before(next, moment)
+  claim meter.finds_no_time_beside(next - 1, moment) or meter.finds_no_time_beside(next, moment)
 
   prove every at, reading in meter.readings {
     if meter.is_beside(reading, moment) {
-      meter.is_idle_after(next - 1, moment) or meter.is_idle_before(next, moment)
+      meter.finds_no_time_beside(next - 1, moment) or meter.finds_no_time_beside(next, moment)
     }
   } by {
     if at < next {
@@ -306,13 +306,15 @@ proof fn nearest_is_beside(meter: Meter, next: Int, moment: Moment) {
 proof fn starts_alike(meter: Meter, from: Moment, later: Moment, to: Moment) {
   spec first = meter.readings_before(from)
 
-  require from <= to, meter.is_idle_before(first, from), later == min(meter.readings[first].at, to)
+  require from <= to,
+    meter.finds_no_time_beside(first, from),
+    later == min(meter.readings[first].at, to)
 
   claim meter.moved(from, to) == meter.moved(later, to)
 
   no_time_adds_up(meter, from, later, meter.readings[first].at)
   no_time_adds_up(meter, from, later, to)
-  if not meter.is_idle(from, to) {
+  if not meter.finds_no_time(from, to) {
     prove meter.readings_before(later) == first
     prove meter.start_beyond(meter.start_at(later)) is none
     prove meter.moved_in_gap(first, from, later) == Range { low: 0, high: 0 }
@@ -326,13 +328,15 @@ proof fn starts_alike(meter: Meter, from: Moment, later: Moment, to: Moment) {
 proof fn ends_alike(meter: Meter, from: Moment, earlier: Moment, to: Moment) {
   spec last = meter.readings_through(to) - 1
 
-  require from <= to, meter.is_idle_after(last, to), earlier == max(meter.readings[last].at, from)
+  require from <= to,
+    meter.finds_no_time_beside(last, to),
+    earlier == max(meter.readings[last].at, from)
 
   claim meter.moved(from, to) == meter.moved(from, earlier)
 
   no_time_adds_up(meter, meter.readings[last].at, earlier, to)
   no_time_adds_up(meter, from, earlier, to)
-  if not meter.is_idle(from, to) {
+  if not meter.finds_no_time(from, to) {
     prove meter.readings_through(earlier) == last + 1
     prove meter.end_beyond(meter.end_at(earlier)) is none
     prove meter.moved_in_gap(last + 1, earlier, to) == Range { low: 0, high: 0 }
@@ -357,7 +361,7 @@ pub proof fn moved_extends_alike(
     == meter.moved(earlier, to).high - meter.moved(later, to).high
 
   no_time_adds_up(meter, earlier, later, end)
-  if not meter.is_idle(later, to) {
+  if not meter.finds_no_time(later, to) {
     moved_is_offset(meter, earlier, later, to, to)
     moved_is_offset(meter, earlier, later, to, end)
     moved_is_offset(meter, later, later, to, to)
@@ -367,7 +371,9 @@ pub proof fn moved_extends_alike(
 
 // A start that's no later than a settled one differs from it by the same, whatever the end.
 proof fn moved_is_offset(meter: Meter, from: Moment, settled: Moment, to: Moment, end: Moment) {
-  require from <= settled <= to <= end, meter.is_settled(settled, to), not meter.is_idle(from, end)
+  require from <= settled <= to <= end,
+    meter.is_settled(settled, to),
+    not meter.finds_no_time(from, end)
 
   spec start = meter.start_beyond(meter.start_at(from))?.at else from
   spec further = meter.end_beyond(meter.end_at(end))?.at else end

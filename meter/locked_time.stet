@@ -1,4 +1,5 @@
-// Finds the stretches in which a pump had no unlocked time, and so moved nothing.
+// Finds the stretches in which a pump had no unlocked time, and so moved nothing. The claims call
+// that `has_no_time`, and the two `finds_no_time` functions work it out.
 part of meter
 
 // Whether there's no unlocked time from one moment to another. All the time in a step that's not
@@ -9,8 +10,12 @@ pub spec fn Meter.has_no_time(self, from: Moment, to: Moment) -> Bool {
   }
 }
 
-// Whether the pump stood still from one moment to another, whatever its readings' error.
-fn Meter.is_idle(self, from: Moment, to: Moment) -> Bool {
+// Whether there's no unlocked time between a reading and a moment, before or after it.
+pub spec fn Meter.is_beside(self, reading: Reading, moment: Moment) -> Bool {
+  @has_no_time(min(reading.at, moment), max(reading.at, moment))
+}
+
+fn Meter.finds_no_time(self, from: Moment, to: Moment) -> Bool {
   proved require from <= to
   claim result == @has_no_time(from, to)
 
@@ -24,39 +29,22 @@ fn Meter.is_idle(self, from: Moment, to: Moment) -> Bool {
   ended == @unused.size or to <= @times[@unused[ended]]
 }
 
-// Whether there's no unlocked time between a reading and a moment, before or after it.
-pub spec fn Meter.is_beside(self, reading: Reading, moment: Moment) -> Bool {
-  @has_no_time(min(reading.at, moment), max(reading.at, moment))
-}
-
-// These are quicker than `is_idle`, from a reading to a moment in the step after it or before it.
-fn Meter.is_idle_after(self, at: Int, moment: Moment) -> Bool {
-  proved require @is_in_gap(at + 1, moment, moment)
-  claim result == (at >= 0 and @has_no_time(@readings[at].at, moment))
+// The same between the reading `at`, if there is one, and a moment in the gap on either side of it.
+// Only that reading's lock can take in both, so this needs no search.
+fn Meter.finds_no_time_beside(self, at: Int, moment: Moment) -> Bool {
+  proved require @is_in_gap(at, moment, moment) or @is_in_gap(at + 1, moment, moment)
+  claim result == (0 <= at < @readings.size and @is_beside(@readings[at], moment))
 
   time = @times.get(at) else return false
   if time == moment { return true }
 
-  proof locks.clock_stops(@locks, time, moment)
-  @has_locks_before(at + 1) and @lock_at(at) is some(lock) and moment <= lock.until
+  (from, to, next) = if moment < time { (moment, time, at) } else { (time, moment, at + 1) }
+  proof locks.clock_stops(@locks, from, to)
+  @has_locks_before(next)
+    and @locks.items.get(@locks_begun[at] - 1) is some(lock)
+    and lock.from <= from
+    and to <= lock.until
 }
-
-fn Meter.is_idle_before(self, at: Int, moment: Moment) -> Bool {
-  proved require @is_in_gap(at, moment, moment)
-  claim result == (at < @readings.size and @has_no_time(moment, @readings[at].at))
-
-  time = @times.get(at) else return false
-  if time == moment { return true }
-
-  proof locks.clock_stops(@locks, moment, time)
-  @has_locks_before(at)
-    and @lock_at(at) is some(lock)
-    and lock.from <= moment
-    and time <= lock.until
-}
-
-// Returns the last lock to have begun by a reading.
-fn Meter.lock_at(self, at: Int) -> Lock? { @locks.items.get(@locks_begun[at] - 1) }
 
 // Whether any locks are to be used in the gap before the reading `next`.
 fn Meter.has_locks_before(self, next: Int) -> Bool {

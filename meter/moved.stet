@@ -33,7 +33,7 @@ pub fn Meter.moved(self, from: Moment, to: Moment) -> Range {
 
   claim if @has_no_time(from, to) { result == Range { low: 0, high: 0 } }
 
-  if @is_idle(from, to) {
+  if @finds_no_time(from, to) {
     proof if @is_counted(from, to) { nothing_is_allowed(self, from, to) }
     return Range { low: 0, high: 0 }
   }
@@ -62,7 +62,10 @@ fn Meter.start_beyond(self, start: Edge) -> Edge? {
   }
 
   (outside, inside) = (start.next - 1, start.next)
-  if not @is_idle_after(outside, start.at) or @is_idle_before(inside, start.at) { return none }
+  if not @finds_no_time_beside(outside, start.at) or @finds_no_time_beside(inside, start.at) {
+    return none
+  }
+
   @start_at(@times[outside])
 }
 
@@ -72,7 +75,10 @@ fn Meter.end_beyond(self, end: Edge) -> Edge? {
   claim if result is some(edge) { edge == @end_at(edge.at) and @has_no_time(end.at, edge.at) }
 
   (inside, outside) = (end.next - 1, end.next)
-  if not @is_idle_before(outside, end.at) or @is_idle_after(inside, end.at) { return none }
+  if not @finds_no_time_beside(outside, end.at) or @finds_no_time_beside(inside, end.at) {
+    return none
+  }
+
   @end_at(@times[outside])
 }
 
@@ -205,7 +211,7 @@ pub fn Meter.is_settled(self, from: Moment, to: Moment) -> Bool {
 pub fn Meter.keeps_rank(self, first: Moment, last: Moment, to: Moment, end: Moment) -> Bool {
   require first <= last <= to <= end
 
-  if @is_idle(last, to) { @is_idle(first, end) } else { @is_settled(last, to) }
+  if @finds_no_time(last, to) { @finds_no_time(first, end) } else { @is_settled(last, to) }
 }
 
 // If only locked time lies between the start of a period and a reading, the range is no wider than
@@ -219,7 +225,7 @@ pub proof fn start_is_as_good(meter: Meter, from: Moment, to: Moment) {
 
   spec start = meter.start_at(from)
   nearest_is_beside(meter, start.next, from)
-  if meter.is_idle_before(start.next, from) {
+  if meter.finds_no_time_beside(start.next, from) {
     starts_alike(meter, from, min(meter.readings[start.next].at, to), to)
   } else {
     spec outside = meter.readings[start.next - 1]
@@ -237,7 +243,7 @@ pub proof fn end_is_as_good(meter: Meter, from: Moment, to: Moment) {
 
   spec end = meter.end_at(to)
   nearest_is_beside(meter, end.next, to)
-  if meter.is_idle_after(end.next - 1, to) {
+  if meter.finds_no_time_beside(end.next - 1, to) {
     ends_alike(meter, from, max(meter.readings[end.next - 1].at, from), to)
   } else {
     spec outside = meter.readings[end.next]
