@@ -4,7 +4,7 @@ pub module
 part lemmas/findings
 
 import ./amounts { Nanolitres, Range }
-import ./ledger { Ledger, Truth, extends_alike, part_keeps_rank }
+import ./ledger { Ledger, Truth, extends_alike, part_grows_alike }
 
 pub type Direction = loss | gain
 
@@ -64,9 +64,9 @@ pub fn find(ledger: Ledger, direction: Direction) -> List<Finding> {
   findings
 }
 
-// Trying every pair of dips would be too slow for a long log. But neighbouring dips mostly keep
-// their rank as a start from one end to the next, and then only the best of them has to be tried.
-// That's the `leader` of the dips from `first` to `last`.
+// Trying every pair of dips would be too slow for a long log. But the periods from neighbouring
+// dips mostly grow alike from one end to the next. Those dips then keep their rank as a start, so
+// only the best of them has to be tried. That's the `leader` of the dips from `first` to `last`.
 data Group {
   first: Int,
   last: Int,
@@ -88,7 +88,7 @@ fn regrouped(groups: [Group], ledger: Ledger, direction: Direction, end: Int) ->
     invariant are_groups(moved, ledger, direction, start, groups.get(at)?.first else end - 1, end)
 
     (first, last) = (ledger.levels[group.first].at, ledger.levels[group.last].at)
-    if first == last or ledger.keeps_rank(first, last, before, now) {
+    if first == last or ledger.grows_alike(first, last, before, now) {
       proof leader_is_kept(group, ledger, direction, end)
 
       shown = amount(ledger, direction, group.leader, end).low
@@ -110,10 +110,10 @@ fn alone(ledger: Ledger, direction: Direction, dip: Int, end: Int) -> Group {
   Group { first: dip, last: dip, leader: dip, shown: amount(ledger, direction, dip, end).low }
 }
 
-// Adds a group, or joins it to the one before if their dips keep their rank for `now`.
+// Adds a group, or joins it to the one before if the periods from their dips to `now` grow alike.
 fn add(edit groups: List<Group>, group: Group, ledger: Ledger, now: Moment) {
   if groups.last() is some(latest)
-      and ledger.keeps_rank(
+      and ledger.grows_alike(
         ledger.levels[latest.first].at,
         ledger.levels[group.last].at,
         now,

@@ -280,12 +280,12 @@ pub spec fn Ledger.surely_gained(self, opening: Level, closing: Level) -> Int {
   closing.stock.low + dispensed - @deliveries.most_between(from, to) - opening.stock.high
 }
 
-// Whether the dips from `first` to `last` keep their rank as the start of a loss, as its end moves
-// from `to` to `end`.
-pub fn Ledger.keeps_rank(self, first: Moment, last: Moment, to: Moment, end: Moment) -> Bool {
+// Take every period that starts from `first` to `last` and ends at `to`. Returns true if moving
+// that end on to `end` is sure to add the same to each one's range of fuel dispensed.
+pub fn Ledger.grows_alike(self, first: Moment, last: Moment, to: Moment, end: Moment) -> Bool {
   require first <= last <= to <= end
 
-  @meters.all(each_meter => each_meter.keeps_rank(first, last, to, end))
+  @meters.all(each_meter => each_meter.grows_alike(first, last, to, end))
 }
 
 pub spec fn Level.is_right(self, truth: Truth) -> Bool { @stock.holds(truth.stock(@at)) }

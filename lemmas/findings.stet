@@ -49,7 +49,7 @@ proof fn leader_is_kept(group: Group, ledger: Ledger, direction: Direction, end:
   spec (first, last) = (ledger.levels[group.first].at, ledger.levels[group.last].at)
   spec (before, now) = (ledger.levels[end - 1], ledger.levels[end])
 
-  require first == last or ledger.keeps_rank(first, last, before.at, now.at)
+  require first == last or ledger.grows_alike(first, last, before.at, now.at)
 
   claim every dip in group.first..=group.last {
     certain(ledger, direction, dip, end) <= certain(ledger, direction, group.leader, end)
@@ -57,7 +57,7 @@ proof fn leader_is_kept(group: Group, ledger: Ledger, direction: Direction, end:
     if dip != group.leader {
       spec earlier = ledger.levels[min(dip, group.leader)]
       spec later = ledger.levels[max(dip, group.leader)]
-      part_keeps_rank(ledger, first, earlier.at, later.at, last, before.at, now.at)
+      part_grows_alike(ledger, first, earlier.at, later.at, last, before.at, now.at)
       extends_alike(ledger, earlier, later, before, now)
     }
   }

@@ -1,6 +1,6 @@
 part of ledger
 
-pub proof fn part_keeps_rank(
+pub proof fn part_grows_alike(
   ledger: Ledger,
   first: Moment,
   earlier: Moment,
@@ -9,19 +9,19 @@ pub proof fn part_keeps_rank(
   to: Moment,
   end: Moment,
 ) {
-  require first <= earlier <= later <= last <= to <= end, ledger.keeps_rank(first, last, to, end)
-  claim ledger.keeps_rank(earlier, later, to, end)
+  require first <= earlier <= later <= last <= to <= end, ledger.grows_alike(first, last, to, end)
+  claim ledger.grows_alike(earlier, later, to, end)
 
-  prove every item in ledger.meters { item.keeps_rank(earlier, later, to, end) } by {
+  prove every item in ledger.meters { item.grows_alike(earlier, later, to, end) } by {
     meter.no_time_adds_up(item, first, earlier, end)
     meter.no_time_adds_up(item, earlier, later, to)
   }
 }
 
-// Extending a period adds the same to it from either of two starts that keep their rank.
+// Extending a period adds the same to it from either of two starts, if `grows_alike` says so.
 pub proof fn extends_alike(ledger: Ledger, earlier: Level, later: Level, to: Level, end: Level) {
   require earlier.at <= later.at < to.at <= end.at
-  require ledger.keeps_rank(earlier.at, later.at, to.at, end.at)
+  require ledger.grows_alike(earlier.at, later.at, to.at, end.at)
   claim ledger.surely_lost(earlier, end) - ledger.surely_lost(later, end)
     == ledger.surely_lost(earlier, to) - ledger.surely_lost(later, to)
   claim ledger.surely_gained(earlier, end) - ledger.surely_gained(later, end)
@@ -38,7 +38,7 @@ proof fn meters_extend_alike(
   end: Moment,
 ) {
   require earlier <= later <= to <= end
-  require every item in meters { item.keeps_rank(earlier, later, to, end) }
+  require every item in meters { item.grows_alike(earlier, later, to, end) }
   require every item in meters { item.moved(earlier, to) returns _ }
   require every item in meters { item.moved(later, to) returns _ }
   require every item in meters { item.moved(earlier, end) returns _ }

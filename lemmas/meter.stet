@@ -346,7 +346,7 @@ proof fn ends_alike(meter: Meter, from: Moment, earlier: Moment, to: Moment) {
   }
 }
 
-// Extending a period adds the same to it from either of two starts that keep their rank.
+// Extending a period adds the same to it from either of two starts, if `grows_alike` says so.
 pub proof fn moved_extends_alike(
   meter: Meter,
   earlier: Moment,
@@ -354,7 +354,7 @@ pub proof fn moved_extends_alike(
   to: Moment,
   end: Moment,
 ) {
-  require earlier <= later <= to <= end, meter.keeps_rank(earlier, later, to, end)
+  require earlier <= later <= to <= end, meter.grows_alike(earlier, later, to, end)
   claim meter.moved(earlier, end).low - meter.moved(later, end).low
     == meter.moved(earlier, to).low - meter.moved(later, to).low
   claim meter.moved(earlier, end).high - meter.moved(later, end).high
@@ -369,24 +369,25 @@ pub proof fn moved_extends_alike(
   }
 }
 
-// A start that's no later than a settled one differs from it by the same, whatever the end.
-proof fn moved_is_offset(meter: Meter, from: Moment, settled: Moment, to: Moment, end: Moment) {
-  require from <= settled <= to <= end,
-    meter.is_settled(settled, to),
+// Once a period from `later` isn't inside a step, one from an earlier start differs from it by the
+// same, whatever the end.
+proof fn moved_is_offset(meter: Meter, from: Moment, later: Moment, to: Moment, end: Moment) {
+  require from <= later <= to <= end,
+    not meter.is_inside_a_step(later, to),
     not meter.finds_no_time(from, end)
 
   spec start = meter.start_beyond(meter.start_at(from))?.at else from
   spec further = meter.end_beyond(meter.end_at(end))?.at else end
   spec by_start = meter.plain_range(from, to).narrowed(meter.plain_range(start, to))
-  spec by_end = meter.plain_range(settled, end).narrowed(meter.plain_range(settled, further))
-  claim meter.moved(from, end).low == by_start.low + by_end.low - meter.plain_range(settled, to).low
+  spec by_end = meter.plain_range(later, end).narrowed(meter.plain_range(later, further))
+  claim meter.moved(from, end).low == by_start.low + by_end.low - meter.plain_range(later, to).low
   claim meter.moved(from, end).high
-    == by_start.high + by_end.high - meter.plain_range(settled, to).high
+    == by_start.high + by_end.high - meter.plain_range(later, to).high
 
-  plain_range_extends_alike(meter, from, settled, to, end)
-  plain_range_extends_alike(meter, from, settled, to, further)
-  plain_range_extends_alike(meter, start, settled, to, end)
-  plain_range_extends_alike(meter, start, settled, to, further)
+  plain_range_extends_alike(meter, from, later, to, end)
+  plain_range_extends_alike(meter, from, later, to, further)
+  plain_range_extends_alike(meter, start, later, to, end)
+  plain_range_extends_alike(meter, start, later, to, further)
 }
 
 // The range for a period that isn't stretched to any reading outside it.
@@ -403,7 +404,7 @@ proof fn plain_range_extends_alike(
   to: Moment,
   end: Moment,
 ) {
-  require earlier <= later <= to <= end, meter.is_settled(later, to)
+  require earlier <= later <= to <= end, not meter.is_inside_a_step(later, to)
   claim meter.plain_range(earlier, end).low - meter.plain_range(later, end).low
     == meter.plain_range(earlier, to).low - meter.plain_range(later, to).low
   claim meter.plain_range(earlier, end).high - meter.plain_range(later, end).high

@@ -198,20 +198,26 @@ spec fn Meter.is_in_gap(self, next: Int, from: Moment, to: Moment) -> Bool {
     and (next == @readings.size or to <= @readings[next].at)
 }
 
-// Whether the fuel moved since `from` has a share of its own by `to`, which stays the same however
-// far the period is extended. It doesn't while the two times lie between the same pair of readings.
-pub fn Meter.is_settled(self, from: Moment, to: Moment) -> Bool {
-  next = @readings_before(from)
-  next == 0 or next == @readings.size or @readings[next].at <= to
-}
-
-// Whether moving a period's end from `to` to `end` adds the same to it, for any start from `first`
-// to `last`. That's so if the pump has run since the last and they're all settled, or if it's still
-// idle since the first.
-pub fn Meter.keeps_rank(self, first: Moment, last: Moment, to: Moment, end: Moment) -> Bool {
+// Take every period that starts from `first` to `last` and ends at `to`. Returns true if moving
+// that end on to `end` is sure to add the same to each one's range.
+//
+// It adds nothing to any of them if there's no unlocked time at all. If they all have some, it adds
+// the same unless one lies inside a step, since that step's count then limits each start
+// differently.
+pub fn Meter.grows_alike(self, first: Moment, last: Moment, to: Moment, end: Moment) -> Bool {
   require first <= last <= to <= end
 
-  if @finds_no_time(last, to) { @finds_no_time(first, end) } else { @is_settled(last, to) }
+  if @finds_no_time(last, to) {
+    @finds_no_time(first, end)
+  } else {
+    not @is_inside_a_step(last, to)
+  }
+}
+
+// Whether a period lies between two readings, and takes in neither.
+fn Meter.is_inside_a_step(self, from: Moment, to: Moment) -> Bool {
+  next = @readings_before(from)
+  0 < next < @readings.size and to < @readings[next].at
 }
 
 // If only locked time lies between the start of a period and a reading, the range is no wider than
