@@ -1,17 +1,29 @@
 // What the bookkeeper's figures of rollovers say about a meter's steps.
+//
+// A figure has two meanings, and a step may go by either:
+// - It's true of the values *as they were written*. But a step lies between the readings that were
+//   *kept* when those *given* for one time were combined, and a kept one may be across the meter's
+//   zero from a given one. `of_steps` works out what that adds, once, as the Meter is built.
+// - It's true of *the meter itself*. That may be across zero from a reading whose error reaches
+//   there, which is what `hidden_by_error` gives.
+//
+// Away from zero neither adds anything, and a step has just the rollovers of its figure.
 pub module
 
 part lemmas/figures
 
 import ./pump { Pump, Reading, Rollovers, Turns }
 
-// A figure may count between two readings as they were written. A step lies between combined
-// readings, which may be across the meter's zero from those, and so has `shift` more rollovers.
-pub data Figure { rollovers: Rollovers, shift: Shift = no_shift }
+// A step's figure, which may be true of the values as they were written or of the meter itself.
+pub data Figure { rollovers: Rollovers, extra_as_written: Extra = no_extra }
 
-pub data Shift { fewest: Int, most: Int }
+// How many more rollovers a step may have than its figure says.
+pub data Extra { fewest: Int, most: Int }
 
-const no_shift = Shift { fewest: 0, most: 0 }
+const no_extra = Extra { fewest: 0, most: 0 }
+
+// How many more rollovers the meter itself may have made than one reading shows.
+internal data Hidden { fewest: Int, most: Int }
 
 // Returns a step's figure. The list may stop short of the steps that have none.
 pub fn figure_at(figures: [Figure?], at: Int) -> Figure? { try figures.get(at) }
@@ -22,33 +34,31 @@ pub spec fn reaches_zero(pump: Pump, reading: Reading) -> Bool {
     or reading.total.units + reading.error.units >= pump.rollover.units
 }
 
-// Returns how many more rollovers the meter itself may have made than a reading shows.
-internal fn unseen(pump: Pump, reading: Reading) -> Shift {
-  claim reaches_zero(pump, reading) or result == no_shift
+internal fn hidden_by_error(pump: Pump, reading: Reading) -> Hidden {
+  claim reaches_zero(pump, reading) or result == Hidden { fewest: 0, most: 0 }
 
-  Shift {
+  Hidden {
     fewest: (reading.total.units - reading.error.units).floor_div(pump.rollover.units),
     most: (reading.total.units + reading.error.units).floor_div(pump.rollover.units),
   }
 }
 
-// Returns how many more rollovers a step may have than its figure, whether that's true of the
-// values as they were written or of the meter itself.
-fn Figure.either_shift(self, pump: Pump, from: Reading, to: Reading) -> Shift {
-  (start, end) = (unseen(pump, from), unseen(pump, to))
-  Shift {
-    fewest: min(@shift.fewest, start.fewest - end.most),
-    most: max(@shift.most, start.most - end.fewest),
+fn Figure.extra_by_either_meaning(self, pump: Pump, from: Reading, to: Reading) -> Extra {
+  (start, end) = (hidden_by_error(pump, from), hidden_by_error(pump, to))
+  of_meter = Extra { fewest: start.fewest - end.most, most: start.most - end.fewest }
+  Extra {
+    fewest: min(@extra_as_written.fewest, of_meter.fewest),
+    most: max(@extra_as_written.most, of_meter.most),
   }
 }
 
 // Whether a step with `turns` rollovers makes its figure true. A meter that seems to have slipped
 // back across zero didn't roll over, so 0 is true of that too.
 pub spec fn allows(pump: Pump, from: Reading, to: Reading, figure: Figure?, turns: Int) -> Bool {
-  given = figure else return true
-  more = given.either_shift(pump, from, to)
-  turns <= given.rollovers + more.most
-    and (given.rollovers == 0 or turns >= given.rollovers + more.fewest)
+  said = figure else return true
+  extra = said.extra_by_either_meaning(pump, from, to)
+  turns <= said.rollovers + extra.most
+    and (said.rollovers == 0 or turns >= said.rollovers + extra.fewest)
 }
 
 pub spec fn explains(pump: Pump, from: Reading, to: Reading, figure: Figure?, turns: Int) -> Bool {
@@ -65,11 +75,11 @@ pub fn explanations(pump: Pump, from: Reading, to: Reading, figure: Figure?) -> 
   claim if result is some(found) { found.fewest <= found.most }
 
   var turns = try pump.turns(from, to)
-  given = figure else return turns
-  more = given.either_shift(pump, from, to)
-  turns.most = min(turns.most, i128(given.rollovers) + more.most)
-  if given.rollovers > 0 {
-    turns.fewest = max(turns.fewest, i128(given.rollovers) + more.fewest)
+  said = figure else return turns
+  extra = said.extra_by_either_meaning(pump, from, to)
+  turns.most = min(turns.most, i128(said.rollovers) + extra.most)
+  if said.rollovers > 0 {
+    turns.fewest = max(turns.fewest, i128(said.rollovers) + extra.fewest)
   }
 
   if turns.fewest > turns.most { return none }
@@ -150,17 +160,20 @@ spec fn is_carried(
   })
     and (every one in given {
       every other in given {
-        if may_span(one, other, from, to) { carried.shift.covers(pump, one, other, from, to) }
+        if may_span(one, other, from, to) {
+          carried.extra_as_written.covers(pump, one, other, from, to)
+        }
       }
     })
-    and (carried.shift == no_shift or any one in given {
+    and (carried.extra_as_written == no_extra or any one in given {
       any other in given {
         may_span(one, other, from, to) and (one.total != from.total or other.total != to.total)
       }
     })
 }
 
-spec fn Shift.covers(
+// Whether the extra allows for a figure that counts from the given reading `one` to `other`.
+spec fn Extra.covers(
   self,
   pump: Pump,
   one: Reading,
@@ -209,7 +222,7 @@ internal fn of_steps(pump: Pump, kept: [Reading], given: [Reading]) -> List<Figu
 
     middle = end_of(given, start, from.at)
     end = end_of(given, middle, to.at)
-    figure = between(pump, given[start..middle], from, given[middle..end], to)
+    figure = of_step(pump, given[start..middle], from, given[middle..end], to)
     proof is_carried_alike(figure, pump, given[start..middle] + given[middle..end], given, from, to)
     if figure is not none {
       figures.grow_to(at - 1, none)
@@ -236,7 +249,7 @@ fn end_of(readings: [Reading], start: Int, moment: Moment) -> Int {
 
 // Returns one step's figure, from the readings that were given at each end. It may count from any
 // of the same meter's earlier ones, to any later one that it's written on.
-fn between(
+fn of_step(
   pump: Pump,
   earlier: [Reading],
   from: Reading,
@@ -248,21 +261,31 @@ fn between(
   claim is_carried(result, pump, earlier + later, from, to)
 
   rollovers = try later.first_where(reading => reading.rollovers is not none)?.rollovers
-  start = try shifts(pump, earlier, from, reading => reading.is_replacement == from.is_replacement)
-  end = try shifts(pump, later, to, reading => reading.rollovers is not none)
+  start = try turns_from_any_given(
+    pump,
+    earlier,
+    from,
+    reading => reading.is_replacement == from.is_replacement,
+  )
+  end = try turns_from_any_given(pump, later, to, reading => reading.rollovers is not none)
   Figure {
     rollovers,
-    shift: Shift { fewest: end.fewest - start.most, most: end.most - start.fewest },
+    extra_as_written: Extra {
+      fewest: Int(end.fewest - start.most),
+      most: Int(end.most - start.fewest),
+    },
   }
 }
 
-// Returns the range of the shifts of those readings that the figure may go by.
-fn shifts(
+const no_turns = Turns { fewest: 0, most: 0 }
+
+// Returns the rollovers to a kept reading from any given one that the figure may go by.
+fn turns_from_any_given(
   pump: Pump,
   given: [Reading],
   kept: Reading,
   may_go_by: pure fn(Reading) -> Bool,
-) -> Shift? {
+) -> Turns? {
   claim (result is not none) == any reading in given { may_go_by(reading) }
   claim every reading in given {
     every turns: i128 {
@@ -272,15 +295,15 @@ fn shifts(
     }
   }
 
-  claim (result else no_shift) == no_shift
+  claim (result else no_turns) == no_turns
     or any reading in given { may_go_by(reading) and reading.total != kept.total }
 
-  var range: Shift? = none
+  var range: Turns? = none
   for reading in given {
     if not may_go_by(reading) { continue }
-    own = shift(pump, reading, kept)
+    own = turns_from_given(pump, reading, kept)
     so_far = range else own
-    range = Shift { fewest: min(so_far.fewest, own.fewest), most: max(so_far.most, own.most) }
+    range = Turns { fewest: min(so_far.fewest, own.fewest), most: max(so_far.most, own.most) }
   }
 
   range
@@ -288,19 +311,17 @@ fn shifts(
 
 // Returns the rollovers from a given reading to one that was kept for the same time. If the two
 // contradict each other, it may be either way round the meter.
-fn shift(pump: Pump, given: Reading, kept: Reading) -> Shift {
+fn turns_from_given(pump: Pump, given: Reading, kept: Reading) -> Turns {
   claim every turns: i128 {
     if may_differ_by(pump, given, kept, turns) { result.fewest <= turns <= result.most }
   }
 
-  if given.total == kept.total { return no_shift }
-  if pump.turns(given, kept) is some(turns) {
-    return Shift { fewest: Int(turns.fewest), most: Int(turns.most) }
-  }
+  if given.total == kept.total { return no_turns }
+  if pump.turns(given, kept) is some(turns) { return turns }
 
   if kept.total < given.total {
-    Shift { fewest: 0, most: 1 }
+    Turns { fewest: 0, most: 1 }
   } else {
-    Shift { fewest: -1, most: 0 }
+    Turns { fewest: -1, most: 0 }
   }
 }

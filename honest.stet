@@ -168,22 +168,22 @@ spec fn is_honest_meter(
 spec fn are_true_figures(pump: Pump, said: [Figure?], turns: [Int], counts: [Int]) -> Bool {
   turns.size == counts.size and every at in 0..min(said.size, turns.size - 1) {
     if said[at] is some(figure) {
-      figure.rollovers == times_round(pump, counts[at + 1]) - times_round(pump, counts[at])
+      figure.rollovers == laps(pump, counts[at + 1]) - laps(pump, counts[at])
         or is_true_as_written(figure, turns[at + 1] - turns[at])
     }
   }
 }
 
 // How often the meter itself has passed zero by the time of a count.
-spec fn times_round(pump: Pump, count: Int) -> Int {
-  count.floor_div(pump.rollover.units * 1_000_000)
-}
+spec fn laps(pump: Pump, count: Int) -> Int { count.floor_div(pump.rollover.units * 1_000_000) }
 
 // The figure is how often the meter went round between the two readings that it goes by, and 0 if
-// it seems to have slipped back. The shift is 0 unless a step's readings are across zero from
+// it seems to have slipped back. The extra is 0 unless a step's readings are across zero from
 // those.
 spec fn is_true_as_written(figure: Figure, turns: Int) -> Bool {
-  any shift in figure.shift.fewest..=figure.shift.most { figure.rollovers == max(turns - shift, 0) }
+  any extra in figure.extra_as_written.fewest..=figure.extra_as_written.most {
+    figure.rollovers == max(turns - extra, 0)
+  }
 }
 
 // A count of microseconds that leaves out each one when the pump was locked.

@@ -167,7 +167,7 @@ fn Entries.add_reading(
     fail refusal("a replacement of this pump's meter at this time is already logged")
   }
 
-  rollovers: Rollovers? = if figure.is_empty() { none } else { times_round(figure) }
+  rollovers: Rollovers? = if figure.is_empty() { none } else { read_figure(figure) }
   if rollovers is some(times) and @figures.get_or_insert((at, place), times) != times {
     fail refusal("a different figure of rollovers for this pump at this time is already logged")
   }
@@ -204,7 +204,7 @@ fn millimetres(column: Str, text: Str) -> Millimetres {
 type Whole = Decimal(0)
 
 // It's read like any other number, since a spreadsheet may write 2 as 2.0.
-fn times_round(text: Str) -> Rollovers {
+fn read_figure(text: Str) -> Rollovers {
   if Whole.read(text) is some(number) and Rollovers.of(number.units) is some(times) { return times }
   fail refusal("the rollovers must be a whole number from 0 to a million")
 }

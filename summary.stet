@@ -69,7 +69,7 @@ pub fn summarize(ledger: Ledger, start: Moment? = none, end: Moment? = none) -> 
     }
   }
 
-  // No figure rests on an end that's away from a dip during a gain.
+  // No estimate rests on an end that's away from a dip during a gain.
   claim if succeeds and is_undipped_in(findings.find(ledger, :gain), ledger, result.from) {
     result.opening is none and (result.loss is none or result.from == result.to)
   }
@@ -81,7 +81,7 @@ pub fn summarize(ledger: Ledger, start: Moment? = none, end: Moment? = none) -> 
   // A period that surely lost fuel never has an empty list of losses.
   claim if succeeds and result.loss is some(loss) and loss.low > 0 { not result.losses.is_empty() }
 
-  // It lists each doubt between the dips that its figures rest on, and makes none up.
+  // It lists each doubt between the dips that its estimates rest on, and makes none up.
   claim if succeeds {
     first = estimates.level_by(ledger, result.from).at
     last = estimates.level_from(ledger, result.to).at
@@ -133,7 +133,7 @@ pub fn summarize(ledger: Ledger, start: Moment? = none, end: Moment? = none) -> 
   }
 }
 
-// Whether each figure holds the truth. Only a stock or a loss away from the dips has to assume that
+// Whether each range holds the truth. Only a stock or a loss away from the dips has to assume that
 // no fuel enters without a delivery.
 pub spec fn Summary.holds(self, ledger: Ledger, truth: Truth) -> Bool {
   knows_start = ledger.has_dip_at(@from) or never_gains(truth)
@@ -146,7 +146,7 @@ pub spec fn Summary.holds(self, ledger: Ledger, truth: Truth) -> Bool {
       or (@loss is some(loss) and loss.holds(truth.loss(@from, @to))))
 }
 
-// Whether the figures at dips are the ledger's own, whose width allowance.stet bounds.
+// Whether the ranges at dips are the ledger's own, whose width allowance.stet bounds.
 pub spec fn Summary.is_no_wider(self, ledger: Ledger) -> Bool {
   (every level in ledger.levels {
     (level.at != @from or @opening == level.stock) and (level.at != @to or @closing == level.stock)

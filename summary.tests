@@ -43,7 +43,7 @@ test "selling more than the tank held is a doubt, even before the next dip" {
   expect found.closing is none and found.has_doubts()
 }
 
-test "the figures at dips are given even if fuel appeared without a delivery" {
+test "the ranges at dips are given even if fuel appeared without a delivery" {
   found = summarize(sample_ledger([(0, 100), (24, 600)], [(0, 0), (24, 70)]))
   expect [found.opening, found.closing, found.loss].map(range => range.map(known => "{known}"))
     == ["980.0 to 1020.0 L", "5980.0 to 6020.0 L", "-5110.0 to -5030.0 L"]

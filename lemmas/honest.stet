@@ -153,11 +153,11 @@ proof fn meter_is_admitted(item: meter.Meter, truth: meter.Truth, counts: [Int])
 
   clock_is_right(item.locks)
   prove every at, reading in item.retimed {
-    figures.unseen(item.pump, reading).fewest
-      <= times_round(item.pump, counts[at]) - truth.turns[at]
-      <= figures.unseen(item.pump, reading).most
+    figures.hidden_by_error(item.pump, reading).fewest
+      <= laps(item.pump, counts[at]) - truth.turns[at]
+      <= figures.hidden_by_error(item.pump, reading).most
   } by {
-    unseen_is_right(item.pump, reading, truth.turns[at], counts[at])
+    hidden_is_right(item.pump, reading, truth.turns[at], counts[at])
   }
 
   prove every last in 0..item.readings.size {
@@ -169,11 +169,11 @@ proof fn meter_is_admitted(item: meter.Meter, truth: meter.Truth, counts: [Int])
   }
 }
 
-proof fn unseen_is_right(pump: Pump, reading: Reading, turns: Int, count: Int) {
+proof fn hidden_is_right(pump: Pump, reading: Reading, turns: Int, count: Int) {
   require shows(pump, reading, turns, count)
 
-  spec more = figures.unseen(pump, reading)
-  claim more.fewest <= times_round(pump, count) - turns <= more.most
+  spec hidden = figures.hidden_by_error(pump, reading)
+  claim hidden.fewest <= laps(pump, count) - turns <= hidden.most
 }
 
 proof fn steps_add_up(
