@@ -21,7 +21,9 @@ pub type Reason =
   | dip_too_deep
   | dip_at_delivery
   | dips_disagree
-  | uncompared  // No two dips bear on a summary's period, so a loss can't show.
+  // No two dips bear on a period, so a loss can't show. It's the one reason that's about a period
+  // and not an entry, so it comes from `summary.summarize` and never from `find`.
+  | uncompared
 
 // A meter is usually read a few minutes from the dip, or from its replacement. Beyond this, a
 // reading has been forgotten.
@@ -55,7 +57,7 @@ pub fn find(ledger: Ledger) -> List<Flag> {
 
   claim every each_meter in ledger.meters { flags_far_dips(result, ledger, each_meter) }
   claim flags_doubtful_dips(result, ledger)
-  claim every flag in result { flag.is_true_of(ledger) and flag.reason is not :uncompared }
+  claim every flag in result { flag.is_true_of(ledger) }
 
   var flags = List<Flag>()
   for at, each_meter in ledger.meters {
@@ -67,18 +69,6 @@ pub fn find(ledger: Ledger) -> List<Flag> {
 
   flags.append(dip_flags(ledger))
   flags.sorted_by(flag => flag.from)
-}
-
-// Whether there are usable dips at two times, and a period takes in some of the time between them
-// or has no length.
-pub spec fn compares_dips(ledger: Ledger, from: Moment, to: Moment) -> Bool {
-  opaque
-
-  any one in ledger.dips {
-    any other in ledger.dips {
-      one.at < other.at and (from == to or (one.at < to and from < other.at))
-    }
-  }
 }
 
 // If a meter surely counted more than its locks leave time for, there's a doubt between the two
@@ -140,7 +130,7 @@ spec fn flags_far_dips(flags: [Flag], ledger: Ledger, meter: Meter) -> Bool {
     and (meter.locks.unlocked(last, last_dip) <= 30m or has_doubt(flags, last, last_dip))
 }
 
-// Whether the ledger has what a flag says that it has. It doesn't judge a flag on unread dips.
+// Whether the ledger has the entry that a flag is about. It doesn't judge a flag on unread dips.
 pub spec fn Flag.is_true_of(self, ledger: Ledger) -> Bool {
   match @reason {
     :rollover(_, _)
@@ -156,7 +146,7 @@ pub spec fn Flag.is_true_of(self, ledger: Ledger) -> Bool {
       @from == @to and ledger.has_dip_at(@from) and ledger.deliveries.has_one_at(@from)
     :dips_disagree => @from == @to
       and any level in ledger.levels { level.at == @from and level.is_disputed }
-    :uncompared => not compares_dips(ledger, @from, @to)
+    :uncompared => false  // No entry of a ledger gives it.
   }
 }
 
@@ -182,7 +172,7 @@ spec fn Flag.is_about_a_step_of(self, meter: Meter) -> Bool {
 
 fn dip_flags(ledger: Ledger) -> List<Flag> {
   claim flags_doubtful_dips(result, ledger)
-  claim every flag in result { flag.is_true_of(ledger) and flag.reason is not :uncompared }
+  claim every flag in result { flag.is_true_of(ledger) }
 
   var flags = List<Flag>()
   for dip in ledger.too_deep {

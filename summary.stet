@@ -4,7 +4,7 @@ pub module
 import ./amounts { Range }
 import ./estimates { is_undipped_in, never_gains }
 import ./findings { Direction, Finding, certain }
-import ./flags { Flag, compares_dips, has_doubt, has_doubtful_dip, is_beyond_doubt }
+import ./flags { Flag, has_doubt, has_doubtful_dip, is_beyond_doubt }
 import ./ledger { Ledger, Truth, nothing_flows_back }
 import ./locks { clock_keeps_pace }
 
@@ -85,8 +85,9 @@ pub fn summarize(ledger: Ledger, start: Moment? = none, end: Moment? = none) -> 
   claim if succeeds {
     first = estimates.level_by(ledger, result.from).at
     last = estimates.level_from(ledger, result.to).at
-    lists_doubts(result.flags, ledger, first, last)
-      and every flag in result.flags { flag.is_true_of(ledger) }
+    lists_doubts(result.flags, ledger, first, last) and every flag in result.flags {
+      flag.is_true_of(ledger) or is_uncompared_flag(flag, result.from, result.to)
+    }
   }
 
   // All is never well in a period that rests on a forgotten meter reading.
@@ -254,7 +255,7 @@ fn flags_in(ledger: Ledger, start: Moment?, end: Moment?) -> List<Flag> {
     }
   }
 
-  claim every flag in result { flag.is_true_of(ledger) and flag.reason is not :uncompared }
+  claim every flag in result { flag.is_true_of(ledger) }
 
   // The first dip and the last are the furthest from any reading, in unlocked time too.
   prove every item in ledger.meters {
@@ -270,6 +271,22 @@ fn flags_in(ledger: Ledger, start: Moment?, end: Moment?) -> List<Flag> {
   flags.find(ledger).filter(flag => overlaps(flag.from, flag.to, start, end))
 }
 
+// Whether there are usable dips at two times, and a period takes in some of the time between them
+// or has no length.
+pub spec fn compares_dips(ledger: Ledger, from: Moment, to: Moment) -> Bool {
+  opaque
+
+  any one in ledger.dips {
+    any other in ledger.dips {
+      one.at < other.at and (from == to or (one.at < to and from < other.at))
+    }
+  }
+}
+
+spec fn is_uncompared_flag(flag: Flag, from: Moment, to: Moment) -> Bool {
+  flag.reason is :uncompared and flag.from == from and flag.to == to
+}
+
 // Adds the flag of a period that has no two dips to compare, in its place by time.
 fn with_uncompared(
   take listed: List<Flag>,
@@ -278,7 +295,7 @@ fn with_uncompared(
   to: Moment,
 ) -> List<Flag> {
   proved require from <= to
-  proved require every flag in listed { flag.is_true_of(ledger) and flag.reason is not :uncompared }
+  proved require every flag in listed { flag.is_true_of(ledger) }
   claim every flag in old listed { result.has(flag) }
   claim every first: Moment {
     every last: Moment {
@@ -286,7 +303,10 @@ fn with_uncompared(
     }
   }
 
-  claim every flag in result { flag.is_true_of(ledger) }
+  claim every flag in result {
+    flag.is_true_of(ledger) or is_uncompared_flag(flag, from, to)
+  }
+
   claim result.any(flag => flag.reason is :uncompared) == not compares_dips(ledger, from, to)
 
   if has_dips_to_compare(ledger, from, to) { return listed }
