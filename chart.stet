@@ -117,18 +117,7 @@ pub spec fn Chart.gives(self, shallowest: Int, deepest: Int, range: Range) -> Bo
   }
 }
 
-// Returns the volumes that a dip allows, or none if it's deeper than the tank.
-pub fn Chart.volume(self, depth: Millimetres, error: Millimetres) -> Range? {
-  claim (result is none) == (depth.units - error.units > @rows[@rows.size - 1].depth.units)
-  claim if result is some(range) {
-    @gives(depth.units - error.units, depth.units + error.units, range)
-  }
-
-  shallowest = depth.units - error.units
-  if shallowest > @full_depth() { return none }
-  @volume_between(shallowest, depth.units + error.units)
-}
-
+// Returns the volumes that the tank may hold, if the fuel's depth is between these two.
 pub fn Chart.volume_between(self, shallowest: Int, deepest: Int) -> Range {
   claim @gives(shallowest, deepest, result)
 

@@ -1,4 +1,7 @@
 import ./amounts { litre }
+import ./deliveries { Deliveries }
+import ./ledger { Dip, Ledger }
+import ./samples { hour }
 
 fn rows_of(pairs: [(Millimetres, Litres)]) -> List<Row> {
   pairs.map(((depth, volume)) => Row { depth, volume })
@@ -8,8 +11,14 @@ fn small_chart(error: Tolerance, curve: Litres?) -> Chart {
   Chart.new(rows_of([(100, 500), (200, 1500), (300, 3500)]), error, curve)
 }
 
+// Returns the stock that a ledger takes from one dip, or none if it sets the dip aside as too deep.
+fn stock_at(chart: Chart, depth: Millimetres, error: Millimetres) -> Range? {
+  records = Ledger.new(chart, [Dip { at: hour(0), depth, error }], Deliveries.new([]), [])
+  if records.too_deep.is_empty() { records.levels[0].stock } else { none }
+}
+
 fn shown(chart: Chart, depth: Millimetres, error: Millimetres) -> Text {
-  if chart.volume(depth, error) is some(range) { "{range}" } else { "too deep" }
+  if stock_at(chart, depth, error) is some(range) { "{range}" } else { "too deep" }
 }
 
 test "without a curve, a dip is only known to lie between two rows" {
@@ -61,7 +70,7 @@ test "a round tank's true volume is inside every dip's range" {
   chart = Chart.new(rows, Tolerance { litres: 0.5 }, if each(true, false) { 45 } else { none })
   for depth in 3..=2000 {
     for miss in [-3, 0, 3] {
-      range = chart.volume(Millimetres(depth + miss), 3) else panic("the dip is on the chart")
+      range = stock_at(chart, Millimetres(depth + miss), 3) else panic("the dip is on the chart")
       expect F64(range.low) <= cylinder_litres(depth) * F64(litre) <= F64(range.high)
     }
   }
