@@ -151,7 +151,7 @@ fn level_of(chart: Chart, dips: [Dip], first: Int) -> Level {
 
     other = dips[end]
     stock = chart.volume_between(other.shallowest(), other.deepest())
-    in_all = Range { low: max(in_all.low, stock.low), high: min(in_all.high, stock.high) }
+    in_all = in_all.narrowed(stock)
     in_any = Range { low: min(in_any.low, stock.low), high: max(in_any.high, stock.high) }
     shallowest = max(shallowest, other.shallowest())
     deepest = min(deepest, other.deepest())
