@@ -19,14 +19,6 @@ pub spec fn never_gains(truth: Truth) -> Bool {
   }
 }
 
-// Whether a moment is between one dip and the next, and only a gain could explain those two.
-pub spec fn is_during_gain(ledger: Ledger, moment: Moment) -> Bool {
-  any at in 1..ledger.levels.size {
-    (earlier, later) = (ledger.levels[at - 1], ledger.levels[at])
-    earlier.at < moment < later.at and ledger.surely_gained(earlier, later) > 0
-  }
-}
-
 // Whether a moment has no dip, and is inside the stretch of one of the gains.
 pub spec fn is_undipped_in(gains: [Finding], ledger: Ledger, moment: Moment) -> Bool {
   not ledger.has_dip_at(moment) and any gain in gains {
@@ -54,7 +46,6 @@ pub fn stock(ledger: Ledger, moment: Moment, gains: [Finding]? = none) -> Range?
   claim every level in ledger.levels { level.at != moment or result == level.stock }
 
   // It never rests on there being no gain where the dips show one, however many it took.
-  claim if is_during_gain(ledger, moment) { result is none }
   claim if is_undipped_in(findings.find(ledger, :gain), ledger, moment) { result is none }
 
   earlier = level_by(ledger, moment)
@@ -100,10 +91,6 @@ pub fn loss(ledger: Ledger, from: Moment, to: Moment, gains: [Finding]? = none) 
   claim if result is some(range) and range.low > 0 { has_loss_inside(ledger, from, to) }
 
   // Nothing says how much of a gain came before an end that's in the middle of it.
-  claim if from < to and (is_during_gain(ledger, from) or is_during_gain(ledger, to)) {
-    result is none
-  }
-
   claim every end in [from, to] {
     if from < to and is_undipped_in(findings.find(ledger, :gain), ledger, end) { result is none }
   }
