@@ -37,13 +37,13 @@ fn Meter.finds_no_time_beside(self, at: Int, moment: Moment) -> Bool {
 
   time = @times.get(at) else return false
   if time == moment { return true }
+  if @locks.items.is_empty() { return false }  // This only saves time, but most logs have none.
 
-  (from, to, next) = if moment < time { (moment, time, at) } else { (time, moment, at + 1) }
-  proof locks.clock_stops(@locks, from, to)
-  @has_locks_before(next)
-    and @locks.items.get(@locks_begun[at] - 1) is some(lock)
-    and lock.from <= from
-    and to <= lock.until
+  proof locks.clock_stops(@locks, min(time, moment), max(time, moment))
+  lock = @locks.items.get(@locks_begun[at] - 1) else return false
+  time <= lock.until
+    and lock.from <= moment <= lock.until
+    and @has_locks_before(if moment < time { at } else { at + 1 })
 }
 
 // Whether any locks are to be used in the gap before the reading `next`.
