@@ -261,31 +261,32 @@ fn of_step(
   claim is_carried(result, pump, earlier + later, from, to)
 
   rollovers = try later.first_where(reading => reading.rollovers is not none)?.rollovers
-  start = try turns_from_any_given(
+  start = try crossings_of_any(
     pump,
     earlier,
     from,
     reading => reading.is_replacement == from.is_replacement,
   )
-  end = try turns_from_any_given(pump, later, to, reading => reading.rollovers is not none)
+  end = try crossings_of_any(pump, later, to, reading => reading.rollovers is not none)
   Figure {
     rollovers,
-    extra_as_written: Extra {
-      fewest: Int(end.fewest - start.most),
-      most: Int(end.most - start.fewest),
-    },
+    extra_as_written: Extra { fewest: end.fewest - start.most, most: end.most - start.fewest },
   }
 }
 
-const no_turns = Turns { fewest: 0, most: 0 }
+// The rollovers from a given reading to the one that was kept for its time. A `Turns` would do, but
+// its i128s make a log that's full of figures slower.
+data Crossings { fewest: Int, most: Int }
 
-// Returns the rollovers to a kept reading from any given one that the figure may go by.
-fn turns_from_any_given(
+const no_crossings = Crossings { fewest: 0, most: 0 }
+
+// Returns a range that covers each given reading that the figure may go by.
+fn crossings_of_any(
   pump: Pump,
   given: [Reading],
   kept: Reading,
   may_go_by: pure fn(Reading) -> Bool,
-) -> Turns? {
+) -> Crossings? {
   claim (result is not none) == any reading in given { may_go_by(reading) }
   claim every reading in given {
     every turns: i128 {
@@ -295,33 +296,34 @@ fn turns_from_any_given(
     }
   }
 
-  claim (result else no_turns) == no_turns
+  claim (result else no_crossings) == no_crossings
     or any reading in given { may_go_by(reading) and reading.total != kept.total }
 
-  var range: Turns? = none
+  var range: Crossings? = none
   for reading in given {
     if not may_go_by(reading) { continue }
-    own = turns_from_given(pump, reading, kept)
+    own = crossings_of_one(pump, reading, kept)
     so_far = range else own
-    range = Turns { fewest: min(so_far.fewest, own.fewest), most: max(so_far.most, own.most) }
+    range = Crossings { fewest: min(so_far.fewest, own.fewest), most: max(so_far.most, own.most) }
   }
 
   range
 }
 
-// Returns the rollovers from a given reading to one that was kept for the same time. If the two
-// contradict each other, it may be either way round the meter.
-fn turns_from_given(pump: Pump, given: Reading, kept: Reading) -> Turns {
+// If the two readings contradict each other, it may be either way round the meter.
+fn crossings_of_one(pump: Pump, given: Reading, kept: Reading) -> Crossings {
   claim every turns: i128 {
     if may_differ_by(pump, given, kept, turns) { result.fewest <= turns <= result.most }
   }
 
-  if given.total == kept.total { return no_turns }
-  if pump.turns(given, kept) is some(turns) { return turns }
+  if given.total == kept.total { return no_crossings }
+  if pump.turns(given, kept) is some(turns) {
+    return Crossings { fewest: Int(turns.fewest), most: Int(turns.most) }
+  }
 
   if kept.total < given.total {
-    Turns { fewest: 0, most: 1 }
+    Crossings { fewest: 0, most: 1 }
   } else {
-    Turns { fewest: -1, most: 0 }
+    Crossings { fewest: -1, most: 0 }
   }
 }
