@@ -38,6 +38,7 @@ pub proof fn range_is_no_wider(ledger: Ledger, first: Int, last: Int) {
   claim ledger.surely_lost(opening, closing) >= least_loss(ledger, opening, closing)
   claim -ledger.surely_gained(opening, closing) <= most_loss(ledger, opening, closing)
 
+  // The dips and the deliveries count alike on both sides, so only the meters can differ.
   meters_are_no_wider(ledger.meters, opening.at, closing.at)
 }
 

@@ -30,6 +30,7 @@ pub fn find(ledger: Ledger, direction: Direction) -> List<Finding> {
   var findings = List<Finding>(), groups = List<Group>()
   spec var start = 0
   for last in 1..ledger.levels.size {
+    // None of the findings so far is a false alarm.
     invariant every finding in findings { finding.is_shown_by(ledger, direction) }
 
     // The search began again at `start`.

@@ -157,8 +157,8 @@ pub proof fn clock_stops(locks: Locks, from: Moment, to: Moment) {
   if not locks.take_in(from, to) {
     // It runs for the first microsecond after the lock at `from`, if there is one.
     spec opens = max(from, locks.items.get(locks.begun_by(from) - 1)?.until else from)
-    clock_keeps_pace(locks, from, opens)
-    clock_ticks(locks, opens, opens + 1us)
+    clock_keeps_pace(locks, from, opens)    // It doesn't go back before then,
+    clock_ticks(locks, opens, opens + 1us)  // and then it moves on.
     clock_keeps_pace(locks, opens + 1us, to)
   }
 }

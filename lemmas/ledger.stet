@@ -14,7 +14,6 @@ pub proof fn part_grows_alike(
 
   prove every item in ledger.meters { item.grows_alike(earlier, later, to, end) } by {
     meter.no_time_adds_up(item, first, earlier, end)
-    meter.no_time_adds_up(item, earlier, later, to)
   }
 }
 
